@@ -1,0 +1,26 @@
+# Notes
+
+## Open questions about the spec
+1. **Should a proposed cycle length stretch a plan's greens?** The spec says that a ring's total has
+   to equal the cycle, and gives no way to rescale. So plans are judged as they were approved, and
+   every one of them fails under any cycle but the present one. The answer says by how much.
+2. **May pedestrian clearance run into the yellow and the all-red?** "Within its phase" is read as
+   green, yellow and all-red together. A city that wants it over by the end of the green or the
+   yellow needs a stricter rule.
+3. **Is a change to the cycle, a conflict or a crossing an "edit"?** It's taken as one, which is the
+   safer reading. It ends the approval at once, even if the plan would still pass, and technicians
+   then have no approved version there until a new one is approved.
+4. **Is there a least yellow or all-red, and does every movement need a phase?** The spec gives no
+   such rules, so either time may be 0 and a movement may go unserved. Reviewers have to judge that.
+
+## What must always hold
+1. Two movements that we marked as conflicting never have the intersection at the same time.
+2. Both rings cross each barrier together, and each takes exactly the corridor's cycle.
+3. Someone who steps off the curb as the walk signal ends is across before the phase ends.
+4. Nobody approves their own work.
+5. What was approved never changes, and any edit needs fresh approval.
+6. A technician is only ever shown a version that's approved now.
+
+## Other rules
+- A phase holds the intersection from the start of its green to the end of its all-red. A
+  conflicting phase may start at the very moment that it ends.
