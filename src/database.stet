@@ -1,0 +1,25 @@
+// The tables, and the rules that the database keeps about their rows.
+import server/db
+import server/idempotency_sql
+
+pub type Migrations {}
+
+// At startup the server runs any of these that it hasn't run before. To change a table, add a step
+// at the end, and never edit one that has run.
+pub Migrations is db.Schema {
+  steps = [
+    // Another app has another id, so neither starts on the other's database.
+    db.app_id("0169bd3738cbed14"),
+    idempotency_sql.create_table,
+    db.step(
+      "create_account",
+      """
+        create table account (
+          id bigserial primary key,
+          name text not null unique,
+          roles text[] not null check (roles <@ array['engineer', 'reviewer', 'technician']),
+          token_hash bytea unique)
+        """,
+    ),
+  ]
+}
