@@ -1,14 +1,25 @@
-// The admin adds accounts.
+// The admin adds accounts, gives them their roles, and hands out their tokens.
+import error
 import json { Json }
 import sql { Row }
-import server/db { Tx }
+import server/auth
+import server/db { Page, Tx }
 import server/http { Created, Staff }
+import server/owned
 import server/row_ids { Id }
 import server/verbs { Verbs }
 import ./access { Accounts, Role }
 import ./names { Name }
 
-pub fn add_routes(edit router: http.Router<Text>) { router.change("POST /accounts", add_account) }
+pub fn add_routes(edit router: http.Router<Text>) {
+  router.change("POST /accounts", add_account)
+  router.read("GET /accounts", list_accounts)
+  router.change("PUT /accounts/:id/roles", set_roles)
+
+  // A token is never stored, so a retry can't be sent the same one. It gets a new one.
+  router.change("POST /accounts/:id/token", replace_token, key: :ignored)
+  router.change("DELETE /accounts/:id/token", revoke_token)
+}
 
 data Account is Json, Row { id: Id<Accounts>, name: Text, roles: Set<Role> }
 data NewAccount is Json { name: Name, roles: Set<Role> }
@@ -19,4 +30,28 @@ fn add_account(admin: Staff<Text>, edit tx: Tx, new: NewAccount) -> Created<Acco
     on conflict (name) do nothing returning id, name, roles
     """)
   Created(added else fail names.taken())
+}
+
+fn list_accounts(admin: Staff<Text>, paging: owned.Wanted<100>) -> Page<Account> {
+  db.page<Account>(access.accounts(admin), "id", paging.page())
+}
+
+data NewRoles is Json { roles: Set<Role> }
+
+fn set_roles(admin: Staff<Text>, edit tx: Tx, id: Int, new: NewRoles) -> Account {
+  error.found(tx.execute_one<Account>("""
+    update {access.accounts(admin)} set roles = {new.roles}::text[] where id = {id}
+    returning id, name, roles
+    """))
+}
+
+// The account's last token stops working.
+fn replace_token(admin: Staff<Text>, edit tx: Tx, id: Int) -> http.Response {
+  token = auth.new_token()
+  tx.must_change("update {access.accounts(admin)} set token_hash = {token.hash} where id = {id}")
+  http.json_with_token(201, "token", token)
+}
+
+fn revoke_token(admin: Staff<Text>, edit tx: Tx, id: Int) {
+  tx.must_change("update {access.accounts(admin)} set token_hash = null where id = {id}")
 }

@@ -1,6 +1,6 @@
 import keys
 import server/scenarios { anonymous }
-import ./scenes { admin, with_server, with_token }
+import ./scenes { add_person, admin, with_server, with_token }
 
 with scenarios
 with Keys, keys.KeyChecks = scenes.test_keys()
@@ -13,5 +13,29 @@ test "only the admin adds accounts, and each has its own name" {
     expect admin().post("/accounts", body).json_at("roles") == `["engineer","reviewer"]`
     expect admin().post("/accounts", body).text_at("code") == "name_taken"
     expect admin().post("/accounts", `{"name":"bo","roles":["mayor"]}`).status() == 400
+  })
+}
+
+test "a token signs someone in until it's replaced or revoked" {
+  with_server(() => {
+    ann = add_person("ann", [:engineer])
+    expect ann.post("/accounts/1/token", "").status() == 403
+
+    again = with_token("ann", admin().post("/accounts/1/token", "").text_at("token"))
+    expect ann.get("/accounts").status() == 401 and again.get("/accounts").status() == 403
+
+    expect admin().delete("/accounts/1/token").status() == 204
+    expect again.get("/accounts").status() == 401
+    expect admin().post("/accounts/2/token", "").status() == 404
+  })
+}
+
+test "only the admin changes roles" {
+  with_server(() => {
+    ann = add_person("ann", [:engineer])
+    expect ann.put("/accounts/1/roles", `{"roles":["reviewer"]}`).status() == 403
+    expect admin().put("/accounts/1/roles", `{"roles":["technician"]}`).status() == 200
+    expect admin().get("/accounts").json_at("items")
+      == `[{"id":1,"name":"ann","roles":["technician"]}]`
   })
 }
