@@ -1,0 +1,67 @@
+// Finds all that makes a plan unsafe.
+import ./faults { BarrierMissed, Fault, Place, RingNumber, WrongTotal }
+import ./safety_spec { barriers_are_met, has_barrier_at, is_safe, length, time_after, total }
+import ./timing { Phase, Seconds, Site, Timing }
+
+pub fn faults_of(timing: Timing, site: Site) -> List<Fault> {
+  claim result.is_empty() == is_safe(timing, site)
+
+  total_faults(1, timing.ring1, site)
+    + total_faults(2, timing.ring2, site)
+    + barrier_faults(1, timing.ring1, timing.ring2)
+    + barrier_faults(2, timing.ring2, timing.ring1)
+}
+
+// Phase i runs from `result[i]` until `result[i + 1]`.
+fn boundaries(ring: [Phase]) -> List<Seconds> {
+  claim result.size == ring.size + 1
+  claim every i in 0..=ring.size { result[i].units == time_after(ring, i) }
+
+  var times: List<Seconds> = [0]
+  for at, phase in ring {
+    invariant times.size == at + 1
+    invariant every i in 0..=at { times[i].units == time_after(ring, i) }
+
+    times.push(times[at] + phase.duration())
+  }
+
+  times
+}
+
+fn total_faults(number: RingNumber, ring: [Phase], site: Site) -> List<Fault> {
+  claim result.is_empty() == (total(ring) == site.cycle.units)
+
+  end = boundaries(ring)[ring.size]
+  if end == site.cycle { return [] }
+  [:wrong_total(WrongTotal { ring: number, total: end, cycle: site.cycle })]
+}
+
+fn reaches_barrier(ring: [Phase], time: Seconds) -> Bool {
+  claim result == has_barrier_at(ring, time.units)
+
+  times = boundaries(ring)
+  for i, phase in ring {
+    if phase.barrier_after and times[i + 1] == time { return true }
+  }
+
+  false
+}
+
+fn barrier_faults(number: RingNumber, ring: [Phase], other: [Phase]) -> List<Fault> {
+  claim result.is_empty() == barriers_are_met(ring, other)
+
+  times = boundaries(ring)
+  var found = List<Fault>()
+  for i, phase in ring {
+    invariant found.is_empty() == every done in 0..i {
+      if ring[done].barrier_after { has_barrier_at(other, time_after(ring, done + 1)) }
+    }
+
+    if phase.barrier_after and not reaches_barrier(other, times[i + 1]) {
+      after = Place.of(number, i, phase)
+      found.push(:barrier_missed(BarrierMissed { after, at: times[i + 1] }))
+    }
+  }
+
+  found
+}

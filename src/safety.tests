@@ -1,0 +1,52 @@
+import ./timing { Interval, PositiveInterval }
+
+// A phase with 3 s of yellow and 2 s of all-red.
+fn phase(movement_id: Int, green: PositiveInterval) -> Phase {
+  Phase { movement_id, green, yellow: 3, all_red: 2 }
+}
+
+fn Phase.then_barrier(self) -> Phase { Phase { ..self, barrier_after: true } }
+
+const crossroads = Site { cycle: 60 }
+
+// The barrier is at 40 s.
+const usual = Timing {
+  ring1: [phase(1, 10), phase(2, 20).then_barrier(), phase(4, 15)],
+  ring2: [phase(5, 10), phase(6, 20).then_barrier(), phase(8, 15)],
+}
+
+fn messages(timing: Timing, site: Site = crossroads) -> List<Text> {
+  faults_of(timing, site).map(fault => fault.message())
+}
+
+expect messages(usual).is_empty()
+
+test "a ring may be neither a tenth longer nor a tenth shorter than the cycle" {
+  var timing = usual
+  timing.ring1[2].green = 15.1
+  timing.ring2[2].all_red = 1.9
+  expect messages(timing) == [
+    "Ring 1 takes 60.1 s, but the cycle is 60.0 s.",
+    "Ring 2 takes 59.9 s, but the cycle is 60.0 s.",
+  ]
+}
+
+expect messages(Timing { ring1: [phase(1, 55)], ring2: [] })
+  == ["Ring 2 takes 0.0 s, but the cycle is 60.0 s."]
+
+test "rings of the right length still have to reach a barrier together" {
+  var timing = usual
+  timing.ring2[1].green = 20.1
+  timing.ring2[2].green = 14.9
+  expect messages(timing) == [
+    "The barrier after phase 2 of ring 1 is at 40.0 s, when the other ring isn't at one.",
+    "The barrier after phase 2 of ring 2 is at 40.1 s, when the other ring isn't at one.",
+  ]
+}
+
+test "a barrier has to be in both rings" {
+  var timing = usual
+  timing.ring2[0].barrier_after = true
+  expect messages(timing)
+    == ["The barrier after phase 1 of ring 2 is at 15.0 s, when the other ring isn't at one."]
+}

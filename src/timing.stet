@@ -1,0 +1,29 @@
+// What a timing plan says, and the facts about its intersection that it's checked against.
+import json { Json }
+import sql { Row }
+
+// Signal controllers count in tenths of a second.
+pub type Seconds = Decimal(1)
+pub type Interval = Seconds where 0 <= it <= 3600
+pub type PositiveInterval = Seconds where 0 < it <= 3600
+
+pub type MovementId = Int
+
+// One movement's turn. It has the intersection from the start of its green to the end of its
+// all-red.
+pub data Phase is Json, Row {
+  movement_id: MovementId,
+  green: PositiveInterval,
+  yellow: Interval,
+  all_red: Interval,
+  barrier_after: Bool = false,
+}
+
+pub fn Phase.duration(self) -> Seconds { @green + @yellow + @all_red }
+
+// The first phase starts with the cycle, and each of the others as the one before it ends.
+pub type Ring = List<Phase> where it.size <= 64
+
+pub data Timing is Json { ring1: Ring, ring2: Ring }
+
+pub data Site { cycle: PositiveInterval }
