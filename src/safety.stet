@@ -1,7 +1,10 @@
 // Finds all that makes a plan unsafe.
-import ./faults { BarrierMissed, Fault, Place, RingNumber, WrongTotal }
-import ./safety_spec { barriers_are_met, has_barrier_at, is_safe, length, time_after, total }
-import ./timing { Phase, Seconds, Site, Timing }
+import ./faults { BarrierMissed, Fault, Overlap, Place, RingNumber, WrongTotal }
+import ./safety_spec {
+  are_kept_apart, barriers_are_met, has_barrier_at, has_no_overlap, in_conflict, is_safe,
+  time_after, total,
+}
+import ./timing { Conflict, MovementId, Phase, Seconds, Site, Timing }
 
 pub fn faults_of(timing: Timing, site: Site) -> List<Fault> {
   claim result.is_empty() == is_safe(timing, site)
@@ -10,6 +13,7 @@ pub fn faults_of(timing: Timing, site: Site) -> List<Fault> {
     + total_faults(2, timing.ring2, site)
     + barrier_faults(1, timing.ring1, timing.ring2)
     + barrier_faults(2, timing.ring2, timing.ring1)
+    + overlap_faults(timing, site)
 }
 
 // Phase i runs from `result[i]` until `result[i + 1]`.
@@ -60,6 +64,40 @@ fn barrier_faults(number: RingNumber, ring: [Phase], other: [Phase]) -> List<Fau
     if phase.barrier_after and not reaches_barrier(other, times[i + 1]) {
       after = Place.of(number, i, phase)
       found.push(:barrier_missed(BarrierMissed { after, at: times[i + 1] }))
+    }
+  }
+
+  found
+}
+
+fn is_marked(site: Site, a: MovementId, b: MovementId) -> Bool {
+  claim result == in_conflict(site, a, b)
+
+  site.conflicts.has(Conflict { first_id: a, second_id: b })
+    or site.conflicts.has(Conflict { first_id: b, second_id: a })
+}
+
+// A ring runs one phase at a time, so only phases of different rings can overlap.
+fn overlap_faults(timing: Timing, site: Site) -> List<Fault> {
+  claim result.is_empty() == has_no_overlap(timing, site)
+
+  (times1, times2) = (boundaries(timing.ring1), boundaries(timing.ring2))
+  var found = List<Fault>()
+  for i, one in timing.ring1 {
+    invariant found.is_empty() == every done in 0..i {
+      every j in 0..timing.ring2.size { are_kept_apart(timing, site, done, j) }
+    }
+
+    spec was_empty = found.is_empty()
+    for j, other in timing.ring2 {
+      invariant found.is_empty()
+        == (was_empty and every done in 0..j { are_kept_apart(timing, site, i, done) })
+
+      (from, until) = (max(times1[i], times2[j]), min(times1[i + 1], times2[j + 1]))
+      if from < until and is_marked(site, one.movement_id, other.movement_id) {
+        (first, second) = (Place.of(1, i, one), Place.of(2, j, other))
+        found.push(:overlap(Overlap { first, second, from, until }))
+      }
     }
   }
 

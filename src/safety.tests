@@ -7,7 +7,27 @@ fn phase(movement_id: Int, green: PositiveInterval) -> Phase {
 
 fn Phase.then_barrier(self) -> Phase { Phase { ..self, barrier_after: true } }
 
-const crossroads = Site { cycle: 60 }
+fn conflicts(pairs: [(Int, Int)]) -> Set<Conflict> {
+  Set.of(pairs.map(((first_id, second_id)) => Conflict { first_id, second_id }))
+}
+
+// Movements have their usual numbers. Each left turn, 1 and 5, crosses the oncoming traffic, 2 and
+// 6. The side street, 4 and 8, crosses all of those.
+const crossroads = Site {
+  cycle: 60,
+  conflicts: conflicts([
+    (1, 2),
+    (5, 6),
+    (1, 4),
+    (2, 4),
+    (4, 5),
+    (4, 6),
+    (1, 8),
+    (2, 8),
+    (5, 8),
+    (6, 8),
+  ]),
+}
 
 // The barrier is at 40 s.
 const usual = Timing {
@@ -38,7 +58,7 @@ test "rings of the right length still have to reach a barrier together" {
   var timing = usual
   timing.ring2[1].green = 20.1
   timing.ring2[2].green = 14.9
-  expect messages(timing) == [
+  expect messages(timing, Site { ..crossroads, conflicts: Set() }) == [
     "The barrier after phase 2 of ring 1 is at 40.0 s, when the other ring isn't at one.",
     "The barrier after phase 2 of ring 2 is at 40.1 s, when the other ring isn't at one.",
   ]
@@ -49,4 +69,28 @@ test "a barrier has to be in both rings" {
   timing.ring2[0].barrier_after = true
   expect messages(timing)
     == ["The barrier after phase 1 of ring 2 is at 15.0 s, when the other ring isn't at one."]
+}
+
+test "conflicting phases may touch, but not share even a tenth of all-red" {
+  site = Site { ..crossroads, conflicts: conflicts([each((1, 6), (6, 1))]) }
+  expect messages(usual, site).is_empty()
+
+  var timing = usual
+  timing.ring1[0].all_red = 2.1
+  timing.ring1[1].green = 19.9
+  expect messages(timing).is_empty()
+  expect messages(timing, site) == [
+    "Movements 1 and 6 conflict, but phase 1 of ring 1 and phase 2 of ring 2 overlap from 15.0 s to 15.1 s.",
+  ]
+}
+
+test "every turn of a movement is checked, and so are plans with no barrier" {
+  timing = Timing {
+    ring1: [phase(2, 15), phase(4, 15), phase(2, 15)],
+    ring2: [phase(6, 15), phase(8, 35)],
+  }
+
+  expect messages(timing) == [
+    "Movements 2 and 8 conflict, but phase 3 of ring 1 and phase 2 of ring 2 overlap from 40.0 s to 60.0 s.",
+  ]
 }

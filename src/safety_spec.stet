@@ -1,6 +1,6 @@
 // What it means for a plan to be safe. This is written from SPEC.md, and safety.stet is proved to
 // agree with it. Times are exact counts of tenths of a second, from the start of the cycle.
-import ./timing { Phase, Site, Timing }
+import ./timing { Conflict, MovementId, Phase, Site, Timing }
 
 pub spec fn length(phase: Phase) -> Int {
   phase.green.units + phase.yellow.units + phase.all_red.units
@@ -25,9 +25,51 @@ pub spec fn barriers_are_met(ring: [Phase], other: [Phase]) -> Bool {
   }
 }
 
+pub spec fn in_conflict(site: Site, a: MovementId, b: MovementId) -> Bool {
+  site.conflicts.has(Conflict { first_id: a, second_id: b })
+    or site.conflicts.has(Conflict { first_id: b, second_id: a })
+}
+
+// If phase i of ring 1 conflicts with phase j of ring 2, one is over before the other starts.
+pub spec fn are_kept_apart(timing: Timing, site: Site, i: Int, j: Int) -> Bool {
+  require 0 <= i < timing.ring1.size, 0 <= j < timing.ring2.size
+  not in_conflict(site, timing.ring1[i].movement_id, timing.ring2[j].movement_id)
+    or time_after(timing.ring1, i + 1) <= time_after(timing.ring2, j)
+    or time_after(timing.ring2, j + 1) <= time_after(timing.ring1, i)
+}
+
+pub spec fn has_no_overlap(timing: Timing, site: Site) -> Bool {
+  every i in 0..timing.ring1.size {
+    every j in 0..timing.ring2.size { are_kept_apart(timing, site, i, j) }
+  }
+}
+
 pub spec fn is_safe(timing: Timing, site: Site) -> Bool {
   total(timing.ring1) == site.cycle.units
     and total(timing.ring2) == site.cycle.units
     and barriers_are_met(timing.ring1, timing.ring2)
     and barriers_are_met(timing.ring2, timing.ring1)
+    and has_no_overlap(timing, site)
+}
+
+// ## The harm that a safe plan never does
+
+// Whether a ring is giving `movement` its green, yellow or all-red at this time.
+spec fn serves(ring: [Phase], movement: MovementId, time: Int) -> Bool {
+  any i in 0..ring.size {
+    ring[i].movement_id == movement and time_after(ring, i) <= time < time_after(ring, i + 1)
+  }
+}
+
+// Each ring starts over as soon as it ends, whatever the other is doing.
+spec fn may_go(timing: Timing, movement: MovementId, time: Int) -> Bool {
+  (total(timing.ring1) > 0 and serves(timing.ring1, movement, time % total(timing.ring1)))
+    or (total(timing.ring2) > 0 and serves(timing.ring2, movement, time % total(timing.ring2)))
+}
+
+// However long a safe plan runs, conflicting traffic is never let in at the same moment, whether by
+// two rings or by one.
+pub proof fn nobody_collides(timing: Timing, site: Site, a: MovementId, b: MovementId, time: Size) {
+  require is_safe(timing, site), a != b, in_conflict(site, a, b)
+  claim not (may_go(timing, a, time) and may_go(timing, b, time))
 }

@@ -26,4 +26,7 @@ pub type Ring = List<Phase> where it.size <= 64
 
 pub data Timing is Json { ring1: Ring, ring2: Ring }
 
-pub data Site { cycle: PositiveInterval }
+// Two movements that can't go together. Their order means nothing.
+pub data Conflict is Json, Row { first_id: MovementId, second_id: MovementId }
+
+pub data Site { cycle: PositiveInterval, conflicts: Set<Conflict> }
