@@ -24,3 +24,7 @@
 ## Other rules
 - A phase holds the intersection from the start of its green to the end of its all-red. A
   conflicting phase may start at the very moment that it ends.
+- The walk signal starts with its phase's green. A phase has a walk time if its movement has a
+  crossing, and otherwise has none. Clearance is rounded up to a tenth of a second.
+- A movement may have several phases, in either ring. So where one ring has nothing of its own to
+  serve, it can repeat the other's movement.

@@ -2,12 +2,21 @@
 import json { Json }
 import ./timing { MovementId, Phase, Seconds }
 
-pub type Fault = wrong_total(WrongTotal) | barrier_missed(BarrierMissed) | overlap(Overlap)
+pub type Fault =
+  | wrong_total(WrongTotal)
+  | barrier_missed(BarrierMissed)
+  | overlap(Overlap)
+  | short_clearance(ShortClearance)
+  | walk_missing(Place)
+  | walk_without_crossing(Place)
+  | unknown_movement(Place)
+
 pub Fault is Json { tag = :member("rule") }
 
 pub data WrongTotal { ring: RingNumber, total: Seconds, cycle: Seconds }
 pub data BarrierMissed { after: Place, at: Seconds }
 pub data Overlap { first: Place, second: Place, from: Seconds, until: Seconds }
+pub data ShortClearance { in_phase: Place, walk: Seconds, clearance: Seconds, duration: Seconds }
 
 pub type RingNumber = Int where 1 <= it <= 2
 
@@ -28,5 +37,13 @@ pub fn Fault.message(self) -> Text {
     :overlap(f) =>
       "Movements {f.first.movement_id} and {f.second.movement_id} conflict, but {f.first.words()} "
         + "and {f.second.words()} overlap from {f.from} s to {f.until} s."
+    :short_clearance(f) => "Pedestrians need {f.clearance} s after the {f.walk} s walk signal, but "
+      + "{f.in_phase.words()} lasts only {f.duration} s."
+    :walk_missing(place) =>
+      "Movement {place.movement_id} has a crossing, so {place.words()} needs a walk time."
+    :walk_without_crossing(place) =>
+      "Movement {place.movement_id} has no crossing, so {place.words()} can't have a walk time."
+    :unknown_movement(place) =>
+      "Movement {place.movement_id}, in {place.words()}, isn't one of this intersection's."
   }
 }

@@ -1,8 +1,8 @@
 // Finds all that makes a plan unsafe.
-import ./faults { BarrierMissed, Fault, Overlap, Place, RingNumber, WrongTotal }
+import ./faults { BarrierMissed, Fault, Overlap, Place, RingNumber, ShortClearance, WrongTotal }
 import ./safety_spec {
   are_kept_apart, barriers_are_met, has_barrier_at, has_no_overlap, in_conflict, is_safe,
-  time_after, total,
+  suits_its_movement, time_after, total,
 }
 import ./timing { Conflict, MovementId, Phase, Seconds, Site, Timing }
 
@@ -14,6 +14,8 @@ pub fn faults_of(timing: Timing, site: Site) -> List<Fault> {
     + barrier_faults(1, timing.ring1, timing.ring2)
     + barrier_faults(2, timing.ring2, timing.ring1)
     + overlap_faults(timing, site)
+    + phase_faults(1, timing.ring1, site)
+    + phase_faults(2, timing.ring2, site)
 }
 
 // Phase i runs from `result[i]` until `result[i + 1]`.
@@ -102,4 +104,29 @@ fn overlap_faults(timing: Timing, site: Site) -> List<Fault> {
   }
 
   found
+}
+
+fn phase_faults(number: RingNumber, ring: [Phase], site: Site) -> List<Fault> {
+  claim result.is_empty() == ring.all(phase => suits_its_movement(phase, site))
+
+  var found = List<Fault>()
+  for i, phase in ring {
+    if phase_fault(Place.of(number, i, phase), phase, site) is some(fault) { found.push(fault) }
+  }
+
+  found
+}
+
+fn phase_fault(place: Place, phase: Phase, site: Site) -> Fault? {
+  claim (result is none) == suits_its_movement(phase, site)
+
+  if not site.movements.has(phase.movement_id) { return :unknown_movement(place) }
+  crossing = site.crossings.get(phase.movement_id) else {
+    return if phase.walk is none { none } else { :walk_without_crossing(place) }
+  }
+
+  walk = phase.walk else return :walk_missing(place)
+  (clearance, duration) = (crossing.clearance(), phase.duration())
+  if walk + clearance <= duration { return none }
+  :short_clearance(ShortClearance { in_phase: place, walk, clearance, duration })
 }

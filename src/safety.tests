@@ -1,4 +1,4 @@
-import ./timing { Interval, PositiveInterval }
+import ./timing { Crossing, PositiveInterval }
 
 // A phase with 3 s of yellow and 2 s of all-red.
 fn phase(movement_id: Int, green: PositiveInterval) -> Phase {
@@ -15,6 +15,8 @@ fn conflicts(pairs: [(Int, Int)]) -> Set<Conflict> {
 // 6. The side street, 4 and 8, crosses all of those.
 const crossroads = Site {
   cycle: 60,
+  movements: Set.of([1, 2, 4, 5, 6, 8]),
+  crossings: Map(),
   conflicts: conflicts([
     (1, 2),
     (5, 6),
@@ -94,3 +96,32 @@ test "every turn of a movement is checked, and so are plans with no barrier" {
     "Movements 2 and 8 conflict, but phase 3 of ring 1 and phase 2 of ring 2 overlap from 40.0 s to 60.0 s.",
   ]
 }
+
+fn with_crossing(crossing: Crossing) -> Site {
+  Site { ..crossroads, crossings: Map.of_pairs([(6, crossing)]) }
+}
+
+test "clearance may use up the rest of its phase, but not a centimeter more" {
+  var timing = usual
+  timing.ring2[1].walk = 7
+  expect messages(timing, with_crossing(Crossing { length: 21.6, walking_speed: 1.2 })).is_empty()
+  expect messages(timing, with_crossing(Crossing { length: 21.61, walking_speed: 1.2 })) == [
+    "Pedestrians need 18.1 s after the 7.0 s walk signal, but phase 2 of ring 2 lasts only 25.0 s.",
+  ]
+}
+
+test "the clearance check can't be dodged by leaving out the walk time or the crossing" {
+  expect messages(usual, with_crossing(Crossing { length: 1, walking_speed: 1 }))
+    == ["Movement 6 has a crossing, so phase 2 of ring 2 needs a walk time."]
+
+  var timing = usual
+  timing.ring1[0].walk = 7
+  expect messages(timing)
+    == ["Movement 1 has no crossing, so phase 1 of ring 1 can't have a walk time."]
+}
+
+expect messages(Timing { ring1: [phase(2, 55)], ring2: [phase(9, 55)] })
+  == ["Movement 9, in phase 1 of ring 2, isn't one of this intersection's."]
+
+expect Crossing { length: 1000, walking_speed: 0.01 }.clearance() == 100_000
+expect Crossing { length: 0.01, walking_speed: 10 }.clearance() == 0.1

@@ -11,6 +11,7 @@ pub spec fn total(phases: [Phase]) -> Int { phases.sum(phase => length(phase)) }
 // When the first `count` phases of a ring are over, which is when the next one starts.
 pub spec fn time_after(ring: [Phase], count: Int) -> Int {
   require 0 <= count <= ring.size
+
   total(ring[..count])
 }
 
@@ -33,6 +34,7 @@ pub spec fn in_conflict(site: Site, a: MovementId, b: MovementId) -> Bool {
 // If phase i of ring 1 conflicts with phase j of ring 2, one is over before the other starts.
 pub spec fn are_kept_apart(timing: Timing, site: Site, i: Int, j: Int) -> Bool {
   require 0 <= i < timing.ring1.size, 0 <= j < timing.ring2.size
+
   not in_conflict(site, timing.ring1[i].movement_id, timing.ring2[j].movement_id)
     or time_after(timing.ring1, i + 1) <= time_after(timing.ring2, j)
     or time_after(timing.ring2, j + 1) <= time_after(timing.ring1, i)
@@ -44,12 +46,24 @@ pub spec fn has_no_overlap(timing: Timing, site: Site) -> Bool {
   }
 }
 
+// The phase is for one of the intersection's movements, and has a walk signal just if that has a
+// crossing. Then length / speed <= the time that's left, which is multiplied out to be exact.
+pub spec fn suits_its_movement(phase: Phase, site: Site) -> Bool {
+  site.movements.has(phase.movement_id) and match site.crossings.get(phase.movement_id) {
+    none => phase.walk is none
+    some(crossing) => phase.walk is some(walk)
+      and 10 * crossing.length.units <= (length(phase) - walk.units) * crossing.walking_speed.units
+  }
+}
+
 pub spec fn is_safe(timing: Timing, site: Site) -> Bool {
   total(timing.ring1) == site.cycle.units
     and total(timing.ring2) == site.cycle.units
     and barriers_are_met(timing.ring1, timing.ring2)
     and barriers_are_met(timing.ring2, timing.ring1)
     and has_no_overlap(timing, site)
+    and timing.ring1.all(phase => suits_its_movement(phase, site))
+    and timing.ring2.all(phase => suits_its_movement(phase, site))
 }
 
 // ## The harm that a safe plan never does
@@ -72,4 +86,14 @@ spec fn may_go(timing: Timing, movement: MovementId, time: Int) -> Bool {
 pub proof fn nobody_collides(timing: Timing, site: Site, a: MovementId, b: MovementId, time: Size) {
   require is_safe(timing, site), a != b, in_conflict(site, a, b)
   claim not (may_go(timing, a, time) and may_go(timing, b, time))
+}
+
+// Whenever someone steps off the curb during the walk signal, they've walked the whole crossing by
+// the end of the phase. Both sides are in millimeters.
+pub proof fn nobody_is_stranded(timing: Timing, site: Site, phase: Phase, steps_off: Size) {
+  require is_safe(timing, site), timing.ring1.has(phase) or timing.ring2.has(phase)
+  claim if phase.walk is some(walk) and steps_off <= walk.units {
+    site.crossings.get(phase.movement_id) is some(crossing)
+      and (length(phase) - steps_off) * crossing.walking_speed.units >= 10 * crossing.length.units
+  }
 }

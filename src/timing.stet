@@ -16,6 +16,7 @@ pub data Phase is Json, Row {
   green: PositiveInterval,
   yellow: Interval,
   all_red: Interval,
+  walk: PositiveInterval? = none,  // The walk signal starts with the green.
   barrier_after: Bool = false,
 }
 
@@ -29,4 +30,24 @@ pub data Timing is Json { ring1: Ring, ring2: Ring }
 // Two movements that can't go together. Their order means nothing.
 pub data Conflict is Json, Row { first_id: MovementId, second_id: MovementId }
 
-pub data Site { cycle: PositiveInterval, conflicts: Set<Conflict> }
+pub type Hundredths = Decimal(2)
+pub type Meters = Hundredths where 0 < it <= 1000
+pub type MetersPerSecond = Hundredths where 0 < it <= 10
+
+// A crosswalk that people use during a movement's phases.
+pub data Crossing is Json { length: Meters, walking_speed: MetersPerSecond }
+
+// The length divided by the walking speed, rounded up to a tenth of a second.
+pub fn Crossing.clearance(self) -> Seconds {
+  claim result.units * @walking_speed.units >= 10 * @length.units
+  claim (result.units - 1) * @walking_speed.units < 10 * @length.units
+
+  Seconds.units((10 * @length.units).ceil_div(@walking_speed.units))
+}
+
+pub data Site {
+  cycle: PositiveInterval,
+  movements: Set<MovementId>,
+  crossings: Map<MovementId, Crossing>,
+  conflicts: Set<Conflict>,
+}
