@@ -1,13 +1,16 @@
 // Who is calling, and which rows they may reach. A statement takes each table from one of these
 // functions, so a handler can't forget to ask.
 
+import error
 import json { Json }
 import keys
 import sql { Row }
 import server/auth
-import server/http { Staff }
+import server/db { Tx }
+import server/http { SignedIn, Staff }
 import server/row_ids { Id }
 import server/tables
+import server/verbs
 
 // ## Callers
 
@@ -37,6 +40,36 @@ pub fn sign_in(request: http.SignInRequest, admin_token: keys.Key) -> auth.SignI
   })
 }
 
+data Standing is Row { id: Int, roles: Set<Role> }
+
+// Roles are read in the request's own transaction, so one that's taken away stops working at once.
+fn standing_of(caller: SignedIn<Text>, edit tx: Tx) -> Standing {
+  id = caller.id.to_int() else fail error.forbidden("The admin only manages accounts.")
+  tx.find<Standing>(Accounts.rows(), id) else panic("accounts are never deleted")
+}
+
+// Someone with any role.
+pub check Member {}
+
+pub Member is verbs.Caller<Text> {
+  checks = ["member"]
+  fn admit(take by: SignedIn<Text>, _given: (), edit tx: Tx) -> Member {
+    if standing_of(by, edit tx).roles.is_empty() { fail error.forbidden("You have no role.") }
+    Member {}
+  }
+}
+
+pub check Engineer { pub id: Int, pub member: Member }
+
+pub Engineer is verbs.Caller<Text> {
+  checks = ["member", "engineer"]
+  fn admit(take by: SignedIn<Text>, _given: (), edit tx: Tx) -> Engineer {
+    Standing { id, roles } = standing_of(by, edit tx)
+    if not roles.has(:engineer) { fail error.forbidden("Only an engineer may do that.") }
+    Engineer { id, member: Member {} }
+  }
+}
+
 // ## Tables
 
 pub type Accounts {}
@@ -48,3 +81,32 @@ pub Accounts is row_ids.Table {
 }
 
 pub fn accounts(_: Staff<Text>) -> sql.Writable<Accounts, sql.Everyone> { Accounts.rows() }
+
+pub type Corridors {}
+Corridors is tables.Shared { name = "corridor" }
+
+pub Corridors is row_ids.Table {
+  Key = Int
+  fn column() -> row_ids.Column { Corridors.whole().ids_in("id") }
+}
+
+pub fn corridors(_: Member) -> sql.Rows<Corridors> { Corridors.rows().read_only() }
+pub fn corridors_to_edit(_: Engineer) -> sql.Writable<Corridors, sql.Everyone> { Corridors.rows() }
+
+pub type Intersections {}
+
+Intersections is tables.Shared {
+  name = "intersection"
+  fixed = ["corridor_id"]
+}
+
+pub Intersections is row_ids.Table {
+  Key = Int
+  fn column() -> row_ids.Column { Intersections.whole().ids_in("id") }
+}
+
+pub fn intersections(_: Member) -> sql.Rows<Intersections> { Intersections.rows().read_only() }
+
+pub fn intersections_to_edit(_: Engineer) -> sql.Writable<Intersections, sql.Everyone> {
+  Intersections.rows()
+}

@@ -10,10 +10,12 @@ import server/db { Db }
 import server/http
 import ./access
 import ./accounts
+import ./corridors
 import ./database
 
 fn add_routes(edit router: http.Router<Text>) {
   accounts.add_routes(edit router)
+  corridors.add_routes(edit router)
   router.health("/healthz", () => true)
 }
 

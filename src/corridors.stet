@@ -1,0 +1,72 @@
+// Corridors, and the intersections along them.
+import error
+import format
+import json { Json }
+import sql { Row }
+import server/db { Page, Tx }
+import server/http { Created }
+import server/owned
+import server/row_ids { Id }
+import server/verbs { Verbs }
+import ./access { Corridors, Engineer, Intersections, Member }
+import ./names { Name }
+import ./timing { PositiveInterval }
+
+pub fn add_routes(edit router: http.Router<Text>) {
+  router.change("POST /corridors", add_corridor)
+  router.query("GET /corridors", list_corridors)
+  router.query("GET /corridors/:id", show_corridor)
+  router.change("POST /corridors/:id/intersections", add_intersection)
+}
+
+pub data Corridor is Json, Row { id: Id<Corridors>, name: Text, cycle: PositiveInterval }
+pub data Intersection is Json, Row { id: Id<Intersections>, corridor_id: Int, name: Text }
+
+pub fn find(member: Member, edit tx: Tx, id: Int) -> Corridor {
+  error.found(tx.find<Corridor>(access.corridors(member), id))
+}
+
+pub fn find_intersection(member: Member, edit tx: Tx, id: Int) -> Intersection {
+  error.found(tx.find<Intersection>(access.intersections(member), id))
+}
+
+data NewCorridor is Json { name: Name, cycle: PositiveInterval }
+
+fn add_corridor(engineer: Engineer, edit tx: Tx, new: NewCorridor) -> Created<Corridor> {
+  added = tx.execute_one<Corridor>("""
+    insert into {access.corridors_to_edit(engineer)} (name, cycle) values ({new.name}, {new.cycle})
+    on conflict (name) do nothing returning *
+    """)
+  Created(added else fail names.taken())
+}
+
+fn list_corridors(member: Member, edit tx: Tx, paging: owned.Wanted<100>) -> Page<Corridor> {
+  tx.page<Corridor>(access.corridors(member), "id", paging.page())
+}
+
+data CorridorInFull is Json { corridor: format.Flat<Corridor>, intersections: List<Intersection> }
+
+fn show_corridor(member: Member, edit tx: Tx, id: Int) -> CorridorInFull {
+  CorridorInFull {
+    corridor: format.Flat(find(member, edit tx, id)),
+    intersections: tx.all<Intersection>(
+      "select * from {access.intersections(member)} where corridor_id = {id} order by id"
+    ),
+  }
+}
+
+data NewIntersection is Json { name: Name }
+
+fn add_intersection(
+  engineer: Engineer,
+  edit tx: Tx,
+  id: Int,
+  new: NewIntersection,
+) -> Created<Intersection> {
+  corridor = find(engineer.member, edit tx, id)
+  added = tx.execute_one<Intersection>("""
+    insert into {access.intersections_to_edit(engineer)} (corridor_id, name)
+    values ({corridor.id}, {new.name}) on conflict (corridor_id, name) do nothing returning *
+    """)
+  Created(added else fail names.taken())
+}
