@@ -110,3 +110,24 @@ pub fn intersections(_: Member) -> sql.Rows<Intersections> { Intersections.rows(
 pub fn intersections_to_edit(_: Engineer) -> sql.Writable<Intersections, sql.Everyone> {
   Intersections.rows()
 }
+
+pub type Movements {}
+
+Movements is tables.Shared {
+  name = "movement"
+  fixed = ["intersection_id"]
+}
+
+pub Movements is row_ids.Table {
+  Key = Int
+  fn column() -> row_ids.Column { Movements.whole().ids_in("id") }
+}
+
+pub fn movements(_: Member) -> sql.Rows<Movements> { Movements.rows().read_only() }
+pub fn movements_to_edit(_: Engineer) -> sql.Writable<Movements, sql.Everyone> { Movements.rows() }
+
+pub type Conflicts {}
+Conflicts is tables.Shared { name = "movement_conflict" }
+
+pub fn conflicts(_: Member) -> sql.Rows<Conflicts> { Conflicts.rows().read_only() }
+pub fn conflicts_to_edit(_: Engineer) -> sql.Writable<Conflicts, sql.Everyone> { Conflicts.rows() }

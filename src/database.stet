@@ -42,5 +42,33 @@ pub Migrations is db.Schema {
       "(select count(*) from intersection where corridor_id = corridor.id) <= 200",
       message: "A corridor can have at most 200 intersections.",
     ),
+    db.step(
+      "create_movement",
+      """
+        create table movement (
+          id bigserial primary key,
+          intersection_id bigint not null references intersection,
+          name text not null,
+          crossing_length numeric(6, 2) check (crossing_length > 0),
+          walking_speed numeric(4, 2) check (walking_speed > 0),
+          check ((crossing_length is null) = (walking_speed is null)),
+          unique (intersection_id, name),
+          unique (intersection_id, id));
+        create table movement_conflict (
+          intersection_id bigint not null,
+          first_id bigint not null,
+          second_id bigint not null,
+          primary key (intersection_id, first_id, second_id),
+          check (first_id < second_id),
+          foreign key (intersection_id, first_id) references movement (intersection_id, id),
+          foreign key (intersection_id, second_id) references movement (intersection_id, id))
+        """,
+    ),
+    db_rules.always(
+      "intersection_quota",
+      "intersection",
+      "(select count(*) from movement where intersection_id = intersection.id) <= 64",
+      message: "An intersection can have at most 64 movements.",
+    ),
   ]
 }

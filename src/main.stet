@@ -12,10 +12,12 @@ import ./access
 import ./accounts
 import ./corridors
 import ./database
+import ./layouts
 
 fn add_routes(edit router: http.Router<Text>) {
   accounts.add_routes(edit router)
   corridors.add_routes(edit router)
+  layouts.add_routes(edit router)
   router.health("/healthz", () => true)
 }
 

@@ -40,3 +40,37 @@ pub fn created(reply: Reply) -> Int {
   expect reply.status() == 201
   reply.int_at("id")
 }
+
+// Adds an intersection with three movements, whose ids are consecutive:
+// 1. the main street's northbound traffic, beside a crossing that takes 18 s
+// 2. its southbound traffic
+// 3. the side street, which conflicts with both
+pub fn add_junction(engineer: TestClient, corridor_id: Int, name: Str) -> Int {
+  body = json.object().put("name", name).finish()
+  id = created(engineer.post("/corridors/{corridor_id}/intersections", body))
+  ids = [
+    `{"name":"north","crossing":{"length":21.6,"walking_speed":1.2}}`,
+    `{"name":"south"}`,
+    `{"name":"side"}`,
+  ].map(movement => created(engineer.post("/intersections/{id}/movements", movement)))
+
+  for main_id in ids[..2] {
+    expect engineer.put("/intersections/{id}/conflicts/{main_id}/{ids[2]}", "").status() == 204
+  }
+
+  id
+}
+
+// Runs a scene in which corridor 1 has a 60 s cycle, and intersection 1 is a junction on it. The
+// scene is given the engineer who added those.
+pub fn with_junction(scene: fn(TestClient)) {
+  with_server(() => {
+    ann = add_person("ann", [:engineer])
+    _ = add_junction(
+      ann,
+      created(ann.post("/corridors", `{"name":"Main Street","cycle":60}`)),
+      "Oak",
+    )
+    scene(ann)
+  })
+}

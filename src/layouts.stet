@@ -1,0 +1,104 @@
+// An intersection's layout, which is its movements and which of them conflict.
+import error
+import format
+import json { Json }
+import sql { Row }
+import server/db { Tx }
+import server/http { Created }
+import server/row_ids { Id }
+import server/verbs { Verbs }
+import ./access { Engineer, Member, Movements }
+import ./corridors { Intersection }
+import ./names { Name }
+import ./timing { Conflict, Crossing, Meters, MetersPerSecond }
+
+pub fn add_routes(edit router: http.Router<Text>) {
+  router.query("GET /intersections/:id", show_layout)
+  router.change("POST /intersections/:id/movements", add_movement)
+  router.change("PUT /intersections/:id/conflicts/:one/:other", mark_conflict)
+  router.change("DELETE /intersections/:id/conflicts/:one/:other", unmark_conflict)
+}
+
+data Movement is Json { id: Id<Movements>, name: Text, crossing: Crossing? }
+
+data MovementRow is Row {
+  id: Id<Movements>,
+  name: Text,
+  crossing_length: Meters?,
+  walking_speed: MetersPerSecond?,
+}
+
+// A constraint has the two columns null together.
+fn MovementRow.crossing(self) -> Crossing? {
+  Crossing { length: try @crossing_length, walking_speed: try @walking_speed }
+}
+
+fn MovementRow.movement(self) -> Movement {
+  Movement { id: @id, name: @name, crossing: @crossing() }
+}
+
+data Layout is Json {
+  intersection: format.Flat<Intersection>,
+  movements: List<Movement>,
+  conflicts: List<Conflict>,
+}
+
+fn show_layout(member: Member, edit tx: Tx, id: Int) -> Layout {
+  intersection = corridors.find_intersection(member, edit tx, id)
+  movements = tx.all<MovementRow>(
+    "select * from {access.movements(member)} where intersection_id = {id} order by id"
+  )
+  conflicts = tx.all<Conflict>("""
+    select first_id, second_id from {access.conflicts(member)} where intersection_id = {id}
+    order by first_id, second_id
+    """)
+  Layout {
+    intersection: format.Flat(intersection),
+    movements: movements.map(row => row.movement()),
+    conflicts,
+  }
+}
+
+data NewMovement is Json { name: Name, crossing: Crossing? = none }
+
+fn add_movement(engineer: Engineer, edit tx: Tx, id: Int, new: NewMovement) -> Created<Movement> {
+  intersection = corridors.find_intersection(engineer.member, edit tx, id)
+  added = tx.execute_one<MovementRow>("""
+    insert into {access.movements_to_edit(engineer)}
+      (intersection_id, name, crossing_length, walking_speed)
+    values ({intersection.id}, {new.name}, {new.crossing?.length}, {new.crossing?.walking_speed})
+    on conflict (intersection_id, name) do nothing returning *
+    """)
+    else fail names.taken()
+  Created(added.movement())
+}
+
+// Returns the pair as it's stored, with the lower id first.
+fn pair_at(member: Member, edit tx: Tx, id: Int, one: Int, other: Int) -> Conflict {
+  if one == other {
+    fail error.bad_request("A movement can't conflict with itself.")
+  }
+
+  found = tx.all<Int>("""
+    select id from {access.movements(member)}
+    where intersection_id = {id} and id in ({one}, {other}) order by id
+    """)
+  [first_id, second_id] = found else fail error.not_found()
+  Conflict { first_id, second_id }
+}
+
+fn mark_conflict(engineer: Engineer, edit tx: Tx, id: Int, one: Int, other: Int) {
+  pair = pair_at(engineer.member, edit tx, id, one, other)
+  tx.execute("""
+    insert into {access.conflicts_to_edit(engineer)} (intersection_id, first_id, second_id)
+    values ({id}, {pair.first_id}, {pair.second_id}) on conflict do nothing
+    """)
+}
+
+fn unmark_conflict(engineer: Engineer, edit tx: Tx, id: Int, one: Int, other: Int) {
+  pair = pair_at(engineer.member, edit tx, id, one, other)
+  tx.must_change("""
+    delete from {access.conflicts_to_edit(engineer)}
+    where intersection_id = {id} and first_id = {pair.first_id} and second_id = {pair.second_id}
+    """)
+}
