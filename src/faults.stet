@@ -1,4 +1,5 @@
 // The ways that a plan can be unsafe, each with the figures that an engineer needs to mend it.
+import format
 import json { Json }
 import ./timing { MovementId, Phase, Seconds }
 
@@ -46,4 +47,11 @@ pub fn Fault.message(self) -> Text {
     :unknown_movement(place) =>
       "Movement {place.movement_id}, in {place.words()}, isn't one of this intersection's."
   }
+}
+
+// A fault as a client is sent it.
+pub data Explained is Json { fault: format.Flat<Fault>, message: Text }
+
+pub fn explain(faults: [Fault]) -> List<Explained> {
+  faults.map(fault => Explained { fault: format.Flat(fault), message: fault.message() })
 }

@@ -10,7 +10,7 @@ import server/verbs { Verbs }
 import ./access { Engineer, Member, Movements }
 import ./corridors { Intersection }
 import ./names { Name }
-import ./timing { Conflict, Crossing, Meters, MetersPerSecond }
+import ./timing { Conflict, Crossing, Meters, MetersPerSecond, Site }
 
 pub fn add_routes(edit router: http.Router<Text>) {
   router.query("GET /intersections/:id", show_layout)
@@ -56,6 +56,20 @@ fn show_layout(member: Member, edit tx: Tx, id: Int) -> Layout {
     intersection: format.Flat(intersection),
     movements: movements.map(row => row.movement()),
     conflicts,
+  }
+}
+
+// What the intersection's plans are checked against, as it is now.
+pub fn site_of(member: Member, edit tx: Tx, id: Int) -> Site {
+  layout = show_layout(member, edit tx, id)
+  Site {
+    intersection_id: id,
+    cycle: corridors.find(member, edit tx, layout.intersection.value.corridor_id).cycle,
+    movements: Set.of(layout.movements.map(movement => movement.id.value)),
+    crossings: Map.of_pairs(
+      layout.movements.filter_map(movement => (movement.id.value, try movement.crossing))
+    ),
+    conflicts: Set.of(layout.conflicts),
   }
 }
 

@@ -10,6 +10,7 @@ import server/db { Db }
 import server/http
 import ./access
 import ./accounts
+import ./checks
 import ./corridors
 import ./database
 import ./layouts
@@ -18,6 +19,7 @@ fn add_routes(edit router: http.Router<Text>) {
   accounts.add_routes(edit router)
   corridors.add_routes(edit router)
   layouts.add_routes(edit router)
+  checks.add_routes(edit router)
   router.health("/healthz", () => true)
 }
 

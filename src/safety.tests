@@ -14,6 +14,7 @@ fn conflicts(pairs: [(Int, Int)]) -> Set<Conflict> {
 // Movements have their usual numbers. Each left turn, 1 and 5, crosses the oncoming traffic, 2 and
 // 6. The side street, 4 and 8, crosses all of those.
 const crossroads = Site {
+  intersection_id: 1,
   cycle: 60,
   movements: Set.of([1, 2, 4, 5, 6, 8]),
   crossings: Map(),

@@ -9,6 +9,7 @@ import server/test_db
 import ./access { Role }
 import ./database
 import ./main
+import ./timing { Phase, PositiveInterval, Timing }
 
 const admin_token: Str = "the admin's token for tests"
 
@@ -73,4 +74,26 @@ pub fn with_junction(scene: fn(TestClient)) {
     )
     scene(ann)
   })
+}
+
+// A plan for the junction whose first movement is `north`. The main street needs 20 s of green for
+// its crossing.
+pub fn junction_plan(
+  main_green: PositiveInterval = 30,
+  side_green: PositiveInterval = 20,
+  north: Int = 1,
+) -> Timing {
+  through = Phase {
+    movement_id: north,
+    green: main_green,
+    yellow: 3,
+    all_red: 2,
+    barrier_after: true,
+  }
+
+  side = Phase { movement_id: north + 2, green: side_green, yellow: 3, all_red: 2 }
+  Timing {
+    ring1: [Phase { ..through, walk: 7 }, side],
+    ring2: [Phase { ..through, movement_id: north + 1 }, side],
+  }
 }

@@ -46,6 +46,7 @@ pub fn Crossing.clearance(self) -> Seconds {
 }
 
 pub data Site {
+  intersection_id: Int,
   cycle: PositiveInterval,
   movements: Set<MovementId>,
   crossings: Map<MovementId, Crossing>,
