@@ -28,3 +28,5 @@
   crossing, and otherwise has none. Clearance is rounded up to a tenth of a second.
 - A movement may have several phases, in either ring. So where one ring has nothing of its own to
   serve, it can repeat the other's movement.
+- An intersection has one plan, with at most one version that's a draft or submitted. Any engineer
+  may draft the next, which replaces that one. Even a draft has to be safe.

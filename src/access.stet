@@ -49,13 +49,14 @@ fn standing_of(caller: SignedIn<Text>, edit tx: Tx) -> Standing {
 }
 
 // Someone with any role.
-pub check Member {}
+pub check Member { sees_all_versions: Bool }
 
 pub Member is verbs.Caller<Text> {
   checks = ["member"]
   fn admit(take by: SignedIn<Text>, _given: (), edit tx: Tx) -> Member {
-    if standing_of(by, edit tx).roles.is_empty() { fail error.forbidden("You have no role.") }
-    Member {}
+    roles = standing_of(by, edit tx).roles
+    if roles.is_empty() { fail error.forbidden("You have no role.") }
+    Member { sees_all_versions: roles.has(:engineer) or roles.has(:reviewer) }
   }
 }
 
@@ -66,7 +67,7 @@ pub Engineer is verbs.Caller<Text> {
   fn admit(take by: SignedIn<Text>, _given: (), edit tx: Tx) -> Engineer {
     Standing { id, roles } = standing_of(by, edit tx)
     if not roles.has(:engineer) { fail error.forbidden("Only an engineer may do that.") }
-    Engineer { id, member: Member {} }
+    Engineer { id, member: Member { sees_all_versions: true } }
   }
 }
 
@@ -131,3 +132,28 @@ Conflicts is tables.Shared { name = "movement_conflict" }
 
 pub fn conflicts(_: Member) -> sql.Rows<Conflicts> { Conflicts.rows().read_only() }
 pub fn conflicts_to_edit(_: Engineer) -> sql.Writable<Conflicts, sql.Everyone> { Conflicts.rows() }
+
+pub type Versions {}
+Versions is tables.Shared { name = "plan_version" }
+
+pub Versions is row_ids.Table {
+  Key = Int
+  fn column() -> row_ids.Column { Versions.whole().ids_in("id") }
+}
+
+// A technician sees only what's approved now.
+pub fn versions(member: Member) -> sql.Rows<Versions> {
+  all = Versions.rows().read_only()
+  if member.sees_all_versions { all } else { all.where("status = 'approved'") }
+}
+
+pub fn versions_to_edit(_: Engineer) -> sql.Writable<Versions, sql.Everyone> { Versions.rows() }
+
+pub type Phases {}
+Phases is tables.Shared { name = "phase" }
+
+pub fn phases(member: Member) -> sql.Rows<Phases> {
+  Phases.rows().read_only().where("version_id in (select plan_version.id from {versions(member)})")
+}
+
+pub fn phases_to_add(_: Engineer) -> sql.Writable<Phases, sql.Everyone> { Phases.rows() }

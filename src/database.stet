@@ -70,5 +70,37 @@ pub Migrations is db.Schema {
       "(select count(*) from movement where intersection_id = intersection.id) <= 64",
       message: "An intersection can have at most 64 movements.",
     ),
+    db.step(
+      "create_plan_version",
+      """
+        create table plan_version (
+          id bigserial primary key,
+          intersection_id bigint not null references intersection,
+          number bigint not null,
+          status text not null check (status in
+            ('draft', 'submitted', 'approved', 'rejected', 'replaced', 'superseded', 'lapsed')),
+          cycle numeric(5, 1) not null,
+          author_id bigint not null references account,
+          created_at timestamptz not null default now(),
+          unique (intersection_id, number),
+          unique (intersection_id, id));
+        create unique index one_version_in_progress on plan_version (intersection_id)
+          where status in ('draft', 'submitted');
+        create table phase (
+          version_id bigint not null,
+          intersection_id bigint not null,
+          ring smallint not null check (ring in (1, 2)),
+          position smallint not null,
+          movement_id bigint not null,
+          green numeric(5, 1) not null check (green > 0),
+          yellow numeric(5, 1) not null check (yellow >= 0),
+          all_red numeric(5, 1) not null check (all_red >= 0),
+          walk numeric(5, 1) check (walk > 0),
+          barrier_after boolean not null,
+          primary key (version_id, ring, position),
+          foreign key (intersection_id, version_id) references plan_version (intersection_id, id),
+          foreign key (intersection_id, movement_id) references movement (intersection_id, id))
+        """,
+    ),
   ]
 }

@@ -13,13 +13,16 @@ import ./accounts
 import ./checks
 import ./corridors
 import ./database
+import ./drafts
 import ./layouts
+import ./refusals
 
 fn add_routes(edit router: http.Router<Text>) {
   accounts.add_routes(edit router)
   corridors.add_routes(edit router)
   layouts.add_routes(edit router)
   checks.add_routes(edit router)
+  drafts.add_routes(edit router)
   router.health("/healthz", () => true)
 }
 
@@ -53,7 +56,7 @@ pub fn main() {
         port,
         http_config,
         request => access.sign_in(request, admin_token),
-        http.json_errors,
+        refusals.respond,
         add_routes,
       )
     }

@@ -6,6 +6,21 @@ import ./safety_spec {
 }
 import ./timing { Conflict, MovementId, Phase, Seconds, Site, Timing }
 
+// Only this module can make one, and nothing else is ever saved or approved.
+pub type SafePlan { pub readonly timing: Timing, pub readonly site: Site }
+  claim is_safe(@timing, @site)
+
+pub data Unsafe { faults: List<Fault> }
+
+pub fn certify(timing: Timing, site: Site) -> SafePlan {
+  claim succeeds == is_safe(timing, site)
+  claim if succeeds { result.timing == timing and result.site == site }
+
+  found = faults_of(timing, site)
+  if not found.is_empty() { fail Unsafe { faults: found } }
+  SafePlan { timing, site }
+}
+
 pub fn faults_of(timing: Timing, site: Site) -> List<Fault> {
   claim result.is_empty() == is_safe(timing, site)
 

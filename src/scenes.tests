@@ -97,3 +97,13 @@ pub fn junction_plan(
     ring2: [Phase { ..through, movement_id: north + 1 }, side],
   }
 }
+
+// Saves a version of the first junction's plan, and returns its id.
+pub fn draft(engineer: TestClient, timing: Timing = junction_plan()) -> Int {
+  created(engineer.post("/intersections/1/versions", json.encode(timing)))
+}
+
+// The status of each version, oldest first.
+pub fn statuses() -> List<Text> {
+  test_db.rows("select status from plan_version order by id").map(row => row[0] else "null")
+}
