@@ -30,3 +30,7 @@
   serve, it can repeat the other's movement.
 - An intersection has one plan, with at most one version that's a draft or submitted. Any engineer
   may draft the next, which replaces that one. Even a draft has to be safe.
+- Only its author submits a version. It gets one review, which is final.
+- A version is the work of everyone who has drafted one at that intersection since the last approved
+  version, and none of them may approve or reject it. A lapsed approval doesn't count as the last.
+- An approved version stands while a newer one is in progress, and until that's approved.

@@ -71,6 +71,17 @@ pub Engineer is verbs.Caller<Text> {
   }
 }
 
+pub check Reviewer { pub id: Int, pub member: Member }
+
+pub Reviewer is verbs.Caller<Text> {
+  checks = ["member", "reviewer"]
+  fn admit(take by: SignedIn<Text>, _given: (), edit tx: Tx) -> Reviewer {
+    Standing { id, roles } = standing_of(by, edit tx)
+    if not roles.has(:reviewer) { fail error.forbidden("Only a reviewer may do that.") }
+    Reviewer { id, member: Member { sees_all_versions: true } }
+  }
+}
+
 // ## Tables
 
 pub type Accounts {}
@@ -149,6 +160,8 @@ pub fn versions(member: Member) -> sql.Rows<Versions> {
 
 pub fn versions_to_edit(_: Engineer) -> sql.Writable<Versions, sql.Everyone> { Versions.rows() }
 
+pub fn versions_to_decide(_: Reviewer) -> sql.Writable<Versions, sql.Everyone> { Versions.rows() }
+
 pub type Phases {}
 Phases is tables.Shared { name = "phase" }
 
@@ -157,3 +170,17 @@ pub fn phases(member: Member) -> sql.Rows<Phases> {
 }
 
 pub fn phases_to_add(_: Engineer) -> sql.Writable<Phases, sql.Everyone> { Phases.rows() }
+
+pub type Reviews {}
+Reviews is tables.Shared { name = "review" }
+
+pub Reviews is row_ids.Table {
+  Key = Int
+  fn column() -> row_ids.Column { Reviews.whole().ids_in("id") }
+}
+
+pub fn reviews(member: Member) -> sql.Rows<Reviews> {
+  Reviews.rows().read_only().where("version_id in (select plan_version.id from {versions(member)})")
+}
+
+pub fn reviews_to_add(_: Reviewer) -> sql.Writable<Reviews, sql.Everyone> { Reviews.rows() }

@@ -102,5 +102,22 @@ pub Migrations is db.Schema {
           foreign key (intersection_id, movement_id) references movement (intersection_id, id))
         """,
     ),
+    db.step(
+      "create_review",
+      """
+        alter table plan_version
+          add contributor_ids bigint[] not null,
+          add check (author_id = any(contributor_ids));
+        create unique index one_version_approved on plan_version (intersection_id)
+          where status = 'approved';
+        create table review (
+          id bigserial primary key,
+          version_id bigint not null unique references plan_version,
+          reviewer_id bigint not null references account,
+          decision text not null check (decision in ('approve', 'reject')),
+          comment text not null,
+          created_at timestamptz not null default now())
+        """,
+    ),
   ]
 }

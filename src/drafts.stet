@@ -1,4 +1,5 @@
-// Engineers draft plans.
+// Engineers draft plans, and submit them for review.
+import error
 import server/db { Tx }
 import server/http { Created }
 import server/verbs { Verbs }
@@ -6,14 +7,36 @@ import ./access { Engineer }
 import ./layouts
 import ./refusals
 import ./timing { Timing }
-import ./versions { InFull }
+import ./versions { InFull, Version }
 
 pub fn add_routes(edit router: http.Router<Text>) {
   router.change("POST /intersections/:id/versions", add_version)
+  router.change("POST /versions/:id/submit", submit)
 }
 
 fn add_version(engineer: Engineer, edit tx: Tx, id: Int, timing: Timing) -> Created<InFull> {
   plan = refusals.unless_safe(timing, layouts.site_of(engineer.member, edit tx, id))
   version = versions.add(engineer, edit tx, plan)
-  Created(versions.in_full(engineer.member, edit tx, version))
+  Created(versions.in_full(engineer.member, edit tx, version.id.value))
+}
+
+fn submit(engineer: Engineer, edit tx: Tx, id: Int) -> InFull {
+  version = versions.find(engineer.member, edit tx, id)
+  if version.author_id != engineer.id {
+    fail error.forbidden("Only its author may submit a version.", code: "not_author")
+  }
+
+  if version.status != :draft {
+    fail error.conflict(
+      "Only a draft can be submitted, and this is {version.status}.",
+      code: "not_draft",
+    )
+  }
+
+  tx.save(access.versions_to_edit(engineer), version, Version {
+    ..copy version,
+    status: :submitted,
+  })
+
+  versions.in_full(engineer.member, edit tx, id)
 }

@@ -49,3 +49,14 @@ test "a retry doesn't draft twice, even if a reply is lost" {
     expect statuses() == ["draft"]
   })
 }
+
+test "only its author submits a version, and only while it's a draft" {
+  with_junction(ann => {
+    (first, second) = (draft(ann), draft(ann))
+    expect add_person("bo", [:engineer]).post("/versions/{second}/submit", "").status() == 403
+    expect ann.post("/versions/{first}/submit", "").text_at("code") == "not_draft"
+    expect ann.post("/versions/{second}/submit", "").status() == 200
+    expect ann.post("/versions/{second}/submit", "").status() == 409
+    expect statuses() == ["replaced", "submitted"]
+  })
+}

@@ -13,3 +13,7 @@ pub type Status =
 
 pub Status is Json
 pub Status is Row
+
+pub type Decision = approve | reject
+pub Decision is Json
+pub Decision is Row

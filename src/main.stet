@@ -16,6 +16,7 @@ import ./database
 import ./drafts
 import ./layouts
 import ./refusals
+import ./reviews
 
 fn add_routes(edit router: http.Router<Text>) {
   accounts.add_routes(edit router)
@@ -23,6 +24,7 @@ fn add_routes(edit router: http.Router<Text>) {
   layouts.add_routes(edit router)
   checks.add_routes(edit router)
   drafts.add_routes(edit router)
+  reviews.add_routes(edit router)
   router.health("/healthz", () => true)
 }
 

@@ -103,6 +103,16 @@ pub fn draft(engineer: TestClient, timing: Timing = junction_plan()) -> Int {
   created(engineer.post("/intersections/1/versions", json.encode(timing)))
 }
 
+pub fn submit(engineer: TestClient, timing: Timing = junction_plan()) -> Int {
+  id = draft(engineer, timing)
+  expect engineer.post("/versions/{id}/submit", "").text_at("status") == "submitted"
+  id
+}
+
+pub fn approve(reviewer: TestClient, id: Int) -> Reply {
+  reviewer.post("/versions/{id}/review", `{"decision":"approve"}`)
+}
+
 // The status of each version, oldest first.
 pub fn statuses() -> List<Text> {
   test_db.rows("select status from plan_version order by id").map(row => row[0] else "null")

@@ -6,9 +6,9 @@ import sql { Row }
 import server/db { Tx }
 import server/row
 import server/row_ids { Id }
-import ./access { Engineer, Member, Versions }
+import ./access { Engineer, Member, Reviews, Versions }
 import ./faults { RingNumber }
-import ./lifecycle { Status }
+import ./lifecycle { Decision, Status }
 import ./safety { SafePlan }
 import ./timing { Phase, PositiveInterval, Ring, Timing }
 
@@ -19,6 +19,7 @@ pub data Version is Json, Row {
   status: Status,
   cycle: PositiveInterval,
   author_id: Int,
+  contributor_ids: List<Int>,  // Those whose work it is, who therefore can't review it.
   created_at: Moment,
 }
 
@@ -43,14 +44,31 @@ pub fn add(engineer: Engineer, edit tx: Tx, plan: SafePlan) -> Version {
       "select coalesce(max(number), 0) + 1 from {rows} where intersection_id = {intersection_id}"
     )
   )
+  contributor_ids = contributors(engineer, edit tx, intersection_id)
   version = row.required(tx.execute_one<Version>("""
-    insert into {rows} (intersection_id, number, status, cycle, author_id)
-    values ({intersection_id}, {number}, 'draft', {plan.site.cycle}, {engineer.id}) returning *
+    insert into {rows} (intersection_id, number, status, cycle, author_id, contributor_ids)
+    values (
+      {intersection_id}, {number}, 'draft', {plan.site.cycle}, {engineer.id}, {contributor_ids}::int8[])
+    returning *
     """))
 
   phases = phase_rows(version, 1, plan.timing.ring1) + phase_rows(version, 2, plan.timing.ring2)
   _ = tx.insert_all(access.phases_to_add(engineer), phases)
   version
+}
+
+// A new version may carry the work of anyone who has drafted one since the last approval, so having
+// a colleague save it again doesn't make it theirs alone. An approval that lapsed doesn't count.
+fn contributors(engineer: Engineer, edit tx: Tx, intersection_id: Int) -> List<Int> {
+  rows = access.versions(engineer.member).where("intersection_id = {intersection_id}")
+  last_approved = row.required(
+    tx.one<Int>(
+      "select coalesce(max(number), 0) from {rows} where status in ('approved', 'superseded')"
+    )
+  )
+  var ids = tx.all<Int>("select distinct author_id from {rows} where number > {last_approved}")
+  ids.push_unique(engineer.id)
+  ids.sorted()
 }
 
 fn phase_rows(version: Version, ring: RingNumber, phases: Ring) -> List<PhaseRow> {
@@ -79,8 +97,21 @@ fn ring_in(rows: [PhaseRow], ring: RingNumber) -> Ring {
   rows.filter(each => each.ring == ring).map(each => each.phase)
 }
 
-pub data InFull is Json { version: format.Flat<Version>, timing: Timing }
+pub data Review is Json, Row {
+  id: Id<Reviews>,
+  reviewer_id: Int,
+  decision: Decision,
+  comment: Text,
+  created_at: Moment,
+}
 
-pub fn in_full(member: Member, edit tx: Tx, version: Version) -> InFull {
-  InFull { version: format.Flat(version), timing: timing_of(member, edit tx, version) }
+pub data InFull is Json { version: format.Flat<Version>, timing: Timing, review: Review? }
+
+pub fn in_full(member: Member, edit tx: Tx, id: Int) -> InFull {
+  version = find(member, edit tx, id)
+  InFull {
+    version: format.Flat(version),
+    timing: timing_of(member, edit tx, version),
+    review: tx.one<Review>("select * from {access.reviews(member)} where version_id = {id}"),
+  }
 }

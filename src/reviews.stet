@@ -1,0 +1,62 @@
+// Reviewers approve or reject what's submitted.
+import error
+import json { Json }
+import server/db { Tx }
+import server/http { Created }
+import server/verbs { Verbs }
+import ./access { Reviewer }
+import ./layouts
+import ./lifecycle { Decision }
+import ./refusals
+import ./versions { InFull, Version }
+
+pub fn add_routes(edit router: http.Router<Text>) {
+  router.change("POST /versions/:id/review", add_review)
+}
+
+type Comment = Text where it.char_count() <= 5000
+data NewReview is Json { decision: Decision, comment: Comment = "" }
+
+fn add_review(reviewer: Reviewer, edit tx: Tx, id: Int, new: NewReview) -> Created<InFull> {
+  version = versions.find(reviewer.member, edit tx, id)
+  if version.contributor_ids.has(reviewer.id) {
+    fail error.forbidden("Nobody may review their own work.", code: "own_work")
+  }
+
+  if version.status != :submitted {
+    fail error.conflict(
+      "Only a submitted version can be reviewed, and this is {version.status}.",
+      code: "not_submitted",
+    )
+  }
+
+  match new.decision {
+    :approve => put_in_force(reviewer, edit tx, version)
+    :reject => tx.save(access.versions_to_decide(reviewer), version, Version {
+      ..copy version,
+      status: :rejected,
+    })
+  }
+
+  tx.execute("""
+    insert into {access.reviews_to_add(reviewer)} (version_id, reviewer_id, decision, comment)
+    values ({id}, {reviewer.id}, {new.decision}, {new.comment})
+    """)
+  Created(versions.in_full(reviewer.member, edit tx, id))
+}
+
+fn put_in_force(reviewer: Reviewer, edit tx: Tx, version: Version) {
+  // It passed when it was drafted, but the rules may have become stricter since.
+  timing = versions.timing_of(reviewer.member, edit tx, version)
+  _ = refusals.unless_safe(
+    timing,
+    layouts.site_of(reviewer.member, edit tx, version.intersection_id),
+  )
+
+  rows = access.versions_to_decide(reviewer)
+  tx.execute("""
+    update {rows} set status = 'superseded'
+    where intersection_id = {version.intersection_id} and status = 'approved'
+    """)
+  tx.save(rows, version, Version { ..copy version, status: :approved })
+}
