@@ -94,6 +94,8 @@ pub Accounts is row_ids.Table {
 
 pub fn accounts(_: Staff<Text>) -> sql.Writable<Accounts, sql.Everyone> { Accounts.rows() }
 
+pub fn people(_: Member) -> sql.Rows<Accounts> { Accounts.rows().read_only() }
+
 pub type Corridors {}
 Corridors is tables.Shared { name = "corridor" }
 

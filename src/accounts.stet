@@ -8,12 +8,13 @@ import server/http { Created, Staff }
 import server/owned
 import server/row_ids { Id }
 import server/verbs { Verbs }
-import ./access { Accounts, Role }
+import ./access { Accounts, Member, Role }
 import ./names { Name }
 
 pub fn add_routes(edit router: http.Router<Text>) {
   router.change("POST /accounts", add_account)
   router.read("GET /accounts", list_accounts)
+  router.query("GET /people", list_people)
   router.change("PUT /accounts/:id/roles", set_roles)
 
   // A token is never stored, so a retry can't be sent the same one. It gets a new one.
@@ -34,6 +35,13 @@ fn add_account(admin: Staff<Text>, edit tx: Tx, new: NewAccount) -> Created<Acco
 
 fn list_accounts(admin: Staff<Text>, paging: owned.Wanted<100>) -> Page<Account> {
   db.page<Account>(access.accounts(admin), "id", paging.page())
+}
+
+data Person is Json, Row { id: Int, name: Text }
+
+// Gives names to the authors and reviewers of plans.
+fn list_people(member: Member, edit tx: Tx, paging: owned.Wanted<100>) -> Page<Person> {
+  tx.page<Person>(access.people(member), "id", paging.page())
 }
 
 data NewRoles is Json { roles: Set<Role> }

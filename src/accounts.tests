@@ -39,3 +39,10 @@ test "only the admin changes roles" {
       == `[{"id":1,"name":"ann","roles":["technician"]}]`
   })
 }
+
+test "anyone with a role can look up names" {
+  with_server(() => {
+    expect add_person("tom", [:technician]).get("/people").json_at("items")
+      == `[{"id":1,"name":"tom"}]`
+  })
+}

@@ -15,6 +15,7 @@ import ./corridors
 import ./database
 import ./drafts
 import ./layouts
+import ./reading
 import ./refusals
 import ./reviews
 
@@ -25,6 +26,7 @@ fn add_routes(edit router: http.Router<Text>) {
   checks.add_routes(edit router)
   drafts.add_routes(edit router)
   reviews.add_routes(edit router)
+  reading.add_routes(edit router)
   router.health("/healthz", () => true)
 }
 

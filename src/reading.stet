@@ -1,0 +1,36 @@
+// Reading plans. access.stet decides which versions a caller sees.
+import error
+import server/db { Page, Tx }
+import server/http
+import server/owned
+import server/verbs { Verbs }
+import ./access { Member }
+import ./lifecycle { Status }
+import ./versions { InFull, Version }
+
+pub fn add_routes(edit router: http.Router<Text>) {
+  router.query("GET /versions", list_versions)
+  router.query("GET /versions/:id", versions.in_full)
+  router.query("GET /intersections/:id/approved", show_approved)
+}
+
+data Filter is http.Query { intersection_id: Int? = none, status: Status? = none }
+
+fn list_versions(
+  member: Member,
+  edit tx: Tx,
+  filter: Filter,
+  paging: owned.Wanted<100>,
+) -> Page<Version> {
+  var rows = access.versions(member)
+  if filter.intersection_id is some(id) { rows = rows.where("intersection_id = {id}") }
+  if filter.status is some(status) { rows = rows.where("status = {status}") }
+  tx.page<Version>(rows, "id", paging.page())
+}
+
+fn show_approved(member: Member, edit tx: Tx, id: Int) -> InFull {
+  version_id = tx.one<Int>(
+    "select id from {access.versions(member)} where intersection_id = {id} and status = 'approved'"
+  )
+  versions.in_full(member, edit tx, error.found(version_id))
+}
