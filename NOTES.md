@@ -34,3 +34,6 @@
 - A version is the work of everyone who has drafted one at that intersection since the last approved
   version, and none of them may approve or reject it. A lapsed approval doesn't count as the last.
 - An approved version stands while a newer one is in progress, and until that's approved.
+- A change to the cycle, a crossing or a conflict makes drafts and submitted versions lapse too.
+  Changing it back revives nothing. Setting what's already there, or adding a movement, lapses
+  nothing.

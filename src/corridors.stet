@@ -9,6 +9,7 @@ import server/owned
 import server/row_ids { Id }
 import server/verbs { Verbs }
 import ./access { Corridors, Engineer, Intersections, Member }
+import ./lapses { Lapsed }
 import ./names { Name }
 import ./timing { PositiveInterval }
 
@@ -16,6 +17,7 @@ pub fn add_routes(edit router: http.Router<Text>) {
   router.change("POST /corridors", add_corridor)
   router.query("GET /corridors", list_corridors)
   router.query("GET /corridors/:id", show_corridor)
+  router.change("PUT /corridors/:id/cycle", set_cycle)
   router.change("POST /corridors/:id/intersections", add_intersection)
 }
 
@@ -28,6 +30,12 @@ pub fn find(member: Member, edit tx: Tx, id: Int) -> Corridor {
 
 pub fn find_intersection(member: Member, edit tx: Tx, id: Int) -> Intersection {
   error.found(tx.find<Intersection>(access.intersections(member), id))
+}
+
+pub fn intersections_of(member: Member, edit tx: Tx, id: Int) -> List<Intersection> {
+  tx.all<Intersection>(
+    "select * from {access.intersections(member)} where corridor_id = {id} order by id"
+  )
 }
 
 data NewCorridor is Json { name: Name, cycle: PositiveInterval }
@@ -49,10 +57,23 @@ data CorridorInFull is Json { corridor: format.Flat<Corridor>, intersections: Li
 fn show_corridor(member: Member, edit tx: Tx, id: Int) -> CorridorInFull {
   CorridorInFull {
     corridor: format.Flat(find(member, edit tx, id)),
-    intersections: tx.all<Intersection>(
-      "select * from {access.intersections(member)} where corridor_id = {id} order by id"
-    ),
+    intersections: intersections_of(member, edit tx, id),
   }
+}
+
+data NewCycle is Json { cycle: PositiveInterval }
+
+fn set_cycle(engineer: Engineer, edit tx: Tx, id: Int, new: NewCycle) -> Lapsed {
+  corridor = find(engineer.member, edit tx, id)
+  if corridor.cycle == new.cycle { return Lapsed {} }
+
+  tx.save(access.corridors_to_edit(engineer), corridor, Corridor {
+    ..copy corridor,
+    cycle: new.cycle,
+  })
+
+  intersections = intersections_of(engineer.member, edit tx, id)
+  lapses.at(engineer, edit tx, intersections.map(each => each.id.value))
 }
 
 data NewIntersection is Json { name: Name }

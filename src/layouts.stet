@@ -9,12 +9,15 @@ import server/row_ids { Id }
 import server/verbs { Verbs }
 import ./access { Engineer, Member, Movements }
 import ./corridors { Intersection }
+import ./lapses { Lapsed }
 import ./names { Name }
 import ./timing { Conflict, Crossing, Meters, MetersPerSecond, Site }
 
 pub fn add_routes(edit router: http.Router<Text>) {
   router.query("GET /intersections/:id", show_layout)
   router.change("POST /intersections/:id/movements", add_movement)
+  router.change("PUT /movements/:id/crossing", put_crossing)
+  router.change("DELETE /movements/:id/crossing", remove_crossing)
   router.change("PUT /intersections/:id/conflicts/:one/:other", mark_conflict)
   router.change("DELETE /intersections/:id/conflicts/:one/:other", unmark_conflict)
 }
@@ -23,6 +26,7 @@ data Movement is Json { id: Id<Movements>, name: Text, crossing: Crossing? }
 
 data MovementRow is Row {
   id: Id<Movements>,
+  intersection_id: Int,
   name: Text,
   crossing_length: Meters?,
   walking_speed: MetersPerSecond?,
@@ -87,6 +91,28 @@ fn add_movement(engineer: Engineer, edit tx: Tx, id: Int, new: NewMovement) -> C
   Created(added.movement())
 }
 
+fn put_crossing(engineer: Engineer, edit tx: Tx, id: Int, crossing: Crossing) -> Lapsed {
+  set_crossing(engineer, edit tx, id, crossing)
+}
+
+fn remove_crossing(engineer: Engineer, edit tx: Tx, id: Int) -> Lapsed {
+  set_crossing(engineer, edit tx, id, none)
+}
+
+fn set_crossing(engineer: Engineer, edit tx: Tx, id: Int, crossing: Crossing?) -> Lapsed {
+  rows = access.movements_to_edit(engineer)
+  movement = error.found(tx.find<MovementRow>(rows, id))
+  if movement.crossing() == crossing { return Lapsed {} }
+
+  tx.save(rows, movement, MovementRow {
+    ..copy movement,
+    crossing_length: crossing?.length,
+    walking_speed: crossing?.walking_speed,
+  })
+
+  lapses.at(engineer, edit tx, [movement.intersection_id])
+}
+
 // Returns the pair as it's stored, with the lower id first.
 fn pair_at(member: Member, edit tx: Tx, id: Int, one: Int, other: Int) -> Conflict {
   if one == other {
@@ -101,18 +127,20 @@ fn pair_at(member: Member, edit tx: Tx, id: Int, one: Int, other: Int) -> Confli
   Conflict { first_id, second_id }
 }
 
-fn mark_conflict(engineer: Engineer, edit tx: Tx, id: Int, one: Int, other: Int) {
+fn mark_conflict(engineer: Engineer, edit tx: Tx, id: Int, one: Int, other: Int) -> Lapsed {
   pair = pair_at(engineer.member, edit tx, id, one, other)
-  tx.execute("""
+  added = tx.execute_and_count("""
     insert into {access.conflicts_to_edit(engineer)} (intersection_id, first_id, second_id)
     values ({id}, {pair.first_id}, {pair.second_id}) on conflict do nothing
     """)
+  if added == 0 { Lapsed {} } else { lapses.at(engineer, edit tx, [id]) }
 }
 
-fn unmark_conflict(engineer: Engineer, edit tx: Tx, id: Int, one: Int, other: Int) {
+fn unmark_conflict(engineer: Engineer, edit tx: Tx, id: Int, one: Int, other: Int) -> Lapsed {
   pair = pair_at(engineer.member, edit tx, id, one, other)
   tx.must_change("""
     delete from {access.conflicts_to_edit(engineer)}
     where intersection_id = {id} and first_id = {pair.first_id} and second_id = {pair.second_id}
     """)
+  lapses.at(engineer, edit tx, [id])
 }

@@ -19,9 +19,9 @@ test "an intersection shows its movements and their conflicts" {
 
 test "a conflict is the same whichever movement is named first" {
   with_junction(ann => {
-    expect ann.put("/intersections/1/conflicts/3/1", "").status() == 204
+    expect ann.put("/intersections/1/conflicts/3/1", "").status() == 200
     expect ann.get("/intersections/1").int_at("conflicts.size") == 2
-    expect ann.delete("/intersections/1/conflicts/3/1").status() == 204
+    expect ann.delete("/intersections/1/conflicts/3/1").status() == 200
     expect ann.delete("/intersections/1/conflicts/1/3").status() == 404
     expect ann.get("/intersections/1").json_at("conflicts") == `[{"first_id":2,"second_id":3}]`
   })

@@ -56,7 +56,7 @@ pub fn add_junction(engineer: TestClient, corridor_id: Int, name: Str) -> Int {
   ].map(movement => created(engineer.post("/intersections/{id}/movements", movement)))
 
   for main_id in ids[..2] {
-    expect engineer.put("/intersections/{id}/conflicts/{main_id}/{ids[2]}", "").status() == 204
+    expect engineer.put("/intersections/{id}/conflicts/{main_id}/{ids[2]}", "").status() == 200
   }
 
   id

@@ -1,0 +1,99 @@
+import json
+import keys
+import tasks
+import server/scenarios { Reply, TestClient }
+import ./scenes {
+  add_junction, add_person, approve, created, draft, junction_plan, statuses, submit, with_junction,
+}
+
+with scenarios
+with keys.Keys, KeyChecks = scenes.test_keys()
+
+type Edit = cycle | lengthen_crossing | remove_crossing | mark_conflict | unmark_conflict
+
+fn Edit.send(self, ann: TestClient) -> Reply {
+  match self {
+    :cycle => ann.put("/corridors/1/cycle", `{"cycle":90}`)
+    :lengthen_crossing => ann.put("/movements/1/crossing", `{"length":40,"walking_speed":1.2}`)
+    :remove_crossing => ann.delete("/movements/1/crossing")
+    :mark_conflict => ann.put("/intersections/1/conflicts/1/2", "")
+    :unmark_conflict => ann.delete("/intersections/1/conflicts/1/3")
+  }
+}
+
+test "a change to what a plan was checked against ends its approval and its review" {
+  change = each(Edit.all)
+  with_junction(ann => {
+    (rae, tom) = (add_person("rae", [:reviewer]), add_person("tom", [:technician]))
+    _ = approve(rae, submit(ann))
+    waiting = submit(ann)
+
+    expect change.send(ann).json_at("lapsed_version_ids") == "[1,2]"
+    expect statuses() == ["lapsed", "lapsed"]
+    expect tom.get("/intersections/1/approved").status() == 404
+    expect approve(rae, waiting).status() == 409
+
+    // The same timings are now judged by the new facts.
+    again = ann.post("/intersections/1/versions", json.encode(junction_plan()))
+    expect again.status() == if change == :unmark_conflict { 201 } else { 422 }
+  })
+}
+
+test "a request that changes none of that leaves an approval alone" {
+  with_junction(ann => {
+    _ = approve(add_person("rae", [:reviewer]), submit(ann))
+    for reply in [
+      ann.put("/corridors/1/cycle", `{"cycle":60.0}`),
+      ann.put("/movements/1/crossing", `{"length":21.6,"walking_speed":1.2}`),
+      ann.delete("/movements/2/crossing"),
+      ann.put("/intersections/1/conflicts/3/1", ""),
+    ] {
+      expect reply.json_at("lapsed_version_ids") == "[]"
+    }
+
+    expect ann.delete("/intersections/1/conflicts/1/2").status() == 404
+    _ = created(ann.post("/intersections/1/movements", `{"name":"bus"}`))
+    expect statuses() == ["approved"]
+  })
+}
+
+test "a layout's change reaches its own intersection, and a cycle's its own corridor" {
+  with_junction(ann => {
+    other_corridor = created(ann.post("/corridors", `{"name":"High Street","cycle":60}`))
+    (elm, ash) = (add_junction(ann, 1, "Elm"), add_junction(ann, other_corridor, "Ash"))
+    _ = draft(ann)
+    _ = ann.post("/intersections/{elm}/versions", json.encode(junction_plan(north: 4)))
+    _ = ann.post("/intersections/{ash}/versions", json.encode(junction_plan(north: 7)))
+
+    _ = Edit.mark_conflict.send(ann)
+    expect statuses() == ["lapsed", "draft", "draft"]
+    _ = Edit.cycle.send(ann)
+    expect statuses() == ["lapsed", "lapsed", "draft"]
+  })
+}
+
+test "a lapsed plan is still its author's work when a colleague drafts it again" {
+  with_junction(ann => {
+    (sam, rae) = (add_person("sam", [:engineer, :reviewer]), add_person("rae", [:reviewer]))
+    _ = approve(rae, submit(sam))
+    _ = Edit.unmark_conflict.send(ann)
+    id = submit(ann)
+    expect approve(sam, id).text_at("code") == "own_work"
+    expect approve(rae, id).text_at("status") == "approved"
+  })
+}
+
+test "an approval or a draft that races with a change never outlives it" {
+  change = each(Edit.cycle, Edit.lengthen_crossing, Edit.mark_conflict)
+  with_junction(ann => {
+    (rae, id) = (add_person("rae", [:reviewer]), submit(ann))
+    replies = simulate(only: [], () => tasks.map_index(3, i => match i {
+      0 => approve(rae, id).status()
+      1 => ann.post("/intersections/1/versions", json.encode(junction_plan())).status()
+      else => change.send(ann).status()
+    }))
+
+    expect replies[0] is 201 | 409 and replies[1] is 201 | 422 and replies[2] == 200
+    expect statuses().all(status => status == "lapsed" or status == "replaced")
+  })
+}
