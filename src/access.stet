@@ -82,6 +82,21 @@ pub Reviewer is verbs.Caller<Text> {
   }
 }
 
+// An engineer or a reviewer.
+pub check Planner { pub member: Member }
+
+pub Planner is verbs.Caller<Text> {
+  checks = ["member", "engineer or reviewer"]
+  fn admit(take by: SignedIn<Text>, _given: (), edit tx: Tx) -> Planner {
+    member = Member.admit(by, (), edit tx)
+    if not member.sees_all_versions {
+      fail error.forbidden("Only an engineer or a reviewer may do that.")
+    }
+
+    Planner { member }
+  }
+}
+
 // ## Tables
 
 pub type Accounts {}

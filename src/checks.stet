@@ -3,14 +3,17 @@ import json { Json }
 import server/db { Tx }
 import server/http
 import server/verbs { Verbs }
-import ./access { Engineer }
+import ./access { Engineer, Planner }
+import ./corridors
 import ./faults { Explained }
 import ./layouts
 import ./safety
-import ./timing { Timing }
+import ./timing { PositiveInterval, Site, Timing }
+import ./versions
 
 pub fn add_routes(edit router: http.Router<Text>) {
   router.query("POST /intersections/:id/check", check_plan)
+  router.query("GET /corridors/:id/cycle-check", check_cycle)
 }
 
 data Report is Json { is_safe: Bool, faults: List<Explained> }
@@ -18,4 +21,43 @@ data Report is Json { is_safe: Bool, faults: List<Explained> }
 fn check_plan(engineer: Engineer, edit tx: Tx, id: Int, timing: Timing) -> Report {
   found = safety.faults_of(timing, layouts.site_of(engineer.member, edit tx, id))
   Report { is_safe: found.is_empty(), faults: faults.explain(found) }
+}
+
+data Proposal is http.Query { cycle: PositiveInterval }
+
+data Plan {
+  intersection_id: Int,
+  intersection_name: Text,
+  version_id: Int,
+  faults: List<Explained>,
+}
+
+data CycleReport is Json {
+  current_cycle: PositiveInterval,
+  proposed_cycle: PositiveInterval,
+  failing: List<Plan>,
+  passing: List<Plan>,
+}
+
+// Judges each of a corridor's approved plans, just as it stands, under another cycle.
+fn check_cycle(planner: Planner, edit tx: Tx, id: Int, proposal: Proposal) -> CycleReport {
+  member = planner.member
+  current_cycle = corridors.find(member, edit tx, id).cycle
+  var failing = List<Plan>(), passing = List<Plan>()
+  for intersection in corridors.intersections_of(member, edit tx, id) {
+    intersection_id = intersection.id.value
+    version = versions.approved_at(member, edit tx, intersection_id) else continue
+    site = Site { ..layouts.site_of(member, edit tx, intersection_id), cycle: proposal.cycle }
+    found = safety.faults_of(versions.timing_of(member, edit tx, version), site)
+
+    edit list = if found.is_empty() { passing } else { failing }
+    list.push(Plan {
+      intersection_id,
+      intersection_name: intersection.name,
+      version_id: version.id.value,
+      faults: faults.explain(found),
+    })
+  }
+
+  CycleReport { current_cycle, proposed_cycle: proposal.cycle, failing, passing }
 }

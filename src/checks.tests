@@ -1,6 +1,8 @@
 import keys
 import server/scenarios
-import ./scenes { add_junction, junction_plan, with_junction }
+import ./scenes {
+  add_junction, add_person, approve, created, junction_plan, statuses, submit, with_junction,
+}
 
 with scenarios
 with keys.Keys, KeyChecks = scenes.test_keys()
@@ -43,5 +45,47 @@ test "a time that's negative, too fine or misspelled is refused" {
     ] {
       expect ann.post("/intersections/1/check", plan.replace(good, bad)).status() == 400
     }
+  })
+}
+
+test "a reviewer learns which of a corridor's approved plans fail under another cycle" {
+  with_junction(ann => {
+    rae = add_person("rae", [:reviewer])
+    (_, approved) = (approve(rae, submit(ann)), approve(rae, submit(ann)).int_at("id"))
+
+    // Elm's plan is only submitted, and Ash is on another corridor.
+    other_corridor = created(ann.post("/corridors", `{"name":"High Street","cycle":60}`))
+    for (corridor, name, north) in [(1, "Elm", 4), (other_corridor, "Ash", 7), (1, "Fir", 10)] {
+      path = "/intersections/{add_junction(ann, corridor, name)}/versions"
+      id = created(ann.post(path, json.encode(junction_plan(north: north))))
+      _ = ann.post("/versions/{id}/submit", "")
+      if name != "Elm" { _ = approve(rae, id) }
+    }
+
+    before = statuses()
+    for cycle in ["59.9", "90.0"] {
+      report = rae.get("/corridors/1/cycle-check?cycle={cycle}")
+      expect report.int_at("failing.size") == 2 and report.int_at("passing.size") == 0
+      expect report.int_at("failing.0.version_id") == approved
+      expect report.text_at("failing.1.intersection_name") == "Fir"
+      expect report.text_at("failing.0.faults.1.message")
+        == "Ring 2 takes 60.0 s, but the cycle is {cycle} s."
+    }
+
+    same = rae.get("/corridors/1/cycle-check?cycle=60")
+    expect same.int_at("failing.size") == 0 and same.int_at("passing.size") == 2
+    expect statuses() == before and rae.get("/corridors/1").json_at("cycle") == "60.0"
+  })
+}
+
+test "asking about a cycle takes a real corridor, a real cycle, and more than a technician" {
+  with_junction(ann => {
+    expect ann.get("/corridors/1/cycle-check?cycle=90").json_at("failing") == "[]"
+    expect ann.get("/corridors/2/cycle-check?cycle=90").status() == 404
+    for query in ["", "?cycle=0", "?cycle=90.05", "?cycle=long"] {
+      expect ann.get("/corridors/1/cycle-check{query}").status() == 400
+    }
+
+    expect add_person("tom", [:technician]).get("/corridors/1/cycle-check?cycle=90").status() == 403
   })
 }

@@ -29,8 +29,6 @@ fn list_versions(
 }
 
 fn show_approved(member: Member, edit tx: Tx, id: Int) -> InFull {
-  version_id = tx.one<Int>(
-    "select id from {access.versions(member)} where intersection_id = {id} and status = 'approved'"
-  )
-  versions.in_full(member, edit tx, error.found(version_id))
+  version = error.found(versions.approved_at(member, edit tx, id))
+  versions.in_full(member, edit tx, version.id.value)
 }

@@ -86,6 +86,13 @@ pub fn find(member: Member, edit tx: Tx, id: Int) -> Version {
   error.found(tx.find<Version>(access.versions(member), id))
 }
 
+pub fn approved_at(member: Member, edit tx: Tx, intersection_id: Int) -> Version? {
+  tx.one<Version>("""
+    select * from {access.versions(member)}
+    where intersection_id = {intersection_id} and status = 'approved'
+    """)
+}
+
 pub fn timing_of(member: Member, edit tx: Tx, version: Version) -> Timing {
   rows = tx.all<PhaseRow>(
     "select * from {access.phases(member)} where version_id = {version.id} order by ring, position"
