@@ -119,5 +119,88 @@ pub Migrations is db.Schema {
           created_at timestamptz not null default now())
         """,
     ),
+
+    // No route should be able to break the rules below. They're here for the one that's added
+    // later.
+    db_rules.on_insert(
+      "review_is_independent",
+      "review",
+      """
+        exists (select 1 from plan_version
+          where id = new.version_id and new.reviewer_id <> all(contributor_ids))
+        """,
+    ),
+    db_rules.always(
+      "approval_has_review",
+      "plan_version",
+      """
+        status <> 'approved' or exists (
+          select 1 from review where version_id = plan_version.id and decision = 'approve')
+        """,
+    ),
+    db_rules.on_update("review_is_final", "review", "false"),
+    db_rules.on_delete("review_is_kept", "review", "false"),
+    db_rules.on_update(
+      "version_only_moves_on",
+      "plan_version",
+      """
+        (new.intersection_id, new.number, new.cycle, new.author_id, new.contributor_ids)
+          = (old.intersection_id, old.number, old.cycle, old.author_id, old.contributor_ids)
+        and case old.status
+          when 'draft' then new.status in ('submitted', 'replaced', 'lapsed')
+          when 'submitted' then new.status in ('approved', 'rejected', 'replaced', 'lapsed')
+          when 'approved' then new.status in ('superseded', 'lapsed')
+          else false end
+        """,
+    ),
+    db_rules.on_update("phase_is_final", "phase", "false"),
+    db_rules.on_delete("phase_is_kept", "phase", "false"),
+
+    // Every phase takes some time, so this also keeps one from being added later.
+    db_rules.always(
+      "rings_fill_cycle",
+      "plan_version",
+      """
+        cycle = (select sum(green + yellow + all_red) from phase
+          where version_id = plan_version.id and ring = 1)
+        and cycle = (select sum(green + yellow + all_red) from phase
+          where version_id = plan_version.id and ring = 2)
+        """,
+    ),
+    db_rules.always(
+      "live_version_has_cycle",
+      "plan_version",
+      """
+        status not in ('draft', 'submitted', 'approved') or exists (
+          select 1 from intersection join corridor on corridor.id = intersection.corridor_id
+          where intersection.id = plan_version.intersection_id
+            and corridor.cycle = plan_version.cycle)
+        """,
+    ),
+    db_rules.on_update(
+      "new_crossing_lapses",
+      "movement",
+      """
+        not exists (select 1 from plan_version where intersection_id = new.intersection_id
+          and status in ('draft', 'submitted', 'approved'))
+        """,
+    ),
+    db_rules.on_insert(
+      "new_conflict_lapses",
+      "movement_conflict",
+      """
+        not exists (select 1 from plan_version where intersection_id = new.intersection_id
+          and status in ('draft', 'submitted', 'approved'))
+        """,
+    ),
+    db_rules.on_delete(
+      "lost_conflict_lapses",
+      "movement_conflict",
+      """
+        not exists (select 1 from plan_version where intersection_id = old.intersection_id
+          and status in ('draft', 'submitted', 'approved'))
+        """,
+    ),
+    db_rules.on_update("conflict_is_final", "movement_conflict", "false"),
   ]
 }

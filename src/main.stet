@@ -1,5 +1,12 @@
 // A registry of traffic signal timing plans, on Postgres. Any number of copies can share the
-// database. NOTES.md lists the rules that must always hold.
+// database. NOTES.md lists the rules that must always hold, and this is what keeps them:
+// - An unsafe plan is never saved. `versions.add` takes a `safety.SafePlan`, which is proved to
+//   meet safety_spec.stet.
+// - Nobody approves their own work. reviews.stet refuses that, and so does a rule in database.stet.
+// - A saved plan never changes, and an approval never outlives the cycle, the crossings or the
+//   conflicts that it was checked against. lapses.stet ends it, and database.stet insists.
+// - A technician sees only approved versions. A statement can only reach them through
+//   `access.versions`.
 
 import cores
 import keys
