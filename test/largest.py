@@ -1,0 +1,109 @@
+#!/usr/bin/env python3
+"""Runs the built server with the largest corridor that it allows, drafted by several clients."""
+import json
+import os
+import subprocess
+import time
+import urllib.error
+import urllib.request
+from concurrent.futures import ThreadPoolExecutor
+
+ADMIN = "the admin's token for this script"
+INTERSECTIONS, MOVEMENTS, PHASES, CYCLE = 200, 64, 64, 3600
+
+
+def call(token, method, path, body=None, status=200):
+    request = urllib.request.Request(
+        os.environ["URL"] + path,
+        method=method,
+        data=None if body is None else json.dumps(body).encode(),
+        headers={"Authorization": f"Bearer {token}", "Content-Type": "application/json"},
+    )
+    try:
+        reply = urllib.request.urlopen(request, timeout=60)
+    except urllib.error.HTTPError as refusal:
+        reply = refusal
+    text = reply.read()
+    assert reply.status == status, (method, path, reply.status, text[:500])
+    return json.loads(text)
+
+
+def wait_until_up(server):
+    for _ in range(600):
+        assert server.poll() is None, "the server ended"
+        try:
+            return urllib.request.urlopen(os.environ["URL"] + "/healthz", timeout=5)
+        except OSError:
+            time.sleep(0.1)
+    raise AssertionError("the server never answered")
+
+
+def add_person(role):
+    account = call(ADMIN, "POST", "/accounts", {"name": role, "roles": [role]}, 201)
+    return call(ADMIN, "POST", f"/accounts/{account['id']}/token", status=201)["token"]
+
+
+def ring(movement_ids):
+    """Fills the cycle with phases of 56 s, and a last one of 72 s."""
+    phases = [
+        {"movement_id": movement_ids[i % len(movement_ids)], "green": 51, "yellow": 3,
+         "all_red": 2, "walk": 7, "barrier_after": True}
+        for i in range(PHASES)
+    ]
+    phases[-1]["green"] += CYCLE - 56 * PHASES
+    return phases
+
+
+def main():
+    engineer, reviewer, technician = map(add_person, ["engineer", "reviewer", "technician"])
+    corridor = call(engineer, "POST", "/corridors", {"name": "Long Road", "cycle": CYCLE}, 201)
+    corridor_path = f"/corridors/{corridor['id']}"
+
+    def add_approved_plan(number):
+        added = call(engineer, "POST", f"{corridor_path}/intersections", {"name": str(number)}, 201)
+        path = f"/intersections/{added['id']}"
+
+        # Only the first has every movement and conflict, since each of those takes a request.
+        crossing = {"length": 58.8, "walking_speed": 1.2}
+        ids = [
+            call(engineer, "POST", f"{path}/movements", {"name": str(i), "crossing": crossing}, 201)["id"]
+            for i in range(MOVEMENTS if number == 0 else 2)
+        ]
+        for i, one in enumerate(ids):
+            for other in ids[:i]:
+                call(engineer, "PUT", f"{path}/conflicts/{one}/{other}")
+
+        clashing = {"ring1": ring(ids), "ring2": ring(ids[::-1])}
+        faults = call(engineer, "POST", f"{path}/versions", clashing, 422)["faults"]
+        assert [fault["rule"] for fault in faults] == ["overlap"] * PHASES
+
+        timing = {"ring1": ring(ids), "ring2": ring(ids)}
+        version = call(engineer, "POST", f"{path}/versions", timing, 201)["id"]
+        call(engineer, "POST", f"/versions/{version}/submit")
+        review = {"decision": "approve", "comment": "\N{VERTICAL TRAFFIC LIGHT}" * 5000}
+        call(reviewer, "POST", f"/versions/{version}/review", review, 201)
+        assert call(technician, "GET", f"{path}/approved")["timing"] == timing
+
+    with ThreadPoolExecutor(4) as clients:
+        list(clients.map(add_approved_plan, range(INTERSECTIONS)))
+
+    started = time.monotonic()
+    report = call(reviewer, "GET", f"{corridor_path}/cycle-check?cycle=90")
+    print(f"the cycle check took {time.monotonic() - started:.2f} s")
+    assert len(report["failing"]) == INTERSECTIONS and report["passing"] == []
+
+    lapsed = call(engineer, "PUT", f"{corridor_path}/cycle", {"cycle": 90})["lapsed_version_ids"]
+    assert lapsed == sorted(plan["version_id"] for plan in report["failing"])
+    assert call(technician, "GET", "/versions")["items"] == []
+
+
+with open("server.log", "w") as log:
+    server = subprocess.Popen(
+        [os.environ["PROGRAM"]], env={**os.environ, "ADMIN_TOKEN": ADMIN}, stderr=log
+    )
+    try:
+        wait_until_up(server)
+        main()
+    finally:
+        server.terminate()
+        server.wait()
