@@ -39,12 +39,7 @@ fn boundaries(ring: [Phase]) -> List<Seconds> {
   claim every i in 0..=ring.size { result[i].units == time_after(ring, i) }
 
   var times: List<Seconds> = [0]
-  for at, phase in ring {
-    invariant times.size == at + 1
-    invariant every i in 0..=at { times[i].units == time_after(ring, i) }
-
-    times.push(times[at] + phase.duration())
-  }
+  for at, phase in ring { times.push(times[at] + phase.duration()) }
 
   times
 }
@@ -74,10 +69,6 @@ fn barrier_faults(number: RingNumber, ring: [Phase], other: [Phase]) -> List<Fau
   times = boundaries(ring)
   var found = List<Fault>()
   for i, phase in ring {
-    invariant found.is_empty() == every done in 0..i {
-      if ring[done].barrier_after { has_barrier_at(other, time_after(ring, done + 1)) }
-    }
-
     if phase.barrier_after and not reaches_barrier(other, times[i + 1]) {
       after = Place.of(number, i, phase)
       found.push(:barrier_missed(BarrierMissed { after, at: times[i + 1] }))
@@ -101,12 +92,9 @@ fn overlap_faults(timing: Timing, site: Site) -> List<Fault> {
   (times1, times2) = (boundaries(timing.ring1), boundaries(timing.ring2))
   var found = List<Fault>()
   for i, one in timing.ring1 {
-    invariant found.is_empty() == every done in 0..i {
-      every j in 0..timing.ring2.size { are_kept_apart(timing, site, done, j) }
-    }
-
     spec was_empty = found.is_empty()
     for j, other in timing.ring2 {
+      // A fault is added for just those phases so far that clash with this one.
       invariant found.is_empty()
         == (was_empty and every done in 0..j { are_kept_apart(timing, site, i, done) })
 
