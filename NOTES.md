@@ -31,8 +31,10 @@
 - An intersection has one plan, with at most one version that's a draft or submitted. Any engineer
   may draft the next, which replaces that one. Even a draft has to be safe.
 - Only its author submits a version. It gets one review, which is final.
-- A version is the work of everyone who has drafted one at that intersection since the last approved
-  version, and none of them may approve or reject it. A lapsed approval doesn't count as the last.
+- A version is the work of everyone who, since the last approved version at that intersection was
+  drafted, has drafted one there, added a movement, or changed the cycle, a crossing or a conflict.
+  None of them may approve or reject it, even if the change was undone. A lapsed approval doesn't
+  count as the last.
 - An approved version stands while a newer one is in progress, and until that's approved.
 - A change to the cycle, a crossing or a conflict makes drafts and submitted versions lapse too.
   Changing it back revives nothing. Setting what's already there, or adding a movement, lapses

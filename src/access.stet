@@ -201,3 +201,8 @@ pub fn reviews(member: Member) -> sql.Rows<Reviews> {
 }
 
 pub fn reviews_to_add(_: Reviewer) -> sql.Writable<Reviews, sql.Everyone> { Reviews.rows() }
+
+pub type SiteEdits {}
+SiteEdits is tables.Shared { name = "site_edit" }
+
+pub fn site_edits(_: Engineer) -> sql.Writable<SiteEdits, sql.Everyone> { SiteEdits.rows() }

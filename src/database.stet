@@ -202,5 +202,19 @@ pub Migrations is db.Schema {
         """,
     ),
     db_rules.on_update("conflict_is_final", "movement_conflict", "false"),
+
+    // Who has edited what an intersection's plans are checked against. `next_number` is that of the
+    // first version to be drafted afterward. An older build would let them approve it.
+    db.step(
+      "create_site_edit",
+      """
+        create table site_edit (
+          id bigserial primary key,
+          intersection_id bigint not null references intersection,
+          editor_id bigint not null references account,
+          next_number bigint not null);
+        create index site_edit_by_number on site_edit (intersection_id, next_number)
+        """,
+    ).block_rollback(),
   ]
 }

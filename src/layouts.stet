@@ -8,6 +8,7 @@ import server/http { Created }
 import server/row_ids { Id }
 import server/verbs { Verbs }
 import ./access { Engineer, Member, Movements }
+import ./contributors
 import ./corridors { Intersection }
 import ./lapses { Lapsed }
 import ./names { Name }
@@ -88,6 +89,9 @@ fn add_movement(engineer: Engineer, edit tx: Tx, id: Int, new: NewMovement) -> C
     on conflict (intersection_id, name) do nothing returning *
     """)
     else fail names.taken()
+
+  // No saved plan has a phase for it, so none lapses. But the next may rest on its crossing.
+  contributors.record_edit(engineer, edit tx, [id])
   Created(added.movement())
 }
 

@@ -7,6 +7,7 @@ import server/db { Tx }
 import server/row
 import server/row_ids { Id }
 import ./access { Engineer, Member, Reviews, Versions }
+import ./contributors
 import ./faults { RingNumber }
 import ./lifecycle { Decision, Status }
 import ./safety { SafePlan }
@@ -44,7 +45,7 @@ pub fn add(engineer: Engineer, edit tx: Tx, plan: SafePlan) -> Version {
       "select coalesce(max(number), 0) + 1 from {rows} where intersection_id = {intersection_id}"
     )
   )
-  contributor_ids = contributors(engineer, edit tx, intersection_id)
+  contributor_ids = contributors.of_next_version(engineer, edit tx, intersection_id)
   version = row.required(tx.execute_one<Version>("""
     insert into {rows} (intersection_id, number, status, cycle, author_id, contributor_ids)
     values (
@@ -55,20 +56,6 @@ pub fn add(engineer: Engineer, edit tx: Tx, plan: SafePlan) -> Version {
   phases = phase_rows(version, 1, plan.timing.ring1) + phase_rows(version, 2, plan.timing.ring2)
   _ = tx.insert_all(access.phases_to_add(engineer), phases)
   version
-}
-
-// A new version may carry the work of anyone who has drafted one since the last approval, so having
-// a colleague save it again doesn't make it theirs alone. An approval that lapsed doesn't count.
-fn contributors(engineer: Engineer, edit tx: Tx, intersection_id: Int) -> List<Int> {
-  rows = access.versions(engineer.member).where("intersection_id = {intersection_id}")
-  last_approved = row.required(
-    tx.one<Int>(
-      "select coalesce(max(number), 0) from {rows} where status in ('approved', 'superseded')"
-    )
-  )
-  var ids = tx.all<Int>("select distinct author_id from {rows} where number > {last_approved}")
-  ids.push_unique(engineer.id)
-  ids.sorted()
 }
 
 fn phase_rows(version: Version, ring: RingNumber, phases: Ring) -> List<PhaseRow> {

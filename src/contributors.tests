@@ -1,0 +1,97 @@
+import json
+import keys
+import tasks
+import server/scenarios { Reply, TestClient }
+import ./scenes {
+  add_junction, add_person, approve, created, junction_plan, statuses, submit, with_junction,
+}
+
+with scenarios
+with keys.Keys, KeyChecks = scenes.test_keys()
+
+// The scene is given Ann, Sam and Rae, who are accounts 1 to 3. Ann laid out the junction, and Rae
+// has approved her plan for it. Sam is both an engineer and a reviewer.
+fn with_approved_plan(scene: fn(TestClient, TestClient, TestClient)) {
+  with_junction(ann => {
+    (sam, rae) = (add_person("sam", [:engineer, :reviewer]), add_person("rae", [:reviewer]))
+    _ = created(approve(rae, submit(ann)))
+    scene(ann, sam, rae)
+  })
+}
+
+type Edit = cycle | shorten_crossing | remove_crossing | mark_conflict | unmark_conflict | add_bus
+
+fn Edit.send(self, sam: TestClient) -> Reply {
+  match self {
+    :cycle => sam.put("/corridors/1/cycle", `{"cycle":90}`)
+    :shorten_crossing => sam.put("/movements/1/crossing", `{"length":2,"walking_speed":1.2}`)
+    :remove_crossing => sam.delete("/movements/1/crossing")
+    :mark_conflict => sam.put("/intersections/1/conflicts/1/2", "")
+    :unmark_conflict => sam.delete("/intersections/1/conflicts/1/3")
+    :add_bus => sam.post("/intersections/1/movements", `{"name":"bus"}`)
+  }
+}
+
+// Puts back the junction's cycle, crossing and conflicts, whichever of them has changed.
+fn restore(ann: TestClient) {
+  _ = ann.put("/corridors/1/cycle", `{"cycle":60}`)
+  _ = ann.put("/movements/1/crossing", `{"length":21.6,"walking_speed":1.2}`)
+  _ = ann.delete("/intersections/1/conflicts/1/2")
+  _ = ann.put("/intersections/1/conflicts/1/3", "")
+}
+
+test "whoever cut a crossing and unmarked a conflict can't approve the old timings again" {
+  with_approved_plan((ann, sam, rae) => {
+    expect Edit.shorten_crossing.send(sam).json_at("lapsed_version_ids") == "[1]"
+    expect Edit.unmark_conflict.send(sam).status() == 200
+    id = submit(ann)
+    expect approve(sam, id).text_at("code") == "own_work"
+    expect statuses() == ["lapsed", "submitted"]
+    expect approve(rae, id).json_at("contributor_ids") == "[1,2]"
+  })
+}
+
+test "each kind of edit is its maker's work, until someone else approves a plan after it" {
+  change = each(Edit.all)
+  with_approved_plan((ann, sam, rae) => {
+    expect change.send(sam).status() is 200 | 201
+    restore(ann)
+    expect approve(sam, submit(ann)).text_at("code") == "own_work"
+    expect approve(rae, submit(ann)).json_at("contributor_ids") == "[1,2]"
+    expect approve(sam, submit(ann)).json_at("contributor_ids") == "[1]"
+  })
+}
+
+test "a movement that's added during a review is work on the version after that one" {
+  with_approved_plan((ann, sam, _) => {
+    waiting = submit(ann)
+    _ = created(Edit.add_bus.send(sam))
+    expect approve(sam, waiting).text_at("status") == "approved"
+    expect approve(sam, submit(ann)).text_at("code") == "own_work"
+  })
+}
+
+test "a request that changes nothing here isn't work on this plan" {
+  with_approved_plan((ann, sam, _) => {
+    restore(sam)
+    expect sam.post("/intersections/1/movements", `{"name":"north"}`).status() == 409
+    _ = add_junction(sam, 1, "Elm")
+    expect approve(sam, submit(ann)).json_at("contributor_ids") == "[1]"
+  })
+}
+
+test "an edit that races with a draft and its review is never approved by its maker" {
+  with_approved_plan((ann, sam, _) => {
+    _ = simulate(only: [], () => tasks.map_index(2, i => if i == 0 {
+      Edit.shorten_crossing.send(sam).status()
+    } else {
+      id = created(ann.post("/intersections/1/versions", json.encode(junction_plan())))
+      _ = ann.post("/versions/{id}/submit", "")
+      approve(sam, id).status()
+    }))
+
+    expect ann.get("/intersections/1").json_at("movements.0.crossing.length") == "2.00"
+    expect not statuses().has("approved")
+    expect approve(sam, submit(ann)).text_at("code") == "own_work"
+  })
+}
