@@ -4,32 +4,55 @@ import keys
 import sql
 import server/access_test { Customer }
 import server/request_search
-import server/scenarios { kill, start }
+import server/scenarios { TestClient, kill, start }
 import server/test_db
+import ./access { Role }
 import ./scenes {
   add_junction, add_person, admin, approve, created, junction_plan, statuses, submit, with_junction,
   with_token,
 }
+import ./timing { Phase, Ring, Timing }
 
 with scenarios
 with keys.Keys, KeyChecks = scenes.test_keys()
 
-// Each team has a person in each role, whose token is their name. If the set-up asked the admin for
-// those tokens, the search would replay that, and sign everyone out.
+// Each team has a person in each role, and a lead who is both an engineer and a reviewer. Their
+// tokens are their names. If the set-up asked the admin for those, the search would replay that,
+// and sign everyone out.
 const teams: Sql = """
   insert into account (name, roles, token_hash)
-  select team || '-' || role, array[role], sha256(convert_to(team || '-' || role, 'utf8'))
-  from unnest(array['avocet', 'bittern']) team,
-    unnest(array['engineer', 'reviewer', 'technician']) role
+  select team || '-' || job, roles, sha256(convert_to(team || '-' || job, 'utf8'))
+  from unnest(array['avocet', 'bittern']) team, (values
+    ('engineer', array['engineer']),
+    ('reviewer', array['reviewer']),
+    ('technician', array['technician']),
+    ('lead', array['engineer', 'reviewer'])) jobs (job, roles)
   """
 
-fn with_teams(scene: fn()) { scenes.with_server_holding([teams], scene) }
+// A replayed request gets new ids by their values. If movement 1 could be taken for corridor 1, a
+// replayed plan would name the wrong movements, and never be saved.
+const distinct_ids: Sql = """
+  select setval('corridor_id_seq', 10000), setval('intersection_id_seq', 20000),
+    setval('movement_id_seq', 30000), setval('plan_version_id_seq', 40000),
+    setval('review_id_seq', 50000)
+  """
+
+fn with_teams(scene: fn()) { scenes.with_server_holding([teams, distinct_ids], scene) }
+
+fn teammate(team: Str, job: Str) -> TestClient { with_token("{team}-{job}", "{team}-{job}") }
 
 // Adds a corridor with a version that's approved, one that's submitted and one that's a draft.
 fn set_up_team(name: Str) -> Customer {
-  engineer = with_token("{name}-engineer", "{name}-engineer")
-  reviewer = with_token("{name}-reviewer", "{name}-reviewer")
-  technician = with_token("{name}-technician", "{name}-technician")
+  engineer = teammate(name, "engineer")
+  reviewer = teammate(name, "reviewer")
+  technician = teammate(name, "technician")
+
+  roles: List<Role> = [:engineer, :reviewer]
+  spare = created(
+    admin()
+      .post("/accounts", json.object().put("name", "{name}-spare").put("roles", roles).finish())
+  )
+  _ = admin().put("/accounts/{spare}/roles", `{"roles":["reviewer","technician"]}`)
 
   corridor =
     created(engineer.post("/corridors", json.object().put("name", name).put("cycle", 60).finish()))
@@ -45,6 +68,12 @@ fn set_up_team(name: Str) -> Customer {
 
   other = add_junction(engineer, corridor, "{name} too")
   _ = engineer.post("/intersections/{other}/versions", json.encode(junction_plan(north: north + 3)))
+  walking: Ring = [Phase { movement_id: north + 3, green: 55, yellow: 3, all_red: 2, walk: 7 }]
+  _ = created(engineer.post("/intersections/{other}/versions", json.encode(Timing {
+    ring1: walking,
+    ring2: walking,
+  })))
+
   _ = reviewer.get("/corridors/{corridor}/cycle-check?cycle=90")
   Customer {
     people: [engineer, reviewer, technician],
@@ -71,17 +100,41 @@ const admin_writes: [Str] = [
   "DELETE /accounts/:id/token",
 ]
 
-// A search takes about a minute on Postgres, so this tries four of its 128 seeds.
-test "no sequence of requests breaks a rule or gets a 500" {
+// Leaves an approved version and a submitted one, both by the lead. Every search sends this to
+// some 170 new servers, so keep it short.
+fn set_up_search(name: Str) -> Customer {
+  (lead, reviewer) = (teammate(name, "lead"), teammate(name, "reviewer"))
+  named = json.object().put("name", name).finish()
+  corridor =
+    created(lead.post("/corridors", json.object().put("name", name).put("cycle", 60).finish()))
+  junction = created(lead.post("/corridors/{corridor}/intersections", named))
+  path = "/intersections/{junction}"
+  crossed = `{"name":"north","crossing":{"length":21.6,"walking_speed":1.2}}`
+  north = created(lead.post("{path}/movements", crossed))
+  side = created(lead.post("{path}/movements", named))
+  _ = lead.put("{path}/conflicts/{north}/{side}", "")
+
+  ring: Ring = [
+    Phase { movement_id: north, green: 25, yellow: 3, all_red: 2, walk: 7, barrier_after: true },
+    Phase { movement_id: side, green: 25, yellow: 3, all_red: 2 },
+  ]
+
+  for round in 0..2 {
+    id = created(lead.post("{path}/versions", json.encode(Timing { ring1: ring, ring2: ring })))
+    _ = lead.post("/versions/{id}/submit", "")
+    if round == 0 { _ = created(approve(reviewer, id)) }
+  }
+
+  Customer { people: [lead, reviewer, teammate(name, "engineer"), teammate(name, "technician")] }
+}
+
+// Each seed spends most of a minute starting servers on Postgres, however few requests it sends. So
+// this runs 16 long searches, and not all 128.
+type Seed = request_search.Seed where it < 16
+
+test "no sequence of requests breaks a rule or gets a 500" (seed: Seed) {
   set_time_limit(10m)
-  seed: request_search.Seed = each(0, 1, 2, 3)
-  request_search.run(
-    with_teams,
-    seed,
-    name => Customer { people: set_up_team(name).people },
-    except: admin_writes,
-    requests: 200,
-  )
+  request_search.run(with_teams, seed, set_up_search, except: admin_writes, requests: 1000)
 }
 
 test "whatever fails during an approval, just one version is in force" {
