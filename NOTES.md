@@ -34,7 +34,7 @@
 - A version is the work of everyone who, since the last approved version at that intersection was
   drafted, has drafted one there, added a movement, or changed the cycle, a crossing or a conflict.
   None of them may approve or reject it, even if the change was undone. A lapsed approval doesn't
-  count as the last.
+  count as the last. At a new intersection, whoever set the corridor's cycle is one of them.
 - An approved version stands while a newer one is in progress, and until that's approved.
 - A change to the cycle, a crossing or a conflict makes drafts and submitted versions lapse too.
   Changing it back revives nothing. Setting what's already there, or adding a movement, lapses

@@ -15,6 +15,15 @@ pub fn record_edit(engineer: Engineer, edit tx: Tx, intersection_ids: [Int]) {
     """)
 }
 
+// A new intersection's first plan rests on a cycle that somebody set earlier.
+pub fn inherit_cycle(engineer: Engineer, edit tx: Tx, corridor_id: Int, intersection_id: Int) {
+  tx.execute("""
+    insert into {access.site_edits(engineer)} (intersection_id, editor_id, next_number)
+    select {intersection_id}, cycle_set_by, 1 from {access.corridors(engineer.member)}
+    where id = {corridor_id} and cycle_set_by is not null
+    """)
+}
+
 // A new version carries all the work that nobody has approved yet, so having a colleague save it
 // again doesn't make it theirs alone. An approval that lapsed doesn't count.
 pub fn of_next_version(author: Engineer, edit tx: Tx, intersection_id: Int) -> List<Int> {

@@ -71,6 +71,26 @@ test "a movement that's added during a review is work on the version after that 
   })
 }
 
+test "a cycle is its setter's work at an intersection that's added later" {
+  is_changed = each(false, true)
+  with_approved_plan((ann, sam, rae) => {
+    corridor = created(
+      if is_changed {
+        ann.post("/corridors", `{"name":"High Street","cycle":90}`)
+      } else {
+        sam.post("/corridors", `{"name":"High Street","cycle":60}`)
+      }
+    )
+
+    if is_changed { _ = sam.put("/corridors/{corridor}/cycle", `{"cycle":60}`) }
+    elm = add_junction(ann, corridor, "Elm")
+    id = created(ann.post("/intersections/{elm}/versions", json.encode(junction_plan(north: 4))))
+    _ = ann.post("/versions/{id}/submit", "")
+    expect approve(sam, id).text_at("code") == "own_work"
+    expect approve(rae, id).json_at("contributor_ids") == "[1,2]"
+  })
+}
+
 test "a request that changes nothing here isn't work on this plan" {
   with_approved_plan((ann, sam, _) => {
     restore(sam)

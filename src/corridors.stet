@@ -9,6 +9,7 @@ import server/owned
 import server/row_ids { Id }
 import server/verbs { Verbs }
 import ./access { Corridors, Engineer, Intersections, Member }
+import ./contributors
 import ./lapses { Lapsed }
 import ./names { Name }
 import ./timing { PositiveInterval }
@@ -42,8 +43,8 @@ data NewCorridor is Json { name: Name, cycle: PositiveInterval }
 
 fn add_corridor(engineer: Engineer, edit tx: Tx, new: NewCorridor) -> Created<Corridor> {
   added = tx.execute_one<Corridor>("""
-    insert into {access.corridors_to_edit(engineer)} (name, cycle) values ({new.name}, {new.cycle})
-    on conflict (name) do nothing returning *
+    insert into {access.corridors_to_edit(engineer)} (name, cycle, cycle_set_by)
+    values ({new.name}, {new.cycle}, {engineer.id}) on conflict (name) do nothing returning *
     """)
   Created(added else fail names.taken())
 }
@@ -67,11 +68,10 @@ fn set_cycle(engineer: Engineer, edit tx: Tx, id: Int, new: NewCycle) -> Lapsed 
   corridor = find(engineer.member, edit tx, id)
   if corridor.cycle == new.cycle { return Lapsed {} }
 
-  tx.save(access.corridors_to_edit(engineer), corridor, Corridor {
-    ..copy corridor,
-    cycle: new.cycle,
-  })
-
+  tx.must_change("""
+    update {access.corridors_to_edit(engineer)}
+    set cycle = {new.cycle}, cycle_set_by = {engineer.id} where id = {id}
+    """)
   intersections = intersections_of(engineer.member, edit tx, id)
   lapses.at(engineer, edit tx, intersections.map(each => each.id.value))
 }
@@ -89,5 +89,7 @@ fn add_intersection(
     insert into {access.intersections_to_edit(engineer)} (corridor_id, name)
     values ({corridor.id}, {new.name}) on conflict (corridor_id, name) do nothing returning *
     """)
-  Created(added else fail names.taken())
+    else fail names.taken()
+  contributors.inherit_cycle(engineer, edit tx, id, added.id.value)
+  Created(added)
 }

@@ -216,5 +216,8 @@ pub Migrations is db.Schema {
         create index site_edit_by_number on site_edit (intersection_id, next_number)
         """,
     ).block_rollback(),
+
+    // It's null for a cycle that was set before this step.
+    db.step("add_cycle_set_by", "alter table corridor add cycle_set_by bigint references account"),
   ]
 }
