@@ -45,12 +45,13 @@ test "reading takes a role, and losing it counts at once" {
 }
 
 test "a corridor has at most 200 intersections" {
-  inserts: [Sql] = [
-    "insert into corridor (name, cycle) values ('Main Street', 60)",
-    "insert into intersection (corridor_id, name) select 1, n::text from generate_series(1, 199) n",
-  ]
-  with_server_holding(inserts, () => {
+  with_server(() => {
     ann = add_person("ann", [:engineer])
+    _ = ann.post("/corridors", `{"name":"Main Street","cycle":60}`)
+    for n in 1..=199 {
+      _ = ann.post("/corridors/1/intersections", "\{\"name\":\"{n}\"}")
+    }
+
     expect ann.post("/corridors/1/intersections", `{"name":"Oak"}`).status() == 201
     expect ann.post("/corridors/1/intersections", `{"name":"Elm"}`).status() == 409
   })

@@ -219,5 +219,64 @@ pub Migrations is db.Schema {
 
     // It's null for a cycle that was set before this step.
     db.step("add_cycle_set_by", "alter table corridor add cycle_set_by bigint references account"),
+
+    // Every edit is recorded by the transaction that makes it, and that record stands. These are
+    // plain triggers, since a rule can't ask which transaction it's in.
+    db.step(
+      "require_editors",
+      """
+        alter table site_edit add transaction_id xid8 not null default pg_current_xact_id();
+        create index site_edit_by_transaction on site_edit (intersection_id, transaction_id);
+
+        create function require_layout_editor() returns trigger language plpgsql as $$ begin
+          if not exists (select 1 from site_edit
+            where intersection_id = coalesce(new.intersection_id, old.intersection_id)
+              and transaction_id = pg_current_xact_id())
+          then raise check_violation using constraint = tg_name; end if;
+          return null;
+        end $$;
+        create constraint trigger movement_has_editor
+          after insert or update or delete on movement initially deferred
+          for each row execute function require_layout_editor();
+        create constraint trigger conflict_has_editor
+          after insert or delete on movement_conflict initially deferred
+          for each row execute function require_layout_editor();
+
+        create function require_cycle_editor() returns trigger language plpgsql as $$ begin
+          if new.cycle_set_by is null or exists (
+            select 1 from intersection where corridor_id = new.id and not exists (
+              select 1 from site_edit where intersection_id = intersection.id
+                and transaction_id = pg_current_xact_id() and editor_id = new.cycle_set_by))
+          then raise check_violation using constraint = tg_name; end if;
+          return null;
+        end $$;
+        create constraint trigger cycle_has_editor
+          after insert or update of cycle, cycle_set_by on corridor initially deferred
+          for each row execute function require_cycle_editor()
+        """,
+    ),
+    db_rules.on_insert(
+      "inherited_cycle_has_editor",
+      "intersection",
+      """
+        exists (select 1 from corridor where id = new.corridor_id and (cycle_set_by is null or exists (
+          select 1 from site_edit where intersection_id = new.id and editor_id = corridor.cycle_set_by)))
+        """,
+    ),
+    db_rules.on_update(
+      "intersection_stays_put",
+      "intersection",
+      "new.corridor_id = old.corridor_id",
+    ),
+    db_rules.on_insert(
+      "edit_names_next_version",
+      "site_edit",
+      """
+        new.next_number = (select coalesce(max(number), 0) + 1 from plan_version
+          where intersection_id = new.intersection_id)
+        """,
+    ),
+    db_rules.on_update("edit_is_final", "site_edit", "false"),
+    db_rules.on_delete("edit_is_kept", "site_edit", "false"),
   ]
 }

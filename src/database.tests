@@ -63,12 +63,63 @@ test "the database refuses to change a saved version" {
   })
 }
 
+test "the database refuses an edit that doesn't say who made it" {
+  with_junction(_ => {
+    expect_broken(
+      "movement_has_editor",
+      "insert into movement (intersection_id, name) values (1, 'bus')",
+    )
+    expect_broken("movement_has_editor", "update movement set crossing_length = 2 where id = 1")
+    expect_broken("conflict_has_editor", "insert into movement_conflict values (1, 1, 2)")
+    expect_broken("conflict_has_editor", "delete from movement_conflict")
+    expect_broken(
+      "cycle_has_editor",
+      "insert into corridor (name, cycle) values ('High Street', 60)",
+    )
+    expect_broken("cycle_has_editor", "update corridor set cycle = 90")
+    expect_broken("cycle_has_editor", "update corridor set cycle_set_by = null")
+    expect_broken(
+      "inherited_cycle_has_editor",
+      "insert into intersection (corridor_id, name) values (1, 'Elm')",
+    )
+  })
+}
+
+test "the database refuses to hide who made an edit" {
+  with_two_versions(() => {
+    expect_broken("edit_is_final", "update site_edit set editor_id = 2")
+    expect_broken("edit_is_kept", "delete from site_edit")
+    expect_broken(
+      "edit_names_next_version",
+      "insert into site_edit (intersection_id, editor_id, next_number) values (1, 2, 1)",
+    )
+  })
+}
+
+test "the database refuses to move an intersection under a cycle that someone else set" {
+  with_junction(_ => {
+    _ = add_person("sam", [:engineer]).post("/corridors", `{"name":"High Street","cycle":60}`)
+    expect_broken("intersection_stays_put", "update intersection set corridor_id = 2")
+  })
+}
+
+// Records an edit by account 1, so that the statement after it breaks no rule about that.
+const recorded: Sql = """
+  with recorded as (insert into site_edit (intersection_id, editor_id, next_number) values (1, 1, 3))
+  """
+
 test "the database refuses a change that leaves an approval standing" {
   with_two_versions(() => {
-    expect_broken("live_version_has_cycle", "update corridor set cycle = 90")
-    expect_broken("new_crossing_lapses", "update movement set crossing_length = 40 where id = 1")
-    expect_broken("new_conflict_lapses", "insert into movement_conflict values (1, 1, 2)")
-    expect_broken("lost_conflict_lapses", "delete from movement_conflict")
+    expect_broken("live_version_has_cycle", "{recorded} update corridor set cycle = 90")
+    expect_broken(
+      "new_crossing_lapses",
+      "{recorded} update movement set crossing_length = 40 where id = 1",
+    )
+    expect_broken(
+      "new_conflict_lapses",
+      "{recorded} insert into movement_conflict values (1, 1, 2)",
+    )
+    expect_broken("lost_conflict_lapses", "{recorded} delete from movement_conflict")
     expect_broken(
       "conflict_is_final",
       "update movement_conflict set second_id = 2 where first_id = 1",
