@@ -278,5 +278,41 @@ pub Migrations is db.Schema {
     ),
     db_rules.on_update("edit_is_final", "site_edit", "false"),
     db_rules.on_delete("edit_is_kept", "site_edit", "false"),
+
+    // `review_is_independent` goes by a version's list of contributors, so that has to name
+    // everyone with work since the last approval. The two rules after it keep that from being
+    // faked.
+    db_rules.on_insert(
+      "contributors_are_complete",
+      "plan_version",
+      """
+        not exists (select 1 from plan_version drafted
+          where drafted.intersection_id = new.intersection_id
+            and drafted.author_id <> all(new.contributor_ids)
+            and drafted.number > (select coalesce(max(number), 0) from plan_version
+              where intersection_id = new.intersection_id and status in ('approved', 'superseded')))
+        and not exists (select 1 from site_edit
+          where site_edit.intersection_id = new.intersection_id
+            and site_edit.editor_id <> all(new.contributor_ids)
+            and site_edit.next_number > (select coalesce(max(number), 0) from plan_version
+              where intersection_id = new.intersection_id and status in ('approved', 'superseded')))
+        """,
+    ),
+    db_rules.on_insert(
+      "version_starts_as_newest_draft",
+      "plan_version",
+      """
+        new.status = 'draft' and not exists (select 1 from plan_version
+          where intersection_id = new.intersection_id and number > new.number)
+        """,
+    ),
+    db_rules.always(
+      "superseded_had_review",
+      "plan_version",
+      """
+        status <> 'superseded' or exists (
+          select 1 from review where version_id = plan_version.id and decision = 'approve')
+        """,
+    ),
   ]
 }

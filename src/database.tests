@@ -9,15 +9,23 @@ import ./scenes { add_person, approve, statuses, submit, with_junction }
 with scenarios
 with keys.Keys, KeyChecks = scenes.test_keys()
 
-fn expect_broken(rule: Str, statement: Sql) {
+// Sends the statements in one transaction, and returns why the database refused them, if it did.
+fn refusal(statements: [Sql]) -> Text? {
   with db.Pool = db.new_pool(), Db = test_db.of_scene() {
-    _ = db.execute(db.unchecked(statement)) catch e {
-      expect "{e.detail()}".contains(rule)
-      return
+    db.transaction(
+      tx => for statement in statements { tx.execute(db.unchecked(statement)) }
+    ) catch e {
+      return "{e.detail()}"
     }
   }
 
-  panic("the database allowed it")
+  none
+}
+
+fn expect_broken(rule: Str, statement: Sql) { expect_all_broken(rule, [statement]) }
+
+fn expect_all_broken(rule: Str, statements: [Sql]) {
+  expect (refusal(statements) else "the database allowed it").contains(rule)
 }
 
 // Version 1 is approved, and version 2 is submitted. Both are by account 1, and account 2 reviews.
@@ -44,6 +52,54 @@ test "the database refuses an approval that isn't independent" {
         """,
     )
     expect_broken("review_is_final", "update review set reviewer_id = 1")
+  })
+}
+
+// Saves version 1's timings again, as account 1.
+fn copy_of_first(number: Int, status: Str, contributor_ids: [Int]) -> Sql {
+  """
+    with added as (
+      insert into plan_version (intersection_id, number, status, cycle, author_id, contributor_ids)
+      values (1, {number}, {status}, 60, 1, {contributor_ids}::int8[]) returning id)
+    insert into phase select added.id, intersection_id, ring, position, movement_id, green, yellow,
+      all_red, walk, barrier_after
+    from phase, added where version_id = 1
+    """
+}
+
+type Work = rejected_draft | lapsed_approval | edit_of_layout
+
+test "the database refuses a version that leaves out a contributor" {
+  work = each(Work.all)
+  with_junction(ann => {
+    (sam, rae) = (add_person("sam", [:engineer]), add_person("rae", [:reviewer]))
+    _ = approve(rae, submit(ann))
+    match work {
+      :rejected_draft => _ = rae.post("/versions/{submit(sam)}/review", `{"decision":"reject"}`)
+      :lapsed_approval => {
+        _ = approve(rae, submit(sam))
+        _ = ann.delete("/intersections/1/conflicts/1/3")
+      }
+      :edit_of_layout => _ = sam.delete("/intersections/1/conflicts/1/3")
+    }
+
+    expect_broken("contributors_are_complete", copy_of_first(3, "draft", [1]))
+    expect refusal([copy_of_first(3, "draft", [1, 2])]) is none
+  })
+}
+
+test "the database refuses a history that would pass work off as approved" {
+  with_two_versions(() => {
+    expect_broken("version_starts_as_newest_draft", copy_of_first(3, "rejected", [1]))
+    expect_all_broken("version_starts_as_newest_draft", [
+      "update plan_version set status = 'replaced' where id = 2",
+      copy_of_first(0, "draft", [1]),
+    ])
+    expect_all_broken("superseded_had_review", [
+      "update plan_version set status = 'superseded' where id = 1",
+      "update plan_version set status = 'approved' where id = 2",
+      "update plan_version set status = 'superseded' where id = 2",
+    ])
   })
 }
 
