@@ -221,7 +221,8 @@ pub Migrations is db.Schema {
     db.step("add_cycle_set_by", "alter table corridor add cycle_set_by bigint references account"),
 
     // Every edit is recorded by the transaction that makes it, and that record stands. These are
-    // plain triggers, since a rule can't ask which transaction it's in.
+    // plain triggers, since a rule can't ask which transaction it's in, and would have all of an
+    // engineer's edits take turns.
     db.step(
       "require_editors",
       """
@@ -252,15 +253,19 @@ pub Migrations is db.Schema {
         end $$;
         create constraint trigger cycle_has_editor
           after insert or update of cycle, cycle_set_by on corridor initially deferred
-          for each row execute function require_cycle_editor()
-        """,
-    ),
-    db_rules.on_insert(
-      "inherited_cycle_has_editor",
-      "intersection",
-      """
-        exists (select 1 from corridor where id = new.corridor_id and (cycle_set_by is null or exists (
-          select 1 from site_edit where intersection_id = new.id and editor_id = corridor.cycle_set_by)))
+          for each row execute function require_cycle_editor();
+
+        create function require_inherited_editor() returns trigger language plpgsql as $$ begin
+          if exists (
+            select 1 from corridor where id = new.corridor_id and cycle_set_by is not null
+              and not exists (select 1 from site_edit
+                where intersection_id = new.id and editor_id = corridor.cycle_set_by))
+          then raise check_violation using constraint = tg_name; end if;
+          return null;
+        end $$;
+        create constraint trigger inherited_cycle_has_editor
+          after insert on intersection initially deferred
+          for each row execute function require_inherited_editor()
         """,
     ),
     db_rules.on_update(
@@ -312,6 +317,60 @@ pub Migrations is db.Schema {
       """
         status <> 'superseded' or exists (
           select 1 from review where version_id = plan_version.id and decision = 'approve')
+        """,
+    ),
+
+    // The rest of safety_spec.stet, for the rows as they're stored. Checking a version once is
+    // enough, since its phases are final, and it lapses if a crossing or a conflict changes. Every
+    // table of a rule is tied to `new` by the same column, or all drafts would have to take turns.
+    db_rules.on_insert(
+      "new_version_meets_barriers",
+      "plan_version",
+      """
+        not exists (
+          select 1 from (
+            select barrier_after,
+              sum(green + yellow + all_red) over (partition by ring order by position) as ends
+            from phase where version_id = new.id) timed
+          where timed.barrier_after group by timed.ends having count(*) <> 2)
+        """,
+    ),
+
+    // As each phase starts, this takes the movement of the latest to have started in each ring.
+    // That's much quicker than trying every pair of phases.
+    db_rules.on_insert(
+      "new_version_has_no_overlap",
+      "plan_version",
+      """
+        not exists (
+          select 1 from (
+            select
+              (max(timed.turn) filter (where timed.ring = 1) over (order by timed.starts))[2] as one,
+              (max(timed.turn) filter (where timed.ring = 2) over (order by timed.starts))[2] as other
+            from (
+              select ring, array[position, movement_id] as turn,
+                sum(green + yellow + all_red) over (partition by ring order by position)
+                  - (green + yellow + all_red) as starts
+              from phase where intersection_id = new.intersection_id and version_id = new.id
+            ) timed
+          ) going
+          where 0 < (select count(*) from movement_conflict
+            where intersection_id = new.intersection_id
+              and first_id = least(going.one, going.other)
+              and second_id = greatest(going.one, going.other)))
+        """,
+    ),
+    db_rules.on_insert(
+      "new_version_clears_crossings",
+      "plan_version",
+      """
+        not exists (
+          select 1 from phase join movement on movement.id = phase.movement_id
+          where phase.version_id = new.id and phase.intersection_id = new.intersection_id
+            and movement.intersection_id = new.intersection_id
+            and ((phase.walk is null) <> (movement.crossing_length is null)
+              or movement.crossing_length
+                > (phase.green + phase.yellow + phase.all_red - phase.walk) * movement.walking_speed))
         """,
     ),
   ]

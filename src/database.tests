@@ -1,10 +1,17 @@
 // These go around the routes, to show that the database itself refuses a bad write.
+import json
 import keys
+import random
 import sql
 import server/db { Db }
 import server/scenarios
 import server/test_db
-import ./scenes { add_person, approve, statuses, submit, with_junction }
+import ./scenes {
+  add_junction, add_person, approve, junction_plan, statuses, submit, with_junction,
+}
+import ./faults { Fault }
+import ./safety
+import ./timing { Conflict, Crossing, Phase, Ring, Seconds, Site, Timing }
 
 with scenarios
 with keys.Keys, KeyChecks = scenes.test_keys()
@@ -179,6 +186,110 @@ test "the database refuses a change that leaves an approval standing" {
     expect_broken(
       "conflict_is_final",
       "update movement_conflict set second_id = 2 where first_id = 1",
+    )
+  })
+}
+
+// ## The database against the proved checker
+
+// What `with_junction` lays out.
+const junction = Site {
+  intersection_id: 1,
+  cycle: 60,
+  movements: Set.of([1, 2, 3]),
+  crossings: Map.of_pairs([(1, Crossing { length: 21.6, walking_speed: 1.2 })]),
+  conflicts: Set.of([
+    Conflict { first_id: 1, second_id: 3 },
+    Conflict { first_id: 2, second_id: 3 },
+  ]),
+}
+
+// Movement 1 needs just 25 s, so these often meet a rule exactly, or miss it by a tenth.
+const phase_ends: [[Seconds]] = [[25, 60], [24.9, 60], [25.1, 60], [25, 35, 60], [25, 50, 60], [60]]
+
+fn random_ring(edit rng: random.Rng) -> Ring {
+  var ring = List<Phase>(), start: Seconds = 0
+  for end in phase_ends[rng.below(phase_ends.size)] {
+    movement_id = 1 + rng.below(3)
+    has_walk = (movement_id == 1) != (rng.below(15) == 0)
+    ring.push(Phase {
+      movement_id,
+      green: end - start - if rng.below(30) == 0 { 4.9 } else { 5 },
+      yellow: 3,
+      all_red: 2,
+      walk: if has_walk { 7 } else { none },
+      barrier_after: end < 30 and rng.below(3) == 0,
+    })
+
+    start = end
+  }
+
+  ring
+}
+
+// Saves a draft by account 1, as a route would that had forgotten to check it.
+fn unchecked_draft(number: Int, timing: Timing) -> List<Sql> {
+  var statements: List<Sql> = [
+    "update plan_version set status = 'replaced' where status = 'draft'",
+    """
+      insert into plan_version (id, intersection_id, number, status, cycle, author_id, contributor_ids)
+      values ({number}, 1, {number}, 'draft', 60, 1, array[1])
+      """,
+  ]
+
+  for (ring, phases) in [(1, timing.ring1), (2, timing.ring2)] {
+    // The order of a ring mustn't depend on the order in which its rows were added.
+    for i, phase in reverse phases {
+      statements.push("""
+        insert into phase values ({number}, 1, {ring}, {i + 1}, {phase.movement_id}, {phase.green},
+          {phase.yellow}, {phase.all_red}, {phase.walk}, {phase.barrier_after})
+        """)
+    }
+  }
+
+  statements
+}
+
+fn rule_against(fault: Fault) -> Text {
+  match fault {
+    :wrong_total(_) => "rings_fill_cycle"
+    :barrier_missed(_) => "new_version_meets_barriers"
+    :overlap(_) => "new_version_has_no_overlap"
+    :short_clearance(_) | :walk_missing(_) | :walk_without_crossing(_) =>
+      "new_version_clears_crossings"
+    :unknown_movement(_) => "phase_intersection_id_movement_id_fkey"
+  }
+}
+
+test "the database saves just the plans that the checker passes" {
+  set_time_limit(2m)
+  with_junction(ann => {
+    var rng = random.new(1), saved = 0, broken_alone = Set<Text>()
+    for number in 1..=600 {
+      timing = Timing { ring1: random_ring(edit rng), ring2: random_ring(edit rng) }
+      rules = Set.of(safety.faults_of(timing, junction).map(fault => rule_against(fault)))
+      if rules.size == 1 { broken_alone.add_all(rules) }
+
+      if refusal(unchecked_draft(number, timing)) is some(reason) {
+        expect rules.any(rule => reason.contains(rule))
+      } else {
+        expect rules.is_empty()
+        expect ann.get("/versions/{number}").json_at("timing") == json.encode(timing)
+        saved += 1
+      }
+    }
+
+    expect saved >= 30 and broken_alone.size == 4
+  })
+}
+
+test "the database refuses a phase for another intersection's movement" {
+  with_junction(ann => {
+    _ = add_junction(ann, 1, "Elm")
+    timing = junction_plan(north: 4)
+    expect_all_broken(
+      rule_against(safety.faults_of(timing, junction)[0]),
+      unchecked_draft(1, timing),
     )
   })
 }
