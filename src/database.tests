@@ -7,9 +7,10 @@ import server/db { Db }
 import server/scenarios
 import server/test_db
 import ./scenes {
-  add_junction, add_person, approve, junction_plan, statuses, submit, with_junction,
+  add_junction, add_person, approve, junction_plan, statuses, submit, with_junction, with_token,
 }
 import ./faults { Fault }
+import ./main
 import ./safety
 import ./timing { Conflict, Crossing, Phase, Ring, Seconds, Site, Timing }
 
@@ -187,6 +188,34 @@ test "the database refuses a change that leaves an approval standing" {
       "conflict_is_final",
       "update movement_conflict set second_id = 2 where first_id = 1",
     )
+  })
+}
+
+// What the first release could leave, which recorded no editors. Ann's plan is approved by Rae.
+const first_release_rows: Sql = """
+  insert into account (name, roles, token_hash) values
+    ('ann', array['engineer'], sha256('ann')), ('rae', array['reviewer'], sha256('rae'));
+  insert into corridor (name, cycle) values ('Main Street', 60);
+  insert into intersection (corridor_id, name) values (1, 'Oak');
+  insert into movement (intersection_id, name) values (1, 'north');
+  with version as (
+    insert into plan_version (intersection_id, number, status, cycle, author_id, contributor_ids)
+    values (1, 1, 'approved', 60, 1, array[1])
+  ), phases as (
+    insert into phase select 1, 1, ring, 1, 1, 55, 3, 2, null, false from generate_series(1, 2) ring)
+  insert into review (version_id, reviewer_id, decision, comment) values (1, 2, 'approve', '')
+  """
+
+test "a database from before edits were recorded keeps its approvals, and can still be edited" {
+  first_release = Migrations.steps[..22]  // up to `conflict_is_final`
+  test_db.run(main.main, first_release, inserts: [first_release_rows], () => {
+    (ann, rae) = (with_token("ann", "ann"), with_token("rae", "rae"))
+    expect test_db.rows("select 1 from corridor where cycle_set_by is null").size == 1
+    timing = json.decode<Timing>(ann.get("/intersections/1/approved").json_at("timing"))
+    expect approve(rae, submit(ann, timing)).text_at("status") == "approved"
+
+    _ = add_junction(ann, 1, "Elm")
+    expect ann.put("/corridors/1/cycle", `{"cycle":90}`).json_at("lapsed_version_ids") == "[2]"
   })
 }
 
