@@ -15,6 +15,10 @@ pub fn add_routes(edit router: http.Router<Text>) {
 }
 
 fn add_version(engineer: Engineer, edit tx: Tx, id: Int, timing: Timing) -> Created<InFull> {
+  claim before versions.add(_, _, saved) {
+    saved.timing == timing and saved.site.intersection_id == id
+  }
+
   plan = refusals.unless_safe(timing, layouts.site_of(engineer.member, edit tx, id))
   version = versions.add(engineer, edit tx, plan)
   Created(versions.in_full(engineer.member, edit tx, version.id.value))

@@ -25,6 +25,36 @@ import ./layouts
 import ./reading
 import ./refusals
 import ./reviews
+import ./safety_spec { is_safe }
+import ./versions
+
+// A plan is saved only if it's safe at the site that the same transaction has read.
+claim before versions.add(_, _, plan) inside db.change {
+  any layouts.site_of(_, _, _) returned site {
+    site.intersection_id == plan.site.intersection_id
+      and site.cycle == plan.site.cycle
+      and is_safe(plan.timing, site)
+  }
+}
+
+claim never uses access.phases_to_add except [versions.add]
+
+// A review is saved only for a submitted version that the reviewer has no part in. It's an approval
+// only if the timings, as that transaction read them back, are safe at their intersection's site.
+claim before reviews.record(reviewer, _, version, new) inside db.change {
+  versions.find(_, _, _) returned version
+    and version.status == :submitted
+    and not version.contributor_ids.has(reviewer.id)
+    and if new.decision == :approve {
+      any versions.timing_of(_, _, asked) returned timing {
+        asked == version and any layouts.site_of(_, _, _) returned site {
+          site.intersection_id == version.intersection_id and is_safe(timing, site)
+        }
+      }
+    }
+}
+
+claim never uses access.reviews_to_add except [reviews.record]
 
 fn add_routes(edit router: http.Router<Text>) {
   accounts.add_routes(edit router)

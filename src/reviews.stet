@@ -38,11 +38,16 @@ fn add_review(reviewer: Reviewer, edit tx: Tx, id: Int, new: NewReview) -> Creat
     })
   }
 
+  record(reviewer, edit tx, version, new)
+  Created(versions.in_full(reviewer.member, edit tx, id))
+}
+
+// The database allows no approval without this, and main.stet claims when it may be called.
+fn record(reviewer: Reviewer, edit tx: Tx, version: Version, new: NewReview) {
   tx.execute("""
     insert into {access.reviews_to_add(reviewer)} (version_id, reviewer_id, decision, comment)
-    values ({id}, {reviewer.id}, {new.decision}, {new.comment})
+    values ({version.id}, {reviewer.id}, {new.decision}, {new.comment})
     """)
-  Created(versions.in_full(reviewer.member, edit tx, id))
 }
 
 fn put_in_force(reviewer: Reviewer, edit tx: Tx, version: Version) {

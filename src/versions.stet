@@ -53,9 +53,20 @@ pub fn add(engineer: Engineer, edit tx: Tx, plan: SafePlan) -> Version {
     returning *
     """))
 
-  phases = phase_rows(version, 1, plan.timing.ring1) + phase_rows(version, 2, plan.timing.ring2)
-  _ = tx.insert_all(access.phases_to_add(engineer), phases)
+  _ = tx.insert_all(access.phases_to_add(engineer), rows_for(version, plan.timing))
   version
+}
+
+fn rows_for(version: Version, timing: Timing) -> List<PhaseRow> {
+  claim every each in result { each.version_id == version.id.value }
+
+  // They're in the order in which `timing_of` asks for them, so they come back as they are here.
+  claim every i in 1..result.size {
+    result[i - 1].ring < result[i].ring
+      or (result[i - 1].ring == result[i].ring and result[i - 1].position < result[i].position)
+  }
+
+  phase_rows(version, 1, timing.ring1) + phase_rows(version, 2, timing.ring2)
 }
 
 fn phase_rows(version: Version, ring: RingNumber, phases: Ring) -> List<PhaseRow> {
@@ -84,11 +95,20 @@ pub fn timing_of(member: Member, edit tx: Tx, version: Version) -> Timing {
   rows = tx.all<PhaseRow>(
     "select * from {access.phases(member)} where version_id = {version.id} order by ring, position"
   )
+  timing_in(rows)
+}
+
+fn timing_in(rows: [PhaseRow]) -> Timing {
   Timing { ring1: ring_in(rows, 1), ring2: ring_in(rows, 2) }
 }
 
 fn ring_in(rows: [PhaseRow], ring: RingNumber) -> Ring {
   rows.filter(each => each.ring == ring).map(each => each.phase)
+}
+
+// No phase is lost, changed, reordered or moved to the other ring on its way to rows and back.
+pub proof fn timing_reads_back(version: Version, timing: Timing) {
+  claim timing_in(rows_for(version, timing)) == timing
 }
 
 pub data Review is Json, Row {
