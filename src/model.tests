@@ -1,0 +1,393 @@
+// Several people draft, review and edit at random while their roles change. Every reply is compared
+// with a plain model of SPEC.md and NOTES.md. All that it shares with the server is the proved
+// checker, which it gives its own record of each site.
+import json { Json }
+import keys
+import random { Rng }
+import sim
+import server/scenarios { Reply, TestClient, kill, start }
+import ./access { Role }
+import ./lifecycle { Status }
+import ./safety
+import ./scenes { add_junction, add_person, admin, with_junction }
+import ./timing { Conflict, Crossing, Meters, Phase, PositiveInterval, Site, Timing }
+
+with scenarios
+with keys.Keys, KeyChecks = scenes.test_keys()
+
+// ## The model
+
+data Person { id: Int, client: TestClient, roles: List<Role> }
+
+// A draft or an edit.
+data Work { by: Int, version_id: Int? }
+
+data Junction { site: Site, history: List<Work> }
+
+data Version {
+  id: Int,
+  intersection_id: Int,
+  status: Status,
+  author_id: Int,
+  contributor_ids: List<Int>,
+  timing: Timing,
+}
+
+fn Version.is_undecided(self) -> Bool { @status is :draft | :submitted }
+fn Version.is_live(self) -> Bool { @is_undecided() or @status == :approved }
+
+// Each list is in order of id, from 1. There's one corridor.
+data City {
+  people: List<Person>,
+  cycle_set_by: Int,
+  junctions: List<Junction>,
+  versions: List<Version> = [],
+  movement_count: Int = 3,
+  approval_count: Int = 0,
+}
+
+// The last person is only ever a reviewer, so there's always someone who may approve.
+fn City.outsider(self) -> Person { @people[@people.size - 1] }
+
+// What `add_junction` lays out.
+fn new_junction(id: Int, cycle: PositiveInterval, north: Int, makers: [Int]) -> Junction {
+  Junction {
+    site: Site {
+      intersection_id: id,
+      cycle,
+      movements: Set.of([north, north + 1, north + 2]),
+      crossings: Map.of_pairs([(north, Crossing { length: 21.6, walking_speed: 1.2 })]),
+      conflicts: Set.of([north, north + 1].map(first_id => Conflict {
+        first_id,
+        second_id: north + 2,
+      })),
+    },
+    history: makers.map(by => Work { by, version_id: none }),
+  }
+}
+
+// Goes back through the work at a junction, as far as a draft whose approval has held.
+fn City.unapproved_workers(self, at: Int) -> List<Int> {
+  var ids = List<Int>()
+  for _, work in reverse @junctions[at].history {
+    if work.version_id is some(id) and @versions[id - 1].status is :approved | :superseded { break }
+    ids.push_unique(work.by)
+  }
+
+  ids.sorted()
+}
+
+// Records an edit, and returns the ids of the versions that it ends.
+fn City.lapse(edit self, at: Int, editor_id: Int) -> List<Int> {
+  @junctions[at].history.push(Work { by: editor_id, version_id: none })
+  var ids = List<Int>()
+  for edit version in @versions {
+    if version.intersection_id == at + 1 and version.is_live() {
+      version.status = :lapsed
+      ids.push(version.id)
+    }
+  }
+
+  ids
+}
+
+// ## Steps
+// Each sends a request, checks the reply, and changes the model to match.
+
+fn pick<T: Copy + Owned>(edit rng: Rng, choices: [T]) -> T { choices[rng.below(choices.size)] }
+
+fn is_rare(edit rng: Rng) -> Bool { rng.below(8) == 0 }
+
+// Usually someone who has the role.
+fn City.someone(self, edit rng: Rng, role: Role) -> Person {
+  holders = @people.filter(person => person.roles.has(role))
+  if holders.is_empty() or is_rare(edit rng) {
+    pick(edit rng, @people)
+  } else {
+    pick(edit rng, holders)
+  }
+}
+
+// Usually one that's waiting for the next step.
+fn City.some_version(self, edit rng: Rng, status: Status) -> Version? {
+  if @versions.is_empty() { return none }
+  waiting = @versions.filter(version => version.status == status)
+  if waiting.is_empty() or is_rare(edit rng) {
+    pick(edit rng, @versions)
+  } else {
+    pick(edit rng, waiting)
+  }
+}
+
+fn is_refused(who: Person, role: Role, reply: Reply) -> Bool {
+  if who.roles.has(role) { return false }
+  expect reply.status() == 403
+  true
+}
+
+// It's safe more often than not.
+fn some_plan(edit rng: Rng, site: Site) -> Timing {
+  cycle: PositiveInterval = if is_rare(edit rng) { 60 } else { site.cycle }
+  green = pick<PositiveInterval>(edit rng, [19.9, 20, 25, 30])
+  ids = site.movements.keys()
+  (first, last) = (pick(edit rng, ids), pick(edit rng, ids))
+  beside = if rng.below(3) == 0 { pick(edit rng, ids) } else { first }
+  Timing {
+    ring1: [turn(site, first, green, true), turn(site, last, cycle - green - 10, false)],
+    ring2: [
+      turn(site, beside, green, not is_rare(edit rng)),
+      turn(site, last, cycle - green - 10, false),
+    ],
+  }
+}
+
+fn turn(site: Site, movement_id: Int, green: PositiveInterval, barrier_after: Bool) -> Phase {
+  walk: PositiveInterval? = if site.crossings.has(movement_id) { 7 } else { none }
+  Phase { movement_id, green, yellow: 3, all_red: 2, walk, barrier_after }
+}
+
+fn City.draft(edit self, edit rng: Rng, who: Person, at: Int) {
+  timing = some_plan(edit rng, @junctions[at].site)
+  reply = who.client.post("/intersections/{at + 1}/versions", json.encode(timing))
+  if is_refused(who, :engineer, reply) { return }
+  if not safety.faults_of(timing, @junctions[at].site).is_empty() {
+    expect reply.status() == 422
+    return
+  }
+
+  for edit version in @versions {
+    if version.intersection_id == at + 1 and version.is_undecided() { version.status = :replaced }
+  }
+
+  id = @versions.size + 1
+  expect reply.status() == 201 and reply.int_at("id") == id
+  @versions.push(Version {
+    id,
+    intersection_id: at + 1,
+    status: :draft,
+    author_id: who.id,
+    contributor_ids: [],
+    timing,
+  })
+
+  @junctions[at].history.push(Work { by: who.id, version_id: id })
+  @versions[id - 1].contributor_ids = @unapproved_workers(at)
+}
+
+fn City.submit(edit self, edit rng: Rng) {
+  version = @some_version(edit rng, :draft) else return
+  who = if is_rare(edit rng) { pick(edit rng, @people) } else { @people[version.author_id - 1] }
+  status = who.client.post("/versions/{version.id}/submit", "").status()
+  is_allowed = who.roles.has(:engineer) and who.id == version.author_id
+  expect status == if not is_allowed { 403 } else if version.status == :draft { 200 } else { 409 }
+  if status == 200 { @versions[version.id - 1].status = :submitted }
+}
+
+fn City.review(edit self, edit rng: Rng) {
+  version = @some_version(edit rng, :submitted) else return
+  who = if rng.below(3) == 0 { @outsider() } else { @someone(edit rng, :reviewer) }
+  decision = if rng.below(4) == 0 { "reject" } else { "approve" }
+  body = json.object().put("decision", decision).finish()
+  status = who.client.post("/versions/{version.id}/review", body).status()
+  is_allowed = who.roles.has(:reviewer) and not version.contributor_ids.has(who.id)
+  expect status
+    == if not is_allowed { 403 } else if version.status == :submitted { 201 } else { 409 }
+  if status != 201 { return }
+
+  for edit other in @versions {
+    is_in_force = other.intersection_id == version.intersection_id and other.status == :approved
+    if decision == "approve" and is_in_force { other.status = :superseded }
+  }
+
+  @versions[version.id - 1].status = if decision == "approve" { :approved } else { :rejected }
+  if decision == "approve" { @approval_count += 1 }
+}
+
+fn expect_lapsed(reply: Reply, ids: [Int]) {
+  expect reply.json_at("lapsed_version_ids") == json.encode(ids.sorted())
+}
+
+fn City.set_cycle(edit self, edit rng: Rng, who: Person) {
+  cycle = pick<PositiveInterval>(edit rng, [60, 90])
+  reply = who.client.put("/corridors/1/cycle", json.object().put("cycle", cycle).finish())
+  if is_refused(who, :engineer, reply) { return }
+
+  var lapsed = List<Int>()
+  for at in 0..@junctions.size {
+    if @junctions[at].site.cycle == cycle { continue }
+    @junctions[at].site.cycle = cycle
+    @cycle_set_by = who.id
+    lapsed.append(@lapse(at, who.id))
+  }
+
+  expect_lapsed(reply, lapsed)
+}
+
+fn some_crossing(edit rng: Rng) -> Crossing? {
+  if rng.below(3) == 0 { return none }
+  Crossing { length: pick<Meters>(edit rng, [2, 21.6, 24]), walking_speed: 1.2 }
+}
+
+fn City.set_crossing(edit self, edit rng: Rng, who: Person, at: Int) {
+  (id, crossing) = (pick(edit rng, @junctions[at].site.movements.keys()), some_crossing(edit rng))
+  reply = match crossing {
+    some(new) => who.client.put("/movements/{id}/crossing", json.encode(new))
+    none => who.client.delete("/movements/{id}/crossing")
+  }
+
+  if is_refused(who, :engineer, reply) { return }
+  edit crossings = @junctions[at].site.crossings
+  if crossings.get(id) == crossing { return expect_lapsed(reply, []) }
+  if crossing is some(new) { crossings[id] = new } else { _ = crossings.swap_remove(id) }
+  expect_lapsed(reply, @lapse(at, who.id))
+}
+
+fn City.set_conflict(edit self, edit rng: Rng, who: Person, at: Int) {
+  var ids = @junctions[at].site.movements.keys()
+  rng.shuffle(edit ids)
+  pair = Conflict { first_id: min(ids[0], ids[1]), second_id: max(ids[0], ids[1]) }
+  method = if rng.below(2) == 0 { "PUT" } else { "DELETE" }
+  reply = who.client.call(method, "/intersections/{at + 1}/conflicts/{ids[0]}/{ids[1]}", "")
+  if is_refused(who, :engineer, reply) { return }
+
+  edit conflicts = @junctions[at].site.conflicts
+  if method == "PUT" {
+    if conflicts.has(pair) { return expect_lapsed(reply, []) }
+    conflicts.add(pair)
+  } else {
+    expect reply.status() == if conflicts.has(pair) { 200 } else { 404 }
+    if not conflicts.has(pair) { return }
+    conflicts.swap_remove(pair)
+  }
+
+  expect_lapsed(reply, @lapse(at, who.id))
+}
+
+fn City.add_movement(edit self, edit rng: Rng, who: Person, at: Int) {
+  (id, crossing) = (@movement_count + 1, some_crossing(edit rng))
+  body = json.object().put("name", "{id}").put("crossing", crossing).finish()
+  reply = who.client.post("/intersections/{at + 1}/movements", body)
+  if is_refused(who, :engineer, reply) { return }
+
+  expect reply.int_at("id") == id
+  @movement_count = id
+  edit junction = @junctions[at]
+  junction.site.movements.add(id)
+  if crossing is some(new) { junction.site.crossings[id] = new }
+  junction.history.push(Work { by: who.id, version_id: none })
+}
+
+fn City.add_intersection(edit self, who: Person) {
+  if @junctions.size == 3 or not who.roles.has(:engineer) { return }
+  id = add_junction(who.client, 1, "{@junctions.size + 1}")
+  @junctions.push(new_junction(id, @junctions[0].site.cycle, @movement_count + 1, [
+    @cycle_set_by,
+    who.id,
+  ]))
+  @movement_count += 3
+}
+
+fn City.set_roles(edit self, edit rng: Rng) {
+  edit person = @people[rng.below(@people.size - 1)]
+  person.roles = List<Role>()
+  for role in Role.all {
+    if rng.below(3) > 0 { person.roles.push(role) }
+  }
+
+  body = json.object().put("roles", person.roles).finish()
+  expect admin().put("/accounts/{person.id}/roles", body).status() == 200
+}
+
+fn City.take_step(edit self, edit rng: Rng) {
+  (engineer, at) = (@someone(edit rng, :engineer), rng.below(@junctions.size))
+  match rng.below(60) {
+    0..=12 => @draft(edit rng, engineer, at)
+    13..=27 => @submit(edit rng)
+    28..=47 => @review(edit rng)
+    48 => @set_cycle(edit rng, engineer)
+    49 | 50 => @set_crossing(edit rng, engineer, at)
+    51 | 52 => @set_conflict(edit rng, engineer, at)
+    53 | 54 => @add_movement(edit rng, engineer, at)
+    55 => @add_intersection(engineer)
+    56 => {
+      kill()
+      start([])
+    }
+    else => @set_roles(edit rng)
+  }
+}
+
+// ## What's looked at after each step
+
+data Listed is Json { id: Int, status: Status, author_id: Int, contributor_ids: List<Int> }
+
+fn expect_listed(client: TestClient, versions: [Version]) {
+  expect json.decode<List<Listed>>(client.get("/versions").json_at("items"))
+    == versions.map(each => Listed {
+      id: each.id,
+      status: each.status,
+      author_id: each.author_id,
+      contributor_ids: each.contributor_ids,
+    })
+}
+
+// What a technician would put on the street is safe there, and was approved by someone else.
+fn City.check_street(self, technician: TestClient, at: Int) {
+  reply = technician.get("/intersections/{at + 1}/approved")
+  version = @versions.first_where(
+    each => each.intersection_id == at + 1 and each.status == :approved
+  ) else {
+    expect reply.status() == 404
+    return
+  }
+
+  timing = json.decode<Timing>(reply.json_at("timing"))
+  expect reply.int_at("id") == version.id and timing == version.timing
+  expect safety.faults_of(timing, @junctions[at].site).is_empty()
+  expect not version.contributor_ids.has(reply.int_at("review.reviewer_id"))
+}
+
+// Whatever roles someone has had, they see what their present ones allow.
+fn City.check_view(self, edit rng: Rng) {
+  (who, version) = (pick(edit rng, @people), @some_version(edit rng, :approved) else return)
+  reply = who.client.get("/versions/{version.id}")
+  if who.roles.is_empty() {
+    expect reply.status() == 403
+  } else if who.roles == [:technician] and version.status != :approved {
+    expect reply.status() == 404
+  } else {
+    expect reply.json_at("timing") == json.encode(version.timing)
+  }
+}
+
+const newcomers: [[Role]] = [
+  [:engineer, :reviewer],
+  [:engineer, :reviewer],
+  [:engineer],
+  [:technician],
+  [:reviewer],
+]
+
+test "long runs of drafts, reviews, edits and role changes go as the model says" (seed: sim.Seed) {
+  set_time_limit(2m)
+  with_junction(ann => {
+    var people: List<Person> = [Person { id: 1, client: ann, roles: [:engineer] }]
+    for roles in newcomers {
+      id = people.size + 1
+      people.push(Person { id, client: add_person("person {id}", roles), roles })
+    }
+
+    var city = City { people, cycle_set_by: 1, junctions: [new_junction(1, 60, 1, [1])] }
+    var rng = random.new(seed)
+    tom = add_person("tom", [:technician])
+    for _ in 0..200 {
+      city.take_step(edit rng)
+      expect_listed(city.outsider().client, city.versions)
+      expect_listed(tom, city.versions.filter(version => version.status == :approved))
+      city.check_street(tom, rng.below(city.junctions.size))
+      city.check_view(edit rng)
+    }
+
+    expect city.approval_count >= 2  // or the run showed little
+  })
+}
