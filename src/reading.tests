@@ -1,7 +1,13 @@
 import json
 import keys
-import server/scenarios
-import ./scenes { add_junction, add_person, approve, draft, junction_plan, submit, with_junction }
+import server/scenarios { Reply, TestClient }
+import server/two_worlds
+import ./scenes {
+  add_junction, add_person, admin, approve, created, draft, junction_plan, statuses, submit,
+  with_junction, with_server,
+}
+import ./lifecycle { Status }
+import ./timing { Timing }
 
 with scenarios
 with keys.Keys, KeyChecks = scenes.test_keys()
@@ -39,5 +45,122 @@ test "engineers and reviewers see the whole history, and can filter it" {
     expect rae.get("/versions?intersection_id=1").int_at("items.size") == 2
     expect rae.get("/versions?status=submitted").int_at("items.0.id") == waiting
     expect rae.get("/versions?status=lost").status() == 400
+  })
+}
+
+// ## No reply gives a hidden version away
+// These play a scene twice, with a difference that only hidden versions show. A technician then
+// calls every route, including any that's added later, and has to get the same bytes both times.
+
+// Trying each of these would take two more servers, and minutes in all. A technician is refused
+// them before any row is read, which main.tests checks, and `try_writes` sends those on versions.
+const writes: [Str] = [
+  "POST /accounts",
+  "PUT /accounts/:id/roles",
+  "POST /accounts/:id/token",
+  "DELETE /accounts/:id/token",
+  "POST /corridors",
+  "PUT /corridors/:id/cycle",
+  "POST /corridors/:id/intersections",
+  "POST /intersections/:id/movements",
+  "PUT /movements/:id/crossing",
+  "DELETE /movements/:id/crossing",
+  "PUT /intersections/:id/conflicts/:one/:other",
+  "DELETE /intersections/:id/conflicts/:one/:other",
+  "POST /intersections/:id/versions",
+  "POST /versions/:id/submit",
+  "POST /versions/:id/review",
+]
+
+data Team { ann: TestClient, rae: TestClient, tom: TestClient }
+
+fn team_at_junction(edit worlds: two_worlds.Worlds) -> Team {
+  ann = add_person("ann", [:engineer])
+  _ = add_junction(ann, created(ann.post("/corridors", `{"name":"Main Street","cycle":60}`)), "Oak")
+  worlds.also_get(Status.all.map(status => "/versions?intersection_id=1&status={status}"))
+  worlds.also_get([
+    "/versions/1", "/versions/2", "/versions/3", "/versions?limit=1",
+    "/corridors/1/cycle-check?cycle=90",
+  ])
+  Team { ann, rae: add_person("rae", [:reviewer]), tom: add_person("tom", [:technician]) }
+}
+
+// Saves a version and takes it to this status, and leaves the layout as it was. One that's to be
+// superseded is only approved so far.
+fn Team.save(self, status: Status, timing: Timing, comment: Str) -> Reply {
+  id = if status is :draft | :replaced { draft(@ann, timing) } else { submit(@ann, timing) }
+  match status {
+    :draft | :submitted => {}
+    :replaced => _ = draft(@ann, timing)
+    :rejected => @review(id, "reject", comment)
+    :approved | :superseded => @review(id, "approve", comment)
+    :lapsed => {
+      @review(id, "approve", comment)
+      _ = @ann.delete("/intersections/1/conflicts/1/3")
+      _ = @ann.put("/intersections/1/conflicts/1/3", "")
+    }
+  }
+
+  @ann.get("/versions/{id}")
+}
+
+fn Team.review(self, id: Int, decision: Str, comment: Str) {
+  body = json.object().put("decision", decision).put("comment", comment).finish()
+  _ = created(@rae.post("/versions/{id}/review", body))
+}
+
+fn Team.try_writes(self) {
+  for id in 1..=3 {
+    _ = @tom.post("/versions/{id}/submit", "")
+    _ = approve(@tom, id)
+  }
+
+  _ = @tom.post("/intersections/1/versions", json.encode(junction_plan()))
+  _ = @tom.delete("/intersections/1/conflicts/1/3")
+}
+
+test "a technician can't tell that there's a version in progress, a rejected one or a lapsed one" {
+  set_time_limit(2m)
+  status = each(Status.draft, :submitted, :replaced, :rejected, :lapsed)
+
+  // A technician does see an approval end.
+  follows_approved = status != :lapsed and each(false, true)
+  two_worlds.run(with_server, worlds => {
+    team = team_at_junction(edit worlds)
+    if follows_approved { _ = team.save(:approved, junction_plan(), "Fine.") }
+    _ = worlds.secretly(
+      owner: team.ann,
+      outsiders: [team.tom],
+      () => team.save(status, junction_plan(21, 29), "Too short."),
+    )
+    team.try_writes()
+  }, except: writes)
+}
+
+test "a technician can't tell what the versions before the approved one said" {
+  set_time_limit(2m)
+  status = each(Status.replaced, :rejected, :superseded, :lapsed)
+  two_worlds.run(with_server, worlds => {
+    team = team_at_junction(edit worlds)
+    _ = worlds.secretly_either(
+      owner: team.ann,
+      outsiders: [team.tom],
+      () => team.save(status, junction_plan(21, 29), "Short."),
+      () => team.save(status, junction_plan(39, 11), "Long."),
+    )
+    _ = team.save(:approved, junction_plan(), "Fine.")
+    team.try_writes()
+    expect statuses()[0] == status.name
+  }, except: writes)
+}
+
+test "an engineer who becomes a technician can't get a draft back by repeating a request" {
+  with_junction(ann => {
+    (retrying, plan) = (ann.with_header("idempotency-key", "k"), json.encode(junction_plan()))
+    _ = created(retrying.post("/intersections/1/versions", plan))
+    _ = admin().put("/accounts/1/roles", `{"roles":["technician"]}`)
+    repeated = retrying.post("/intersections/1/versions", plan)
+    expect repeated.status() == 409 and not repeated.contains("ring1")
+    expect ann.get("/versions/1").status() == 404
   })
 }
