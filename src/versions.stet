@@ -34,6 +34,10 @@ data PhaseRow is Row {
 
 // Saves the plan as its intersection's newest version, in place of any that's still undecided.
 pub fn add(engineer: Engineer, edit tx: Tx, plan: SafePlan) -> Version {
+  claim before db.Tx.insert_all<access.Phases, sql.Everyone, PhaseRow>(_, _, inserted) {
+    any rows_for(_, given) returned made { given == plan.timing and inserted == made }
+  }
+
   (rows, intersection_id) = (access.versions_to_edit(engineer), plan.site.intersection_id)
   tx.execute("""
     update {rows} set status = 'replaced'
