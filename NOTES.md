@@ -12,14 +12,21 @@
    then have no approved version there until a new one is approved.
 4. **Is there a least yellow or all-red, and does every movement need a phase?** The spec gives no
    such rules, so either time may be 0 and a movement may go unserved. Reviewers have to judge that.
+5. **Is laying out an intersection one's "own work"?** It's taken as such, just as changing it is,
+   since a wrong crossing is as harmful when it's first entered. So whoever set the cycle or added
+   the movements can't review the first plan there, and a small office needs one reviewer who stays
+   out of it.
+6. **May a technician know that other versions exist?** An approved version's number, ids and
+   contributors show that some were drafted before it, though not what they said. They're left in.
 
 ## What must always hold
 1. Two movements that we marked as conflicting never have the intersection at the same time.
 2. Both rings cross each barrier together, and each takes exactly the corridor's cycle.
 3. Someone who steps off the curb as the walk signal ends is across before the phase ends.
-4. Nobody approves their own work.
+4. Nobody approves their own work, whether that was a draft or an edit to the cycle or the layout.
 5. What was approved never changes, and any edit needs fresh approval.
-6. A technician is only ever shown a version that's approved now.
+6. A technician is only ever shown a version that's approved now, and no reply to them tells what
+   any other says.
 
 ## Other rules
 - A phase holds the intersection from the start of its green to the end of its all-red. A

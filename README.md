@@ -12,6 +12,9 @@ tables. It listens on `HOST` and `PORT`, which default to 127.0.0.1:8080.
     export ADMIN_TOKEN=$(openssl rand -hex 16)
     DATABASE_URL=postgres://… tmp/main
 
+To upgrade from the first release, stop that first, since the database will refuse its edits. It
+didn't record who made them, so those earlier edits bar nobody from reviewing.
+
 To try it on a development database, run `kit/bin/with-database tmp/main` instead.
 
 ## From a draft to the street
@@ -86,6 +89,8 @@ A person may have several roles. The admin has none, and only manages accounts.
 | | `GET /intersections/:id/approved` | Reads the version that's approved now |
 
 † This ends the approval of the plans that it touches, and replies with their `lapsed_version_ids`.
+Like drafting a version or adding a movement, it makes the caller one of the next version's
+`contributor_ids`, who may not review it.
 
 A version goes from `draft` to `submitted`, and then to `approved` or `rejected`. It's `replaced` if
 another is drafted before it's decided, `superseded` when a newer one is approved, and `lapsed`
@@ -107,13 +112,43 @@ may be up to an hour, a crossing up to 1,000 m, and a walking speed up to 10 m/s
 - In such a plan, someone who steps off during the walk signal, at the given speed, is across by the
   end of the phase.
 
-**Checked by the database at each commit,** and tested:
-- A version is approved only with a review by someone who isn't listed as its contributor.
-- A saved version's timings and its review never change.
-- No version stays approved once its cycle, a crossing or a conflict has changed.
+**Proved for every route,** including any that's added later ([src/main.stet](src/main.stet)):
+- Timings are saved only if they're safe against the cycle, crossings and conflicts that the same
+  transaction has read.
+- A review is saved only for a version that the same transaction read as submitted, and only by
+  someone who isn't among its listed contributors.
+- An approval is saved only if the version's timings, as that transaction read them back, are safe
+  against its intersection's cycle, crossings and conflicts as it read those.
 
-**Only tested:** loading an intersection's facts for the checker, storing and reading back timings,
-which faults are listed and their wording, who counts as a contributor, the cycle report, sign-in,
-roles, and what a technician sees. The tests include races, lost replies and crashes.
+It's also proved that a plan which is turned into rows and back is the same plan
+([src/versions.stet](src/versions.stet)).
+
+The proofs stop at SQL. They don't show that a statement reads or writes the right rows, that an
+intersection's rows become the right facts for the checker, that the list of contributors is right,
+or that a good request is accepted. The checks below cover those.
+
+**Checked by the database at each commit** ([src/database.stet](src/database.stet)), and tested by
+writing to the tables directly:
+- A new version's stored phases meet all of the safety rules, against the stored crossings and
+  conflicts. A test compares that check with the proved checker on 600 plans.
+- No version stays a draft, submitted or approved once its cycle, a crossing or a conflict has
+  changed.
+- Whatever sets a cycle, adds a movement or changes a crossing or a conflict records an editor, and
+  that record never changes.
+- A new version lists everyone who has drafted or edited there since the last approved version.
+- A version is approved only with a review by someone who isn't on that list.
+- A saved version's timings and its review never change.
+
+**Only tested:**
+- That the author, editor or reviewer who is recorded is the caller, and sign-in and roles.
+- That good requests are accepted, and that a version reads back as it was sent. 128 runs of 200
+  steps compare the server with a plain model, as six people draft, review and edit while their
+  roles change. Another search sends about 16,000 generated requests, and fails on any 500.
+- What a technician sees. Scenes are played with and without a draft or a submitted, replaced,
+  rejected or lapsed version, and with different timings in earlier versions, and a technician has
+  to get the same bytes from every GET route. The approved version does show that others came before
+  it, by its `id`, its `number`, its `contributor_ids` and its review's `id`.
+- Which faults are listed and their wording, and the cycle report.
+- Races, lost replies and crashes.
 
 The admin is trusted, since they can issue anyone's token or give one person two accounts.

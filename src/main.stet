@@ -1,12 +1,14 @@
 // A registry of traffic signal timing plans, on Postgres. Any number of copies can share the
 // database. NOTES.md lists the rules that must always hold, and this is what keeps them:
-// - An unsafe plan is never saved. `versions.add` takes a `safety.SafePlan`, which is proved to
-//   meet safety_spec.stet.
-// - Nobody approves their own work. reviews.stet refuses that, and so does a rule in database.stet.
+// - An unsafe plan is never saved or approved. `versions.add` takes a `safety.SafePlan`, which is
+//   proved to meet safety_spec.stet, and the claims below tie that to what the transaction has
+//   read. database.stet checks the stored rows again.
+// - Nobody approves their own work. contributors.stet says whose work a version is, and a claim
+//   below keeps them from reviewing it. database.stet checks both, and that each edit is recorded.
 // - A saved plan never changes, and an approval never outlives the cycle, the crossings or the
 //   conflicts that it was checked against. lapses.stet ends it, and database.stet insists.
 // - A technician sees only approved versions. A statement can only reach them through
-//   `access.versions`.
+//   `access.versions`, and reading.tests looks for a reply that depends on any other.
 
 import cores
 import keys
