@@ -1,6 +1,9 @@
 import keys
-import server/scenarios { anonymous }
-import ./scenes { add_person, admin, with_server, with_token }
+import tasks
+import server/scenarios { anonymous, wait }
+import ./scenes {
+  add_person, admin, approve, statuses, submit, with_junction, with_server, with_token,
+}
 
 with scenarios
 with Keys, keys.KeyChecks = scenes.test_keys()
@@ -27,6 +30,20 @@ test "a token signs someone in until it's replaced or revoked" {
     expect admin().delete("/accounts/1/token").status() == 204
     expect again.get("/accounts").status() == 401
     expect admin().post("/accounts/2/token", "").status() == 404
+  })
+}
+
+test "a token that's revoked while its approval is on the way approves nothing" {
+  with_junction(ann => {
+    (rae, id) = (add_person("rae", [:reviewer]), submit(ann))
+    replies = tasks.map_index(2, i => if i == 0 {
+      approve(rae.with_slow_body(2s), id).status()
+    } else {
+      wait(500ms)
+      admin().delete("/accounts/2/token").status()
+    })
+
+    expect replies == [401, 204] and statuses() == ["submitted"]
   })
 }
 
