@@ -2,9 +2,10 @@
 import json
 import keys
 import sql
+import tasks
 import server/access_test { Customer }
 import server/request_search
-import server/scenarios { TestClient, kill, start }
+import server/scenarios { TestClient, fill_in_path, kill, served_routes, start, wait }
 import server/test_db
 import ./access { Role }
 import ./scenes {
@@ -91,6 +92,44 @@ fn set_up_team(name: Str) -> Customer {
 test "each route keeps to its roles" {
   set_time_limit(5m)
   access_test.run(with_teams, set_up_team, [:shared("/*")])
+}
+
+type Loss = revoked_token | replaced_token | no_roles
+
+fn Loss.inflict(self, id: Int) {
+  reply = match self {
+    :revoked_token => admin().delete("/accounts/{id}/token")
+    :replaced_token => admin().post("/accounts/{id}/token", "")
+    :no_roles => admin().put("/accounts/{id}/roles", `{"roles":[]}`)
+  }
+
+  expect reply.status() < 300
+}
+
+// A caller can put off a request by holding back its body. They're admitted before that is parsed,
+// so any body will do.
+test "no route serves someone who lost access while their request was on the way" {
+  loss = each(Loss.all)
+  with_junction(ann => {
+    _ = submit(ann)
+    routes = served_routes()
+      .filter(((_, pattern)) => pattern != "/healthz" and not pattern.starts_with("/accounts"))
+    expect routes.size >= 19
+
+    for i, (method, pattern) in routes {
+      (sam, path) = (add_person("sam {i}", [:engineer, :reviewer]), fill_in_path(pattern, ["1"])[0])
+      (late, _) = tasks.all(
+        () => sam.with_slow_body(2s).call(method, path, "\{ }"),
+        () => {
+          wait(500ms)
+          loss.inflict(i + 2)
+        },
+      )
+
+      expect (method, path, late.status())
+        == (method, path, if loss == :no_roles { 403 } else { 401 })
+    }
+  })
 }
 
 const admin_writes: [Str] = [
