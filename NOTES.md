@@ -27,6 +27,8 @@
 5. What was approved never changes, and any edit needs fresh approval.
 6. A technician is only ever shown a version that's approved now, and no reply to them tells what
    any other says.
+7. Nobody acts with a token or a role that has been taken away, even by a request that they'd
+   started to send.
 
 ## Other rules
 - A phase holds the intersection from the start of its green to the end of its all-red. A

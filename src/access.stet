@@ -22,38 +22,55 @@ pub Role is Row
 // The admin is the library's `Staff`. They have no account, and so no role.
 pub const admin_rank = 1
 
+// Whose token a request came with.
+pub type Bearer = admin | person(id: Int, token_hash: [u8; 32])
+
+// Idempotency keys go by this, so they outlast a change of token.
+fn Bearer.account_id(self) -> Text {
+  match self {
+    :admin => "admin"
+    :person(id, _) => "{id}"
+  }
+}
+
 data TokenOwner is Row { id: Int }
 
 // The admin's token is a setting. Every other is stored, as its hash.
-pub fn sign_in(request: http.SignInRequest, admin_token: keys.Key) -> auth.SignIn<Text> {
+pub fn sign_in(request: http.SignInRequest, admin_token: keys.Key) -> auth.SignIn<Bearer> {
   proof = auth.verify_key("ADMIN_TOKEN", request.bearer(), admin_token) catch e {
     return auth.key_unavailable(e)
   }
 
   if proof is not none {
-    return auth.by_proof_lookup(proof, _ => :found("admin", admin_rank))
+    return auth.by_proof_lookup_with_id(
+      proof,
+      _ => :found(Bearer.admin, admin_rank),
+      Bearer.account_id,
+    )
   }
 
-  auth.by_hash(request.bearer(), hash => {
+  auth.by_hash_with_id(request.bearer(), hash => {
     owner = Accounts.whole().find_by_token<TokenOwner>("token_hash", hash) else return :unknown
-    :found("{owner.id}", 0)
-  })
+    :found(Bearer.person(owner.id, hash), 0)
+  }, Bearer.account_id)
 }
 
 data Standing is Row { id: Int, roles: Set<Role> }
 
-// Roles are read in the request's own transaction, so one that's taken away stops working at once.
-fn standing_of(caller: SignedIn<Text>, edit tx: Tx) -> Standing {
-  id = caller.id.to_int() else fail error.forbidden("The admin only manages accounts.")
-  tx.find<Standing>(Accounts.rows(), id) else panic("accounts are never deleted")
+// `sign_in` runs before a request's body has arrived. So the token is looked up again with the
+// roles, in the request's own transaction, and either stops working as soon as it's taken away.
+fn standing_of(caller: SignedIn<Bearer>, edit tx: Tx) -> Standing {
+  :person(id, token_hash) = caller.id else fail error.forbidden("The admin only manages accounts.")
+  tx.find<Standing>(Accounts.rows().where("token_hash = {token_hash}"), id)
+    else fail error.new(401, "That token no longer works.")
 }
 
 // Someone with any role.
 pub check Member { sees_all_versions: Bool }
 
-pub Member is verbs.Caller<Text> {
+pub Member is verbs.Caller<Bearer> {
   checks = ["member"]
-  fn admit(take by: SignedIn<Text>, _given: (), edit tx: Tx) -> Member {
+  fn admit(take by: SignedIn<Bearer>, _given: (), edit tx: Tx) -> Member {
     roles = standing_of(by, edit tx).roles
     if roles.is_empty() { fail error.forbidden("You have no role.") }
     Member { sees_all_versions: roles.has(:engineer) or roles.has(:reviewer) }
@@ -62,9 +79,9 @@ pub Member is verbs.Caller<Text> {
 
 pub check Engineer { pub id: Int, pub member: Member }
 
-pub Engineer is verbs.Caller<Text> {
+pub Engineer is verbs.Caller<Bearer> {
   checks = ["member", "engineer"]
-  fn admit(take by: SignedIn<Text>, _given: (), edit tx: Tx) -> Engineer {
+  fn admit(take by: SignedIn<Bearer>, _given: (), edit tx: Tx) -> Engineer {
     Standing { id, roles } = standing_of(by, edit tx)
     if not roles.has(:engineer) { fail error.forbidden("Only an engineer may do that.") }
     Engineer { id, member: Member { sees_all_versions: true } }
@@ -73,9 +90,9 @@ pub Engineer is verbs.Caller<Text> {
 
 pub check Reviewer { pub id: Int, pub member: Member }
 
-pub Reviewer is verbs.Caller<Text> {
+pub Reviewer is verbs.Caller<Bearer> {
   checks = ["member", "reviewer"]
-  fn admit(take by: SignedIn<Text>, _given: (), edit tx: Tx) -> Reviewer {
+  fn admit(take by: SignedIn<Bearer>, _given: (), edit tx: Tx) -> Reviewer {
     Standing { id, roles } = standing_of(by, edit tx)
     if not roles.has(:reviewer) { fail error.forbidden("Only a reviewer may do that.") }
     Reviewer { id, member: Member { sees_all_versions: true } }
@@ -85,9 +102,9 @@ pub Reviewer is verbs.Caller<Text> {
 // An engineer or a reviewer.
 pub check Planner { pub member: Member }
 
-pub Planner is verbs.Caller<Text> {
+pub Planner is verbs.Caller<Bearer> {
   checks = ["member", "engineer or reviewer"]
-  fn admit(take by: SignedIn<Text>, _given: (), edit tx: Tx) -> Planner {
+  fn admit(take by: SignedIn<Bearer>, _given: (), edit tx: Tx) -> Planner {
     member = Member.admit(by, (), edit tx)
     if not member.sees_all_versions {
       fail error.forbidden("Only an engineer or a reviewer may do that.")
@@ -107,7 +124,7 @@ pub Accounts is row_ids.Table {
   fn column() -> row_ids.Column { Accounts.whole().ids_in("id") }
 }
 
-pub fn accounts(_: Staff<Text>) -> sql.Writable<Accounts, sql.Everyone> { Accounts.rows() }
+pub fn accounts(_: Staff<Bearer>) -> sql.Writable<Accounts, sql.Everyone> { Accounts.rows() }
 
 pub fn people(_: Member) -> sql.Rows<Accounts> { Accounts.rows().read_only() }
 

@@ -8,10 +8,10 @@ import server/http { Created, Staff }
 import server/owned
 import server/row_ids { Id }
 import server/verbs { Verbs }
-import ./access { Accounts, Member, Role }
+import ./access { Accounts, Bearer, Member, Role }
 import ./names { Name }
 
-pub fn add_routes(edit router: http.Router<Text>) {
+pub fn add_routes(edit router: http.Router<Bearer>) {
   router.change("POST /accounts", add_account)
   router.read("GET /accounts", list_accounts)
   router.query("GET /people", list_people)
@@ -25,7 +25,7 @@ pub fn add_routes(edit router: http.Router<Text>) {
 data Account is Json, Row { id: Id<Accounts>, name: Text, roles: Set<Role> }
 data NewAccount is Json { name: Name, roles: Set<Role> }
 
-fn add_account(admin: Staff<Text>, edit tx: Tx, new: NewAccount) -> Created<Account> {
+fn add_account(admin: Staff<Bearer>, edit tx: Tx, new: NewAccount) -> Created<Account> {
   added = tx.execute_one<Account>("""
     insert into {access.accounts(admin)} (name, roles) values ({new.name}, {new.roles}::text[])
     on conflict (name) do nothing returning id, name, roles
@@ -33,7 +33,7 @@ fn add_account(admin: Staff<Text>, edit tx: Tx, new: NewAccount) -> Created<Acco
   Created(added else fail names.taken())
 }
 
-fn list_accounts(admin: Staff<Text>, paging: owned.Wanted<100>) -> Page<Account> {
+fn list_accounts(admin: Staff<Bearer>, paging: owned.Wanted<100>) -> Page<Account> {
   db.page<Account>(access.accounts(admin), "id", paging.page())
 }
 
@@ -46,7 +46,7 @@ fn list_people(member: Member, edit tx: Tx, paging: owned.Wanted<100>) -> Page<P
 
 data NewRoles is Json { roles: Set<Role> }
 
-fn set_roles(admin: Staff<Text>, edit tx: Tx, id: Int, new: NewRoles) -> Account {
+fn set_roles(admin: Staff<Bearer>, edit tx: Tx, id: Int, new: NewRoles) -> Account {
   error.found(tx.execute_one<Account>("""
     update {access.accounts(admin)} set roles = {new.roles}::text[] where id = {id}
     returning id, name, roles
@@ -54,12 +54,12 @@ fn set_roles(admin: Staff<Text>, edit tx: Tx, id: Int, new: NewRoles) -> Account
 }
 
 // The account's last token stops working.
-fn replace_token(admin: Staff<Text>, edit tx: Tx, id: Int) -> http.Response {
+fn replace_token(admin: Staff<Bearer>, edit tx: Tx, id: Int) -> http.Response {
   token = auth.new_token()
   tx.must_change("update {access.accounts(admin)} set token_hash = {token.hash} where id = {id}")
   http.json_with_token(201, "token", token)
 }
 
-fn revoke_token(admin: Staff<Text>, edit tx: Tx, id: Int) {
+fn revoke_token(admin: Staff<Bearer>, edit tx: Tx, id: Int) {
   tx.must_change("update {access.accounts(admin)} set token_hash = null where id = {id}")
 }

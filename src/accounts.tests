@@ -47,6 +47,16 @@ test "a token that's revoked while its approval is on the way approves nothing" 
   })
 }
 
+test "a retry is done once even if the token was replaced in between" {
+  with_server(() => {
+    (ann, body) = (add_person("ann", [:engineer]), `{"name":"Main Street","cycle":60}`)
+    first = ann.with_header("idempotency-key", "k").post("/corridors", body)
+    again = with_token("ann", admin().post("/accounts/1/token", "").text_at("token"))
+    repeat = again.with_header("idempotency-key", "k").post("/corridors", body)
+    expect repeat.status() == 201 and repeat.body == first.body
+  })
+}
+
 test "only the admin changes roles" {
   with_server(() => {
     ann = add_person("ann", [:engineer])

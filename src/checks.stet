@@ -3,7 +3,7 @@ import json { Json }
 import server/db { Tx }
 import server/http
 import server/verbs { Verbs }
-import ./access { Engineer, Planner }
+import ./access { Bearer, Engineer, Planner }
 import ./corridors
 import ./faults { Explained }
 import ./layouts
@@ -11,7 +11,7 @@ import ./safety
 import ./timing { PositiveInterval, Site, Timing }
 import ./versions
 
-pub fn add_routes(edit router: http.Router<Text>) {
+pub fn add_routes(edit router: http.Router<Bearer>) {
   router.query("POST /intersections/:id/check", check_plan)
   router.query("GET /corridors/:id/cycle-check", check_cycle)
 }

@@ -8,13 +8,13 @@ import server/http { Created }
 import server/owned
 import server/row_ids { Id }
 import server/verbs { Verbs }
-import ./access { Corridors, Engineer, Intersections, Member }
+import ./access { Bearer, Corridors, Engineer, Intersections, Member }
 import ./contributors
 import ./lapses { Lapsed }
 import ./names { Name }
 import ./timing { PositiveInterval }
 
-pub fn add_routes(edit router: http.Router<Text>) {
+pub fn add_routes(edit router: http.Router<Bearer>) {
   router.change("POST /corridors", add_corridor)
   router.query("GET /corridors", list_corridors)
   router.query("GET /corridors/:id", show_corridor)

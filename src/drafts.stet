@@ -3,13 +3,13 @@ import error
 import server/db { Tx }
 import server/http { Created }
 import server/verbs { Verbs }
-import ./access { Engineer }
+import ./access { Bearer, Engineer }
 import ./layouts
 import ./refusals
 import ./timing { Timing }
 import ./versions { InFull, Version }
 
-pub fn add_routes(edit router: http.Router<Text>) {
+pub fn add_routes(edit router: http.Router<Bearer>) {
   router.change("POST /intersections/:id/versions", add_version)
   router.change("POST /versions/:id/submit", submit)
 }

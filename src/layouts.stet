@@ -7,14 +7,14 @@ import server/db { Tx }
 import server/http { Created }
 import server/row_ids { Id }
 import server/verbs { Verbs }
-import ./access { Engineer, Member, Movements }
+import ./access { Bearer, Engineer, Member, Movements }
 import ./contributors
 import ./corridors { Intersection }
 import ./lapses { Lapsed }
 import ./names { Name }
 import ./timing { Conflict, Crossing, Meters, MetersPerSecond, Site }
 
-pub fn add_routes(edit router: http.Router<Text>) {
+pub fn add_routes(edit router: http.Router<Bearer>) {
   router.query("GET /intersections/:id", show_layout)
   router.change("POST /intersections/:id/movements", add_movement)
   router.change("PUT /movements/:id/crossing", put_crossing)

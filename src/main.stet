@@ -9,6 +9,8 @@
 //   conflicts that it was checked against. lapses.stet ends it, and database.stet insists.
 // - A technician sees only approved versions. A statement can only reach them through
 //   `access.versions`, and reading.tests looks for a reply that depends on any other.
+// - Nobody acts with a token or a role that has been taken away. `access.standing_of` reads both in
+//   the request's own transaction, and main.tests tries every route with a request on the way.
 
 import cores
 import keys
@@ -17,7 +19,7 @@ import system
 import server/config
 import server/db { Db }
 import server/http
-import ./access
+import ./access { Bearer }
 import ./accounts
 import ./checks
 import ./corridors
@@ -58,7 +60,7 @@ claim before reviews.record(reviewer, _, version, new) inside db.change {
 
 claim never uses access.reviews_to_add except [reviews.record]
 
-fn add_routes(edit router: http.Router<Text>) {
+fn add_routes(edit router: http.Router<Bearer>) {
   accounts.add_routes(edit router)
   corridors.add_routes(edit router)
   layouts.add_routes(edit router)

@@ -4,11 +4,11 @@ import server/db { Page, Tx }
 import server/http
 import server/owned
 import server/verbs { Verbs }
-import ./access { Member }
+import ./access { Bearer, Member }
 import ./lifecycle { Status }
 import ./versions { InFull, Version }
 
-pub fn add_routes(edit router: http.Router<Text>) {
+pub fn add_routes(edit router: http.Router<Bearer>) {
   router.query("GET /versions", list_versions)
   router.query("GET /versions/:id", versions.in_full)
   router.query("GET /intersections/:id/approved", show_approved)

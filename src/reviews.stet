@@ -4,13 +4,13 @@ import json { Json }
 import server/db { Tx }
 import server/http { Created }
 import server/verbs { Verbs }
-import ./access { Reviewer }
+import ./access { Bearer, Reviewer }
 import ./layouts
 import ./lifecycle { Decision }
 import ./refusals
 import ./versions { InFull, Version }
 
-pub fn add_routes(edit router: http.Router<Text>) {
+pub fn add_routes(edit router: http.Router<Bearer>) {
   router.change("POST /versions/:id/review", add_review)
 }
 
