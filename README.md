@@ -112,20 +112,22 @@ may be up to an hour, a crossing up to 1,000 m, and a walking speed up to 10 m/s
 - In such a plan, someone who steps off during the walk signal, at the given speed, is across by the
   end of the phase.
 
-**Proved for every route,** including any that's added later ([src/main.stet](src/main.stet)):
+**Proved for every route,** about the two functions that save timings and reviews
+([src/main.stet](src/main.stet)):
 - Timings are saved only if they're safe against the cycle, crossings and conflicts that the same
   transaction has read.
 - A review is saved only for a version that the same transaction read as submitted, and only by
   someone who isn't among its listed contributors.
-- An approval is saved only if the version's timings, as that transaction read them back, are safe
-  against its intersection's cycle, crossings and conflicts as it read those.
+- An approving review is saved only if the version's timings, as that transaction read them back,
+  are safe against its intersection's cycle, crossings and conflicts as it read those.
 
 It's also proved that a plan which is turned into rows and back is the same plan
 ([src/versions.stet](src/versions.stet)).
 
 The proofs stop at SQL. They don't show that a statement reads or writes the right rows, that an
 intersection's rows become the right facts for the checker, that the list of contributors is right,
-or that a good request is accepted. The checks below cover those.
+or that a good request is accepted. Nor do they stop a later route from marking a version approved,
+or changing its timings, with a statement of its own. The checks below cover those.
 
 **Checked by the database at each commit** ([src/database.stet](src/database.stet)), and tested by
 writing to the tables directly:
@@ -140,7 +142,8 @@ writing to the tables directly:
 - A saved version's timings and its review never change.
 
 **Only tested:**
-- That the author, editor or reviewer who is recorded is the caller, and sign-in and roles.
+- That the author, editor or reviewer who is recorded is the caller, and sign-in and roles. Each
+  route is tried with a token or a role that's taken away while the request is on its way.
 - That good requests are accepted, and that a version reads back as it was sent. 128 runs of 200
   steps compare the server with a plain model, as six people draft, review and edit while their
   roles change. Another search sends about 16,000 generated requests, and fails on any 500.
