@@ -6,7 +6,8 @@
    every one of them fails under any cycle but the present one. The answer says by how much.
 2. **May pedestrian clearance run into the yellow and the all-red?** "Within its phase" is read as
    green, yellow and all-red together. A city that wants it over by the end of the green or the
-   yellow needs a stricter rule.
+   yellow needs a stricter rule. The walk signal itself may outlast the green and the yellow too, as
+   with a 17 s walk on a 1 s green.
 3. **Is a change to the cycle, a conflict or a crossing an "edit"?** It's taken as one, which is the
    safer reading. It ends the approval at once, even if the plan would still pass, and technicians
    then have no approved version there until a new one is approved.
@@ -18,6 +19,15 @@
    out of it.
 6. **May a technician know that other versions exist?** An approved version's number, ids and
    contributors show that some were drafted before it, though not what they said. They're left in.
+7. **If both rings serve a movement at once, must they agree?** They needn't. So a plan can be
+   approved in which one ring shows a movement green while the other shows it red. Nothing that
+   conflicts goes then, but the plan doesn't say what that signal shows. The alternative is to
+   refuse such phases unless they start together and have the same times.
+8. **Does work stop being one's own once any later version is approved?** It does, even if that
+   version didn't use it. Someone can then approve a colleague's exact copy of their own rejected
+   timings, or the first plan to use a movement and crossing that they added. The alternative is to
+   bar them from any version with the same timings, or with a phase for that movement, until someone
+   else has approved one.
 
 ## What must always hold
 1. Two movements that we marked as conflicting never have the intersection at the same time.
@@ -48,3 +58,5 @@
 - A change to the cycle, a crossing or a conflict makes drafts and submitted versions lapse too.
   Changing it back revives nothing. Setting what's already there, or adding a movement, lapses
   nothing.
+- A corridor, an intersection, a movement or an account can't be renamed or removed. Names are
+  compared exactly, so "Main", "main" and "Main " are three names.
