@@ -1,33 +1,10 @@
 # Notes
 
 ## Open questions about the spec
-1. **Should a proposed cycle length stretch a plan's greens?** The spec says that a ring's total has
-   to equal the cycle, and gives no way to rescale. So plans are judged as they were approved, and
-   every one of them fails under any cycle but the present one. The answer says by how much.
-2. **May pedestrian clearance run into the yellow and the all-red?** "Within its phase" is read as
-   green, yellow and all-red together. A city that wants it over by the end of the green or the
-   yellow needs a stricter rule. The walk signal itself may outlast the green and the yellow too, as
-   with a 17 s walk on a 1 s green.
-3. **Is a change to the cycle, a conflict or a crossing an "edit"?** It's taken as one, which is the
-   safer reading. It ends the approval at once, even if the plan would still pass, and technicians
-   then have no approved version there until a new one is approved.
-4. **Is there a least yellow or all-red, and does every movement need a phase?** The spec gives no
-   such rules, so either time may be 0 and a movement may go unserved. Reviewers have to judge that.
-5. **Is laying out an intersection one's "own work"?** It's taken as such, just as changing it is,
-   since a wrong crossing is as harmful when it's first entered. So whoever set the cycle or added
-   the movements can't review the first plan there, and a small office needs one reviewer who stays
-   out of it.
-6. **May a technician know that other versions exist?** An approved version's number, ids and
-   contributors show that some were drafted before it, though not what they said. They're left in.
-7. **If both rings serve a movement at once, must they agree?** They needn't. So a plan can be
-   approved in which one ring shows a movement green while the other shows it red. Nothing that
-   conflicts goes then, but the plan doesn't say what that signal shows. The alternative is to
-   refuse such phases unless they start together and have the same times.
-8. **Does work stop being one's own once any later version is approved?** It does, even if that
-   version didn't use it. Someone can then approve a colleague's exact copy of their own rejected
-   timings, or the first plan to use a movement and crossing that they added. The alternative is to
-   bar them from any version with the same timings, or with a phase for that movement, until someone
-   else has approved one.
+1. **May a technician see who once drafted the same timings?** Those people are contributors, but
+   listing them would tell a technician just what a hidden version said, against rule 6 below. So
+   a technician's `contributor_ids` leave out anyone who is there for that reason alone. Engineers
+   and reviewers get the whole list, and nobody on it may review.
 
 ## What must always hold
 1. Two movements that we marked as conflicting never have the intersection at the same time.
@@ -39,14 +16,30 @@
    any other says.
 7. Nobody acts with a token or a role that has been taken away, even by a request that they'd
    started to send.
+8. No plan that breaks a safety rule is saved or approved, and no plan that keeps them all is called
+   unsafe. The safety rules are 1 to 3, and these:
+   - Every phase is for one of the intersection's movements, and has at least 3.0 s of yellow.
+   - A phase has a walk time just if its movement has a crossing, and that's no longer than its
+     green.
+   - Phases of the two rings that serve one movement and overlap in time start together, and have
+     the same green, yellow, all-red and walk.
+   - A movement that has a crossing or a marked conflict has a phase in at least one ring.
+9. Nobody reviews a new version whose exact timings they once drafted at that intersection.
+10. An upgrade takes no approved plan away from technicians. It changes no version's status, timings
+    or contributors, and all that was saved still reads back.
 
 ## Other rules
 - A phase holds the intersection from the start of its green to the end of its all-red. A
   conflicting phase may start at the very moment that it ends.
-- The walk signal starts with its phase's green. A phase has a walk time if its movement has a
-  crossing, and otherwise has none. Clearance is rounded up to a tenth of a second.
+- An all-red may be 0.
+- The walk signal starts with its phase's green. Clearance may run through the yellow and the
+  all-red, and is rounded up to a tenth of a second.
 - A movement may have several phases, in either ring. So where one ring has nothing of its own to
-  serve, it can repeat the other's movement.
+  serve, it can repeat the other's phase. A movement with no crossing and no conflict needs none.
+- All of a plan's faults are listed. There's one for each pair of phases that disagree, and one for
+  each unserved movement, by rising id.
+- The cycle report judges plans as they were approved, and stretches no green. So every plan fails
+  under any cycle but the present one.
 - An intersection has one plan, with at most one version that's a draft or submitted. Any engineer
   may draft the next, which replaces that one. Even a draft has to be safe.
 - Only its author submits a version. It gets one review, which is final.
@@ -54,9 +47,22 @@
   drafted, has drafted one there, added a movement, or changed the cycle, a crossing or a conflict.
   None of them may approve or reject it, even if the change was undone. A lapsed approval doesn't
   count as the last. At a new intersection, whoever set the corridor's cycle is one of them.
+- Laying out an intersection is work too, so whoever added its movements can't review its first
+  plan. A small office needs one reviewer who stays out of that.
+- A new version is also the work of everyone who has ever drafted the same timings there, whatever
+  became of their version. Each ring has to have the same phases in the same order, equal in every
+  field.
+- A technician may know that other versions exist. An approved version's number, ids and
+  contributors show that some were drafted before it, though not what they said.
 - An approved version stands while a newer one is in progress, and until that's approved.
-- A change to the cycle, a crossing or a conflict makes drafts and submitted versions lapse too.
-  Changing it back revives nothing. Setting what's already there, or adding a movement, lapses
-  nothing.
+- A version that was approved before a safety rule came in stands even if it breaks that rule, and
+  the cycle report lists it as failing. One that was still waiting can be submitted and rejected,
+  but approving it gets 422 and changes nothing.
+- A change to the cycle, a crossing or a conflict ends an approval at once, even if the plan would
+  still pass, and makes drafts and submitted versions lapse too. So does adding a movement with a
+  crossing. Changing it back revives nothing. Setting what's already there, or adding a movement
+  without a crossing, lapses nothing.
 - A corridor, an intersection, a movement or an account can't be renamed or removed. Names are
   compared exactly, so "Main", "main" and "Main " are three names.
+- A new name can't be empty or only white space, which includes Unicode's spaces and the zero-width
+  ones. Any other is kept as it's written, and so is a blank one that's already saved.
