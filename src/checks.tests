@@ -1,7 +1,8 @@
 import keys
-import server/scenarios
+import server/scenarios { TestClient }
 import ./scenes {
   add_junction, add_person, approve, created, junction_plan, statuses, submit, with_junction,
+  with_long_walk, with_southbound,
 }
 
 with scenarios
@@ -21,6 +22,44 @@ test "a plan is checked against its intersection's cycle, crossings and conflict
 
     _ = ann.put("/intersections/1/conflicts/1/2", "")
     expect ann.post(path, json.encode(junction_plan())).text_at("faults.0.rule") == "overlap"
+  })
+}
+
+// Returns the faults that the check lists, as JSON. Drafting the plan has to save it if there are
+// none, and otherwise has to list the same ones and save nothing.
+fn check_and_draft(ann: TestClient, timing: Timing) -> Text {
+  (plan, before) = (json.encode(timing), statuses())
+  listed = ann.post("/intersections/1/check", plan).json_at("faults")
+  drafted = ann.post("/intersections/1/versions", plan)
+  if listed == "[]" {
+    expect drafted.status() == 201
+  } else {
+    expect drafted.status() == 422 and drafted.json_at("faults") == listed and statuses() == before
+  }
+
+  listed
+}
+
+test "every phase needs 3 s of yellow, though it needs no all-red" {
+  with_junction(ann => {
+    expect check_and_draft(ann, with_southbound(32, 3, 0)) == "[]"
+
+    short = check_and_draft(ann, with_southbound(30.1, 2.9, 2))
+    expect short
+      == `[{"rule":"short_yellow",`
+        + `"message":"A phase needs at least 3.0 s of yellow, but phase 1 of ring 2 has 2.9 s.",`
+        + `"in_phase":{"ring":2,"phase":1,"movement_id":2},"yellow":2.9,"minimum":3.0}]`
+    expect check_and_draft(ann, with_southbound(35, 0, 0)) == short.replace("2.9", "0.0")
+  })
+}
+
+test "a walk signal may last as long as its green, but no longer" {
+  with_junction(ann => {
+    expect check_and_draft(ann, with_long_walk(17, 3, 15)) == "[]"
+    expect check_and_draft(ann, with_long_walk(16.9, 3, 15.1))
+      == `[{"rule":"walk_outlasts_green",`
+        + `"message":"The 17.0 s walk signal outlasts the 16.9 s green in phase 1 of ring 1.",`
+        + `"in_phase":{"ring":1,"phase":1,"movement_id":1},"walk":17.0,"green":16.9}]`
   })
 }
 

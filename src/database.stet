@@ -373,5 +373,18 @@ pub Migrations is db.Schema {
                 > (phase.green + phase.yellow + phase.all_red - phase.walk) * movement.walking_speed))
         """,
     ),
+
+    // Versions that were saved before these rules may break them, so they're only for new ones. An
+    // older build would approve such a version.
+    db_rules.on_insert(
+      "new_version_has_yellows",
+      "plan_version",
+      "not exists (select 1 from phase where version_id = new.id and yellow < 3)",
+    ).block_rollback(),
+    db_rules.on_insert(
+      "new_version_walks_on_green",
+      "plan_version",
+      "not exists (select 1 from phase where version_id = new.id and walk > green)",
+    ),
   ]
 }

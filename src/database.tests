@@ -241,11 +241,19 @@ fn random_ring(edit rng: random.Rng) -> Ring {
   for end in phase_ends[rng.below(phase_ends.size)] {
     movement_id = 1 + rng.below(3)
     has_walk = (movement_id == 1) != (rng.below(15) == 0)
+    duration = end - start + if rng.below(30) == 0 { 0.1 } else { 0 }
+    yellow: Seconds = if rng.below(30) == 0 { 2.9 } else { 3 }
+    green: Seconds = match rng.below(15) {
+      0 => 6.9
+      1 => 7
+      else => duration - 5
+    }
+
     ring.push(Phase {
       movement_id,
-      green: end - start - if rng.below(30) == 0 { 4.9 } else { 5 },
-      yellow: 3,
-      all_red: 2,
+      green,
+      yellow,
+      all_red: duration - green - yellow,
       walk: if has_walk { 7 } else { none },
       barrier_after: end < 30 and rng.below(3) == 0,
     })
@@ -287,6 +295,21 @@ fn rule_against(fault: Fault) -> Text {
     :short_clearance(_) | :walk_missing(_) | :walk_without_crossing(_) =>
       "new_version_clears_crossings"
     :unknown_movement(_) => "phase_intersection_id_movement_id_fkey"
+    :short_yellow(_) => "new_version_has_yellows"
+    :walk_outlasts_green(_) => "new_version_walks_on_green"
+  }
+}
+
+fn rules_broken_by(timing: Timing) -> Set<Text> {
+  Set.of(safety.faults_of(timing, junction).map(fault => rule_against(fault)))
+}
+
+// Most random plans break several rules, so the database would refuse them even if it lacked one.
+// This draws plans until one breaks no more than it's asked to.
+fn random_plan(edit rng: random.Rng, most_broken: Int) -> Timing {
+  loop {
+    timing = Timing { ring1: random_ring(edit rng), ring2: random_ring(edit rng) }
+    if rules_broken_by(timing).size <= most_broken { return timing }
   }
 }
 
@@ -295,8 +318,8 @@ test "the database saves just the plans that the checker passes" {
   with_junction(ann => {
     var rng = random.new(1), saved = 0, broken_alone = Set<Text>()
     for number in 1..=600 {
-      timing = Timing { ring1: random_ring(edit rng), ring2: random_ring(edit rng) }
-      rules = Set.of(safety.faults_of(timing, junction).map(fault => rule_against(fault)))
+      timing = random_plan(edit rng, [0, 1, 1, 1, 1, Int.max_value()][number % 6])
+      rules = rules_broken_by(timing)
       if rules.size == 1 { broken_alone.add_all(rules) }
 
       if refusal(unchecked_draft(number, timing)) is some(reason) {
@@ -308,7 +331,7 @@ test "the database saves just the plans that the checker passes" {
       }
     }
 
-    expect saved >= 30 and broken_alone.size == 4
+    expect saved >= 30 and broken_alone.size == 6
   })
 }
 

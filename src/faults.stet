@@ -11,6 +11,8 @@ pub type Fault =
   | walk_missing(Place)
   | walk_without_crossing(Place)
   | unknown_movement(Place)
+  | short_yellow(ShortYellow)
+  | walk_outlasts_green(WalkOutlastsGreen)
 
 pub Fault is Json { tag = :member("rule") }
 
@@ -18,6 +20,8 @@ pub data WrongTotal { ring: RingNumber, total: Seconds, cycle: Seconds }
 pub data BarrierMissed { after: Place, at: Seconds }
 pub data Overlap { first: Place, second: Place, from: Seconds, until: Seconds }
 pub data ShortClearance { in_phase: Place, walk: Seconds, clearance: Seconds, duration: Seconds }
+pub data ShortYellow { in_phase: Place, yellow: Seconds, minimum: Seconds }
+pub data WalkOutlastsGreen { in_phase: Place, walk: Seconds, green: Seconds }
 
 pub type RingNumber = Int where 1 <= it <= 2
 
@@ -46,6 +50,10 @@ pub fn Fault.message(self) -> Text {
       "Movement {place.movement_id} has no crossing, so {place.words()} can't have a walk time."
     :unknown_movement(place) =>
       "Movement {place.movement_id}, in {place.words()}, isn't one of this intersection's."
+    :short_yellow(f) =>
+      "A phase needs at least {f.minimum} s of yellow, but {f.in_phase.words()} has {f.yellow} s."
+    :walk_outlasts_green(f) =>
+      "The {f.walk} s walk signal outlasts the {f.green} s green in {f.in_phase.words()}."
   }
 }
 

@@ -1,8 +1,11 @@
 // Finds all that makes a plan unsafe.
-import ./faults { BarrierMissed, Fault, Overlap, Place, RingNumber, ShortClearance, WrongTotal }
+import ./faults {
+  BarrierMissed, Fault, Overlap, Place, RingNumber, ShortClearance, ShortYellow, WalkOutlastsGreen,
+  WrongTotal,
+}
 import ./safety_spec {
-  are_kept_apart, barriers_are_met, has_barrier_at, has_no_overlap, in_conflict, is_safe,
-  suits_its_movement, time_after, total,
+  are_kept_apart, barriers_are_met, has_barrier_at, has_enough_yellow, has_no_overlap, in_conflict,
+  is_safe, suits_its_movement, time_after, total, walk_fits_green,
 }
 import ./timing { Conflict, MovementId, Phase, Seconds, Site, Timing }
 
@@ -31,6 +34,8 @@ pub fn faults_of(timing: Timing, site: Site) -> List<Fault> {
     + overlap_faults(timing, site)
     + phase_faults(1, timing.ring1, site)
     + phase_faults(2, timing.ring2, site)
+    + interval_faults(1, timing.ring1)
+    + interval_faults(2, timing.ring2)
 }
 
 // Phase i runs from `result[i]` until `result[i + 1]`.
@@ -132,4 +137,24 @@ fn phase_fault(place: Place, phase: Phase, site: Site) -> Fault? {
   (clearance, duration) = (crossing.clearance(), phase.duration())
   if walk + clearance <= duration { return none }
   :short_clearance(ShortClearance { in_phase: place, walk, clearance, duration })
+}
+
+const min_yellow: Seconds = 3
+
+fn interval_faults(number: RingNumber, ring: [Phase]) -> List<Fault> {
+  claim result.is_empty() == ring.all(phase => has_enough_yellow(phase) and walk_fits_green(phase))
+
+  var found = List<Fault>()
+  for i, phase in ring {
+    in_phase = Place.of(number, i, phase)
+    if phase.yellow < min_yellow {
+      found.push(:short_yellow(ShortYellow { in_phase, yellow: phase.yellow, minimum: min_yellow }))
+    }
+
+    if phase.walk is some(walk) and walk > phase.green {
+      found.push(:walk_outlasts_green(WalkOutlastsGreen { in_phase, walk, green: phase.green }))
+    }
+  }
+
+  found
 }

@@ -124,5 +124,15 @@ test "the clearance check can't be dodged by leaving out the walk time or the cr
 expect messages(Timing { ring1: [phase(2, 55)], ring2: [phase(9, 55)] })
   == ["Movement 9, in phase 1 of ring 2, isn't one of this intersection's."]
 
+test "one fault of a phase doesn't hide another" {
+  var timing = usual
+  timing.ring1[0] = Phase { movement_id: 1, green: 10, yellow: 0, all_red: 5, walk: 11 }
+  expect messages(timing) == [
+    "Movement 1 has no crossing, so phase 1 of ring 1 can't have a walk time.",
+    "A phase needs at least 3.0 s of yellow, but phase 1 of ring 1 has 0.0 s.",
+    "The 11.0 s walk signal outlasts the 10.0 s green in phase 1 of ring 1.",
+  ]
+}
+
 expect Crossing { length: 1000, walking_speed: 0.01 }.clearance() == 100_000
 expect Crossing { length: 0.01, walking_speed: 10 }.clearance() == 0.1

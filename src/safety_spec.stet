@@ -1,5 +1,6 @@
-// What it means for a plan to be safe. This is written from SPEC.md, and safety.stet is proved to
-// agree with it. Times are exact counts of tenths of a second, from the start of the cycle.
+// What it means for a plan to be safe. This is written from SPEC.md and NOTES.md, and safety.stet
+// is proved to agree with it. Times are exact counts of tenths of a second, from the start of the
+// cycle.
 import ./timing { Conflict, MovementId, Phase, Site, Timing }
 
 pub spec fn length(phase: Phase) -> Int {
@@ -56,6 +57,12 @@ pub spec fn suits_its_movement(phase: Phase, site: Site) -> Bool {
   }
 }
 
+pub spec fn has_enough_yellow(phase: Phase) -> Bool { phase.yellow.units >= 30 }
+
+pub spec fn walk_fits_green(phase: Phase) -> Bool {
+  if phase.walk is some(walk) { walk.units <= phase.green.units } else { true }
+}
+
 pub spec fn is_safe(timing: Timing, site: Site) -> Bool {
   total(timing.ring1) == site.cycle.units
     and total(timing.ring2) == site.cycle.units
@@ -64,6 +71,8 @@ pub spec fn is_safe(timing: Timing, site: Site) -> Bool {
     and has_no_overlap(timing, site)
     and timing.ring1.all(phase => suits_its_movement(phase, site))
     and timing.ring2.all(phase => suits_its_movement(phase, site))
+    and timing.ring1.all(phase => has_enough_yellow(phase) and walk_fits_green(phase))
+    and timing.ring2.all(phase => has_enough_yellow(phase) and walk_fits_green(phase))
 }
 
 // ## The harm that a safe plan never does

@@ -9,7 +9,7 @@ import server/test_db
 import ./access { Role }
 import ./database
 import ./main
-import ./timing { Phase, PositiveInterval, Timing }
+import ./timing { Interval, Phase, PositiveInterval, Timing }
 
 const admin_token: Str = "the admin's token for tests"
 
@@ -96,6 +96,29 @@ pub fn junction_plan(
     ring1: [Phase { ..through, walk: 7 }, side],
     ring2: [Phase { ..through, movement_id: north + 1 }, side],
   }
+}
+
+pub fn retimed(
+  phase: Phase,
+  green: PositiveInterval,
+  yellow: Interval,
+  all_red: Interval,
+) -> Phase {
+  Phase { ..phase, green, yellow, all_red }
+}
+
+// The first junction's usual plan, with other times for the southbound traffic.
+pub fn with_southbound(green: PositiveInterval, yellow: Interval, all_red: Interval) -> Timing {
+  var timing = junction_plan()
+  timing.ring2[0] = retimed(timing.ring2[0], green, yellow, all_red)
+  timing
+}
+
+// The same plan, with a walk signal of 17 s and other times for the traffic beside it.
+pub fn with_long_walk(green: PositiveInterval, yellow: Interval, all_red: Interval) -> Timing {
+  var timing = junction_plan()
+  timing.ring1[0] = Phase { ..retimed(timing.ring1[0], green, yellow, all_red), walk: 17 }
+  timing
 }
 
 // Saves a version of the first junction's plan, and returns its id.
