@@ -1,9 +1,10 @@
 import keys
 import server/scenarios { TestClient }
 import ./scenes {
-  add_junction, add_person, approve, created, junction_plan, statuses, submit, with_junction,
-  with_long_walk, with_southbound,
+  add_junction, add_person, approve, created, junction_plan, retimed, statuses, submit,
+  with_junction, with_long_walk, with_southbound,
 }
+import ./timing { Seconds }
 
 with scenarios
 with keys.Keys, KeyChecks = scenes.test_keys()
@@ -60,6 +61,35 @@ test "a walk signal may last as long as its green, but no longer" {
       == `[{"rule":"walk_outlasts_green",`
         + `"message":"The 17.0 s walk signal outlasts the 16.9 s green in phase 1 of ring 1.",`
         + `"in_phase":{"ring":1,"phase":1,"movement_id":1},"walk":17.0,"green":16.9}]`
+  })
+}
+
+// The fault for the side street's phase in ring 1, and this phase of ring 2.
+fn side_street_disagrees(phase: Int, from: Seconds, until: Seconds) -> Text {
+  json.object()
+    .put("rule", "rings_disagree")
+    .put(
+      "message",
+      "Movement 3 has both phase 2 of ring 1 and phase {phase} of ring 2 from {from} s to "
+        + "{until} s, so they have to start together and have the same times.",
+    )
+    .object("first", json.object().put("ring", 1).put("phase", 2).put("movement_id", 3))
+    .object("second", json.object().put("ring", 2).put("phase", phase).put("movement_id", 3))
+    .put("from", from)
+    .put("until", until)
+    .finish()
+}
+
+test "there's a fault for each pair of phases that disagree about a movement" {
+  with_junction(ann => {
+    var timing = junction_plan()
+    (south, side) = (timing.ring2[0], timing.ring2[1])
+    timing.ring2 = [south, retimed(side, 10, 3, 12)]
+    expect check_and_draft(ann, timing) == "[{side_street_disagrees(2, 35, 60)}]"
+
+    timing.ring2 = [south, retimed(side, 5, 3, 2), retimed(side, 10, 3, 2)]
+    expect check_and_draft(ann, timing)
+      == "[{side_street_disagrees(2, 35, 45)},{side_street_disagrees(3, 45, 60)}]"
   })
 }
 

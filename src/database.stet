@@ -386,5 +386,31 @@ pub Migrations is db.Schema {
       "plan_version",
       "not exists (select 1 from phase where version_id = new.id and walk > green)",
     ),
+
+    // With a movement's phases in the order that they start, each has to follow the one before it
+    // or be just the same. That covers every pair.
+    db_rules.on_insert(
+      "new_version_has_rings_that_agree",
+      "plan_version",
+      """
+        not exists (
+          select 1 from (
+            select timed.starts, timed.times,
+              lag(timed.ends) over (partition by timed.movement_id order by timed.starts) as last_ends,
+              lag(timed.times) over (partition by timed.movement_id order by timed.starts) as last_times
+            from (
+              select ended.movement_id, ended.ends, ended.ends - ended.lasts as starts,
+                ended.intervals || ended.ends as times
+              from (
+                select movement_id, green + yellow + all_red as lasts,
+                  array[green, yellow, all_red, walk] as intervals,
+                  sum(green + yellow + all_red) over (partition by ring order by position) as ends
+                from phase where version_id = new.id
+              ) ended
+            ) timed
+          ) paired
+          where paired.starts < paired.last_ends and paired.times <> paired.last_times)
+        """,
+    ),
   ]
 }

@@ -297,6 +297,7 @@ fn rule_against(fault: Fault) -> Text {
     :unknown_movement(_) => "phase_intersection_id_movement_id_fkey"
     :short_yellow(_) => "new_version_has_yellows"
     :walk_outlasts_green(_) => "new_version_walks_on_green"
+    :rings_disagree(_) => "new_version_has_rings_that_agree"
   }
 }
 
@@ -331,7 +332,37 @@ test "the database saves just the plans that the checker passes" {
       }
     }
 
-    expect saved >= 30 and broken_alone.size == 6
+    expect saved >= 30 and broken_alone.size == 7
+  })
+}
+
+type Difference = start | green | yellow | all_red | walk
+
+// Random phases that differ seldom do so in just one way.
+test "the database and the checker both refuse rings that differ by a tenth in any one time" {
+  difference = each(Difference.all)
+  south = Phase { movement_id: 2, green: 5, yellow: 3, all_red: 2 }
+  north = Phase { ..south, movement_id: 1, green: 25, walk: 7 }
+  ring1: Ring = [south, north, south, Phase { ..south, movement_id: 3 }]
+
+  // The bus, which conflicts with nothing, makes up the difference.
+  var ring2 = ring1
+  for at in [0, 2] { ring2[at].movement_id = 4 }
+  if difference != :walk { ring2[2].green = 4.9 }
+  match difference {
+    :start => ring2[0].green = 5.1
+    :green => ring2[1].green = 25.1
+    :yellow => ring2[1].yellow = 3.1
+    :all_red => ring2[1].all_red = 2.1
+    :walk => ring2[1].walk = 7.1
+  }
+
+  timing = Timing { ring1, ring2 }
+  with_junction(ann => {
+    _ = ann.post("/intersections/1/movements", `{"name":"bus"}`)
+    report = ann.post("/intersections/1/check", json.encode(timing))
+    expect report.int_at("faults.size") == 1 and report.text_at("faults.0.rule") == "rings_disagree"
+    expect_all_broken("new_version_has_rings_that_agree", unchecked_draft(1, timing))
   })
 }
 

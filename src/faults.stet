@@ -13,6 +13,7 @@ pub type Fault =
   | unknown_movement(Place)
   | short_yellow(ShortYellow)
   | walk_outlasts_green(WalkOutlastsGreen)
+  | rings_disagree(Overlap)
 
 pub Fault is Json { tag = :member("rule") }
 
@@ -54,6 +55,9 @@ pub fn Fault.message(self) -> Text {
       "A phase needs at least {f.minimum} s of yellow, but {f.in_phase.words()} has {f.yellow} s."
     :walk_outlasts_green(f) =>
       "The {f.walk} s walk signal outlasts the {f.green} s green in {f.in_phase.words()}."
+    :rings_disagree(f) =>
+      "Movement {f.first.movement_id} has both {f.first.words()} and {f.second.words()} from "
+        + "{f.from} s to {f.until} s, so they have to start together and have the same times."
   }
 }
 

@@ -5,7 +5,7 @@ import ./faults {
 }
 import ./safety_spec {
   are_kept_apart, barriers_are_met, has_barrier_at, has_enough_yellow, has_no_overlap, in_conflict,
-  is_safe, suits_its_movement, time_after, total, walk_fits_green,
+  is_safe, phases_agree, rings_agree, suits_its_movement, time_after, total, walk_fits_green,
 }
 import ./timing { Conflict, MovementId, Phase, Seconds, Site, Timing }
 
@@ -36,6 +36,7 @@ pub fn faults_of(timing: Timing, site: Site) -> List<Fault> {
     + phase_faults(2, timing.ring2, site)
     + interval_faults(1, timing.ring1)
     + interval_faults(2, timing.ring2)
+    + disagreement_faults(timing)
 }
 
 // Phase i runs from `result[i]` until `result[i + 1]`.
@@ -153,6 +154,32 @@ fn interval_faults(number: RingNumber, ring: [Phase]) -> List<Fault> {
 
     if phase.walk is some(walk) and walk > phase.green {
       found.push(:walk_outlasts_green(WalkOutlastsGreen { in_phase, walk, green: phase.green }))
+    }
+  }
+
+  found
+}
+
+fn disagreement_faults(timing: Timing) -> List<Fault> {
+  claim result.is_empty() == rings_agree(timing)
+
+  (times1, times2) = (boundaries(timing.ring1), boundaries(timing.ring2))
+  var found = List<Fault>()
+  for i, one in timing.ring1 {
+    spec was_empty = found.is_empty()
+    for j, other in timing.ring2 {
+      // A fault is added for just those phases so far that disagree with this one.
+      invariant found.is_empty()
+        == (was_empty and every done in 0..j { phases_agree(timing, i, done) })
+
+      if one.movement_id != other.movement_id { continue }
+      (from, until) = (max(times1[i], times2[j]), min(times1[i + 1], times2[j + 1]))
+      run_as_one = (times1[i], one.green, one.yellow, one.all_red, one.walk)
+        == (times2[j], other.green, other.yellow, other.all_red, other.walk)
+      if from < until and not run_as_one {
+        (first, second) = (Place.of(1, i, one), Place.of(2, j, other))
+        found.push(:rings_disagree(Overlap { first, second, from, until }))
+      }
     }
   }
 

@@ -134,5 +134,16 @@ test "one fault of a phase doesn't hide another" {
   ]
 }
 
+test "one ring may take a movement over just as the other leaves it, but not a tenth sooner" {
+  site = Site { ..crossroads, conflicts: Set() }
+  var timing = Timing { ring1: [phase(2, 25), phase(1, 25)], ring2: [phase(5, 25), phase(2, 25)] }
+  expect messages(timing, site).is_empty()
+
+  timing.ring2 = [phase(5, 24.9), phase(2, 25.1)]
+  expect messages(timing, site) == [
+    "Movement 2 has both phase 1 of ring 1 and phase 2 of ring 2 from 29.9 s to 30.0 s, so they have to start together and have the same times.",
+  ]
+}
+
 expect Crossing { length: 1000, walking_speed: 0.01 }.clearance() == 100_000
 expect Crossing { length: 0.01, walking_speed: 10 }.clearance() == 0.1

@@ -63,6 +63,31 @@ pub spec fn walk_fits_green(phase: Phase) -> Bool {
   if phase.walk is some(walk) { walk.units <= phase.green.units } else { true }
 }
 
+pub spec fn have_same_times(one: Phase, other: Phase) -> Bool {
+  one.green == other.green
+    and one.yellow == other.yellow
+    and one.all_red == other.all_red
+    and one.walk == other.walk
+}
+
+// If phase i of ring 1 and phase j of ring 2 serve one movement, either one is over before the
+// other starts, or they run as one.
+pub spec fn phases_agree(timing: Timing, i: Int, j: Int) -> Bool {
+  require 0 <= i < timing.ring1.size, 0 <= j < timing.ring2.size
+
+  timing.ring1[i].movement_id != timing.ring2[j].movement_id
+    or time_after(timing.ring1, i + 1) <= time_after(timing.ring2, j)
+    or time_after(timing.ring2, j + 1) <= time_after(timing.ring1, i)
+    or (time_after(timing.ring1, i) == time_after(timing.ring2, j)
+      and have_same_times(timing.ring1[i], timing.ring2[j]))
+}
+
+pub spec fn rings_agree(timing: Timing) -> Bool {
+  every i in 0..timing.ring1.size {
+    every j in 0..timing.ring2.size { phases_agree(timing, i, j) }
+  }
+}
+
 pub spec fn is_safe(timing: Timing, site: Site) -> Bool {
   total(timing.ring1) == site.cycle.units
     and total(timing.ring2) == site.cycle.units
@@ -73,6 +98,7 @@ pub spec fn is_safe(timing: Timing, site: Site) -> Bool {
     and timing.ring2.all(phase => suits_its_movement(phase, site))
     and timing.ring1.all(phase => has_enough_yellow(phase) and walk_fits_green(phase))
     and timing.ring2.all(phase => has_enough_yellow(phase) and walk_fits_green(phase))
+    and rings_agree(timing)
 }
 
 // ## The harm that a safe plan never does
