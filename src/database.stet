@@ -412,5 +412,14 @@ pub Migrations is db.Schema {
           where paired.starts < paired.last_ends and paired.times <> paired.last_times)
         """,
     ),
+    db_rules.on_insert(
+      "added_crossing_lapses",
+      "movement",
+      """
+        new.crossing_length is null or not exists (
+          select 1 from plan_version where intersection_id = new.intersection_id
+            and status in ('draft', 'submitted', 'approved'))
+        """,
+    ),
   ]
 }

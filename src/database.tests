@@ -180,6 +180,10 @@ test "the database refuses a change that leaves an approval standing" {
       "{recorded} update movement set crossing_length = 40 where id = 1",
     )
     expect_broken(
+      "added_crossing_lapses",
+      "{recorded} insert into movement values (4, 1, 'trail', 9, 1.2)",
+    )
+    expect_broken(
       "new_conflict_lapses",
       "{recorded} insert into movement_conflict values (1, 1, 2)",
     )

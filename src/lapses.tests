@@ -9,7 +9,13 @@ import ./scenes {
 with scenarios
 with keys.Keys, KeyChecks = scenes.test_keys()
 
-type Edit = cycle | lengthen_crossing | remove_crossing | mark_conflict | unmark_conflict
+type Edit =
+  | cycle
+  | lengthen_crossing
+  | remove_crossing
+  | mark_conflict
+  | unmark_conflict
+  | add_crossing
 
 fn Edit.send(self, ann: TestClient) -> Reply {
   match self {
@@ -18,6 +24,10 @@ fn Edit.send(self, ann: TestClient) -> Reply {
     :remove_crossing => ann.delete("/movements/1/crossing")
     :mark_conflict => ann.put("/intersections/1/conflicts/1/2", "")
     :unmark_conflict => ann.delete("/intersections/1/conflicts/1/3")
+    :add_crossing => ann.post(
+      "/intersections/1/movements",
+      `{"name":"trail","crossing":{"length":9,"walking_speed":1.2}}`,
+    )
   }
 }
 
@@ -35,7 +45,7 @@ test "a change to what a plan was checked against ends its approval and its revi
 
     // The same timings are now judged by the new facts.
     again = ann.post("/intersections/1/versions", json.encode(junction_plan()))
-    expect again.status() == if change == :unmark_conflict { 201 } else { 422 }
+    expect again.status() == if change is :unmark_conflict | :add_crossing { 201 } else { 422 }
   })
 }
 
@@ -54,6 +64,36 @@ test "a request that changes none of that leaves an approval alone" {
     expect ann.delete("/intersections/1/conflicts/1/2").status() == 404
     _ = created(ann.post("/intersections/1/movements", `{"name":"bus"}`))
     expect statuses() == ["approved"]
+  })
+}
+
+test "a new movement ends an approval only if it has a crossing" {
+  with_junction(ann => {
+    (tom, plan) = (add_person("tom", [:technician]), json.encode(junction_plan()))
+    _ = approve(add_person("rae", [:reviewer]), submit(ann))
+
+    bus = ann.post("/intersections/1/movements", `{"name":"bus"}`)
+    expect bus.status() == 201 and bus.body == `{"id":4,"name":"bus","lapsed_version_ids":[]}`
+    expect ann.post("/intersections/1/check", plan).json_at("is_safe") == "true"
+    expect tom.get("/intersections/1/approved").int_at("id") == 1
+
+    trail = Edit.add_crossing.send(ann)
+    expect trail.status() == 201
+    expect trail.body
+      == `{"id":5,"name":"trail","crossing":{"length":9.00,"walking_speed":1.20},`
+        + `"lapsed_version_ids":[1]}`
+    expect tom.get("/intersections/1/approved").status() == 404
+  })
+}
+
+test "a crossing that there's no room for lapses nothing" {
+  with_junction(ann => {
+    _ = draft(ann)
+    for n in 4..=64 {
+      _ = created(ann.post("/intersections/1/movements", "\{\"name\":\"{n}\"}"))
+    }
+
+    expect Edit.add_crossing.send(ann).status() == 409 and statuses() == ["draft"]
   })
 }
 

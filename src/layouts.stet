@@ -79,8 +79,14 @@ pub fn site_of(member: Member, edit tx: Tx, id: Int) -> Site {
 }
 
 data NewMovement is Json { name: Name, crossing: Crossing? = none }
+data AddedMovement is Json { movement: format.Flat<Movement>, lapsed: format.Flat<Lapsed> }
 
-fn add_movement(engineer: Engineer, edit tx: Tx, id: Int, new: NewMovement) -> Created<Movement> {
+fn add_movement(
+  engineer: Engineer,
+  edit tx: Tx,
+  id: Int,
+  new: NewMovement,
+) -> Created<AddedMovement> {
   intersection = corridors.find_intersection(engineer.member, edit tx, id)
   added = tx.execute_one<MovementRow>("""
     insert into {access.movements_to_edit(engineer)}
@@ -90,9 +96,15 @@ fn add_movement(engineer: Engineer, edit tx: Tx, id: Int, new: NewMovement) -> C
     """)
     else fail names.taken()
 
-  // No saved plan has a phase for it, so none lapses. But the next may rest on its crossing.
-  contributors.record_edit(engineer, edit tx, [id])
-  Created(added.movement())
+  // No saved plan has a phase for it, which only matters if it has a crossing.
+  lapsed = if new.crossing is none {
+    contributors.record_edit(engineer, edit tx, [id])
+    Lapsed {}
+  } else {
+    lapses.at(engineer, edit tx, [id])
+  }
+
+  Created(AddedMovement { movement: format.Flat(added.movement()), lapsed: format.Flat(lapsed) })
 }
 
 fn put_crossing(engineer: Engineer, edit tx: Tx, id: Int, crossing: Crossing) -> Lapsed {

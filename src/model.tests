@@ -273,8 +273,13 @@ fn City.add_movement(edit self, edit rng: Rng, who: Person, at: Int) {
   @movement_count = id
   edit junction = @junctions[at]
   junction.site.movements.add(id)
-  if crossing is some(new) { junction.site.crossings[id] = new }
-  junction.history.push(Work { by: who.id, version_id: none })
+  if crossing is some(new) {
+    junction.site.crossings[id] = new
+    expect_lapsed(reply, @lapse(at, who.id))
+  } else {
+    junction.history.push(Work { by: who.id, version_id: none })
+    expect_lapsed(reply, [])
+  }
 }
 
 fn City.add_intersection(edit self, who: Person) {
