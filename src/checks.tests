@@ -93,6 +93,18 @@ test "there's a fault for each pair of phases that disagree about a movement" {
   })
 }
 
+test "a movement with a crossing or a conflict needs a phase" {
+  with_junction(ann => {
+    usual = junction_plan()
+    north = check_and_draft(ann, Timing { ring1: usual.ring2, ring2: usual.ring2 })
+    expect north
+      == `[{"rule":"unserved_movement",`
+        + `"message":"Movement 1 has a crossing or a conflict, so it needs a phase.","movement_id":1}]`
+    expect check_and_draft(ann, Timing { ring1: usual.ring1, ring2: usual.ring1 })
+      == north.replace("1", "2")
+  })
+}
+
 test "a plan can't use another intersection's movements" {
   with_junction(ann => {
     elm = add_junction(ann, 1, "Elm")

@@ -421,5 +421,20 @@ pub Migrations is db.Schema {
             and status in ('draft', 'submitted', 'approved'))
         """,
     ),
+    db_rules.on_insert(
+      "new_version_serves_movements",
+      "plan_version",
+      """
+        not exists (
+          select 1 from (
+            select id from movement
+            where intersection_id = new.intersection_id and crossing_length is not null
+            union all select unnest(array[first_id, second_id]) from movement_conflict
+            where intersection_id = new.intersection_id
+          ) needed
+          where needed.id not in (select movement_id from phase
+            where intersection_id = new.intersection_id and version_id = new.id))
+        """,
+    ),
   ]
 }

@@ -302,6 +302,7 @@ fn rule_against(fault: Fault) -> Text {
     :short_yellow(_) => "new_version_has_yellows"
     :walk_outlasts_green(_) => "new_version_walks_on_green"
     :rings_disagree(_) => "new_version_has_rings_that_agree"
+    :unserved_movement(_) => "new_version_serves_movements"
   }
 }
 
@@ -309,21 +310,42 @@ fn rules_broken_by(timing: Timing) -> Set<Text> {
   Set.of(safety.faults_of(timing, junction).map(fault => rule_against(fault)))
 }
 
-// Most random plans break several rules, so the database would refuse them even if it lacked one.
-// This draws plans until one breaks no more than it's asked to.
-fn random_plan(edit rng: random.Rng, most_broken: Int) -> Timing {
-  loop {
-    timing = Timing { ring1: random_ring(edit rng), ring2: random_ring(edit rng) }
-    if rules_broken_by(timing).size <= most_broken { return timing }
-  }
+fn random_plan(edit rng: random.Rng) -> Timing {
+  Timing { ring1: random_ring(edit rng), ring2: random_ring(edit rng) }
 }
+
+// Most random plans break several rules, so the database would refuse them even if it lacked one.
+fn plan_that_breaks_just(edit rng: random.Rng, rules: [Text]) -> Timing {
+  for _ in 0..100_000 {
+    timing = random_plan(edit rng)
+    if rules_broken_by(timing) == Set.of(rules) { return timing }
+  }
+
+  panic("no random plan breaks just those rules")
+}
+
+const safety_rules: List<Text> = [
+  "rings_fill_cycle",
+  "new_version_meets_barriers",
+  "new_version_has_no_overlap",
+  "new_version_clears_crossings",
+  "new_version_has_yellows",
+  "new_version_walks_on_green",
+  "new_version_has_rings_that_agree",
+  "new_version_serves_movements",
+]
 
 test "the database saves just the plans that the checker passes" {
   set_time_limit(2m)
   with_junction(ann => {
     var rng = random.new(1), saved = 0, broken_alone = Set<Text>()
     for number in 1..=600 {
-      timing = random_plan(edit rng, [0, 1, 1, 1, 1, Int.max_value()][number % 6])
+      timing = match number % 10 {
+        8 => plan_that_breaks_just(edit rng, [])
+        9 => random_plan(edit rng)
+        else => plan_that_breaks_just(edit rng, [safety_rules[number % 10]])
+      }
+
       rules = rules_broken_by(timing)
       if rules.size == 1 { broken_alone.add_all(rules) }
 
@@ -336,7 +358,7 @@ test "the database saves just the plans that the checker passes" {
       }
     }
 
-    expect saved >= 30 and broken_alone.size == 7
+    expect saved >= 30 and broken_alone.size == 8
   })
 }
 

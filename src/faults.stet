@@ -14,6 +14,7 @@ pub type Fault =
   | short_yellow(ShortYellow)
   | walk_outlasts_green(WalkOutlastsGreen)
   | rings_disagree(Overlap)
+  | unserved_movement(UnservedMovement)
 
 pub Fault is Json { tag = :member("rule") }
 
@@ -23,6 +24,7 @@ pub data Overlap { first: Place, second: Place, from: Seconds, until: Seconds }
 pub data ShortClearance { in_phase: Place, walk: Seconds, clearance: Seconds, duration: Seconds }
 pub data ShortYellow { in_phase: Place, yellow: Seconds, minimum: Seconds }
 pub data WalkOutlastsGreen { in_phase: Place, walk: Seconds, green: Seconds }
+pub data UnservedMovement { movement_id: MovementId }
 
 pub type RingNumber = Int where 1 <= it <= 2
 
@@ -58,6 +60,8 @@ pub fn Fault.message(self) -> Text {
     :rings_disagree(f) =>
       "Movement {f.first.movement_id} has both {f.first.words()} and {f.second.words()} from "
         + "{f.from} s to {f.until} s, so they have to start together and have the same times."
+    :unserved_movement(f) =>
+      "Movement {f.movement_id} has a crossing or a conflict, so it needs a phase."
   }
 }
 

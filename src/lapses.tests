@@ -45,7 +45,7 @@ test "a change to what a plan was checked against ends its approval and its revi
 
     // The same timings are now judged by the new facts.
     again = ann.post("/intersections/1/versions", json.encode(junction_plan()))
-    expect again.status() == if change is :unmark_conflict | :add_crossing { 201 } else { 422 }
+    expect again.status() == if change == :unmark_conflict { 201 } else { 422 }
   })
 }
 
@@ -83,6 +83,15 @@ test "a new movement ends an approval only if it has a crossing" {
       == `{"id":5,"name":"trail","crossing":{"length":9.00,"walking_speed":1.20},`
         + `"lapsed_version_ids":[1]}`
     expect tom.get("/intersections/1/approved").status() == 404
+
+    refused = ann.post("/intersections/1/versions", plan)
+    expect refused.status() == 422 and refused.int_at("faults.size") == 1
+    expect refused.text_at("faults.0.rule") == "unserved_movement"
+    expect refused.int_at("faults.0.movement_id") == 5
+
+    // That's how a movement that was added by mistake is retired.
+    _ = ann.delete("/movements/5/crossing")
+    expect ann.post("/intersections/1/versions", plan).status() == 201
   })
 }
 
@@ -124,7 +133,7 @@ test "a lapsed plan is still its author's work when a colleague drafts it again"
 }
 
 test "an approval or a draft that races with a change never outlives it" {
-  change = each(Edit.cycle, Edit.lengthen_crossing, Edit.mark_conflict)
+  change = each(Edit.cycle, Edit.lengthen_crossing, Edit.mark_conflict, Edit.add_crossing)
   with_junction(ann => {
     (rae, id) = (add_person("rae", [:reviewer]), submit(ann))
     replies = simulate(only: [], () => tasks.map_index(3, i => match i {
@@ -133,7 +142,8 @@ test "an approval or a draft that races with a change never outlives it" {
       else => change.send(ann).status()
     }))
 
-    expect replies[0] is 201 | 409 and replies[1] is 201 | 422 and replies[2] == 200
+    expect replies[0] is 201 | 409 and replies[1] is 201 | 422
+    expect replies[2] == if change == :add_crossing { 201 } else { 200 }
     expect statuses().all(status => status == "lapsed" or status == "replaced")
   })
 }

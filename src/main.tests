@@ -69,7 +69,12 @@ fn set_up_team(name: Str) -> Customer {
 
   other = add_junction(engineer, corridor, "{name} too")
   _ = engineer.post("/intersections/{other}/versions", json.encode(junction_plan(north: north + 3)))
-  walking: Ring = [Phase { movement_id: north + 3, green: 55, yellow: 3, all_red: 2, walk: 7 }]
+  walking: Ring = [
+    Phase { movement_id: north + 3, green: 25, yellow: 3, all_red: 2, walk: 7 },
+    Phase { movement_id: north + 4, green: 10, yellow: 3, all_red: 2 },
+    Phase { movement_id: north + 5, green: 10, yellow: 3, all_red: 2 },
+  ]
+
   _ = created(engineer.post("/intersections/{other}/versions", json.encode(Timing {
     ring1: walking,
     ring2: walking,

@@ -125,19 +125,24 @@ fn is_refused(who: Person, role: Role, reply: Reply) -> Bool {
   true
 }
 
+// Each has room for a turn of every movement that a run adds.
+const cycles: [PositiveInterval] = [1200, 1800]
+
 // It's safe more often than not.
 fn some_plan(edit rng: Rng, site: Site) -> Timing {
-  cycle: PositiveInterval = if is_rare(edit rng) { 60 } else { site.cycle }
+  cycle = if is_rare(edit rng) { cycles[0] } else { site.cycle }
   green = pick<PositiveInterval>(edit rng, [19.9, 20, 25, 30])
   ids = site.movements.keys()
   (first, last) = (pick(edit rng, ids), pick(edit rng, ids))
   beside = if rng.below(3) == 0 { pick(edit rng, ids) } else { first }
+  skipped = if is_rare(edit rng) { pick(edit rng, ids) } else { first }
+
+  // Both rings go on with these.
+  var rest = ids.filter(id => id != skipped).map(id => turn(site, id, 22, false))
+  rest.push(turn(site, last, cycle - green - 10 - rest.sum(phase => phase.duration()), false))
   Timing {
-    ring1: [turn(site, first, green, true), turn(site, last, cycle - green - 10, false)],
-    ring2: [
-      turn(site, beside, green, not is_rare(edit rng)),
-      turn(site, last, cycle - green - 10, false),
-    ],
+    ring1: [turn(site, first, green, true)] + rest,
+    ring2: [turn(site, beside, green, not is_rare(edit rng))] + rest,
   }
 }
 
@@ -208,7 +213,7 @@ fn expect_lapsed(reply: Reply, ids: [Int]) {
 }
 
 fn City.set_cycle(edit self, edit rng: Rng, who: Person) {
-  cycle = pick<PositiveInterval>(edit rng, [60, 90])
+  cycle = pick(edit rng, cycles)
   reply = who.client.put("/corridors/1/cycle", json.object().put("cycle", cycle).finish())
   if is_refused(who, :engineer, reply) { return }
 
@@ -382,7 +387,8 @@ test "long runs of drafts, reviews, edits and role changes go as the model says"
       people.push(Person { id, client: add_person("person {id}", roles), roles })
     }
 
-    var city = City { people, cycle_set_by: 1, junctions: [new_junction(1, 60, 1, [1])] }
+    _ = ann.put("/corridors/1/cycle", json.object().put("cycle", cycles[0]).finish())
+    var city = City { people, cycle_set_by: 1, junctions: [new_junction(1, cycles[0], 1, [1])] }
     var rng = random.new(seed)
     tom = add_person("tom", [:technician])
     for _ in 0..200 {

@@ -1,11 +1,12 @@
 // Finds all that makes a plan unsafe.
 import ./faults {
-  BarrierMissed, Fault, Overlap, Place, RingNumber, ShortClearance, ShortYellow, WalkOutlastsGreen,
-  WrongTotal,
+  BarrierMissed, Fault, Overlap, Place, RingNumber, ShortClearance, ShortYellow, UnservedMovement,
+  WalkOutlastsGreen, WrongTotal,
 }
 import ./safety_spec {
   are_kept_apart, barriers_are_met, has_barrier_at, has_enough_yellow, has_no_overlap, in_conflict,
-  is_safe, phases_agree, rings_agree, suits_its_movement, time_after, total, walk_fits_green,
+  is_safe, leaves_nobody_out, phases_agree, rings_agree, suits_its_movement, time_after, total,
+  walk_fits_green,
 }
 import ./timing { Conflict, MovementId, Phase, Seconds, Site, Timing }
 
@@ -37,6 +38,7 @@ pub fn faults_of(timing: Timing, site: Site) -> List<Fault> {
     + interval_faults(1, timing.ring1)
     + interval_faults(2, timing.ring2)
     + disagreement_faults(timing)
+    + unserved_faults(timing, site)
 }
 
 // Phase i runs from `result[i]` until `result[i + 1]`.
@@ -184,4 +186,20 @@ fn disagreement_faults(timing: Timing) -> List<Fault> {
   }
 
   found
+}
+
+fn unserved_faults(timing: Timing, site: Site) -> List<Fault> {
+  claim result.is_empty() == leaves_nobody_out(timing, site)
+
+  site.movements.keys()
+    .filter(id => is_left_out(timing, site, id))
+    .sorted()
+    .map(movement_id => Fault.unserved_movement(UnservedMovement { movement_id }))
+}
+
+fn is_left_out(timing: Timing, site: Site, id: MovementId) -> Bool {
+  timing.ring1.all(phase => phase.movement_id != id)
+    and timing.ring2.all(phase => phase.movement_id != id)
+    and (site.crossings.has(id)
+      or site.conflicts.any(pair => pair.first_id == id or pair.second_id == id))
 }

@@ -42,6 +42,10 @@ fn messages(timing: Timing, site: Site = crossroads) -> List<Text> {
   faults_of(timing, site).map(fault => fault.message())
 }
 
+fn unserved(ids: [Int]) -> List<Text> {
+  ids.map(id => "Movement {id} has a crossing or a conflict, so it needs a phase.")
+}
+
 expect messages(usual).is_empty()
 
 test "a ring may be neither a tenth longer nor a tenth shorter than the cycle" {
@@ -55,7 +59,7 @@ test "a ring may be neither a tenth longer nor a tenth shorter than the cycle" {
 }
 
 expect messages(Timing { ring1: [phase(1, 55)], ring2: [] })
-  == ["Ring 2 takes 0.0 s, but the cycle is 60.0 s."]
+  == ["Ring 2 takes 0.0 s, but the cycle is 60.0 s."] + unserved([2, 4, 5, 6, 8])
 
 test "rings of the right length still have to reach a barrier together" {
   var timing = usual
@@ -93,9 +97,10 @@ test "every turn of a movement is checked, and so are plans with no barrier" {
     ring2: [phase(6, 15), phase(8, 35)],
   }
 
-  expect messages(timing) == [
-    "Movements 2 and 8 conflict, but phase 3 of ring 1 and phase 2 of ring 2 overlap from 40.0 s to 60.0 s.",
-  ]
+  expect messages(timing)
+    == [
+      "Movements 2 and 8 conflict, but phase 3 of ring 1 and phase 2 of ring 2 overlap from 40.0 s to 60.0 s.",
+    ] + unserved([1, 5])
 }
 
 fn with_crossing(crossing: Crossing) -> Site {
@@ -123,6 +128,7 @@ test "the clearance check can't be dodged by leaving out the walk time or the cr
 
 expect messages(Timing { ring1: [phase(2, 55)], ring2: [phase(9, 55)] })
   == ["Movement 9, in phase 1 of ring 2, isn't one of this intersection's."]
+    + unserved([1, 4, 5, 6, 8])
 
 test "one fault of a phase doesn't hide another" {
   var timing = usual
@@ -143,6 +149,19 @@ test "one ring may take a movement over just as the other leaves it, but not a t
   expect messages(timing, site) == [
     "Movement 2 has both phase 1 of ring 1 and phase 2 of ring 2 from 29.9 s to 30.0 s, so they have to start together and have the same times.",
   ]
+}
+
+test "unserved movements are listed once each by rising id, apart from those that need no phase" {
+  crossing = Crossing { length: 9, walking_speed: 1 }
+  site = Site {
+    ..crossroads,
+    movements: Set.of([8, 6, 5, 4, 2, 1]),
+    crossings: Map.of_pairs([(8, crossing), (4, crossing)]),
+    conflicts: conflicts([(4, 6), (2, 4)]),
+  }
+
+  expect messages(Timing { ring1: [phase(1, 55)], ring2: [phase(1, 55)] }, site)
+    == unserved([2, 4, 6, 8])
 }
 
 expect Crossing { length: 1000, walking_speed: 0.01 }.clearance() == 100_000

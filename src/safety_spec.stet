@@ -88,6 +88,22 @@ pub spec fn rings_agree(timing: Timing) -> Bool {
   }
 }
 
+pub spec fn needs_a_phase(site: Site, movement: MovementId) -> Bool {
+  site.crossings.has(movement)
+    or any pair in site.conflicts { pair.first_id == movement or pair.second_id == movement }
+}
+
+pub spec fn has_a_phase(timing: Timing, movement: MovementId) -> Bool {
+  (any phase in timing.ring1 { phase.movement_id == movement })
+    or (any phase in timing.ring2 { phase.movement_id == movement })
+}
+
+pub spec fn leaves_nobody_out(timing: Timing, site: Site) -> Bool {
+  every movement in site.movements {
+    if needs_a_phase(site, movement) { has_a_phase(timing, movement) }
+  }
+}
+
 pub spec fn is_safe(timing: Timing, site: Site) -> Bool {
   total(timing.ring1) == site.cycle.units
     and total(timing.ring2) == site.cycle.units
@@ -99,6 +115,7 @@ pub spec fn is_safe(timing: Timing, site: Site) -> Bool {
     and timing.ring1.all(phase => has_enough_yellow(phase) and walk_fits_green(phase))
     and timing.ring2.all(phase => has_enough_yellow(phase) and walk_fits_green(phase))
     and rings_agree(timing)
+    and leaves_nobody_out(timing, site)
 }
 
 // ## The harm that a safe plan never does
