@@ -11,6 +11,7 @@ import server/http { SignedIn, Staff }
 import server/row_ids { Id }
 import server/tables
 import server/verbs
+import ./versions as stored { Version }
 
 // ## Callers
 
@@ -186,10 +187,16 @@ pub Versions is row_ids.Table {
   fn column() -> row_ids.Column { Versions.whole().ids_in("id") }
 }
 
-// A technician sees only what's approved now.
-pub fn versions(member: Member) -> sql.Rows<Versions> {
+// A technician sees only what's approved now. Someone who is a contributor only for having drafted
+// the same timings is left out, since that would tell what a hidden version said.
+pub fn versions(member: Member) -> sql.Rows<Version> {
   all = Versions.rows().read_only()
-  if member.sees_all_versions { all } else { all.where("status = 'approved'") }
+  if member.sees_all_versions { return "select * from {all}" }
+  """
+    select id, intersection_id, number, status, cycle, author_id, created_at,
+      coalesce(recent_contributor_ids, contributor_ids) as contributor_ids
+    from {all} where status = 'approved'
+    """
 }
 
 pub fn versions_to_edit(_: Engineer) -> sql.Writable<Versions, sql.Everyone> { Versions.rows() }
@@ -200,7 +207,7 @@ pub type Phases {}
 Phases is tables.Shared { name = "phase" }
 
 pub fn phases(member: Member) -> sql.Rows<Phases> {
-  Phases.rows().read_only().where("version_id in (select plan_version.id from {versions(member)})")
+  Phases.rows().read_only().where("version_id in (select seen.id from {versions(member)} seen)")
 }
 
 pub fn phases_to_add(_: Engineer) -> sql.Writable<Phases, sql.Everyone> { Phases.rows() }
@@ -214,7 +221,7 @@ pub Reviews is row_ids.Table {
 }
 
 pub fn reviews(member: Member) -> sql.Rows<Reviews> {
-  Reviews.rows().read_only().where("version_id in (select plan_version.id from {versions(member)})")
+  Reviews.rows().read_only().where("version_id in (select seen.id from {versions(member)} seen)")
 }
 
 pub fn reviews_to_add(_: Reviewer) -> sql.Writable<Reviews, sql.Everyone> { Reviews.rows() }

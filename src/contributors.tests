@@ -3,8 +3,11 @@ import keys
 import tasks
 import server/scenarios { Reply, TestClient }
 import ./scenes {
-  add_junction, add_person, approve, created, junction_plan, statuses, submit, with_junction,
+  add_junction, add_person, approve, created, draft, junction_plan, retimed, statuses, submit,
+  with_junction, with_long_walk, with_southbound,
 }
+import ./lifecycle { Status }
+import ./timing { Phase, Timing }
 
 with scenarios
 with keys.Keys, KeyChecks = scenes.test_keys()
@@ -113,5 +116,68 @@ test "an edit that races with a draft and its review is never approved by its ma
     expect ann.get("/intersections/1").json_at("movements.0.crossing.length") == "2.00"
     expect not statuses().has("approved")
     expect approve(sam, submit(ann)).text_at("code") == "own_work"
+  })
+}
+
+test "nobody reviews a colleague's copy of their own timings, even after another plan's approval" {
+  with_junction(ann => {
+    (sam, rae) = (add_person("sam", [:engineer, :reviewer]), add_person("rae", [:reviewer]))
+    _ = created(reject(rae, submit(sam)))
+    _ = created(approve(rae, submit(ann, with_southbound(32, 3, 0))))
+
+    id = submit(ann)
+    for refused in [approve(sam, id), reject(sam, id)] {
+      expect refused.status() == 403 and refused.text_at("code") == "own_work"
+    }
+
+    expect approve(rae, id).json_at("contributor_ids") == "[1,2]"
+    expect approve(sam, submit(ann, with_long_walk(17, 3, 15))).json_at("contributor_ids") == "[1]"
+  })
+}
+
+fn reject(reviewer: TestClient, id: Int) -> Reply {
+  reviewer.post("/versions/{id}/review", `{"decision":"reject"}`)
+}
+
+fn contributors_to(ann: TestClient, timing: Timing) -> Text {
+  ann.post("/intersections/1/versions", json.encode(timing)).json_at("contributor_ids")
+}
+
+test "timings stay their author's, whatever became of that version" {
+  status = each(Status.replaced, :rejected, :lapsed, :superseded, :approved)
+  with_approved_plan((ann, sam, rae) => {
+    own = junction_plan(25, 25)
+    id = submit(sam, own)
+    match status {
+      :rejected => _ = reject(rae, id)
+      :lapsed => _ = Edit.unmark_conflict.send(ann)
+      :superseded | :approved => _ = approve(rae, id)
+      else => {}
+    }
+
+    if status != :approved { _ = created(approve(rae, submit(ann))) }
+    expect statuses()[1] == status.name
+
+    // Sam may have been a contributor to Ann's usual plan, but he never drafted it.
+    expect contributors_to(ann, own) == "[1,2]" and contributors_to(ann, junction_plan()) == "[1]"
+  })
+}
+
+test "timings that differ in any field, in their order or in their rings aren't the same" {
+  with_approved_plan((ann, sam, rae) => {
+    _ = created(Edit.add_bus.send(ann))
+    _ = created(approve(rae, submit(sam, scenes.split_plan())))
+    for near in scenes.near_copies() { expect contributors_to(ann, near) == "[1]" }
+
+    expect contributors_to(ann, scenes.split_plan()) == "[1,2]"
+  })
+}
+
+test "whoever drafts the same timings at the same time as a colleague can't approve them later" {
+  with_approved_plan((ann, sam, rae) => {
+    (engineers, own) = ([ann, sam], junction_plan(25, 25))
+    _ = simulate(only: [], () => tasks.map_index(2, i => draft(engineers[i], own)))
+    _ = created(approve(rae, submit(ann)))
+    expect approve(sam, submit(ann, own)).text_at("code") == "own_work"
   })
 }

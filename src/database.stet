@@ -436,5 +436,12 @@ pub Migrations is db.Schema {
             where intersection_id = new.intersection_id and version_id = new.id))
         """,
     ),
+
+    // The contributors that a technician is shown. It's null for a version from before this step,
+    // which has no others. An older build would show them all.
+    db.step(
+      "add_recent_contributor_ids",
+      "alter table plan_version add recent_contributor_ids bigint[]",
+    ).block_rollback(),
   ]
 }

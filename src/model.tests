@@ -30,6 +30,7 @@ data Version {
   status: Status,
   author_id: Int,
   contributor_ids: List<Int>,
+  shown_ids: List<Int> = [],  // the contributors that a technician sees
   timing: Timing,
 }
 
@@ -152,7 +153,13 @@ fn turn(site: Site, movement_id: Int, green: PositiveInterval, barrier_after: Bo
 }
 
 fn City.draft(edit self, edit rng: Rng, who: Person, at: Int) {
-  timing = some_plan(edit rng, @junctions[at].site)
+  earlier = @versions.filter(version => version.intersection_id == at + 1)
+  timing = if not earlier.is_empty() and rng.below(3) == 0 {
+    pick(edit rng, earlier.last_items(6)).timing
+  } else {
+    some_plan(edit rng, @junctions[at].site)
+  }
+
   reply = who.client.post("/intersections/{at + 1}/versions", json.encode(timing))
   if is_refused(who, :engineer, reply) { return }
   if not safety.faults_of(timing, @junctions[at].site).is_empty() {
@@ -176,7 +183,13 @@ fn City.draft(edit self, edit rng: Rng, who: Person, at: Int) {
   })
 
   @junctions[at].history.push(Work { by: who.id, version_id: id })
-  @versions[id - 1].contributor_ids = @unapproved_workers(at)
+  var ids = @unapproved_workers(at)
+  @versions[id - 1].shown_ids = ids
+  for version in earlier {
+    if version.timing == timing { ids.push_unique(version.author_id) }
+  }
+
+  @versions[id - 1].contributor_ids = ids.sorted()
 }
 
 fn City.submit(edit self, edit rng: Rng) {
@@ -394,7 +407,8 @@ test "long runs of drafts, reviews, edits and role changes go as the model says"
     for _ in 0..200 {
       city.take_step(edit rng)
       expect_listed(city.outsider().client, city.versions)
-      expect_listed(tom, city.versions.filter(version => version.status == :approved))
+      approved = city.versions.filter(version => version.status == :approved)
+      expect_listed(tom, approved.map(each => Version { ..each, contributor_ids: each.shown_ids }))
       city.check_street(tom, rng.below(city.junctions.size))
       city.check_view(edit rng)
     }

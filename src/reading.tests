@@ -154,6 +154,22 @@ test "a technician can't tell what the versions before the approved one said" {
   }, except: writes)
 }
 
+test "a technician can't tell that someone's hidden version had the approved timings" {
+  two_worlds.run(with_server, worlds => {
+    team = team_at_junction(edit worlds)
+    sam = add_person("sam", [:engineer])
+    _ = worlds.secretly_either(
+      owner: sam,
+      outsiders: [team.tom],
+      () => sam.post("/intersections/1/versions", json.encode(junction_plan())),
+      () => sam.post("/intersections/1/versions", json.encode(junction_plan(39, 11))),
+    )
+    _ = team.save(:superseded, junction_plan(21, 29), "Fine.")
+    _ = team.save(:approved, junction_plan(), "Fine.")
+    expect team.tom.get("/intersections/1/approved").json_at("contributor_ids") == "[1]"
+  }, except: writes)
+}
+
 test "an engineer who becomes a technician can't get a draft back by repeating a request" {
   with_junction(ann => {
     (retrying, plan) = (ann.with_header("idempotency-key", "k"), json.encode(junction_plan()))

@@ -9,7 +9,7 @@ import server/test_db
 import ./access { Role }
 import ./database
 import ./main
-import ./timing { Interval, Phase, PositiveInterval, Timing }
+import ./timing { Interval, Phase, PositiveInterval, Seconds, Timing }
 
 const admin_token: Str = "the admin's token for tests"
 
@@ -119,6 +119,33 @@ pub fn with_long_walk(green: PositiveInterval, yellow: Interval, all_red: Interv
   var timing = junction_plan()
   timing.ring1[0] = Phase { ..retimed(timing.ring1[0], green, yellow, all_red), walk: 17 }
   timing
+}
+
+// The usual plan, with the southbound traffic's time split among three phases.
+pub fn split_plan() -> Timing {
+  var timing = with_southbound(7, 3, 2)
+  timing.ring2.insert(0, Phase { movement_id: 2, green: 5, yellow: 4, all_red: 2 })
+  timing.ring2.insert(1, Phase { movement_id: 2, green: 6, yellow: 4, all_red: 2 })
+  timing
+}
+
+// Safe plans that each differ from `split_plan` in one way. They need a movement 4 with no
+// crossing.
+pub fn near_copies() -> List<Timing> {
+  var plans = List.filled(8, split_plan())
+  plans[0].ring2[0].movement_id = 4
+  for (at, change) in [(0, Seconds.units(1)), (1, Seconds.units(-1))] {
+    plans[1].ring2[at].green += change
+    plans[2].ring2[at].yellow += change
+    plans[3].ring2[at].all_red += change
+  }
+
+  plans[4].ring1[0].walk = 7.1
+  plans[5].ring1[1].barrier_after = true
+  plans[5].ring2[3].barrier_after = true
+  plans[6].ring2.swap(0, 1)
+  plans[7] = Timing { ring1: split_plan().ring2, ring2: split_plan().ring1 }
+  plans
 }
 
 // Saves a version of the first junction's plan, and returns its id.

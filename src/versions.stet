@@ -49,11 +49,12 @@ pub fn add(engineer: Engineer, edit tx: Tx, plan: SafePlan) -> Version {
       "select coalesce(max(number), 0) + 1 from {rows} where intersection_id = {intersection_id}"
     )
   )
-  contributor_ids = contributors.of_next_version(engineer, edit tx, intersection_id)
+  contributor_ids = contributors.of_next_version(engineer, edit tx, plan)
   version = row.required(tx.execute_one<Version>("""
-    insert into {rows} (intersection_id, number, status, cycle, author_id, contributor_ids)
-    values (
-      {intersection_id}, {number}, 'draft', {plan.site.cycle}, {engineer.id}, {contributor_ids}::int8[])
+    insert into {rows}
+      (intersection_id, number, status, cycle, author_id, contributor_ids, recent_contributor_ids)
+    values ({intersection_id}, {number}, 'draft', {plan.site.cycle}, {engineer.id},
+      {contributor_ids.all}::int8[], {contributor_ids.recent}::int8[])
     returning *
     """))
 
