@@ -443,5 +443,26 @@ pub Migrations is db.Schema {
       "add_recent_contributor_ids",
       "alter table plan_version add recent_contributor_ids bigint[]",
     ).block_rollback(),
+
+    // Both versions' rings fill the cycle, so if the earlier has no phase that the new one lacks,
+    // they're the same.
+    db_rules.on_insert(
+      "contributors_have_earlier_authors",
+      "plan_version",
+      """
+        not exists (select 1 from plan_version earlier
+          where earlier.intersection_id = new.intersection_id and earlier.cycle = new.cycle
+            and earlier.author_id <> all(new.contributor_ids)
+            and (
+              select 1 from phase
+              where intersection_id = new.intersection_id and version_id = earlier.id
+                and (ring, position, movement_id, green, yellow, all_red, coalesce(walk, 0), barrier_after)
+                  not in (
+                    select
+                      ring, position, movement_id, green, yellow, all_red, coalesce(walk, 0), barrier_after
+                    from phase where intersection_id = new.intersection_id and version_id = new.id)
+              limit 1) is null)
+        """,
+    ),
   ]
 }

@@ -96,6 +96,17 @@ test "the database refuses a version that leaves out a contributor" {
   })
 }
 
+test "the database refuses a copy that leaves out an earlier author, but not a near copy" {
+  with_junction(ann => {
+    (sam, rae) = (add_person("sam", [:engineer]), add_person("rae", [:reviewer]))
+    _ = ann.post("/intersections/1/movements", `{"name":"bus"}`)
+    _ = approve(rae, submit(sam, scenes.split_plan()))
+
+    expect_all_broken("contributors_have_earlier_authors", unchecked_draft(2, scenes.split_plan()))
+    for i, near in scenes.near_copies() { expect refusal(unchecked_draft(i + 2, near)) is none }
+  })
+}
+
 test "the database refuses a history that would pass work off as approved" {
   with_two_versions(() => {
     expect_broken("version_starts_as_newest_draft", copy_of_first(3, "rejected", [1]))
