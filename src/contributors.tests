@@ -3,11 +3,11 @@ import keys
 import tasks
 import server/scenarios { Reply, TestClient }
 import ./scenes {
-  add_junction, add_person, approve, created, draft, junction_plan, retimed, statuses, submit,
-  with_junction, with_long_walk, with_southbound,
+  add_junction, add_person, approve, created, draft, junction_plan, statuses, submit, with_junction,
+  with_long_walk, with_southbound,
 }
 import ./lifecycle { Status }
-import ./timing { Phase, Timing }
+import ./timing { Timing }
 
 with scenarios
 with keys.Keys, KeyChecks = scenes.test_keys()

@@ -3,11 +3,11 @@ import json
 import keys
 import random
 import sql
-import server/db { Db }
 import server/scenarios
 import server/test_db
 import ./scenes {
-  add_junction, add_person, approve, junction_plan, statuses, submit, with_junction, with_token,
+  add_junction, add_person, approve, junction_plan, refusal, statuses, submit, unchecked_draft,
+  with_junction, with_token,
 }
 import ./faults { Fault }
 import ./main
@@ -16,19 +16,6 @@ import ./timing { Conflict, Crossing, Phase, Ring, Seconds, Site, Timing }
 
 with scenarios
 with keys.Keys, KeyChecks = scenes.test_keys()
-
-// Sends the statements in one transaction, and returns why the database refused them, if it did.
-fn refusal(statements: [Sql]) -> Text? {
-  with db.Pool = db.new_pool(), Db = test_db.of_scene() {
-    db.transaction(
-      tx => for statement in statements { tx.execute(db.unchecked(statement)) }
-    ) catch e {
-      return "{e.detail()}"
-    }
-  }
-
-  none
-}
 
 fn expect_broken(rule: Str, statement: Sql) { expect_all_broken(rule, [statement]) }
 
@@ -277,29 +264,6 @@ fn random_ring(edit rng: random.Rng) -> Ring {
   }
 
   ring
-}
-
-// Saves a draft by account 1, as a route would that had forgotten to check it.
-fn unchecked_draft(number: Int, timing: Timing) -> List<Sql> {
-  var statements: List<Sql> = [
-    "update plan_version set status = 'replaced' where status = 'draft'",
-    """
-      insert into plan_version (id, intersection_id, number, status, cycle, author_id, contributor_ids)
-      values ({number}, 1, {number}, 'draft', 60, 1, array[1])
-      """,
-  ]
-
-  for (ring, phases) in [(1, timing.ring1), (2, timing.ring2)] {
-    // The order of a ring mustn't depend on the order in which its rows were added.
-    for i, phase in reverse phases {
-      statements.push("""
-        insert into phase values ({number}, 1, {ring}, {i + 1}, {phase.movement_id}, {phase.green},
-          {phase.yellow}, {phase.all_red}, {phase.walk}, {phase.barrier_after})
-        """)
-    }
-  }
-
-  statements
 }
 
 fn rule_against(fault: Fault) -> Text {

@@ -3,7 +3,7 @@
 import json
 import keys { FakeKeys }
 import sql
-import server/db { Schema }
+import server/db { Db, Schema }
 import server/scenarios { Reply, TestClient, as_user }
 import server/test_db
 import ./access { Role }
@@ -166,4 +166,42 @@ pub fn approve(reviewer: TestClient, id: Int) -> Reply {
 // The status of each version, oldest first.
 pub fn statuses() -> List<Text> {
   test_db.rows("select status from plan_version order by id").map(row => row[0] else "null")
+}
+
+// Sends the statements in one transaction, and returns why the database refused them, if it did.
+pub fn refusal(statements: [Sql]) -> Text? {
+  with db.Pool = db.new_pool(), Db = test_db.of_scene() {
+    db.transaction(
+      tx => for statement in statements { tx.execute(db.unchecked(statement)) }
+    ) catch e {
+      return "{e.detail()}"
+    }
+  }
+
+  none
+}
+
+// Saves a draft as a route would that had forgotten to check it. Its contributors are its author
+// and account 1.
+pub fn unchecked_draft(number: Int, timing: Timing, author_id: Int = 1) -> List<Sql> {
+  contributor_ids = Set.of([1, author_id]).keys()
+  var statements: List<Sql> = [
+    "update plan_version set status = 'replaced' where status = 'draft'",
+    """
+      insert into plan_version (id, intersection_id, number, status, cycle, author_id, contributor_ids)
+      values ({number}, 1, {number}, 'draft', 60, {author_id}, {contributor_ids}::int8[])
+      """,
+  ]
+
+  for (ring, phases) in [(1, timing.ring1), (2, timing.ring2)] {
+    // The order of a ring mustn't depend on the order in which its rows were added.
+    for i, phase in reverse phases {
+      statements.push("""
+        insert into phase values ({number}, 1, {ring}, {i + 1}, {phase.movement_id}, {phase.green},
+          {phase.yellow}, {phase.all_red}, {phase.walk}, {phase.barrier_after})
+        """)
+    }
+  }
+
+  statements
 }

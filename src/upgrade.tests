@@ -1,0 +1,133 @@
+// The server starts on what the last release could leave, which had fewer safety rules.
+import json
+import keys
+import sql
+import server/db { Schema }
+import server/scenarios { TestClient, anonymous, becomes_true, start }
+import server/test_db
+import ./database { Migrations }
+import ./main
+import ./scenes {
+  approve, created, junction_plan, retimed, statuses, submit, with_long_walk, with_southbound,
+  with_token,
+}
+import ./lifecycle { Status }
+import ./timing { Timing }
+
+with scenarios
+with keys.Keys, KeyChecks = scenes.test_keys()
+
+// What `with_junction` lays out, and a corridor with a blank name. People's tokens are their names.
+const layout: Sql = """
+  insert into account (name, roles, token_hash) values
+    ('ann', array['engineer'], sha256('ann')), ('sam', array['engineer', 'reviewer'], sha256('sam')),
+    ('rae', array['reviewer'], sha256('rae')), ('tom', array['technician'], sha256('tom'));
+  insert into corridor (name, cycle, cycle_set_by) values ('Main Street', 60, 1), (' ', 60, 1);
+  with junction as (insert into intersection (corridor_id, name) values (1, 'Oak')),
+    movements as (
+      insert into movement (intersection_id, name, crossing_length, walking_speed)
+      values (1, 'north', 21.6, 1.2), (1, 'south', null, null), (1, 'side', null, null)),
+    conflicts as (insert into movement_conflict values (1, 1, 3), (1, 2, 3))
+  insert into site_edit (intersection_id, editor_id, next_number) values (1, 1, 1)
+  """
+
+data Saved { status: Status, timing: Timing, author_id: Int = 1 }
+
+// Takes a version to its status as the last release did. Rae is its reviewer.
+fn save(number: Int, saved: Saved) {
+  var statements = scenes.unchecked_draft(number, saved.timing, saved.author_id)
+  if saved.status != :draft {
+    statements.push("update plan_version set status = 'submitted' where id = {number}")
+  }
+
+  expect scenes.refusal(statements) is none
+  if saved.status != :approved { return }
+  expect scenes.refusal([
+    "update plan_version set status = 'superseded' where status = 'approved'",
+    "update plan_version set status = 'approved' where id = {number}",
+    "insert into review (version_id, reviewer_id, decision, comment) values ({number}, 3, 'approve', '')",
+  ]) is none
+}
+
+fn after_upgrade(history: [Saved], scene: fn()) {
+  last_release = Migrations.steps[..35]  // up to `new_version_clears_crossings`
+  test_db.run(main.main, last_release, autostart: false, inserts: [layout], () => {
+    for i, saved in history { save(i + 1, saved) }
+
+    expect scenes.refusal(["select setval('plan_version_id_seq', {history.size})"]) is none
+    start([])
+
+    // It doesn't listen until it has migrated.
+    expect becomes_true(10s, () => anonymous().get("/healthz").end is :status(200))
+    scene()
+  })
+}
+
+fn person(name: Str) -> TestClient { with_token(name, name) }
+
+test "an unsafe plan that was approved stands, and one that was waiting can only be rejected" {
+  (no_yellow, long_walk) = (with_southbound(35, 0, 0), with_long_walk(16.9, 3, 15.1))
+  history = [
+    Saved { status: :approved, timing: no_yellow },
+    Saved { status: :submitted, timing: long_walk },
+  ]
+  after_upgrade(history, () => {
+    (ann, rae) = (person("ann"), person("rae"))
+    in_force = person("tom").get("/intersections/1/approved")
+    expect in_force.json_at("timing") == json.encode(no_yellow)
+    expect in_force.json_at("contributor_ids") == "[1]"
+
+    report = rae.get("/corridors/1/cycle-check?cycle=60")
+    expect report.json_at("passing") == "[]" and report.int_at("failing.0.faults.size") == 1
+    expect report.text_at("failing.0.faults.0.rule") == "short_yellow"
+
+    waiting = rae.get("/versions/2")
+    expect waiting.json_at("timing") == json.encode(long_walk)
+    refused = approve(rae, 2)
+    expect refused.status() == 422 and refused.int_at("faults.size") == 1
+    expect refused.text_at("faults.0.rule") == "walk_outlasts_green"
+    expect statuses() == ["approved", "submitted"] and rae.get("/versions/2").body == waiting.body
+
+    _ = created(rae.post("/versions/2/review", `{"decision":"reject"}`))
+    _ = created(approve(rae, submit(ann)))
+    expect statuses() == ["superseded", "rejected", "approved"]
+  })
+}
+
+test "the report and an approval also apply the other new rules to saved plans" {
+  rule = each("rings_disagree", "unserved_movement")
+  var timing = junction_plan()
+  if rule == "rings_disagree" {
+    timing.ring2[1] = retimed(timing.ring2[1], 10, 3, 12)
+  } else {
+    timing.ring1 = timing.ring2
+  }
+
+  after_upgrade([Saved { status: :approved, timing }, Saved { status: :draft, timing }], () => {
+    rae = person("rae")
+    expect rae.get("/corridors/1/cycle-check?cycle=60").text_at("failing.0.faults.0.rule") == rule
+    expect person("ann").post("/versions/2/submit", "").status() == 200
+    expect approve(rae, 2).text_at("faults.0.rule") == rule
+    expect statuses() == ["approved", "submitted"]
+  })
+}
+
+test "a saved copy keeps its contributors, and a new one has the authors from before the upgrade" {
+  history = [
+    Saved { status: :approved, timing: junction_plan(), author_id: 2 },
+    Saved { status: :submitted, timing: junction_plan() },
+  ]
+
+  after_upgrade(history, () => {
+    expect person("rae").get("/versions/2").json_at("contributor_ids") == "[1]"
+    expect approve(person("sam"), submit(person("ann"))).text_at("code") == "own_work"
+  })
+}
+
+test "a corridor with a blank name is still listed and read" {
+  after_upgrade([Saved { status: :approved, timing: junction_plan() }], () => {
+    tom = person("tom")
+    expect tom.get("/corridors").text_at("items.1.name") == " "
+    expect tom.get("/corridors/2").text_at("name") == " "
+  })
+}
