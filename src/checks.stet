@@ -13,7 +13,12 @@ import ./versions
 
 pub fn add_routes(edit router: http.Router<Bearer>) {
   router.query("POST /intersections/:id/check", check_plan)
-  router.query("GET /corridors/:id/cycle-check", check_cycle)
+
+  // A large corridor's report comes near the usual limit on CPU time. A route that states a time
+  // limit, even the usual one, may go past that while other reports are running too.
+  router.with(http.Options { time_limit: 30s }, group => {
+    group.query("GET /corridors/:id/cycle-check", check_cycle)
+  })
 }
 
 data Report is Json { is_safe: Bool, faults: List<Explained> }

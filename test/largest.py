@@ -38,8 +38,8 @@ def wait_until_up(server):
     raise AssertionError("the server never answered")
 
 
-def add_person(role):
-    account = call(ADMIN, "POST", "/accounts", {"name": role, "roles": [role]}, 201)
+def add_person(*roles):
+    account = call(ADMIN, "POST", "/accounts", {"name": " and ".join(roles), "roles": roles}, 201)
     return call(ADMIN, "POST", f"/accounts/{account['id']}/token", status=201)["token"]
 
 
@@ -56,6 +56,7 @@ def ring(movement_ids):
 
 def main():
     engineer, reviewer, technician = map(add_person, ["engineer", "reviewer", "technician"])
+    lead = add_person("engineer", "reviewer")
     corridor = call(engineer, "POST", "/corridors", {"name": "Long Road", "cycle": CYCLE}, 201)
     corridor_path = f"/corridors/{corridor['id']}"
 
@@ -77,12 +78,28 @@ def main():
         faults = call(engineer, "POST", f"{path}/versions", clashing, 422)["faults"]
         assert [fault["rule"] for fault in faults] == ["overlap"] * PHASES
 
+        hasty = [
+            {**phase, "green": 1, "yellow": 0, "all_red": phase["green"] + 4} for phase in ring(ids[:1])
+        ]
+        harmful = {"ring1": hasty, "ring2": ring(ids[:1])}
+        faults = call(engineer, "POST", f"{path}/versions", harmful, 422)["faults"]
+        assert [fault["rule"] for fault in faults] == (
+            ["short_yellow", "walk_outlasts_green"] * PHASES
+            + ["rings_disagree"] * PHASES
+            + ["unserved_movement"] * (len(ids) - 1)
+        )
+
         timing = {"ring1": ring(ids), "ring2": ring(ids)}
-        version = call(engineer, "POST", f"{path}/versions", timing, 201)["id"]
-        call(engineer, "POST", f"/versions/{version}/submit")
+        version = call(lead, "POST", f"{path}/versions", timing, 201)["id"]
+        call(lead, "POST", f"/versions/{version}/submit")
         review = {"decision": "approve", "comment": "\N{VERTICAL TRAFFIC LIGHT}" * 5000}
         call(reviewer, "POST", f"/versions/{version}/review", review, 201)
         assert call(technician, "GET", f"{path}/approved")["timing"] == timing
+
+        copy = call(engineer, "POST", f"{path}/versions", timing, 201)["id"]
+        call(engineer, "POST", f"/versions/{copy}/submit")
+        call(lead, "POST", f"/versions/{copy}/review", review, 403)
+        call(reviewer, "POST", f"/versions/{copy}/review", review, 201)
 
     with ThreadPoolExecutor(4) as clients:
         list(clients.map(add_approved_plan, range(INTERSECTIONS)))
