@@ -149,3 +149,73 @@ pub proof fn nobody_is_stranded(timing: Timing, site: Site, phase: Phase, steps_
       and (length(phase) - steps_off) * crossing.walking_speed.units >= 10 * crossing.length.units
   }
 }
+
+type Light = green | yellow | red
+
+// What phase i of a ring shows its movement at this time in the cycle, if it's running then.
+spec fn light_at(ring: [Phase], i: Int, time: Int) -> Light? {
+  require 0 <= i < ring.size
+
+  elapsed = time - time_after(ring, i)
+  if elapsed < 0 or elapsed >= length(ring[i]) { return none }
+  if elapsed < ring[i].green.units { return :green }
+  if elapsed < ring[i].green.units + ring[i].yellow.units { :yellow } else { :red }
+}
+
+spec fn says_walk_at(ring: [Phase], i: Int, time: Int) -> Bool {
+  require 0 <= i < ring.size
+
+  ring[i].walk is some(walk) and 0 <= time - time_after(ring, i) < walk.units
+}
+
+// Whenever a driver sees a green, nothing that conflicts is let in for the next 3 s, even as the
+// cycle starts over.
+pub proof fn drivers_have_time_to_stop(
+  timing: Timing,
+  site: Site,
+  ring: [Phase],
+  i: Size,
+  other: MovementId,
+  time: Size,
+  later: Size,
+) {
+  require is_safe(timing, site), ring == timing.ring1 or ring == timing.ring2, i < ring.size
+  require other != ring[i].movement_id, in_conflict(site, ring[i].movement_id, other)
+  require light_at(ring, i, time) == some(Light.green), time <= later <= time + 30
+  claim not may_go(timing, other, later)
+
+  // The yellow isn't over by then, so the driver's own movement still has the intersection.
+  prove time_after(ring, i + 1) <= total(ring)
+  prove serves(ring, ring[i].movement_id, later)
+  prove later % total(ring) == later
+  prove may_go(timing, ring[i].movement_id, later)
+  nobody_collides(timing, site, ring[i].movement_id, other, later)
+}
+
+// Nobody is told to walk while the traffic beside them has a yellow or a red.
+pub proof fn walk_is_only_on_green(timing: Timing, site: Site, ring: [Phase], i: Size, time: Size) {
+  require is_safe(timing, site), ring == timing.ring1 or ring == timing.ring2, i < ring.size
+  claim if says_walk_at(ring, i, time) { light_at(ring, i, time) == some(Light.green) }
+}
+
+// While both rings are serving a movement, they show it the same light and the same walk signal.
+pub proof fn no_signal_is_mixed(timing: Timing, site: Site, i: Size, j: Size, time: Size) {
+  require is_safe(timing, site), i < timing.ring1.size, j < timing.ring2.size
+  require timing.ring1[i].movement_id == timing.ring2[j].movement_id
+  claim if light_at(timing.ring1, i, time) is some(one)
+      and light_at(timing.ring2, j, time) is some(other) {
+    one == other and says_walk_at(timing.ring1, i, time) == says_walk_at(timing.ring2, j, time)
+  }
+}
+
+spec fn gives_walk(ring: [Phase], movement: MovementId) -> Bool {
+  any i in 0..ring.size {
+    ring[i].movement_id == movement and says_walk_at(ring, i, time_after(ring, i))
+  }
+}
+
+// Each of the intersection's crosswalks gets a walk signal in every cycle.
+pub proof fn nobody_waits_forever(timing: Timing, site: Site, movement: MovementId) {
+  require is_safe(timing, site), site.movements.has(movement), site.crossings.has(movement)
+  claim gives_walk(timing.ring1, movement) or gives_walk(timing.ring2, movement)
+}
