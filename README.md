@@ -12,10 +12,21 @@ tables. It listens on `HOST` and `PORT`, which default to 127.0.0.1:8080.
     export ADMIN_TOKEN=$(openssl rand -hex 16)
     DATABASE_URL=postgres://… tmp/main
 
-To upgrade from the first release, stop that first, since the database will refuse its edits. It
-didn't record who made them, so those earlier edits bar nobody from reviewing.
-
 To try it on a development database, run `kit/bin/with-database tmp/main` instead.
+
+## Upgrading
+
+An upgrade changes no version's status, timings or contributors.
+
+1. **Stop the old release first,** since it would go on approving plans by its own rules. It won't
+   start again on the upgraded database.
+2. **Run each corridor's cycle report at its present cycle,** as in
+   `GET /corridors/1/cycle-check?cycle=60`. A plan that's `failing` breaks a newer safety rule.
+   Technicians still get it until another is approved, so draft its replacement. A waiting version
+   that breaks a rule can be rejected, but not approved.
+3. **Check by hand who worked on any version that's still waiting from the first release.** That
+   didn't record who edited a cycle or a layout, so those edits bar nobody from reviewing. Nor does
+   a version from before this release bar everyone who once drafted the same timings.
 
 ## From a draft to the street
 
@@ -63,7 +74,16 @@ second, to a hundredth. An unsafe plan gets 422, with each of its faults:
 ```
 
 The other rules are `barrier_missed`, `overlap`, `short_clearance`, `walk_missing`,
-`walk_without_crossing` and `unknown_movement`.
+`walk_without_crossing`, `unknown_movement`, and these:
+
+| Rule | What's wrong | Its fields |
+|-|-|-|
+| `short_yellow` | A phase has under 3.0 s of yellow | `in_phase`, `yellow`, `minimum` |
+| `walk_outlasts_green` | A walk time is longer than its phase's green | `in_phase`, `walk`, `green` |
+| `rings_disagree` | Both rings serve a movement at once, in phases that start apart or have different times | `first`, `second`, `from`, `until` |
+| `unserved_movement` | A movement with a crossing or a conflict has no phase | `movement_id` |
+
+To retire a movement, remove its crossing and its conflicts. Plans may then leave it out.
 
 ## Routes
 
@@ -75,7 +95,7 @@ A person may have several roles. The admin has none, and only manages accounts.
 | | `PUT /accounts/:id/roles` | Sets `{"roles": […]}` |
 | | `POST`, `DELETE /accounts/:id/token` | Replaces or revokes a token |
 | Engineer | `POST /corridors`, `POST /corridors/:id/intersections` | Adds one |
-| | `POST /intersections/:id/movements` | Adds one, with or without a crossing |
+| | `POST /intersections/:id/movements` | Adds one, which is † if it has a crossing |
 | | `PUT /corridors/:id/cycle` † | Sets `{"cycle": 90}` |
 | | `PUT`, `DELETE /movements/:id/crossing` † | Sets or removes a crossing |
 | | `PUT`, `DELETE /intersections/:id/conflicts/:one/:other` † | Marks or unmarks two movements |
@@ -90,7 +110,13 @@ A person may have several roles. The admin has none, and only manages accounts.
 
 † This ends the approval of the plans that it touches, and replies with their `lapsed_version_ids`.
 Like drafting a version or adding a movement, it makes the caller one of the next version's
-`contributor_ids`, who may not review it.
+`contributor_ids`, who may not review it. For a new movement with no crossing, `lapsed_version_ids`
+is empty.
+
+A new version's contributors also include everyone who has ever drafted exactly the same timings at
+that intersection. **Near copies aren't recognized,** even if they differ only by a tenth of a second,
+by a barrier or by swapping the rings. A technician isn't shown anyone who is a contributor only for
+this reason, since that would tell them what a hidden version said.
 
 A version goes from `draft` to `submitted`, and then to `approved` or `rejected`. It's `replaced` if
 another is drafted before it's decided, `superseded` when a newer one is approved, and `lapsed`
@@ -104,13 +130,21 @@ may be up to an hour, a crossing up to 1,000 m, and a walking speed up to 10 m/s
 
 **Proved,** for any plan, cycle, crossings and conflicts that the checker is given
 ([src/safety_spec.stet](src/safety_spec.stet)):
-- It passes a plan if and only if each ring adds up to the cycle, the rings reach each barrier
-  together, no conflicting phases overlap, each phase is for a movement of the intersection and has
-  a walk time just when that has a crossing, and each clearance fits after its walk signal.
+- It passes a plan if and only if all of these hold:
+  - Each ring adds up to the cycle, and the rings reach each barrier together.
+  - No conflicting phases overlap, and overlapping phases of one movement start together and have
+    the same times.
+  - Each phase is for a movement of the intersection, has at least 3.0 s of yellow, and has a walk
+    time just when that movement has a crossing.
+  - Each walk time fits in its green, and each clearance fits after its walk signal.
+  - Each of the intersection's movements that has a crossing or a conflict has a phase.
 - However long a plan that passed runs, two conflicting movements never have a green, a yellow or an
   all-red at the same moment.
 - In such a plan, someone who steps off during the walk signal, at the given speed, is across by the
   end of the phase.
+- For 3 s after any moment of a green in such a plan, nothing that conflicts with it is let in.
+- Each of the intersection's crosswalks gets a walk signal in every cycle, and only during a green.
+- While both rings serve a movement, they show it the same light and the same walk signal.
 
 **Proved for every route,** about the two functions that save timings and reviews
 ([src/main.stet](src/main.stet)):
@@ -134,10 +168,11 @@ writing to the tables directly:
 - A new version's stored phases meet all of the safety rules, against the stored crossings and
   conflicts. A test compares that check with the proved checker on 600 plans.
 - No version stays a draft, submitted or approved once its cycle, a crossing or a conflict has
-  changed.
+  changed, or a movement with a crossing has been added.
 - Whatever sets a cycle, adds a movement or changes a crossing or a conflict records an editor, and
   that record never changes.
-- A new version lists everyone who has drafted or edited there since the last approved version.
+- A new version lists everyone who has drafted or edited there since the last approved version, and
+  everyone who has ever drafted the same timings there.
 - A version is approved only with a review by someone who isn't on that list.
 - A saved version's timings and its review never change.
 
@@ -150,8 +185,10 @@ writing to the tables directly:
 - What a technician sees. Scenes are played with and without a draft or a submitted, replaced,
   rejected or lapsed version, and with different timings in earlier versions, and a technician has
   to get the same bytes from every GET route. The approved version does show that others came before
-  it, by its `id`, its `number`, its `contributor_ids` and its review's `id`.
-- Which faults are listed and their wording, and the cycle report.
+  it, by its `id`, its `number`, its `contributor_ids` and its review's `id`. And since its
+  reviewer was allowed to approve it, a technician can tell that they never drafted its timings.
+- Which faults are listed, their order and their wording, and the cycle report.
+- That blank names are refused, and that an upgrade leaves saved versions and names as they were.
 - Races, lost replies and crashes.
 
 The admin is trusted, since they can issue anyone's token or give one person two accounts.

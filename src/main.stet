@@ -3,14 +3,17 @@
 // - An unsafe plan is never saved or approved. `versions.add` takes a `safety.SafePlan`, which is
 //   proved to meet safety_spec.stet, and the claims below tie that to what the transaction has
 //   read. database.stet checks the stored rows again.
-// - Nobody approves their own work. contributors.stet says whose work a version is, and a claim
-//   below keeps them from reviewing it. database.stet checks both, and that each edit is recorded.
+// - Nobody approves their own work, or a copy of their timings. contributors.stet says whose work a
+//   version is, and a claim below keeps them from reviewing it. database.stet checks both, and that
+//   each edit is recorded.
 // - A saved plan never changes, and an approval never outlives the cycle, the crossings or the
 //   conflicts that it was checked against. lapses.stet ends it, and database.stet insists.
 // - A technician sees only approved versions. A statement can only reach them through
 //   `access.versions`, and reading.tests looks for a reply that depends on any other.
 // - Nobody acts with a token or a role that has been taken away. `access.standing_of` reads both in
 //   the request's own transaction, and main.tests tries every route with a request on the way.
+// - An upgrade takes no approved plan away. database.stet applies a new safety rule only to new
+//   versions, and upgrade.tests starts the server on rows that break each one.
 
 import cores
 import keys
