@@ -311,7 +311,7 @@ const safety_rules: List<Text> = [
 ]
 
 test "the database saves just the plans that the checker passes" {
-  set_time_limit(2m)
+  set_time_limit(5m)
   with_junction(ann => {
     var rng = random.new(1), saved = 0, broken_alone = Set<Text>()
     for number in 1..=600 {

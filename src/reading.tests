@@ -155,6 +155,7 @@ test "a technician can't tell what the versions before the approved one said" {
 }
 
 test "a technician can't tell that someone's hidden version had the approved timings" {
+  set_time_limit(2m)
   two_worlds.run(with_server, worlds => {
     team = team_at_junction(edit worlds)
     sam = add_person("sam", [:engineer])

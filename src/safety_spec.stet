@@ -186,6 +186,7 @@ pub proof fn drivers_have_time_to_stop(
 
   // The yellow isn't over by then, so the driver's own movement still has the intersection.
   prove time_after(ring, i + 1) <= total(ring)
+
   nobody_collides(timing, site, ring[i].movement_id, other, later)
 }
 
