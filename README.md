@@ -179,8 +179,8 @@ writing to the tables directly:
 **Only tested:**
 - That the author, editor or reviewer who is recorded is the caller, and sign-in and roles. Each
   route is tried with a token or a role that's taken away while the request is on its way.
-- That good requests are accepted, and that a version reads back as it was sent. 128 runs of 200
-  steps compare the server with a plain model, as six people draft, review and edit while their
+- That good requests are accepted, and that a version reads back as it was sent. 128 runs of 200 or
+  more steps compare the server with a plain model, as six people draft, review and edit while their
   roles change. Another search sends about 16,000 generated requests, and fails on any 500.
 - What a technician sees. Scenes are played with and without a draft or a submitted, replaced,
   rejected or lapsed version, and with different timings in earlier versions, and a technician has

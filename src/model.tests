@@ -152,14 +152,21 @@ fn turn(site: Site, movement_id: Int, green: PositiveInterval, barrier_after: Bo
   Phase { movement_id, green, yellow: 3, all_red: 2, walk, barrier_after }
 }
 
-fn City.draft(edit self, edit rng: Rng, who: Person, at: Int) {
-  earlier = @versions.filter(version => version.intersection_id == at + 1)
-  timing = if not earlier.is_empty() and rng.below(3) == 0 {
-    pick(edit rng, earlier.last_items(6)).timing
-  } else {
-    some_plan(edit rng, @junctions[at].site)
+// Sometimes returns an earlier version's timings, and usually ones that no edit has made unsafe.
+fn some_copy(edit rng: Rng, earlier: [Version], site: Site) -> Timing? {
+  var timings = earlier.map(version => version.timing)
+  if not is_rare(edit rng) {
+    timings.retain(timing => safety.faults_of(timing, site).is_empty())
   }
 
+  if timings.is_empty() or rng.below(3) > 0 { return none }
+  pick(edit rng, timings)
+}
+
+fn City.draft(edit self, edit rng: Rng, who: Person, at: Int) {
+  earlier = @versions.filter(version => version.intersection_id == at + 1)
+  timing =
+    some_copy(edit rng, earlier, @junctions[at].site) else some_plan(edit rng, @junctions[at].site)
   reply = who.client.post("/intersections/{at + 1}/versions", json.encode(timing))
   if is_refused(who, :engineer, reply) { return }
   if not safety.faults_of(timing, @junctions[at].site).is_empty() {
@@ -404,7 +411,9 @@ test "long runs of drafts, reviews, edits and role changes go as the model says"
     var city = City { people, cycle_set_by: 1, junctions: [new_junction(1, cycles[0], 1, [1])] }
     var rng = random.new(seed)
     tom = add_person("tom", [:technician])
-    for _ in 0..200 {
+    for step in 0..500 {
+      // A run that has had few approvals by chance goes on for longer.
+      if step >= 200 and city.approval_count >= 2 { break }
       city.take_step(edit rng)
       expect_listed(city.outsider().client, city.versions)
       approved = city.versions.filter(version => version.status == :approved)
