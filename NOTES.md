@@ -1,14 +1,14 @@
 # Notes
 
 ## Open questions about the spec
-1. **May a technician see who once drafted the same timings?** Those people are contributors, but
-   listing them would tell a technician just what a hidden version said, against rule 6 below. So
-   a technician's `contributor_ids` leave out anyone who is there for that reason alone. Engineers
-   and reviewers get the whole list, and nobody on it may review.
+1. **May a retiming's opener review the next plan once the activated one has lapsed?** Someone who
+   set the cycle directly may not, since a lapsed approval doesn't count. But the opener counts as
+   having set it "only at intersections that had no staged version", so for now they may.
 
 ## What must always hold
 1. Two movements that we marked as conflicting never have the intersection at the same time.
-2. Both rings cross each barrier together, and each takes exactly the corridor's cycle.
+2. Both rings cross each barrier together, and each takes exactly the corridor's cycle, or in a
+   retiming, the retiming's.
 3. Someone who steps off the curb as the walk signal ends is across before the phase ends.
 4. Nobody approves their own work, whether that was a draft or an edit to the cycle or the layout.
 5. What was approved never changes, and any edit needs fresh approval.
@@ -27,6 +27,13 @@
 9. Nobody reviews a new version whose exact timings they once drafted at that intersection.
 10. An upgrade takes no approved plan away from technicians. It changes no version's status, timings
     or contributors, and all that was saved still reads back.
+11. A retiming takes effect wholly or not at all, even in a race or a crash. It never takes away an
+    intersection's approved plan without giving it another, and every approved plan has its
+    corridor's cycle.
+12. Activation approves only timings that an independent reviewer approved, and that are safe at the
+    new cycle with the layout as it stands.
+13. Until activation, nothing done in a retiming changes which timings technicians get, or tells
+    them its cycle or timings.
 
 ## Other rules
 - A phase holds the intersection from the start of its green to the end of its all-red. A
@@ -40,8 +47,10 @@
   each unserved movement, by rising id.
 - The cycle report judges plans as they were approved, and stretches no green. So every plan fails
   under any cycle but the present one.
-- An intersection has one plan, with at most one version that's a draft or submitted. Any engineer
-  may draft the next, which replaces that one. Even a draft has to be safe.
+- A plan's `shortest_cycle` is only a floor. There may be no greens that make it safe at that cycle.
+- An intersection has one plan. At most one everyday version of it is a draft or submitted, and at
+  most one in a retiming is a draft, submitted or staged. Any engineer may draft the next of either
+  kind, which replaces only the one of that kind. Even a draft has to be safe.
 - Only its author submits a version. It gets one review, which is final.
 - A version is the work of everyone who, since the last approved version at that intersection was
   drafted, has drafted one there, added a movement, or changed the cycle, a crossing or a conflict.
@@ -51,7 +60,13 @@
   plan. A small office needs one reviewer who stays out of that.
 - A new version is also the work of everyone who has ever drafted the same timings there, whatever
   became of their version. Each ring has to have the same phases in the same order, equal in every
-  field.
+  field. A technician isn't shown anyone who is a contributor for that reason alone.
+- A retiming's version is also the work of its opener, and of everyone who has drafted in that
+  retiming at that intersection. A draft of either kind is work on the next version of both kinds.
+- A retiming's version is the last approved one only from activation, and then even if a superseded
+  one has a higher number. So whoever drafted there after it was drafted has work on the next.
+- On activation, the opener counts as having set the cycle at each intersection that had no staged
+  version, and at any that's added later. Activating or cancelling isn't work.
 - A technician may know that other versions exist. An approved version's number, ids and
   contributors show that some were drafted before it, though not what they said.
 - An approved version stands while a newer one is in progress, and until that's approved.
@@ -59,9 +74,14 @@
   the cycle report lists it as failing. One that was still waiting can be submitted and rejected,
   but approving it gets 422 and changes nothing.
 - A change to the cycle, a crossing or a conflict ends an approval at once, even if the plan would
-  still pass, and makes drafts and submitted versions lapse too. So does adding a movement with a
-  crossing. Changing it back revives nothing. Setting what's already there, or adding a movement
-  without a crossing, lapses nothing.
+  still pass, and makes drafts and submitted and staged versions lapse too. So does adding a
+  movement with a crossing. Changing it back revives nothing. Setting what's already there, or
+  adding a movement without a crossing, lapses nothing.
+- A corridor has at most one open retiming. It stays open after a change to a layout. Changing the
+  cycle directly cancels it, even if that's to the retiming's own cycle.
+- A retiming needs a staged version wherever one was ever approved, even if that has lapsed. A
+  version that was only ever staged doesn't count as approved.
+- In a closed retiming, another corridor's intersection still gets 404, and not 409.
 - A corridor, an intersection, a movement or an account can't be renamed or removed. Names are
   compared exactly, so "Main", "main" and "Main " are three names.
 - A new name can't be empty or only white space, which includes Unicode's spaces and the zero-width
