@@ -8,7 +8,8 @@ import ./corridors
 import ./faults { Explained }
 import ./layouts
 import ./safety
-import ./timing { PositiveInterval, Site, Timing }
+import ./shortest
+import ./timing { PositiveInterval, Seconds, Site, Timing }
 import ./versions
 
 pub fn add_routes(edit router: http.Router<Bearer>) {
@@ -35,6 +36,8 @@ data Plan {
   intersection_name: Text,
   version_id: Int,
   faults: List<Explained>,
+  shortest_cycle: Seconds,
+  too_short: Bool,
 }
 
 data CycleReport is Json {
@@ -53,7 +56,8 @@ fn check_cycle(planner: Planner, edit tx: Tx, id: Int, proposal: Proposal) -> Cy
     intersection_id = intersection.id.value
     version = versions.approved_at(member, edit tx, intersection_id) else continue
     site = Site { ..layouts.site_of(member, edit tx, intersection_id), cycle: proposal.cycle }
-    found = safety.faults_of(versions.timing_of(member, edit tx, version), site)
+    timing = versions.timing_of(member, edit tx, version)
+    (found, shortest_cycle) = (safety.faults_of(timing, site), shortest.cycle(timing, site))
 
     edit list = if found.is_empty() { passing } else { failing }
     list.push(Plan {
@@ -61,6 +65,8 @@ fn check_cycle(planner: Planner, edit tx: Tx, id: Int, proposal: Proposal) -> Cy
       intersection_name: intersection.name,
       version_id: version.id.value,
       faults: faults.explain(found),
+      shortest_cycle,
+      too_short: proposal.cycle < shortest_cycle,
     })
   }
 

@@ -159,6 +159,31 @@ test "a reviewer learns which of a corridor's approved plans fail under another 
   })
 }
 
+test "the report says whether a cycle is too short for any greens" {
+  with_junction(ann => {
+    _ = approve(add_person("rae", [:reviewer]), submit(ann))
+    for cycle in ["30", "30.1", "60", "90"] {
+      report = ann.get("/corridors/1/cycle-check?cycle={cycle}")
+      list = if cycle == "60" { "passing" } else { "failing" }
+      expect report.json_at("{list}.0.shortest_cycle") == "30.1"
+      expect report.json_at("{list}.0.too_short") == json.encode(cycle == "30")
+    }
+  })
+}
+
+test "a long all-red in either ring raises the shortest cycle" {
+  var northbound = junction_plan()
+  northbound.ring1[0] = retimed(northbound.ring1[0], 10, 3, 22)
+  with_junction(ann => {
+    rae = add_person("rae", [:reviewer])
+    for (timing, floor) in [(northbound, "37.1"), (with_southbound(5, 3, 27), "35.2")] {
+      _ = created(approve(rae, submit(ann, timing)))
+      expect rae.get("/corridors/1/cycle-check?cycle=60").json_at("passing.0.shortest_cycle")
+        == floor
+    }
+  })
+}
+
 test "asking about a cycle takes a real corridor, a real cycle, and more than a technician" {
   with_junction(ann => {
     expect ann.get("/corridors/1/cycle-check?cycle=90").json_at("failing") == "[]"
