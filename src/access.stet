@@ -179,6 +179,25 @@ Conflicts is tables.Shared { name = "movement_conflict" }
 pub fn conflicts(_: Member) -> sql.Rows<Conflicts> { Conflicts.rows().read_only() }
 pub fn conflicts_to_edit(_: Engineer) -> sql.Writable<Conflicts, sql.Everyone> { Conflicts.rows() }
 
+pub type Retimings {}
+
+Retimings is tables.Shared {
+  name = "retiming"
+  fixed = ["corridor_id", "cycle", "opener_id"]
+}
+
+pub Retimings is row_ids.Table {
+  Key = Int
+  fn column() -> row_ids.Column { Retimings.whole().ids_in("id") }
+}
+
+// A technician sees none.
+pub fn retimings(member: Member) -> sql.Rows<Retimings> {
+  Retimings.rows().read_only().where("{member.sees_all_versions}")
+}
+
+pub fn retimings_to_edit(_: Engineer) -> sql.Writable<Retimings, sql.Everyone> { Retimings.rows() }
+
 pub type Versions {}
 Versions is tables.Shared { name = "plan_version" }
 

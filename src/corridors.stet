@@ -62,7 +62,7 @@ fn show_corridor(member: Member, edit tx: Tx, id: Int) -> CorridorInFull {
   }
 }
 
-data NewCycle is Json { cycle: PositiveInterval }
+pub data NewCycle is Json { cycle: PositiveInterval }
 
 fn set_cycle(engineer: Engineer, edit tx: Tx, id: Int, new: NewCycle) -> Lapsed {
   corridor = find(engineer.member, edit tx, id)
@@ -71,6 +71,10 @@ fn set_cycle(engineer: Engineer, edit tx: Tx, id: Int, new: NewCycle) -> Lapsed 
   tx.must_change("""
     update {access.corridors_to_edit(engineer)}
     set cycle = {new.cycle}, cycle_set_by = {engineer.id} where id = {id}
+    """)
+  tx.execute("""
+    update {access.retimings_to_edit(engineer)} set status = 'cancelled'
+    where corridor_id = {id} and status = 'open'
     """)
   intersections = intersections_of(engineer.member, edit tx, id)
   lapses.at(engineer, edit tx, intersections.map(each => each.id.value))

@@ -464,5 +464,36 @@ pub Migrations is db.Schema {
               limit 1) is null)
         """,
     ),
+
+    // An older build would leave a retiming open when it changed the cycle.
+    db.step(
+      "create_retiming",
+      """
+        create table retiming (
+          id bigserial primary key,
+          corridor_id bigint not null references corridor,
+          cycle numeric(5, 1) not null check (cycle > 0),
+          opener_id bigint not null references account,
+          status text not null check (status in ('open', 'activated', 'cancelled')));
+        create index retiming_by_corridor on retiming (corridor_id, id);
+        create unique index one_retiming_open on retiming (corridor_id) where status = 'open'
+        """,
+    ).block_rollback(),
+    db_rules.on_update(
+      "retiming_only_closes",
+      "retiming",
+      """
+        (new.corridor_id, new.cycle, new.opener_id) = (old.corridor_id, old.cycle, old.opener_id)
+        and old.status = 'open'
+        """,
+    ),
+    db_rules.on_update(
+      "new_cycle_closes_retiming",
+      "corridor",
+      """
+        new.cycle = old.cycle
+        or not exists (select 1 from retiming where corridor_id = new.id and status = 'open')
+        """,
+    ),
   ]
 }

@@ -193,6 +193,20 @@ test "the database refuses a change that leaves an approval standing" {
   })
 }
 
+test "the database refuses to change or reopen a retiming, or to leave one open past its cycle" {
+  with_junction(ann => {
+    _ = scenes.open_retiming(ann)
+    expect_broken("retiming_only_closes", "update retiming set cycle = 100")
+    expect_all_broken("new_cycle_closes_retiming", [
+      "insert into site_edit (intersection_id, editor_id, next_number) values (1, 1, 1)",
+      "update corridor set cycle = 90",
+    ])
+
+    _ = ann.post("/retimings/1/cancel", "")
+    expect_broken("retiming_only_closes", "update retiming set status = 'open'")
+  })
+}
+
 // What the first release could leave, which recorded no editors. Ann's plan is approved by Rae.
 const first_release_rows: Sql = """
   insert into account (name, roles, token_hash) values

@@ -31,6 +31,7 @@ import ./drafts
 import ./layouts
 import ./reading
 import ./refusals
+import ./retimings
 import ./reviews
 import ./safety_spec { is_safe }
 import ./versions
@@ -70,6 +71,7 @@ fn add_routes(edit router: http.Router<Bearer>) {
   checks.add_routes(edit router)
   drafts.add_routes(edit router)
   reviews.add_routes(edit router)
+  retimings.add_routes(edit router)
   reading.add_routes(edit router)
   router.health("/healthz", () => true)
 }

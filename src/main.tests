@@ -80,6 +80,7 @@ fn set_up_team(name: Str) -> Customer {
     ring2: walking,
   })))
 
+  _ = created(engineer.post("/corridors/{corridor}/retimings", `{"cycle":90}`))
   _ = reviewer.get("/corridors/{corridor}/cycle-check?cycle=90")
   Customer {
     people: [engineer, reviewer, technician],
@@ -87,6 +88,8 @@ fn set_up_team(name: Str) -> Customer {
     staff_only: ["/accounts/*"],
     refused: [
       (technician, "POST PUT DELETE /*"),
+      (technician, "GET /retimings/:id"),
+      (technician, "GET /corridors/:id/retimings"),
       (reviewer, "POST PUT DELETE /* except /versions/:id/review"),
       (engineer, "POST /versions/:id/review"),
     ],

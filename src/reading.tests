@@ -70,6 +70,8 @@ const writes: [Str] = [
   "POST /intersections/:id/versions",
   "POST /versions/:id/submit",
   "POST /versions/:id/review",
+  "POST /corridors/:id/retimings",
+  "POST /retimings/:id/cancel",
 ]
 
 data Team { ann: TestClient, rae: TestClient, tom: TestClient }

@@ -205,3 +205,69 @@ pub fn unchecked_draft(number: Int, timing: Timing, author_id: Int = 1) -> List<
 
   statements
 }
+
+pub fn expect_refused(reply: Reply, status: Int, code: Str) {
+  expect reply.status() == status and reply.text_at("code") == code
+}
+
+// ## A street to retime
+
+// P and P2 are for a cycle of 60 s, and Q and Q2 for one of 90 s.
+pub table Plan | main_green: PositiveInterval | side_green: PositiveInterval {
+  p            | 30                           | 20
+  p2           | 28                           | 22
+  q            | 50                           | 30
+  q2           | 45                           | 35
+}
+
+// The plan's JSON, for a junction in a scene where each has just its three movements.
+pub fn Plan.at(self, junction: Int) -> Text {
+  json.encode(junction_plan(@main_green, @side_green, 3 * junction - 2))
+}
+
+// Accounts 1 to 4. Ann is an engineer, Sam is both that and a reviewer, Rae is a reviewer, and Tom
+// is a technician.
+pub data Street { ann: TestClient, sam: TestClient, rae: TestClient, tom: TestClient }
+
+pub const oak = 1
+pub const elm = 2
+
+// Runs a scene in which Ann has made a 60 s corridor with two junctions, and Rae has approved her
+// plan P at each. Those are versions 1 and 2.
+pub fn with_street(scene: fn(Street)) {
+  with_junction(ann => {
+    _ = add_junction(ann, 1, "Elm")
+    street = Street {
+      ann,
+      sam: add_person("sam", [:engineer, :reviewer]),
+      rae: add_person("rae", [:reviewer]),
+      tom: add_person("tom", [:technician]),
+    }
+
+    for junction in [oak, elm] { _ = street.approve(street.draft(junction, :p)) }
+
+    scene(street)
+  })
+}
+
+// Opens a retiming of corridor 1 for 90 s, and returns its id.
+pub fn open_retiming(engineer: TestClient) -> Int {
+  created(engineer.post("/corridors/1/retimings", `{"cycle":90}`))
+}
+
+// Ann drafts an everyday version. This and the next few return the version's id.
+pub fn Street.draft(self, junction: Int, plan: Plan) -> Int {
+  created(@ann.post("/intersections/{junction}/versions", plan.at(junction)))
+}
+
+pub fn Street.submit(self, id: Int) -> Int {
+  expect @ann.post("/versions/{id}/submit", "").status() == 200
+  id
+}
+
+// Ann submits her draft, and Rae approves it.
+pub fn Street.approve(self, id: Int) -> Int { created(approve(@rae, @submit(id))) }
+
+pub fn Street.missing(self, retiming: Int = 1) -> Text {
+  @rae.get("/retimings/{retiming}").json_at("missing_intersection_ids")
+}
