@@ -212,7 +212,7 @@ pub fn versions(member: Member) -> sql.Rows<Version> {
   all = Versions.rows().read_only()
   if member.sees_all_versions { return "select * from {all}" }
   """
-    select id, intersection_id, number, status, cycle, author_id, created_at,
+    select id, intersection_id, number, status, cycle, author_id, created_at, retiming_id,
       coalesce(recent_contributor_ids, contributor_ids) as contributor_ids
     from {all} where status = 'approved'
     """

@@ -7,6 +7,7 @@ import ./access { Bearer, Engineer, Planner }
 import ./corridors
 import ./faults { Explained }
 import ./layouts
+import ./retimings
 import ./safety
 import ./shortest
 import ./timing { PositiveInterval, Seconds, Site, Timing }
@@ -14,6 +15,7 @@ import ./versions
 
 pub fn add_routes(edit router: http.Router<Bearer>) {
   router.query("POST /intersections/:id/check", check_plan)
+  router.query("POST /retimings/:id/intersections/:intersection/check", check_retimed_plan)
 
   // A large corridor's report comes near the usual limit on CPU time. A route that states a time
   // limit, even the usual one, may go past that while other reports are running too.
@@ -25,7 +27,22 @@ pub fn add_routes(edit router: http.Router<Bearer>) {
 data Report is Json { is_safe: Bool, faults: List<Explained> }
 
 fn check_plan(engineer: Engineer, edit tx: Tx, id: Int, timing: Timing) -> Report {
-  found = safety.faults_of(timing, layouts.site_of(engineer.member, edit tx, id))
+  report_on(timing, layouts.site_of(engineer.member, edit tx, id))
+}
+
+fn check_retimed_plan(
+  engineer: Engineer,
+  edit tx: Tx,
+  id: Int,
+  intersection: Int,
+  timing: Timing,
+) -> Report {
+  retiming = retimings.find(engineer.member, edit tx, id)
+  report_on(timing, retimings.site_of(engineer.member, edit tx, retiming, intersection))
+}
+
+fn report_on(timing: Timing, site: Site) -> Report {
+  found = safety.faults_of(timing, site)
   Report { is_safe: found.is_empty(), faults: faults.explain(found) }
 }
 

@@ -3,6 +3,7 @@
 import server/db { Tx }
 import server/row
 import ./access { Engineer }
+import ./retimings { Retiming }
 import ./safety { SafePlan }
 import ./timing { Phase, Seconds }
 
@@ -29,8 +30,19 @@ pub fn inherit_cycle(engineer: Engineer, edit tx: Tx, corridor_id: Int, intersec
 // Each list is in order of id.
 pub data Contributors { recent: List<Int>, all: List<Int> }
 
-pub fn of_next_version(author: Engineer, edit tx: Tx, plan: SafePlan) -> Contributors {
-  recent = since_last_approval(author, edit tx, plan.site.intersection_id)
+pub fn of_next_version(
+  author: Engineer,
+  edit tx: Tx,
+  plan: SafePlan,
+  retiming: Retiming?,
+) -> Contributors {
+  intersection_id = plan.site.intersection_id
+  var recent = since_last_approval(author, edit tx, intersection_id)
+  if retiming is some(its) {
+    for id in in_retiming(author, edit tx, its, intersection_id) { recent.push_unique(id) }
+  }
+
+  recent.sort()
   all = (recent + earlier_authors(author, edit tx, plan, recent)).sorted()
   Contributors { recent, all }
 }
@@ -50,7 +62,21 @@ fn since_last_approval(author: Engineer, edit tx: Tx, intersection_id: Int) -> L
     where intersection_id = {intersection_id} and next_number > {last_approved}
     """)
   ids.push_unique(author.id)
-  ids.sorted()
+  ids
+}
+
+// An everyday approval in between doesn't cover what was done for another cycle.
+fn in_retiming(
+  author: Engineer,
+  edit tx: Tx,
+  retiming: Retiming,
+  intersection_id: Int,
+) -> List<Int> {
+  tx.all<Int>("""
+    select distinct author_id from {access.versions(author.member)}
+    where retiming_id = {retiming.id} and intersection_id = {intersection_id}
+    """)
+    + [retiming.opener_id]
 }
 
 // Everyone, apart from the `known`, who has ever drafted just these timings at this intersection. A

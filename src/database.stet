@@ -495,5 +495,129 @@ pub Migrations is db.Schema {
         or not exists (select 1 from retiming where corridor_id = new.id and status = 'open')
         """,
     ),
+
+    // An intersection may have an everyday version in progress, and a retiming's beside it.
+    db.step(
+      "add_retiming_versions",
+      """
+        alter table plan_version
+          add retiming_id bigint references retiming,
+          drop constraint plan_version_status_check,
+          add constraint plan_version_status_check check (status in ('draft', 'submitted', 'staged',
+            'approved', 'rejected', 'replaced', 'superseded', 'lapsed'));
+        create index version_by_retiming on plan_version (retiming_id, intersection_id)
+          where retiming_id is not null;
+        drop index one_version_in_progress;
+        create unique index one_version_in_progress
+          on plan_version (intersection_id, (retiming_id is null))
+          where status in ('draft', 'submitted', 'staged')
+        """,
+    ).block_rollback(),
+
+    // These are earlier rules again, now with a retiming's versions.
+    db_rules.drop("version_only_moves_on"),
+    db_rules.on_update(
+      "version_only_moves_on_2",
+      "plan_version",
+      """
+        (new.intersection_id, new.number, new.cycle, new.author_id, new.contributor_ids)
+          = (old.intersection_id, old.number, old.cycle, old.author_id, old.contributor_ids)
+        and new.retiming_id is not distinct from old.retiming_id
+        and case old.status
+          when 'draft' then new.status in ('submitted', 'replaced', 'lapsed')
+          when 'submitted' then new.status in ('rejected', 'replaced', 'lapsed',
+            case when old.retiming_id is null then 'approved' else 'staged' end)
+          when 'staged' then new.status in ('approved', 'replaced', 'lapsed')
+          when 'approved' then new.status in ('superseded', 'lapsed')
+          else false end
+        """,
+    ),
+    db_rules.drop("approval_has_review"),
+    db_rules.always(
+      "approval_has_review_2",
+      "plan_version",
+      """
+        status not in ('staged', 'approved') or exists (
+          select 1 from review where version_id = plan_version.id and decision = 'approve')
+        """,
+    ),
+    db_rules.drop("live_version_has_cycle"),
+    db_rules.always(
+      "live_version_has_cycle_2",
+      "plan_version",
+      """
+        not (status = 'approved' or (status in ('draft', 'submitted') and retiming_id is null))
+        or exists (
+          select 1 from intersection join corridor on corridor.id = intersection.corridor_id
+          where intersection.id = plan_version.intersection_id
+            and corridor.cycle = plan_version.cycle)
+        """,
+    ),
+    db_rules.drop("new_crossing_lapses"),
+    db_rules.on_update(
+      "new_crossing_lapses_2",
+      "movement",
+      """
+        not exists (select 1 from plan_version where intersection_id = new.intersection_id
+          and status in ('draft', 'submitted', 'staged', 'approved'))
+        """,
+    ),
+    db_rules.drop("added_crossing_lapses"),
+    db_rules.on_insert(
+      "added_crossing_lapses_2",
+      "movement",
+      """
+        new.crossing_length is null
+        or not exists (select 1 from plan_version where intersection_id = new.intersection_id
+          and status in ('draft', 'submitted', 'staged', 'approved'))
+        """,
+    ),
+    db_rules.drop("new_conflict_lapses"),
+    db_rules.on_insert(
+      "new_conflict_lapses_2",
+      "movement_conflict",
+      """
+        not exists (select 1 from plan_version where intersection_id = new.intersection_id
+          and status in ('draft', 'submitted', 'staged', 'approved'))
+        """,
+    ),
+    db_rules.drop("lost_conflict_lapses"),
+    db_rules.on_delete(
+      "lost_conflict_lapses_2",
+      "movement_conflict",
+      """
+        not exists (select 1 from plan_version where intersection_id = old.intersection_id
+          and status in ('draft', 'submitted', 'staged', 'approved'))
+        """,
+    ),
+
+    // A retiming's version is in progress only while that's open, and approved only once that's
+    // activated.
+    db_rules.always(
+      "version_follows_retiming",
+      "plan_version",
+      """
+        retiming_id is null or exists (
+          select 1 from retiming where retiming.id = plan_version.retiming_id
+            and retiming.cycle = plan_version.cycle
+            and retiming.corridor_id
+              = (select corridor_id from intersection where id = plan_version.intersection_id)
+            and (retiming.status = 'open' or plan_version.status not in ('draft', 'submitted', 'staged'))
+            and (retiming.status = 'activated' or plan_version.status not in ('approved', 'superseded')))
+        """,
+    ),
+    db_rules.on_insert(
+      "contributors_have_retimers",
+      "plan_version",
+      """
+        new.retiming_id is null or (
+          exists (select 1 from retiming
+            where id = new.retiming_id and opener_id = any(new.contributor_ids))
+          and not exists (select 1 from plan_version drafted
+            where drafted.retiming_id = new.retiming_id
+              and drafted.intersection_id = new.intersection_id
+              and drafted.author_id <> all(new.contributor_ids)))
+        """,
+    ),
   ]
 }

@@ -6,21 +6,40 @@ import server/verbs { Verbs }
 import ./access { Bearer, Engineer }
 import ./layouts
 import ./refusals
+import ./retimings
 import ./timing { Timing }
 import ./versions { InFull, Version }
 
 pub fn add_routes(edit router: http.Router<Bearer>) {
   router.change("POST /intersections/:id/versions", add_version)
+  router.change("POST /retimings/:id/intersections/:intersection/versions", add_retimed_version)
   router.change("POST /versions/:id/submit", submit)
 }
 
 fn add_version(engineer: Engineer, edit tx: Tx, id: Int, timing: Timing) -> Created<InFull> {
-  claim before versions.add(_, _, saved) {
-    saved.timing == timing and saved.site.intersection_id == id
+  claim before versions.add(_, _, saved, saved_in) {
+    saved.timing == timing and saved.site.intersection_id == id and saved_in is none
   }
 
   plan = refusals.unless_safe(timing, layouts.site_of(engineer.member, edit tx, id))
-  version = versions.add(engineer, edit tx, plan)
+  version = versions.add(engineer, edit tx, plan, none)
+  Created(versions.in_full(engineer.member, edit tx, version.id.value))
+}
+
+fn add_retimed_version(
+  engineer: Engineer,
+  edit tx: Tx,
+  id: Int,
+  intersection: Int,
+  timing: Timing,
+) -> Created<InFull> {
+  claim before versions.add(_, _, saved, saved_in) {
+    saved.timing == timing and saved.site.intersection_id == intersection and saved_in is not none
+  }
+
+  retiming = retimings.find(engineer.member, edit tx, id)
+  site = retimings.site_of(engineer.member, edit tx, retiming, intersection)
+  version = versions.add(engineer, edit tx, refusals.unless_safe(timing, site), retiming)
   Created(versions.in_full(engineer.member, edit tx, version.id.value))
 }
 

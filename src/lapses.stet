@@ -2,8 +2,9 @@
 // lapses in the same transaction, and has to be drafted and approved again, by someone
 // other than whoever made the change.
 import json { Json }
+import sql
 import server/db { Tx }
-import ./access { Engineer }
+import ./access { Engineer, Versions }
 import ./contributors
 
 // The reply to such a change.
@@ -11,10 +12,18 @@ pub data Lapsed is Json { lapsed_version_ids: List<Int> = [] }
 
 pub fn at(engineer: Engineer, edit tx: Tx, intersection_ids: [Int]) -> Lapsed {
   contributors.record_edit(engineer, edit tx, intersection_ids)
+  end(edit tx, access.versions_to_edit(engineer).where("intersection_id = any({intersection_ids})"))
+}
+
+// Cancelling a retiming isn't work on any plan, so this records no edit.
+pub fn in_retiming(engineer: Engineer, edit tx: Tx, retiming_id: Int) -> Lapsed {
+  end(edit tx, access.versions_to_edit(engineer).where("retiming_id = {retiming_id}"))
+}
+
+fn end(edit tx: Tx, rows: sql.Writable<Versions, sql.Everyone>) -> Lapsed {
   ids = tx.execute_all<Int>("""
-    update {access.versions_to_edit(engineer)} set status = 'lapsed'
-    where intersection_id = any({intersection_ids}) and status in ('draft', 'submitted', 'approved')
-    returning id
+    update {rows} set status = 'lapsed'
+    where status in ('draft', 'submitted', 'staged', 'approved') returning id
     """)
   Lapsed { lapsed_version_ids: ids.sorted() }
 }

@@ -49,6 +49,21 @@ test "a change to what a plan was checked against ends its approval and its revi
   })
 }
 
+test "each of those changes also lapses a staged version" {
+  change = each(Edit.all)
+  scenes.with_street(street => {
+    _ = scenes.open_retiming(street.ann)
+    _ = (street.stage(scenes.oak), street.stage(scenes.elm))
+    lapsed = change.send(street.ann).json_at("lapsed_version_ids")
+    status = street.ann.get("/retimings/1").text_at("status")
+    if change == :cycle {
+      expect lapsed == "[1,2,3,4]" and status == "cancelled"
+    } else {
+      expect lapsed == "[1,3]" and status == "open" and street.missing() == "[1]"
+    }
+  })
+}
+
 test "a request that changes none of that leaves an approval alone" {
   with_junction(ann => {
     _ = approve(add_person("rae", [:reviewer]), submit(ann))

@@ -5,11 +5,12 @@ import sql { Row }
 pub type Status =
   | draft
   | submitted
+  | staged  // It has passed its review, and waits for its retiming to be activated.
   | approved
   | rejected
-  | replaced    // A newer version was drafted before this one was decided.
-  | superseded  // It was approved, and then a newer one was.
-  | lapsed      // What it was checked against has changed.
+  | replaced    // A newer version was drafted before this one was approved or rejected.
+  | superseded  // It was approved, and then another was.
+  | lapsed      // What it was checked against has changed, or its retiming has closed.
 
 pub Status is Json
 pub Status is Row

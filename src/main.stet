@@ -34,21 +34,28 @@ import ./refusals
 import ./retimings
 import ./reviews
 import ./safety_spec { is_safe }
+import ./timing { Site }
 import ./versions
 
-// A plan is saved only if it's safe at the site that the same transaction has read.
-claim before versions.add(_, _, plan) inside db.change {
+// A plan is saved only if it's safe at the site that the same transaction has read. In a retiming,
+// which it has to have read as open, that's with the retiming's cycle.
+claim before versions.add(_, _, plan, saved_in) inside db.change {
   any layouts.site_of(_, _, _) returned site {
-    site.intersection_id == plan.site.intersection_id
-      and site.cycle == plan.site.cycle
-      and is_safe(plan.timing, site)
+    site.intersection_id == plan.site.intersection_id and match saved_in {
+      none => site.cycle == plan.site.cycle and is_safe(plan.timing, site)
+      some(retiming) => retimings.find(_, _, _) returned retiming
+        and retiming.status == :open
+        and retiming.cycle == plan.site.cycle
+        and is_safe(plan.timing, Site { ..site, cycle: retiming.cycle })
+    }
   }
 }
 
 claim never uses access.phases_to_add except [versions.add]
 
 // A review is saved only for a submitted version that the reviewer has no part in. It's an approval
-// only if the timings, as that transaction read them back, are safe at their intersection's site.
+// only if the timings, as that transaction read them back, are safe at their intersection's site,
+// with their retiming's cycle if they have one.
 claim before reviews.record(reviewer, _, version, new) inside db.change {
   versions.find(_, _, _) returned version
     and version.status == :submitted
@@ -56,7 +63,12 @@ claim before reviews.record(reviewer, _, version, new) inside db.change {
     and if new.decision == :approve {
       any versions.timing_of(_, _, asked) returned timing {
         asked == version and any layouts.site_of(_, _, _) returned site {
-          site.intersection_id == version.intersection_id and is_safe(timing, site)
+          site.intersection_id == version.intersection_id and match version.retiming_id {
+            none => is_safe(timing, site)
+            some(id) => any retimings.find(_, _, sought) returned retiming {
+              sought == id and is_safe(timing, Site { ..site, cycle: retiming.cycle })
+            }
+          }
         }
       }
     }

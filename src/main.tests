@@ -35,7 +35,7 @@ const teams: Sql = """
 const distinct_ids: Sql = """
   select setval('corridor_id_seq', 10000), setval('intersection_id_seq', 20000),
     setval('movement_id_seq', 30000), setval('plan_version_id_seq', 40000),
-    setval('review_id_seq', 50000)
+    setval('review_id_seq', 50000), setval('retiming_id_seq', 60000)
   """
 
 fn with_teams(scene: fn()) { scenes.with_server_holding([teams, distinct_ids], scene) }
@@ -80,7 +80,12 @@ fn set_up_team(name: Str) -> Customer {
     ring2: walking,
   })))
 
-  _ = created(engineer.post("/corridors/{corridor}/retimings", `{"cycle":90}`))
+  retiming = created(engineer.post("/corridors/{corridor}/retimings", `{"cycle":90}`))
+  for route in ["check", "versions"] {
+    longer = json.encode(junction_plan(50, 30, north))
+    _ = engineer.post("/retimings/{retiming}/intersections/{junction}/{route}", longer)
+  }
+
   _ = reviewer.get("/corridors/{corridor}/cycle-check?cycle=90")
   Customer {
     people: [engineer, reviewer, technician],

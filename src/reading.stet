@@ -14,7 +14,11 @@ pub fn add_routes(edit router: http.Router<Bearer>) {
   router.query("GET /intersections/:id/approved", show_approved)
 }
 
-data Filter is http.Query { intersection_id: Int? = none, status: Status? = none }
+data Filter is http.Query {
+  intersection_id: Int? = none,
+  status: Status? = none,
+  retiming_id: Int? = none,
+}
 
 fn list_versions(
   member: Member,
@@ -25,6 +29,7 @@ fn list_versions(
   var rows = access.versions(member)
   if filter.intersection_id is some(id) { rows = rows.where("intersection_id = {id}") }
   if filter.status is some(status) { rows = rows.where("status = {status}") }
+  if filter.retiming_id is some(id) { rows = rows.where("retiming_id = {id}") }
   tx.page<Version>(rows, "id", paging.page())
 }
 

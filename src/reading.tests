@@ -71,6 +71,7 @@ const writes: [Str] = [
   "POST /versions/:id/submit",
   "POST /versions/:id/review",
   "POST /corridors/:id/retimings",
+  "POST /retimings/:id/intersections/:intersection/versions",
   "POST /retimings/:id/cancel",
 ]
 
@@ -93,6 +94,7 @@ fn Team.save(self, status: Status, timing: Timing, comment: Str) -> Reply {
   id = if status is :draft | :replaced { draft(@ann, timing) } else { submit(@ann, timing) }
   match status {
     :draft | :submitted => {}
+    :staged => panic("an everyday version is never staged")
     :replaced => _ = draft(@ann, timing)
     :rejected => @review(id, "reject", comment)
     :approved | :superseded => @review(id, "approve", comment)

@@ -12,7 +12,8 @@ import server/verbs { Verbs }
 import ./access { Bearer, Engineer, Member, Planner, Retimings }
 import ./corridors { NewCycle }
 import ./lapses { Lapsed }
-import ./timing { PositiveInterval }
+import ./layouts
+import ./timing { PositiveInterval, Site }
 
 pub fn add_routes(edit router: http.Router<Bearer>) {
   router.change("POST /corridors/:id/retimings", add_retiming)
@@ -43,6 +44,14 @@ pub fn Retiming.must_be_open(self) {
   }
 }
 
+// What the retiming's plans for an intersection are checked against. It has to be open.
+pub fn site_of(member: Member, edit tx: Tx, retiming: Retiming, intersection_id: Int) -> Site {
+  intersection = corridors.find_intersection(member, edit tx, intersection_id)
+  if intersection.corridor_id != retiming.corridor_id { fail error.not_found() }
+  retiming.must_be_open()
+  Site { ..layouts.site_of(member, edit tx, intersection_id), cycle: retiming.cycle }
+}
+
 // The intersections that have ever had an approved version, and have no staged one.
 pub fn missing_from(member: Member, edit tx: Tx, retiming: Retiming) -> List<Int> {
   if retiming.status != :open { return [] }
@@ -50,8 +59,10 @@ pub fn missing_from(member: Member, edit tx: Tx, retiming: Retiming) -> List<Int
     select id from {access.intersections(member)} place
     where corridor_id = {retiming.corridor_id}
       and exists (select 1 from {access.versions(member)} earlier
-        where intersection_id = place.id
+        where intersection_id = place.id and retiming_id is null
           and (select decision from {access.reviews(member)} where version_id = earlier.id) = 'approve')
+      and not exists (select 1 from {access.versions(member)}
+        where intersection_id = place.id and status = 'staged')
     order by id
     """)
 }
@@ -121,5 +132,6 @@ pub fn close(
 fn cancel(engineer: Engineer, edit tx: Tx, id: Int) -> Closed {
   retiming = find(engineer.member, edit tx, id)
   retiming.must_be_open()
-  close(engineer, edit tx, retiming, :cancelled, Lapsed {})
+  lapsed = lapses.in_retiming(engineer, edit tx, id)
+  close(engineer, edit tx, retiming, :cancelled, lapsed)
 }

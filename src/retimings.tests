@@ -1,7 +1,10 @@
 import keys
 import tasks
 import server/scenarios
-import ./scenes { add_junction, created, expect_refused, open_retiming, with_street }
+import ./scenes {
+  Plan, add_junction, approve, created, draft_retimed, elm, expect_refused, oak, open_retiming,
+  statuses, with_street,
+}
 
 with scenarios
 with keys.Keys, KeyChecks = scenes.test_keys()
@@ -63,12 +66,13 @@ test "changing the cycle directly cancels a retiming, but setting the present on
   with_street(street => {
     ann = street.ann
     _ = open_retiming(ann)
+    _ = street.stage(oak)
     other = created(ann.post("/corridors", `{"name":"High Street","cycle":60}`))
     _ = created(ann.post("/corridors/{other}/retimings", `{"cycle":90}`))
 
     expect ann.put("/corridors/1/cycle", `{"cycle":60}`).json_at("lapsed_version_ids") == "[]"
     expect ann.get("/retimings/1").text_at("status") == "open"
-    expect ann.put("/corridors/1/cycle", `{"cycle":90}`).json_at("lapsed_version_ids") == "[1,2]"
+    expect ann.put("/corridors/1/cycle", `{"cycle":90}`).json_at("lapsed_version_ids") == "[1,2,3]"
     expect ann.get("/retimings/1").text_at("status") == "cancelled"
     expect ann.get("/retimings/2").text_at("status") == "open"
   })
@@ -83,5 +87,158 @@ test "when two engineers open a retiming at once, only one of them does" {
 
     expect replies[0].status() == 201
     expect_refused(replies[1], 409, "retiming_open")
+  })
+}
+
+// ## Preparing
+
+test "a plan is checked and drafted at the retiming's cycle, and an everyday one at the present" {
+  with_street(street => {
+    (ann, check) = (street.ann, "/retimings/1/intersections/1/check")
+    _ = open_retiming(ann)
+    expect ann.post(check, Plan.q.at(oak)).body == `{"is_safe":true,"faults":[]}`
+    expect ann.post(check, Plan.p.at(oak)).json_at("faults.0.cycle") == "90.0"
+    for refused in [
+      draft_retimed(ann, oak, :p),
+      ann.post("/intersections/1/versions", Plan.q.at(oak)),
+    ] {
+      expect refused.status() == 422 and refused.text_at("faults.0.rule") == "wrong_total"
+    }
+
+    saved = draft_retimed(ann, oak, :q)
+    expect saved.int_at("number") == 2 and saved.int_at("retiming_id") == 1
+    expect saved.json_at("cycle") == "90.0" and saved.json_at("timing") == Plan.q.at(oak)
+    listed = street.rae.get("/versions?retiming_id=1")
+    expect listed.int_at("items.size") == 1 and listed.int_at("items.0.id") == created(saved)
+  })
+}
+
+test "a retiming takes plans only for its own corridor, and only while it's open" {
+  route = each("check", "versions")
+  with_street(street => {
+    ann = street.ann
+    other = created(ann.post("/corridors", `{"name":"High Street","cycle":90}`))
+    (ash, _) = (add_junction(ann, other, "Ash"), open_retiming(ann))
+    for (retiming, junction) in [(1, ash), (1, 9), (2, oak)] {
+      path = "/retimings/{retiming}/intersections/{junction}/{route}"
+      expect ann.post(path, Plan.q.at(junction)).status() == 404
+    }
+
+    _ = ann.post("/retimings/1/cancel", "")
+    expect_refused(
+      ann.post("/retimings/1/intersections/1/{route}", Plan.q.at(oak)),
+      409,
+      "not_open",
+    )
+    expect ann.post("/retimings/1/intersections/{ash}/{route}", Plan.q.at(ash)).status() == 404
+  })
+}
+
+test "approving a retiming's version stages it, and a technician sees none of that" {
+  with_street(street => {
+    (tom, _) = (street.tom, open_retiming(street.ann))
+    for (junction, missing) in [(oak, "[2]"), (elm, "[]")] {
+      id = street.stage(junction)
+      expect street.status_of(id) == "staged" and street.missing() == missing
+      expect street.runs(junction, :p) and tom.get("/versions/{id}").status() == 404
+    }
+
+    expect tom.get("/corridors/1").json_at("cycle") == "60.0"
+    for query in ["status=staged", "retiming_id=1"] {
+      expect tom.get("/versions?{query}").json_at("items") == "[]"
+      expect street.rae.get("/versions?{query}").int_at("items.size") == 2
+    }
+
+    for refused in [
+      tom.post("/corridors/1/retimings", `{"cycle":90}`),
+      tom.get("/corridors/1/retimings"),
+      tom.get("/retimings/1"),
+      tom.post("/retimings/1/intersections/1/check", Plan.q.at(oak)),
+      draft_retimed(tom, oak, :q),
+      tom.post("/retimings/1/cancel", ""),
+    ] {
+      expect refused.status() == 403
+    }
+  })
+}
+
+test "a change of layout lapses a staged version, and another draft replaces one" {
+  with_street(street => {
+    (ann, _) = (street.ann, open_retiming(street.ann))
+    (at_oak, at_elm) = (street.stage(oak), street.stage(elm))
+    changed = ann.put("/movements/4/crossing", `{"length":24,"walking_speed":1.2}`)
+    expect changed.json_at("lapsed_version_ids") == "[2,{at_elm}]"
+    expect ann.get("/retimings/1").text_at("status") == "open" and street.missing() == "[2]"
+
+    _ = street.stage(elm)
+    again = created(draft_retimed(ann, oak, :q2))
+    expect street.status_of(at_oak) == "replaced" and street.missing() == "[1]"
+    _ = created(street.rae.post("/versions/{street.submit(again)}/review", `{"decision":"reject"}`))
+    expect street.missing() == "[1]" and street.runs(oak, :p)
+  })
+}
+
+test "an intersection isn't missing for a version that was only ever staged" {
+  with_street(street => {
+    (ash, _) = (add_junction(street.ann, 1, "Ash"), open_retiming(street.ann))
+    _ = (street.stage(ash), street.stage(ash, :q2))
+    _ = street.ann.delete("/intersections/{ash}/conflicts/7/9")
+    expect statuses()[2..] == ["replaced", "lapsed"] and street.missing() == "[1,2]"
+  })
+}
+
+test "an everyday version and a retiming's never replace each other" {
+  with_street(street => {
+    _ = open_retiming(street.ann)
+    for _ in 0..2 {
+      everyday = street.draft(oak, :p2)
+      retimed = created(draft_retimed(street.ann, oak, :q))
+      _ = (street.submit(everyday), street.submit(retimed))
+    }
+
+    _ = street.draft(oak, :p2)
+    expect statuses()[2..] == ["replaced", "replaced", "replaced", "submitted", "draft"]
+  })
+}
+
+test "cancelling lapses only the retiming's own versions" {
+  status = each("draft", "submitted", "staged")
+  with_street(street => {
+    (ann, _) = (street.ann, open_retiming(street.ann))
+    id = created(draft_retimed(ann, oak, :q))
+    if status == "submitted" { _ = street.submit(id) }
+    if status == "staged" { _ = street.approve(id) }
+    _ = street.draft(oak, :p2)
+
+    expect ann.post("/retimings/1/cancel", "").json_at("lapsed_version_ids") == "[{id}]"
+    expect statuses() == ["approved", "approved", "lapsed", "draft"] and street.runs(oak, :p)
+    expect street.missing(open_retiming(ann)) == "[1,2]"
+  })
+}
+
+test "whoever opened a retiming can't review its versions, but may review an everyday one" {
+  with_street(street => {
+    _ = open_retiming(street.sam)
+    id = street.submit(created(draft_retimed(street.ann, oak, :q)))
+    expect_refused(approve(street.sam, id), 403, "own_work")
+    expect approve(street.rae, id).json_at("contributor_ids") == "[1,2]"
+
+    _ = street.sam.post("/retimings/1/cancel", "")
+    expect approve(street.sam, street.submit(street.draft(oak, :p2))).json_at("contributor_ids")
+      == "[1]"
+  })
+}
+
+test "a draft in a retiming stays its author's work there, even after an everyday approval" {
+  with_street(street => {
+    _ = open_retiming(street.ann)
+    own = created(draft_retimed(street.sam, oak, :q))
+    _ = street.approve(street.draft(oak, :p2))
+    expect street.status_of(own) == "draft"
+
+    next = draft_retimed(street.ann, oak, :q2)
+    expect street.status_of(own) == "replaced" and next.json_at("contributor_ids") == "[1,2]"
+    expect_refused(approve(street.sam, street.submit(created(next))), 403, "own_work")
+    expect draft_retimed(street.ann, elm, :q).json_at("contributor_ids") == "[1]"
   })
 }

@@ -8,6 +8,7 @@ import ./access { Bearer, Reviewer }
 import ./layouts
 import ./lifecycle { Decision }
 import ./refusals
+import ./retimings
 import ./versions { InFull, Version }
 
 pub fn add_routes(edit router: http.Router<Bearer>) {
@@ -31,7 +32,10 @@ fn add_review(reviewer: Reviewer, edit tx: Tx, id: Int, new: NewReview) -> Creat
   }
 
   match new.decision {
-    :approve => put_in_force(reviewer, edit tx, version)
+    :approve => match version.retiming_id {
+      none => put_in_force(reviewer, edit tx, version)
+      some(retiming_id) => stage(reviewer, edit tx, version, retiming_id)
+    }
     :reject => tx.save(access.versions_to_decide(reviewer), version, Version {
       ..copy version,
       status: :rejected,
@@ -64,4 +68,11 @@ fn put_in_force(reviewer: Reviewer, edit tx: Tx, version: Version) {
     where intersection_id = {version.intersection_id} and status = 'approved'
     """)
   tx.save(rows, version, Version { ..copy version, status: :approved })
+}
+
+fn stage(reviewer: Reviewer, edit tx: Tx, version: Version, retiming_id: Int) {
+  retiming = retimings.find(reviewer.member, edit tx, retiming_id)
+  site = retimings.site_of(reviewer.member, edit tx, retiming, version.intersection_id)
+  _ = refusals.unless_safe(versions.timing_of(reviewer.member, edit tx, version), site)
+  tx.save(access.versions_to_decide(reviewer), version, Version { ..copy version, status: :staged })
 }

@@ -268,6 +268,22 @@ pub fn Street.submit(self, id: Int) -> Int {
 // Ann submits her draft, and Rae approves it.
 pub fn Street.approve(self, id: Int) -> Int { created(approve(@rae, @submit(id))) }
 
+// Ann drafts and submits a version in retiming 1, and Rae approves it.
+pub fn Street.stage(self, junction: Int, plan: Plan = :q) -> Int {
+  @approve(created(draft_retimed(@ann, junction, plan)))
+}
+
+pub fn draft_retimed(engineer: TestClient, junction: Int, plan: Plan, retiming: Int = 1) -> Reply {
+  engineer.post("/retimings/{retiming}/intersections/{junction}/versions", plan.at(junction))
+}
+
+// Whether a technician gets this plan there.
+pub fn Street.runs(self, junction: Int, plan: Plan) -> Bool {
+  @tom.get("/intersections/{junction}/approved").json_at("timing") == plan.at(junction)
+}
+
+pub fn Street.status_of(self, id: Int) -> Text { @rae.get("/versions/{id}").text_at("status") }
+
 pub fn Street.missing(self, retiming: Int = 1) -> Text {
   @rae.get("/retimings/{retiming}").json_at("missing_intersection_ids")
 }

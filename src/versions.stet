@@ -10,6 +10,7 @@ import ./access { Engineer, Member, Reviews, Versions }
 import ./contributors
 import ./faults { RingNumber }
 import ./lifecycle { Decision, Status }
+import ./retimings { Retiming }
 import ./safety { SafePlan }
 import ./timing { Phase, PositiveInterval, Ring, Timing }
 
@@ -22,6 +23,7 @@ pub data Version is Json, Row {
   author_id: Int,
   contributor_ids: List<Int>,  // Those whose work it is, who therefore can't review it.
   created_at: Moment,
+  retiming_id: Int? = none,  // It's none for an everyday version.
 }
 
 data PhaseRow is Row {
@@ -32,16 +34,19 @@ data PhaseRow is Row {
   phase: Phase,
 }
 
-// Saves the plan as its intersection's newest version, in place of any that's still undecided.
-pub fn add(engineer: Engineer, edit tx: Tx, plan: SafePlan) -> Version {
+// Saves the plan as its intersection's newest version, in place of any that's still in progress.
+// An everyday version and a retiming's never replace each other.
+pub fn add(engineer: Engineer, edit tx: Tx, plan: SafePlan, retiming: Retiming?) -> Version {
   claim before db.Tx.insert_all<access.Phases, sql.Everyone, PhaseRow>(_, _, inserted) {
     any rows_for(_, given) returned made { given == plan.timing and inserted == made }
   }
 
   (rows, intersection_id) = (access.versions_to_edit(engineer), plan.site.intersection_id)
+  retiming_id = retiming.map(its => its.id.value)
   tx.execute("""
     update {rows} set status = 'replaced'
-    where intersection_id = {intersection_id} and status in ('draft', 'submitted')
+    where intersection_id = {intersection_id} and status in ('draft', 'submitted', 'staged')
+      and retiming_id is not distinct from {retiming_id}
     """)
 
   number = row.required(
@@ -49,12 +54,12 @@ pub fn add(engineer: Engineer, edit tx: Tx, plan: SafePlan) -> Version {
       "select coalesce(max(number), 0) + 1 from {rows} where intersection_id = {intersection_id}"
     )
   )
-  contributor_ids = contributors.of_next_version(engineer, edit tx, plan)
+  contributor_ids = contributors.of_next_version(engineer, edit tx, plan, retiming)
   version = row.required(tx.execute_one<Version>("""
-    insert into {rows}
-      (intersection_id, number, status, cycle, author_id, contributor_ids, recent_contributor_ids)
+    insert into {rows} (intersection_id, number, status, cycle, author_id,
+      contributor_ids, recent_contributor_ids, retiming_id)
     values ({intersection_id}, {number}, 'draft', {plan.site.cycle}, {engineer.id},
-      {contributor_ids.all}::int8[], {contributor_ids.recent}::int8[])
+      {contributor_ids.all}::int8[], {contributor_ids.recent}::int8[], {retiming_id})
     returning *
     """))
 
