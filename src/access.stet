@@ -218,6 +218,11 @@ pub fn versions(member: Member) -> sql.Rows<Version> {
     """
 }
 
+// Versions with the columns that no reply has. A technician sees none.
+pub fn history(member: Member) -> sql.Rows<Versions> {
+  Versions.rows().read_only().where("{member.sees_all_versions}")
+}
+
 pub fn versions_to_edit(_: Engineer) -> sql.Writable<Versions, sql.Everyone> { Versions.rows() }
 
 pub fn versions_to_decide(_: Reviewer) -> sql.Writable<Versions, sql.Everyone> { Versions.rows() }

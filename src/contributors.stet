@@ -1,7 +1,6 @@
 // Whose work a version is. A plan is only as safe as the cycle, the crossings and the conflicts
 // that it's checked against, so editing those is work on it, just as drafting its timings is.
 import server/db { Tx }
-import server/row
 import ./access { Engineer }
 import ./retimings { Retiming }
 import ./safety { SafePlan }
@@ -18,12 +17,15 @@ pub fn record_edit(engineer: Engineer, edit tx: Tx, intersection_ids: [Int]) {
     """)
 }
 
-// A new intersection's first plan rests on a cycle that somebody set earlier.
-pub fn inherit_cycle(engineer: Engineer, edit tx: Tx, corridor_id: Int, intersection_id: Int) {
+// The first plan at each of these intersections rests on a cycle that somebody has already set.
+pub fn inherit_cycle(engineer: Engineer, edit tx: Tx, corridor_id: Int, intersection_ids: [Int]) {
   tx.execute("""
     insert into {access.site_edits(engineer)} (intersection_id, editor_id, next_number)
-    select {intersection_id}, cycle_set_by, 1 from {access.corridors(engineer.member)}
-    where id = {corridor_id} and cycle_set_by is not null
+    select heir.id, cycle_set_by, (
+      select coalesce(max(number), 0) + 1 from {access.versions(engineer.member)}
+      where intersection_id = heir.id)
+    from {access.corridors(engineer.member)}, unnest({intersection_ids}::int8[]) heir (id)
+    where corridor.id = {corridor_id} and cycle_set_by is not null
     """)
 }
 
@@ -50,12 +52,14 @@ pub fn of_next_version(
 // A new version carries all the work that nobody has approved yet, so having a colleague save it
 // again doesn't make it theirs alone. An approval that lapsed doesn't count.
 fn since_last_approval(author: Engineer, edit tx: Tx, intersection_id: Int) -> List<Int> {
-  rows = access.versions(author.member).where("intersection_id = {intersection_id}")
-  last_approved = row.required(
-    tx.one<Int>(
-      "select coalesce(max(number), 0) from {rows} where status in ('approved', 'superseded')"
-    )
-  )
+  rows = access.history(author.member).where("intersection_id = {intersection_id}")
+
+  // A retiming's version was approved after all that were drafted before its activation.
+  last_approved = tx.one<Int>("""
+    select number from {rows} where status in ('approved', 'superseded')
+    order by coalesce(activated_before, number) desc, number desc limit 1
+    """)
+    else 0
   var ids = tx.all<Int>("""
     select author_id from {rows} where number > {last_approved}
     union select editor_id from {access.site_edits(author)}

@@ -94,6 +94,6 @@ fn add_intersection(
     values ({corridor.id}, {new.name}) on conflict (corridor_id, name) do nothing returning *
     """)
     else fail names.taken()
-  contributors.inherit_cycle(engineer, edit tx, id, added.id.value)
+  contributors.inherit_cycle(engineer, edit tx, id, [added.id.value])
   Created(added)
 }

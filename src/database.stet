@@ -619,5 +619,87 @@ pub Migrations is db.Schema {
               and drafted.author_id <> all(new.contributor_ids)))
         """,
     ),
+
+    // For a version that a retiming put in force, this is the number of the first to be drafted
+    // there afterward. The index has each intersection's versions in the order of their approval.
+    db.step(
+      "add_activated_before",
+      """
+        alter table plan_version add activated_before bigint;
+        create index version_by_approval
+          on plan_version (intersection_id, coalesce(activated_before, number), number)
+          where status in ('approved', 'superseded')
+        """,
+    ).block_rollback(),
+    db_rules.on_update(
+      "activation_names_next_version",
+      "plan_version",
+      """
+        new.activated_before is not distinct from
+          case when old.status = 'staged' and new.status = 'approved'
+          then (select max(number) + 1 from plan_version where intersection_id = new.intersection_id)
+          else old.activated_before end
+        """,
+    ),
+    db_rules.drop("contributors_are_complete"),
+    db_rules.on_insert(
+      "contributors_are_complete_2",
+      "plan_version",
+      """
+        not exists (select 1 from plan_version drafted
+          where drafted.intersection_id = new.intersection_id
+            and drafted.author_id <> all(new.contributor_ids)
+            and drafted.number > coalesce((select number from plan_version
+              where intersection_id = new.intersection_id and status in ('approved', 'superseded')
+              order by coalesce(activated_before, number) desc, number desc limit 1), 0))
+        and not exists (select 1 from site_edit
+          where site_edit.intersection_id = new.intersection_id
+            and site_edit.editor_id <> all(new.contributor_ids)
+            and site_edit.next_number > coalesce((select number from plan_version
+              where intersection_id = new.intersection_id and status in ('approved', 'superseded')
+              order by coalesce(activated_before, number) desc, number desc limit 1), 0))
+        """,
+    ),
+
+    // Where a retiming gave an intersection its plan, that plan's review covered the opener's
+    // cycle.
+    db.step(
+      "accept_reviewed_cycle",
+      """
+        create or replace function require_cycle_editor() returns trigger language plpgsql as $$ begin
+          if new.cycle_set_by is null or exists (
+            select 1 from intersection where corridor_id = new.id
+              and not exists (
+                select 1 from site_edit where intersection_id = intersection.id
+                  and transaction_id = pg_current_xact_id() and editor_id = new.cycle_set_by)
+              and not exists (
+                select 1 from plan_version join retiming on retiming.id = plan_version.retiming_id
+                where intersection_id = intersection.id and plan_version.status = 'approved'
+                  and retiming.cycle = new.cycle and opener_id = new.cycle_set_by))
+          then raise check_violation using constraint = tg_name; end if;
+          return null;
+        end $$
+        """,
+    ),
+
+    // The corridor takes the cycle, and wherever a plan was ever approved, one still is.
+    db_rules.on_update(
+      "activation_is_whole",
+      "retiming",
+      """
+        new.status <> 'activated' or (
+          exists (select 1 from corridor
+            where id = new.corridor_id and cycle = new.cycle and cycle_set_by = new.opener_id)
+          and not exists (
+            select 1 from intersection where corridor_id = new.corridor_id
+              and not exists (select 1 from plan_version
+                where intersection_id = intersection.id and status = 'approved')
+              and exists (
+                select 1 from plan_version join review on review.version_id = plan_version.id
+                where plan_version.intersection_id = intersection.id and review.decision = 'approve'
+                  and (plan_version.retiming_id is null
+                    or plan_version.activated_before is not null))))
+        """,
+    ),
   ]
 }

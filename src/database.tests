@@ -69,10 +69,14 @@ test "the database refuses a version that leaves out a contributor" {
   with_junction(ann => {
     (sam, rae) = (add_person("sam", [:engineer]), add_person("rae", [:reviewer]))
     _ = approve(rae, submit(ann))
+
+    // Sam's timings are his own, so that the copy breaks no other rule.
+    own = junction_plan(25, 25)
     match work {
-      :rejected_draft => _ = rae.post("/versions/{submit(sam)}/review", `{"decision":"reject"}`)
+      :rejected_draft =>
+        _ = rae.post("/versions/{submit(sam, own)}/review", `{"decision":"reject"}`)
       :lapsed_approval => {
-        _ = approve(rae, submit(sam))
+        _ = approve(rae, submit(sam, own))
         _ = ann.delete("/intersections/1/conflicts/1/3")
       }
       :edit_of_layout => _ = sam.delete("/intersections/1/conflicts/1/3")
@@ -224,7 +228,8 @@ const first_release_rows: Sql = """
 
 test "a database from before edits were recorded keeps its approvals, and can still be edited" {
   first_release = Migrations.steps[..22]  // up to `conflict_is_final`
-  test_db.run(main.main, first_release, inserts: [first_release_rows], () => {
+  test_db.run(main.main, first_release, autostart: false, inserts: [first_release_rows], () => {
+    scenes.start_and_migrate()
     (ann, rae) = (with_token("ann", "ann"), with_token("rae", "rae"))
     expect test_db.rows("select 1 from corridor where cycle_set_by is null").size == 1
     timing = json.decode<Timing>(ann.get("/intersections/1/approved").json_at("timing"))

@@ -20,6 +20,12 @@ pub fn in_retiming(engineer: Engineer, edit tx: Tx, retiming_id: Int) -> Lapsed 
   end(edit tx, access.versions_to_edit(engineer).where("retiming_id = {retiming_id}"))
 }
 
+// Nor is activating one, which ends what was still waiting for a review.
+pub fn undecided_at(engineer: Engineer, edit tx: Tx, intersection_ids: [Int]) -> Lapsed {
+  rows = access.versions_to_edit(engineer).where("intersection_id = any({intersection_ids})")
+  end(edit tx, rows.where("status in ('draft', 'submitted')"))
+}
+
 fn end(edit tx: Tx, rows: sql.Writable<Versions, sql.Everyone>) -> Lapsed {
   ids = tx.execute_all<Int>("""
     update {rows} set status = 'lapsed'

@@ -24,6 +24,7 @@ import server/db { Db }
 import server/http
 import ./access { Bearer }
 import ./accounts
+import ./activation
 import ./checks
 import ./corridors
 import ./database
@@ -76,6 +77,19 @@ claim before reviews.record(reviewer, _, version, new) inside db.change {
 
 claim never uses access.reviews_to_add except [reviews.record]
 
+// A staged version is approved only if no intersection is missing from an open retiming, and if its
+// timings, as that transaction read them back, are safe at their intersection's site.
+claim before activation.put_in_force(_, _, version) inside db.change {
+  (any retimings.missing_from(_, _, retiming) returned missing {
+    retiming.status == :open and missing.is_empty()
+  })
+    and any versions.timing_of(_, _, asked) returned timing {
+      asked == version and any layouts.site_of(_, _, _) returned site {
+        site.intersection_id == version.intersection_id and is_safe(timing, site)
+      }
+    }
+}
+
 fn add_routes(edit router: http.Router<Bearer>) {
   accounts.add_routes(edit router)
   corridors.add_routes(edit router)
@@ -84,6 +98,7 @@ fn add_routes(edit router: http.Router<Bearer>) {
   drafts.add_routes(edit router)
   reviews.add_routes(edit router)
   retimings.add_routes(edit router)
+  activation.add_routes(edit router)
   reading.add_routes(edit router)
   router.health("/healthz", () => true)
 }

@@ -152,8 +152,8 @@ const admin_writes: [Str] = [
   "DELETE /accounts/:id/token",
 ]
 
-// Leaves an approved version and a submitted one, both by the lead. Every search sends this to
-// some 170 new servers, so keep it short.
+// Leaves an approved version, a submitted one and a staged one, all by the lead. Every search sends
+// this to some 170 new servers, so keep it short.
 fn set_up_search(name: Str) -> Customer {
   (lead, reviewer) = (teammate(name, "lead"), teammate(name, "reviewer"))
   named = json.object().put("name", name).finish()
@@ -166,7 +166,7 @@ fn set_up_search(name: Str) -> Customer {
   side = created(lead.post("{path}/movements", named))
   _ = lead.put("{path}/conflicts/{north}/{side}", "")
 
-  ring: Ring = [
+  var ring: Ring = [
     Phase { movement_id: north, green: 25, yellow: 3, all_red: 2, walk: 7, barrier_after: true },
     Phase { movement_id: side, green: 25, yellow: 3, all_red: 2 },
   ]
@@ -176,6 +176,13 @@ fn set_up_search(name: Str) -> Customer {
     _ = lead.post("/versions/{id}/submit", "")
     if round == 0 { _ = created(approve(reviewer, id)) }
   }
+
+  retiming = created(lead.post("/corridors/{corridor}/retimings", `{"cycle":90}`))
+  ring[0].green = 55
+  longer = json.encode(Timing { ring1: ring, ring2: ring })
+  staged = created(lead.post("/retimings/{retiming}{path}/versions", longer))
+  _ = lead.post("/versions/{staged}/submit", "")
+  _ = created(approve(reviewer, staged))
 
   Customer { people: [lead, reviewer, teammate(name, "engineer"), teammate(name, "technician")] }
 }

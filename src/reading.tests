@@ -72,6 +72,7 @@ const writes: [Str] = [
   "POST /versions/:id/review",
   "POST /corridors/:id/retimings",
   "POST /retimings/:id/intersections/:intersection/versions",
+  "POST /retimings/:id/activate",
   "POST /retimings/:id/cancel",
 ]
 

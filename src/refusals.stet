@@ -1,4 +1,4 @@
-// Refusing an unsafe plan, with a reply that lists its faults.
+// Refusals whose replies list what's wrong.
 import error
 import json
 import server/http
@@ -15,6 +15,15 @@ pub fn unless_safe(timing: Timing, site: Site) -> SafePlan {
       .finish()
     fail error.with_attachment(error.new(422, code: "unsafe_plan"), "reply", body.into_bytes())
   }
+}
+
+pub fn not_ready(missing_intersection_ids: [Int]) -> error.Error {
+  body = json.object()
+    .put("error", "Some intersections have no staged version.")
+    .put("code", "not_ready")
+    .put("missing_intersection_ids", missing_intersection_ids)
+    .finish()
+  error.with_attachment(error.conflict(code: "not_ready"), "reply", body.into_bytes())
 }
 
 // Makes the response for every failure.

@@ -58,8 +58,8 @@ pub fn missing_from(member: Member, edit tx: Tx, retiming: Retiming) -> List<Int
   tx.all<Int>("""
     select id from {access.intersections(member)} place
     where corridor_id = {retiming.corridor_id}
-      and exists (select 1 from {access.versions(member)} earlier
-        where intersection_id = place.id and retiming_id is null
+      and exists (select 1 from {access.history(member)} earlier
+        where intersection_id = place.id and (retiming_id is null or activated_before is not null)
           and (select decision from {access.reviews(member)} where version_id = earlier.id) = 'approve')
       and not exists (select 1 from {access.versions(member)}
         where intersection_id = place.id and status = 'staged')

@@ -4,7 +4,7 @@ import json
 import keys { FakeKeys }
 import sql
 import server/db { Db, Schema }
-import server/scenarios { Reply, TestClient, as_user }
+import server/scenarios { Reply, TestClient, anonymous, as_user, becomes_true, start }
 import server/test_db
 import ./access { Role }
 import ./database
@@ -22,6 +22,12 @@ pub fn with_server(scene: fn()) { with_server_holding([], scene) }
 
 pub fn with_server_holding(inserts: [Sql], scene: fn()) {
   test_db.run(main.main, database.Migrations.steps, inserts: inserts, scene)
+}
+
+// The server doesn't listen until it has migrated, and each step takes some of the simulated time.
+pub fn start_and_migrate() {
+  start([])
+  expect becomes_true(30s, () => anonymous().get("/healthz").end is :status(200))
 }
 
 pub fn with_token(name: Str, token: Str) -> TestClient {
@@ -254,6 +260,8 @@ pub fn with_street(scene: fn(Street)) {
 pub fn open_retiming(engineer: TestClient) -> Int {
   created(engineer.post("/corridors/1/retimings", `{"cycle":90}`))
 }
+
+pub fn activate(engineer: TestClient) -> Reply { engineer.post("/retimings/1/activate", "") }
 
 // Ann drafts an everyday version. This and the next few return the version's id.
 pub fn Street.draft(self, junction: Int, plan: Plan) -> Int {

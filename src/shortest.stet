@@ -11,6 +11,8 @@ pub fn cycle(timing: Timing, site: Site) -> Seconds {
 
 fn needed_by(one: [Phase], other: [Phase], site: Site) -> Seconds {
   claim result.units == floor(one, other, site)
+  claim terminates
+  decreases one.size + other.size
 
   if one.is_empty() and other.is_empty() { return 0 }
   (i, j) = (last_part_start(one), last_part_start(other))

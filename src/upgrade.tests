@@ -3,7 +3,7 @@ import json
 import keys
 import sql
 import server/db { Schema }
-import server/scenarios { TestClient, anonymous, becomes_true, start }
+import server/scenarios { TestClient }
 import server/test_db
 import ./database { Migrations }
 import ./main
@@ -55,10 +55,7 @@ fn after_upgrade(history: [Saved], scene: fn()) {
     for i, saved in history { save(i + 1, saved) }
 
     expect scenes.refusal(["select setval('plan_version_id_seq', {history.size})"]) is none
-    start([])
-
-    // It doesn't listen until it has migrated.
-    expect becomes_true(10s, () => anonymous().get("/healthz").end is :status(200))
+    scenes.start_and_migrate()
     scene()
   })
 }

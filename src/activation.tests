@@ -1,0 +1,162 @@
+import keys
+import server/scenarios { Reply, TestClient }
+import ./scenes {
+  Plan, Street, activate, add_junction, approve, created, draft_retimed, elm, expect_refused, oak,
+  open_retiming, statuses, with_street,
+}
+
+with scenarios
+with keys.Keys, KeyChecks = scenes.test_keys()
+
+test "a retiming takes effect everywhere at once, when no intersection is missing" {
+  with_street(street => {
+    (ann, tom, _) = (street.ann, street.tom, open_retiming(street.ann))
+    _ = street.stage(oak)
+    early = activate(ann)
+    expect_refused(early, 409, "not_ready")
+    expect early.json_at("missing_intersection_ids") == "[2]"
+
+    _ = street.stage(elm)
+    expect activate(tom).status() == 403 and activate(street.rae).status() == 403
+    expect street.runs(oak, :p) and street.runs(elm, :p)
+    expect tom.get("/corridors/1").json_at("cycle") == "60.0"
+
+    done = activate(ann)
+    expect done.status() == 200
+    expect done.body
+      == `{"id":1,"corridor_id":1,"cycle":90.0,"opener_id":1,"status":"activated",`
+        + `"missing_intersection_ids":[],"lapsed_version_ids":[]}`
+    expect street.runs(oak, :q) and street.runs(elm, :q)
+    expect tom.get("/corridors/1").json_at("cycle") == "90.0"
+
+    for late in [activate(ann), ann.post("/retimings/1/cancel", ""), draft_retimed(ann, oak, :q)] {
+      expect_refused(late, 409, "not_open")
+    }
+
+    expect statuses() == ["superseded", "superseded", "approved", "approved"]
+  })
+}
+
+test "everyday work goes on until activation, which lapses what's undecided" {
+  with_street(street => {
+    (ann, _) = (street.ann, open_retiming(street.ann))
+    (at_oak, _) = (street.stage(oak), street.stage(elm))
+    everyday = street.approve(street.draft(oak, :p2))
+    expect street.runs(oak, :p2) and street.status_of(at_oak) == "staged"
+
+    waiting = street.draft(elm, :p2)
+    _ = add_junction(ann, 1, "Ash")
+    expect street.missing() == "[]"
+    expect activate(ann).json_at("lapsed_version_ids") == "[{waiting}]"
+    expect street.runs(oak, :q) and street.tom.get("/versions/{at_oak}").int_at("number") == 2
+    expect street.status_of(everyday) == "superseded"
+    expect ann.get("/versions/{everyday}").int_at("number") == 3
+  })
+}
+
+test "activation lapses the retiming's own unreviewed version, and none on another corridor" {
+  with_street(street => {
+    (ann, _) = (street.ann, open_retiming(street.ann))
+    ash = add_junction(ann, 1, "Ash")
+    other = created(ann.post("/corridors", `{"name":"High Street","cycle":60}`))
+    elsewhere = street.draft(add_junction(ann, other, "Fir"), :p)
+    waiting = street.submit(created(draft_retimed(ann, ash, :q)))
+    _ = (street.stage(oak), street.stage(elm))
+
+    expect activate(ann).json_at("lapsed_version_ids") == "[{waiting}]"
+    expect street.status_of(elsewhere) == "draft"
+    expect_refused(approve(street.rae, waiting), 409, "not_submitted")
+  })
+}
+
+test "a retiming can't be activated once a staged version has lapsed, or it has been cancelled" {
+  with_street(street => {
+    (ann, _) = (street.ann, open_retiming(street.ann))
+    _ = (street.stage(oak), street.stage(elm))
+    _ = ann.put("/movements/4/crossing", `{"length":24,"walking_speed":1.2}`)
+    expect_refused(activate(ann), 409, "not_ready")
+
+    _ = street.stage(elm)
+    _ = ann.post("/retimings/1/cancel", "")
+    expect_refused(activate(ann), 409, "not_open")
+    expect street.runs(oak, :p)
+  })
+}
+
+test "an intersection that got its only plan from a retiming is missing from the next" {
+  has_lapsed = each(false, true)
+  with_street(street => {
+    (ann, _) = (street.ann, open_retiming(street.ann))
+    for junction in [oak, elm, add_junction(ann, 1, "Ash")] { _ = street.stage(junction) }
+
+    expect activate(ann).status() == 200
+    if has_lapsed {
+      expect ann.delete("/intersections/3/conflicts/7/9").json_at("lapsed_version_ids") == "[5]"
+    }
+
+    expect street.missing(created(ann.post("/corridors/1/retimings", `{"cycle":60}`))) == "[1,2,3]"
+    expect ann.post("/retimings/2/cancel", "").json_at("lapsed_version_ids") == "[]"
+  })
+}
+
+// ## Whose work comes after
+
+// Those of an everyday version that Ann drafts now.
+fn Street.next_contributors(self, junction: Int, plan: Plan = :q2) -> Text {
+  @rae.get("/versions/{@draft(junction, plan)}").json_at("contributor_ids")
+}
+
+test "the opener has set the cycle only where nothing was staged" {
+  is_by_opener = each(true, false)
+  with_street(street => {
+    (ann, sam, _) = (street.ann, street.sam, open_retiming(street.sam))
+    ash = add_junction(ann, 1, "Ash")
+    _ = (street.draft(ash, :p), street.stage(oak), street.stage(elm))
+    expect activate(if is_by_opener { sam } else { ann }).status() == 200
+
+    expect approve(sam, street.submit(street.draft(oak, :q2))).json_at("contributor_ids") == "[1]"
+    expect street.next_contributors(ash, :q) == "[1,2]"
+    expect street.next_contributors(add_junction(ann, 1, "Fir"), :q) == "[1,2]"
+  })
+}
+
+test "activating isn't work" {
+  with_street(street => {
+    (ash, _) = (add_junction(street.ann, 1, "Ash"), open_retiming(street.ann))
+    _ = (street.stage(oak), street.stage(elm))
+    expect activate(street.sam).status() == 200
+    for junction in [oak, ash, add_junction(street.ann, 1, "Fir")] {
+      expect street.next_contributors(junction) == "[1]"
+    }
+  })
+}
+
+test "a staged version covers earlier work only once it's activated" {
+  with_street(street => {
+    _ = open_retiming(street.ann)
+    _ = created(street.sam.post("/intersections/1/movements", `{"name":"bus"}`))
+    _ = (street.stage(oak), street.stage(elm))
+    expect street.next_contributors(oak, :p2) == "[1,2]"
+    expect activate(street.ann).status() == 200
+    expect street.next_contributors(oak) == "[1]"
+  })
+}
+
+test "an activated version is the last approved one, even after one with a higher number" {
+  is_superseded = each(false, true)
+  with_street(street => {
+    (ann, _) = (street.ann, open_retiming(street.ann))
+    _ = (street.stage(oak), street.stage(elm))
+    _ = created(street.sam.post("/intersections/1/movements", `{"name":"bus"}`))
+    _ = street.approve(street.draft(oak, :p2))
+    expect activate(ann).status() == 200
+
+    // A lapsed approval doesn't count, so that leaves Q as the last.
+    if is_superseded {
+      _ = street.approve(street.draft(oak, :q2))
+      _ = ann.delete("/intersections/1/conflicts/1/3")
+    }
+
+    expect street.next_contributors(oak) == "[1,2]"
+  })
+}
