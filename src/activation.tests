@@ -1,5 +1,6 @@
 import keys
-import server/scenarios { Reply, TestClient }
+import tasks
+import server/scenarios { Reply, kill, start }
 import ./scenes {
   Plan, Street, activate, add_junction, approve, created, draft_retimed, elm, expect_refused, oak,
   open_retiming, statuses, with_street,
@@ -158,5 +159,124 @@ test "an activated version is the last approved one, even after one with a highe
     }
 
     expect street.next_contributors(oak) == "[1,2]"
+  })
+}
+
+// ## Races and crashes
+
+// Q is staged at both junctions, as versions 3 and 4. Version 5 is an everyday one at Oak that's
+// waiting for its review.
+fn with_ready_street(scene: fn(Street)) {
+  with_street(street => {
+    _ = (open_retiming(street.ann), street.stage(oak), street.stage(elm))
+    _ = street.submit(street.draft(oak, :p2))
+    scene(street)
+  })
+}
+
+// The retiming's status, the corridor's cycle and each version's status.
+fn Street.state(self) -> Text {
+  (retiming, corridor) = (@rae.get("/retimings/1"), @tom.get("/corridors/1"))
+  "{retiming.text_at("status")} at {corridor.json_at("cycle")}: {statuses().join(" ")}"
+}
+
+const ready: Str = "open at 60.0: approved approved staged staged submitted"
+const activated: Str = "activated at 90.0: superseded superseded approved approved lapsed"
+
+test "whatever fails during an activation, it takes effect wholly or not at all" {
+  set_time_limit(5m)
+  with_ready_street(street => {
+    retrying = street.ann.with_header("idempotency-key", "k")
+    reply = simulate(() => activate(retrying))
+    kill()
+    start([])
+
+    state = street.state()
+    expect state == activated or (state == ready and reply.end is not :status(200))
+    expect activate(retrying).json_at("lapsed_version_ids") == "[5]" and street.state() == activated
+  })
+}
+
+type Rival =
+  | activation
+  | cancellation
+  | cycle
+  | crossing
+  | retimed_draft
+  | everyday_draft
+  | approval
+
+fn Rival.send(self, street: Street) -> Reply {
+  match self {
+    :activation => activate(street.sam)
+    :cancellation => street.sam.post("/retimings/1/cancel", "")
+    :cycle => street.sam.put("/corridors/1/cycle", `{"cycle":100}`)
+    :crossing => street.sam.put("/movements/4/crossing", `{"length":90,"walking_speed":1.2}`)
+    :retimed_draft => draft_retimed(street.sam, elm, :q2)
+    :everyday_draft => street.sam.post("/intersections/2/versions", Plan.p2.at(elm))
+    :approval => approve(street.rae, 5)
+  }
+}
+
+// The status of the activation's reply and of its rival's, and the state afterward.
+type Outcome = (Int, Int, Text)
+
+fn Rival.going_first(self) -> Outcome {
+  match self {
+    :activation => (409, 200, "{activated}")
+    :cancellation => (409, 200, "cancelled at 60.0: approved approved lapsed lapsed submitted")
+    :cycle => (409, 200, "cancelled at 100.0: lapsed lapsed lapsed lapsed lapsed")
+    :crossing => (409, 200, "open at 60.0: approved lapsed staged lapsed submitted")
+    :retimed_draft => (409, 201, "open at 60.0: approved approved staged replaced submitted draft")
+    :everyday_draft => (200, 201, "{activated} lapsed")
+    :approval => (200, 201, "activated at 90.0: superseded superseded approved approved superseded")
+  }
+}
+
+fn Rival.going_second(self) -> Outcome {
+  match self {
+    :activation | :cancellation | :retimed_draft | :approval => (200, 409, "{activated}")
+    :cycle => (200, 200, "activated at 100.0: superseded superseded lapsed lapsed lapsed")
+    :crossing => (200, 200, "activated at 90.0: superseded superseded approved lapsed lapsed")
+    :everyday_draft => (200, 422, "{activated}")
+  }
+}
+
+test "an activation that races with another change ends as if one of them had gone first" {
+  set_time_limit(5m)
+  rival = each(Rival.all)
+  with_ready_street(street => {
+    replies = simulate(only: [], () => tasks.map_index(2, i => {
+      if i == 0 { activate(street.ann).status() } else { rival.send(street).status() }
+    }))
+
+    outcome = (Int(replies[0]), Int(replies[1]), street.state())
+    expect outcome == rival.going_first() or outcome == rival.going_second()
+  })
+}
+
+test "a technician who lists the plans during an activation gets all the old ones or all the new" {
+  with_ready_street(street => {
+    before = street.tom.get("/versions").body
+    (_, during) = simulate(
+      only: [],
+      () => tasks.all(() => activate(street.ann), () => street.tom.get("/versions")),
+    )
+    expect street.state() == activated
+    expect during.body == before or during.body == street.tom.get("/versions").body
+  })
+}
+
+test "a staged plan that a stricter rule has made unsafe stops the whole activation" {
+  with_ready_street(street => {
+    // No route can save such a plan, so this turns the database's rules off.
+    expect scenes.refusal([
+      "alter table phase disable trigger user",
+      "update phase set yellow = 2, all_red = 3 where version_id = 4",
+      "alter table phase enable trigger user",
+    ]) is none
+
+    expect_refused(activate(street.ann), 422, "unsafe_plan")
+    expect street.state() == ready
   })
 }

@@ -174,22 +174,23 @@ const recorded: Sql = """
   with recorded as (insert into site_edit (intersection_id, editor_id, next_number) values (1, 1, 3))
   """
 
+fn expect_layout_is_held() {
+  expect_broken(
+    "new_crossing_lapses",
+    "{recorded} update movement set crossing_length = 40 where id = 1",
+  )
+  expect_broken(
+    "added_crossing_lapses",
+    "{recorded} insert into movement values (99, 1, 'trail', 9, 1.2)",
+  )
+  expect_broken("new_conflict_lapses", "{recorded} insert into movement_conflict values (1, 1, 2)")
+  expect_broken("lost_conflict_lapses", "{recorded} delete from movement_conflict")
+}
+
 test "the database refuses a change that leaves an approval standing" {
   with_two_versions(() => {
     expect_broken("live_version_has_cycle", "{recorded} update corridor set cycle = 90")
-    expect_broken(
-      "new_crossing_lapses",
-      "{recorded} update movement set crossing_length = 40 where id = 1",
-    )
-    expect_broken(
-      "added_crossing_lapses",
-      "{recorded} insert into movement values (4, 1, 'trail', 9, 1.2)",
-    )
-    expect_broken(
-      "new_conflict_lapses",
-      "{recorded} insert into movement_conflict values (1, 1, 2)",
-    )
-    expect_broken("lost_conflict_lapses", "{recorded} delete from movement_conflict")
+    expect_layout_is_held()
     expect_broken(
       "conflict_is_final",
       "update movement_conflict set second_id = 2 where first_id = 1",
@@ -208,6 +209,104 @@ test "the database refuses to change or reopen a retiming, or to leave one open 
 
     _ = ann.post("/retimings/1/cancel", "")
     expect_broken("retiming_only_closes", "update retiming set status = 'open'")
+  })
+}
+
+// Account 2 has opened a retiming. Version 3 is staged at Oak, and version 4 is submitted at Elm.
+fn with_retiming(scene: fn(scenes.Street)) {
+  scenes.with_street(street => {
+    _ = (scenes.open_retiming(street.sam), street.stage(scenes.oak))
+    _ = street.submit(scenes.created(scenes.draft_retimed(street.ann, scenes.elm, :q)))
+    scene(street)
+  })
+}
+
+// What activating that retiming has to write, once both of its versions are staged.
+const activation: [Sql] = [
+  "update corridor set cycle = 90, cycle_set_by = 2",
+  "update plan_version set status = 'superseded' where status = 'approved'",
+  "update plan_version set status = 'approved', activated_before = 3 where status = 'staged'",
+  "update retiming set status = 'activated'",
+]
+
+test "the database refuses an activation that leaves out any of its parts" {
+  with_retiming(street => {
+    _ = approve(street.rae, 4)
+    for chosen in 1..15 {
+      // The second alone doesn't touch the retiming, and an approval may end at any time.
+      if chosen == 2 { continue }
+      var parts = List<Sql>()
+      for i, statement in activation {
+        if ((chosen >> i) & 1) == 1 { parts.push(statement) }
+      }
+
+      expect refusal(parts) is not none
+    }
+
+    expect refusal(activation) is none
+  })
+}
+
+test "the database refuses an activation that takes a plan away, or approves an unreviewed one" {
+  with_retiming(_ => {
+    abandon: List<Sql> = [
+      "update plan_version set status = 'lapsed' where id = 4",
+      "insert into site_edit (intersection_id, editor_id, next_number) values (2, 2, 3)",
+    ]
+    expect_all_broken("activation_is_whole", abandon + activation)
+    expect_broken("approval_has_review", "update plan_version set status = 'staged' where id = 4")
+  })
+}
+
+test "the database refuses to take a version out of its retiming, or to leave it in a closed one" {
+  with_retiming(_ => {
+    lapse: Sql = "update plan_version set status = 'lapsed'"
+    expect_broken("version_only_moves_on", "{lapse}, retiming_id = null where id = 3")
+    expect_broken("activation_names_next_version", "{lapse}, activated_before = 3 where id = 3")
+    expect_broken("version_follows_retiming", "update retiming set status = 'cancelled'")
+  })
+}
+
+test "the database refuses a change that leaves a staged version standing" {
+  with_retiming(_ => {
+    expect refusal(["update plan_version set status = 'lapsed' where id = 1"]) is none
+    expect_layout_is_held()
+  })
+}
+
+// Saves version 3's timings again, as account 1.
+fn copy_of_retimed(number: Int, retiming_id: Int?, contributor_ids: [Int]) -> List<Sql> {
+  [
+    "update plan_version set status = 'replaced' where status in ('draft', 'staged')",
+    """
+      with added as (
+        insert into plan_version
+          (intersection_id, number, status, cycle, author_id, contributor_ids, retiming_id)
+        values (1, {number}, 'draft', 90, 1, {contributor_ids}::int8[], {retiming_id}) returning id)
+      insert into phase select added.id, intersection_id, ring, position, movement_id, green, yellow,
+        all_red, walk, barrier_after
+      from phase, added where version_id = 3
+      """,
+  ]
+}
+
+test "the database refuses a retiming's version that leaves out its opener or an earlier drafter" {
+  with_retiming(street => {
+    _ = scenes.created(scenes.draft_retimed(add_person("bo", [:engineer]), scenes.oak, :q2))
+    _ = street.approve(street.draft(scenes.oak, :p2))
+    expect_all_broken("contributors_have_retimers", copy_of_retimed(5, 1, [1, 2]))
+    expect_all_broken("contributors_have_retimers", copy_of_retimed(5, 1, [1, 5]))
+    expect refusal(copy_of_retimed(5, 1, [1, 2, 5])) is none
+  })
+}
+
+test "the database counts work from an activated version, and not from a later one that it ended" {
+  with_retiming(street => {
+    _ = street.sam.post("/intersections/1/movements", `{"name":"bus"}`)
+    _ = (street.approve(street.draft(scenes.oak, :p2)), approve(street.rae, 4))
+    expect scenes.activate(street.ann).status() == 200
+    expect_all_broken("contributors_are_complete", copy_of_retimed(4, none, [1]))
+    expect refusal(copy_of_retimed(4, none, [1, 2])) is none
   })
 }
 

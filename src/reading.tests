@@ -7,7 +7,7 @@ import ./scenes {
   with_junction, with_server,
 }
 import ./lifecycle { Status }
-import ./timing { Timing }
+import ./timing { PositiveInterval, Timing }
 
 with scenarios
 with keys.Keys, KeyChecks = scenes.test_keys()
@@ -173,6 +173,47 @@ test "a technician can't tell that someone's hidden version had the approved tim
     _ = team.save(:superseded, junction_plan(21, 29), "Fine.")
     _ = team.save(:approved, junction_plan(), "Fine.")
     expect team.tom.get("/intersections/1/approved").json_at("contributor_ids") == "[1]"
+  }, except: writes)
+}
+
+// Opens a retiming for a plan with this much green on the main street, and stages that.
+fn Team.stage(self, main_green: PositiveInterval, is_cancelled: Bool) -> Reply {
+  _ = created(
+    @ann.post("/corridors/1/retimings", json.object().put("cycle", main_green + 40).finish())
+  )
+  plan = json.encode(junction_plan(main_green, 30))
+  id = created(@ann.post("/retimings/1/intersections/1/versions", plan))
+  _ = @ann.post("/versions/{id}/submit", "")
+  @review(id, "approve", "Fine.")
+  if is_cancelled { _ = @ann.post("/retimings/1/cancel", "") }
+  @ann.get("/versions/{id}")
+}
+
+test "a technician can't tell that a plan is staged, or that a retiming was cancelled" {
+  set_time_limit(2m)
+  is_cancelled = each(false, true)
+  two_worlds.run(with_server, worlds => {
+    team = team_at_junction(edit worlds)
+    worlds.also_get(["/versions?retiming_id=1", "/retimings/1"])
+    _ = team.save(:approved, junction_plan(), "Fine.")
+    _ = worlds.secretly(owner: team.ann, outsiders: [team.tom], () => team.stage(50, is_cancelled))
+    _ = (scenes.activate(team.tom), team.tom.post("/retimings/1/cancel", ""))
+    _ = scenes.draft_retimed(team.tom, scenes.oak, :p)
+  }, except: writes)
+}
+
+test "an everyday approval doesn't tell a technician a retiming's cycle or timings" {
+  set_time_limit(2m)
+  two_worlds.run(with_server, worlds => {
+    team = team_at_junction(edit worlds)
+    worlds.also_get(["/versions?retiming_id=1", "/retimings/1"])
+    _ = worlds.secretly_either(
+      owner: team.ann,
+      outsiders: [team.tom],
+      () => team.stage(50, false),
+      () => team.stage(70, false),
+    )
+    _ = team.save(:approved, junction_plan(), "Fine.")
   }, except: writes)
 }
 

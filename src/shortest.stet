@@ -16,6 +16,8 @@ fn needed_by(one: [Phase], other: [Phase], site: Site) -> Seconds {
 
   if one.is_empty() and other.is_empty() { return 0 }
   (i, j) = (last_part_start(one), last_part_start(other))
+
+  // allow(deep-input): There is one call for each part, and a ring has at most 64 phases.
   needed_by(one[..i], other[..j], site)
     + max(part_need(one[i..], site), part_need(other[j..], site))
 }

@@ -1,4 +1,4 @@
-// The server starts on what the last release could leave, which had fewer safety rules.
+// The server starts on what earlier releases could leave.
 import json
 import keys
 import sql
@@ -33,7 +33,7 @@ const layout: Sql = """
 
 data Saved { status: Status, timing: Timing, author_id: Int = 1 }
 
-// Takes a version to its status as the last release did. Rae is its reviewer.
+// Takes a version to its status as those releases did. Rae is its reviewer.
 fn save(number: Int, saved: Saved) {
   var statements = scenes.unchecked_draft(number, saved.timing, saved.author_id)
   if saved.status != :draft {
@@ -41,17 +41,27 @@ fn save(number: Int, saved: Saved) {
   }
 
   expect scenes.refusal(statements) is none
-  if saved.status != :approved { return }
+  if saved.status is :draft | :submitted { return }
   expect scenes.refusal([
     "update plan_version set status = 'superseded' where status = 'approved'",
     "update plan_version set status = 'approved' where id = {number}",
     "insert into review (version_id, reviewer_id, decision, comment) values ({number}, 3, 'approve', '')",
   ]) is none
+  if saved.status == :lapsed {
+    expect scenes.refusal(["update plan_version set status = 'lapsed' where id = {number}"]) is none
+  }
 }
 
+// How many migrations each release had.
+const with_fewer_rules = 35   // up to `new_version_clears_crossings`
+const without_retimings = 42  // up to `contributors_have_earlier_authors`
+
 fn after_upgrade(history: [Saved], scene: fn()) {
-  last_release = Migrations.steps[..35]  // up to `new_version_clears_crossings`
-  test_db.run(main.main, last_release, autostart: false, inserts: [layout], () => {
+  after_upgrade_from(with_fewer_rules, history, scene)
+}
+
+fn after_upgrade_from(release: Size, history: [Saved], scene: fn()) {
+  test_db.run(main.main, Migrations.steps[..release], autostart: false, inserts: [layout], () => {
     for i, saved in history { save(i + 1, saved) }
 
     expect scenes.refusal(["select setval('plan_version_id_seq', {history.size})"]) is none
@@ -126,5 +136,23 @@ test "a corridor with a blank name is still listed and read" {
     tom = person("tom")
     expect tom.get("/corridors").text_at("items.1.name") == " "
     expect tom.get("/corridors/2").text_at("name") == " "
+  })
+}
+
+test "a corridor from before there were retimings can be retimed" {
+  (release, status) = (each(with_fewer_rules, without_retimings), each(Status.approved, :lapsed))
+  history = [
+    Saved { status, timing: junction_plan() },
+    Saved { status: :submitted, timing: junction_plan(28, 22), author_id: 2 },
+  ]
+
+  after_upgrade_from(release, history, () => {
+    (ann, _) = (person("ann"), scenes.open_retiming(person("ann")))
+    street = scenes.Street { ann, sam: person("sam"), rae: person("rae"), tom: person("tom") }
+    expect scenes.activate(ann).json_at("missing_intersection_ids") == "[1]"
+    expect ann.get("/versions/{street.stage(scenes.oak)}").json_at("contributor_ids") == "[1,2]"
+    expect statuses() == [status.name, "submitted", "staged"]
+    expect scenes.activate(ann).json_at("lapsed_version_ids") == "[2]"
+    expect street.runs(scenes.oak, :q)
   })
 }
