@@ -1,6 +1,6 @@
-// Several people draft, review and edit at random while their roles change. Every reply is compared
-// with a plain model of SPEC.md and NOTES.md. All that it shares with the server is the proved
-// checker, which it gives its own record of each site.
+// Several people draft, review, edit and retime at random while their roles change. Every reply is
+// compared with a plain model of SPEC.md and NOTES.md. All that it shares with the server is the
+// proved checker, which it gives its own record of each site.
 import json { Json }
 import keys
 import random { Rng }
@@ -9,7 +9,7 @@ import server/scenarios { Reply, TestClient, kill, start }
 import ./access { Role }
 import ./lifecycle { Status }
 import ./safety
-import ./scenes { add_junction, add_person, admin, with_junction }
+import ./scenes { add_junction, add_person, admin, expect_refused, with_junction }
 import ./timing { Conflict, Crossing, Meters, Phase, PositiveInterval, Site, Timing }
 
 with scenarios
@@ -22,7 +22,13 @@ data Person { id: Int, client: TestClient, roles: List<Role> }
 // A draft or an edit.
 data Work { by: Int, version_id: Int? }
 
-data Junction { site: Site, history: List<Work> }
+data Junction {
+  site: Site,
+  history: List<Work>,
+  approvals: List<Int> = [],  // the versions that have been in force, in that order
+}
+
+data Retiming { id: Int, cycle: PositiveInterval, opener_id: Int }
 
 data Version {
   id: Int,
@@ -32,10 +38,12 @@ data Version {
   contributor_ids: List<Int>,
   shown_ids: List<Int> = [],  // the contributors that a technician sees
   timing: Timing,
+  retiming_id: Int?,
 }
 
 fn Version.is_undecided(self) -> Bool { @status is :draft | :submitted }
-fn Version.is_live(self) -> Bool { @is_undecided() or @status == :approved }
+fn Version.is_in_progress(self) -> Bool { @is_undecided() or @status == :staged }
+fn Version.is_live(self) -> Bool { @is_in_progress() or @status == :approved }
 
 // Each list is in order of id, from 1. There's one corridor.
 data City {
@@ -45,6 +53,9 @@ data City {
   versions: List<Version> = [],
   movement_count: Int = 3,
   approval_count: Int = 0,
+  retiming: Retiming? = none,  // the open one
+  retiming_count: Int = 0,
+  activation_count: Int = 0,
 }
 
 // The last person is only ever a reviewer, so there's always someone who may approve.
@@ -67,11 +78,12 @@ fn new_junction(id: Int, cycle: PositiveInterval, north: Int, makers: [Int]) -> 
   }
 }
 
-// Goes back through the work at a junction, as far as a draft whose approval has held.
+// Goes back through the work at a junction, as far as the draft of the last approval that has held.
 fn City.unapproved_workers(self, at: Int) -> List<Int> {
+  held = @junctions[at].approvals.filter(id => @versions[id - 1].status != :lapsed)
   var ids = List<Int>()
   for _, work in reverse @junctions[at].history {
-    if work.version_id is some(id) and @versions[id - 1].status is :approved | :superseded { break }
+    if work.version_id is some(id) and held.last() == some(id) { break }
     ids.push_unique(work.by)
   }
 
@@ -81,15 +93,45 @@ fn City.unapproved_workers(self, at: Int) -> List<Int> {
 // Records an edit, and returns the ids of the versions that it ends.
 fn City.lapse(edit self, at: Int, editor_id: Int) -> List<Int> {
   @junctions[at].history.push(Work { by: editor_id, version_id: none })
+  @lapse_where(version => version.intersection_id == at + 1 and version.is_live())
+}
+
+fn City.lapse_where(edit self, is_ended: fn(Version) -> Bool) -> List<Int> {
   var ids = List<Int>()
   for edit version in @versions {
-    if version.intersection_id == at + 1 and version.is_live() {
+    if is_ended(version) {
       version.status = :lapsed
       ids.push(version.id)
     }
   }
 
   ids
+}
+
+fn City.put_in_force(edit self, id: Int) {
+  intersection_id = @versions[id - 1].intersection_id
+  for edit other in @versions {
+    if other.intersection_id == intersection_id and other.status == :approved {
+      other.status = :superseded
+    }
+  }
+
+  @versions[id - 1].status = :approved
+  @junctions[intersection_id - 1].approvals.push(id)
+}
+
+fn City.staged_at(self, intersection_id: Int) -> Int? {
+  @versions.first_where(
+    each => each.intersection_id == intersection_id and each.status == :staged
+  )?.id
+}
+
+fn City.missing(self) -> List<Int> {
+  if @retiming is none { return [] }
+  @junctions
+    .filter(junction => not junction.approvals.is_empty())
+    .map(junction => junction.site.intersection_id)
+    .filter(id => @staged_at(id) is none)
 }
 
 // ## Steps
@@ -163,19 +205,22 @@ fn some_copy(edit rng: Rng, earlier: [Version], site: Site) -> Timing? {
   pick(edit rng, timings)
 }
 
-fn City.draft(edit self, edit rng: Rng, who: Person, at: Int) {
+fn City.draft(edit self, edit rng: Rng, who: Person, at: Int, retiming: Retiming? = none) {
   earlier = @versions.filter(version => version.intersection_id == at + 1)
-  timing =
-    some_copy(edit rng, earlier, @junctions[at].site) else some_plan(edit rng, @junctions[at].site)
-  reply = who.client.post("/intersections/{at + 1}/versions", json.encode(timing))
+  site = Site { ..@junctions[at].site, cycle: retiming?.cycle else @junctions[at].site.cycle }
+  timing = some_copy(edit rng, earlier, site) else some_plan(edit rng, site)
+  prefix = if retiming is some(its) { "/retimings/{its.id}" } else { "" }
+  reply = who.client.post("{prefix}/intersections/{at + 1}/versions", json.encode(timing))
   if is_refused(who, :engineer, reply) { return }
-  if not safety.faults_of(timing, @junctions[at].site).is_empty() {
+  if not safety.faults_of(timing, site).is_empty() {
     expect reply.status() == 422
     return
   }
 
+  retiming_id = retiming?.id
   for edit version in @versions {
-    if version.intersection_id == at + 1 and version.is_undecided() { version.status = :replaced }
+    is_same_kind = version.intersection_id == at + 1 and version.retiming_id == retiming_id
+    if is_same_kind and version.is_in_progress() { version.status = :replaced }
   }
 
   id = @versions.size + 1
@@ -187,11 +232,19 @@ fn City.draft(edit self, edit rng: Rng, who: Person, at: Int) {
     author_id: who.id,
     contributor_ids: [],
     timing,
+    retiming_id,
   })
 
   @junctions[at].history.push(Work { by: who.id, version_id: id })
   var ids = @unapproved_workers(at)
-  @versions[id - 1].shown_ids = ids
+  if retiming is some(its) {
+    ids.push_unique(its.opener_id)
+    for version in earlier {
+      if version.retiming_id == retiming_id { ids.push_unique(version.author_id) }
+    }
+  }
+
+  @versions[id - 1].shown_ids = ids.sorted()
   for version in earlier {
     if version.timing == timing { ids.push_unique(version.author_id) }
   }
@@ -219,13 +272,14 @@ fn City.review(edit self, edit rng: Rng) {
     == if not is_allowed { 403 } else if version.status == :submitted { 201 } else { 409 }
   if status != 201 { return }
 
-  for edit other in @versions {
-    is_in_force = other.intersection_id == version.intersection_id and other.status == :approved
-    if decision == "approve" and is_in_force { other.status = :superseded }
+  if decision == "reject" {
+    @versions[version.id - 1].status = :rejected
+  } else if version.retiming_id is not none {
+    @versions[version.id - 1].status = :staged
+  } else {
+    @put_in_force(version.id)
+    @approval_count += 1
   }
-
-  @versions[version.id - 1].status = if decision == "approve" { :approved } else { :rejected }
-  if decision == "approve" { @approval_count += 1 }
 }
 
 fn expect_lapsed(reply: Reply, ids: [Int]) {
@@ -242,6 +296,7 @@ fn City.set_cycle(edit self, edit rng: Rng, who: Person) {
     if @junctions[at].site.cycle == cycle { continue }
     @junctions[at].site.cycle = cycle
     @cycle_set_by = who.id
+    @retiming = none
     lapsed.append(@lapse(at, who.id))
   }
 
@@ -347,18 +402,99 @@ fn City.take_step(edit self, edit rng: Rng) {
   }
 }
 
+fn City.open_retiming(edit self, edit rng: Rng, who: Person) {
+  cycle = pick(edit rng, cycles)
+  reply = who.client.post("/corridors/1/retimings", json.object().put("cycle", cycle).finish())
+  if is_refused(who, :engineer, reply) { return }
+  if @retiming is not none { return expect_refused(reply, 409, "retiming_open") }
+  if cycle == @junctions[0].site.cycle { return expect_refused(reply, 409, "same_cycle") }
+
+  @retiming_count += 1
+  expect reply.status() == 201 and reply.int_at("id") == @retiming_count
+  @retiming = Retiming { id: @retiming_count, cycle, opener_id: who.id }
+}
+
+fn City.cancel(edit self, who: Person) {
+  reply = who.client.post("/retimings/{@retiming_count}/cancel", "")
+  if is_refused(who, :engineer, reply) { return }
+  retiming = @retiming.take() else return expect_refused(reply, 409, "not_open")
+  expect_lapsed(
+    reply,
+    @lapse_where(each => each.retiming_id == some(retiming.id) and each.is_in_progress()),
+  )
+}
+
+fn City.activate(edit self, who: Person) {
+  reply = who.client.post("/retimings/{@retiming_count}/activate", "")
+  if is_refused(who, :engineer, reply) { return }
+  if not @missing().is_empty() {
+    expect reply.json_at("missing_intersection_ids") == json.encode(@missing())
+    return expect_refused(reply, 409, "not_ready")
+  }
+
+  retiming = @retiming.take() else return expect_refused(reply, 409, "not_open")
+  @cycle_set_by = retiming.opener_id
+  if @versions.any(version => version.status == :staged) { @activation_count += 1 }
+  for at in 0..@junctions.size {
+    @junctions[at].site.cycle = retiming.cycle
+    match @staged_at(at + 1) {
+      some(id) => @put_in_force(id)
+      none => @junctions[at].history.push(Work { by: retiming.opener_id, version_id: none })
+    }
+  }
+
+  expect_lapsed(reply, @lapse_where(version => version.is_undecided()))
+}
+
+fn City.take_retiming_step(edit self, edit rng: Rng) {
+  engineer = @someone(edit rng, :engineer)
+  if @retiming_count == 0 { return @open_retiming(edit rng, engineer) }
+  match rng.below(20) {
+    0 => @open_retiming(edit rng, engineer)
+    1 => @cancel(engineer)
+    2..=7 => @activate(engineer)
+    else => {
+      retiming = @retiming else return @open_retiming(edit rng, engineer)
+      missing = @missing()
+      at = if missing.is_empty() or is_rare(edit rng) {
+        rng.below(@junctions.size)
+      } else {
+        pick(edit rng, missing) - 1
+      }
+
+      @draft(edit rng, engineer, at, retiming)
+      @submit(edit rng)
+      @review(edit rng)
+    }
+  }
+}
+
 // ## What's looked at after each step
 
-data Listed is Json { id: Int, status: Status, author_id: Int, contributor_ids: List<Int> }
+data Listed is Json {
+  id: Int,
+  status: Status,
+  author_id: Int,
+  contributor_ids: List<Int>,
+  retiming_id: Int?,
+}
+
+data ListedPage is Json { items: List<Listed>, next: Text? }
 
 fn expect_listed(client: TestClient, versions: [Version]) {
-  expect json.decode<List<Listed>>(client.get("/versions").json_at("items"))
-    == versions.map(each => Listed {
-      id: each.id,
-      status: each.status,
-      author_id: each.author_id,
-      contributor_ids: each.contributor_ids,
-    })
+  var page = json.decode<ListedPage>(client.get("/versions").body), listed = page.items
+  while page.next is some(after) {
+    page = json.decode<ListedPage>(client.get("/versions?after={after}").body)
+    listed.extend(page.items)
+  }
+
+  expect listed == versions.map(each => Listed {
+    id: each.id,
+    status: each.status,
+    author_id: each.author_id,
+    contributor_ids: each.contributor_ids,
+    retiming_id: each.retiming_id,
+  })
 }
 
 // What a technician would put on the street is safe there, and was approved by someone else.
@@ -375,6 +511,13 @@ fn City.check_street(self, technician: TestClient, at: Int) {
   expect reply.int_at("id") == version.id and timing == version.timing
   expect safety.faults_of(timing, @junctions[at].site).is_empty()
   expect not version.contributor_ids.has(reply.int_at("review.reviewer_id"))
+}
+
+fn City.check_retiming(self) {
+  if @retiming_count == 0 { return }
+  reply = @outsider().client.get("/retimings/{@retiming_count}")
+  expect (reply.text_at("status") == "open") == (@retiming is not none)
+  expect reply.json_at("missing_intersection_ids") == json.encode(@missing())
 }
 
 // Whatever roles someone has had, they see what their present ones allow.
@@ -399,7 +542,7 @@ const newcomers: [[Role]] = [
 ]
 
 test "long runs of drafts, reviews, edits and role changes go as the model says" (seed: sim.Seed) {
-  set_time_limit(2m)
+  set_time_limit(5m)
   with_junction(ann => {
     var people: List<Person> = [Person { id: 1, client: ann, roles: [:engineer] }]
     for roles in newcomers {
@@ -411,10 +554,12 @@ test "long runs of drafts, reviews, edits and role changes go as the model says"
     var city = City { people, cycle_set_by: 1, junctions: [new_junction(1, cycles[0], 1, [1])] }
     var rng = random.new(seed)
     tom = add_person("tom", [:technician])
-    for step in 0..500 {
-      // A run that has had few approvals by chance goes on for longer.
-      if step >= 200 and city.approval_count >= 2 { break }
+    for step in 0..1000 {
+      // A run that has had few approvals or no activation by chance goes on for longer.
+      if step >= 200 and city.approval_count >= 2 and city.activation_count >= 1 { break }
       city.take_step(edit rng)
+      if rng.below(4) == 0 { city.take_retiming_step(edit rng) }
+      city.check_retiming()
       expect_listed(city.outsider().client, city.versions)
       approved = city.versions.filter(version => version.status == :approved)
       expect_listed(tom, approved.map(each => Version { ..each, contributor_ids: each.shown_ids }))
@@ -422,6 +567,6 @@ test "long runs of drafts, reviews, edits and role changes go as the model says"
       city.check_view(edit rng)
     }
 
-    expect city.approval_count >= 2  // or the run showed little
+    expect city.approval_count >= 2 and city.activation_count >= 1  // or the run showed little
   })
 }
