@@ -600,8 +600,6 @@ pub Migrations is db.Schema {
         retiming_id is null or exists (
           select 1 from retiming where retiming.id = plan_version.retiming_id
             and retiming.cycle = plan_version.cycle
-            and retiming.corridor_id
-              = (select corridor_id from intersection where id = plan_version.intersection_id)
             and (retiming.status = 'open' or plan_version.status not in ('draft', 'submitted', 'staged'))
             and (retiming.status = 'activated' or plan_version.status not in ('approved', 'superseded')))
         """,
@@ -682,23 +680,39 @@ pub Migrations is db.Schema {
         """,
     ),
 
-    // The corridor takes the cycle, and wherever a plan was ever approved, one still is.
-    db_rules.on_update(
-      "activation_is_whole",
-      "retiming",
+    // A retiming's versions are on its corridor. When it's activated, that takes its cycle, and
+    // wherever a plan was ever approved, one still is. These are plain triggers, since no column
+    // ties all of their tables together, so as rules they'd have every write take turns.
+    db.step(
+      "require_whole_retimings",
       """
-        new.status <> 'activated' or (
-          exists (select 1 from corridor
+        create function require_own_corridor() returns trigger language plpgsql as $$ begin
+          if (select corridor_id from retiming where id = new.retiming_id)
+            <> (select corridor_id from intersection where id = new.intersection_id)
+          then raise check_violation using constraint = tg_name; end if;
+          return null;
+        end $$;
+        create constraint trigger version_is_on_corridor
+          after insert on plan_version
+          for each row when (new.retiming_id is not null) execute function require_own_corridor();
+
+        create function require_whole_activation() returns trigger language plpgsql as $$ begin
+          if not exists (select 1 from corridor
             where id = new.corridor_id and cycle = new.cycle and cycle_set_by = new.opener_id)
-          and not exists (
+          or exists (
             select 1 from intersection where corridor_id = new.corridor_id
               and not exists (select 1 from plan_version
                 where intersection_id = intersection.id and status = 'approved')
               and exists (
                 select 1 from plan_version join review on review.version_id = plan_version.id
-                where plan_version.intersection_id = intersection.id and review.decision = 'approve'
-                  and (plan_version.retiming_id is null
-                    or plan_version.activated_before is not null))))
+                where intersection_id = intersection.id and decision = 'approve'
+                  and (retiming_id is null or activated_before is not null)))
+          then raise check_violation using constraint = tg_name; end if;
+          return null;
+        end $$;
+        create constraint trigger activation_is_whole
+          after update on retiming initially deferred
+          for each row when (new.status = 'activated') execute function require_whole_activation()
         """,
     ),
   ]

@@ -300,6 +300,14 @@ test "the database refuses a retiming's version that leaves out its opener or an
   })
 }
 
+test "the database refuses a version in another corridor's retiming" {
+  with_retiming(street => {
+    _ = street.ann.post("/corridors", `{"name":"High Street","cycle":60}`)
+    other = scenes.created(street.ann.post("/corridors/2/retimings", `{"cycle":90}`))
+    expect_all_broken("version_is_on_corridor", copy_of_retimed(3, other, [1]))
+  })
+}
+
 test "the database counts work from an activated version, and not from a later one that it ended" {
   with_retiming(street => {
     _ = street.sam.post("/intersections/1/movements", `{"name":"bus"}`)
