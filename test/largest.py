@@ -43,14 +43,14 @@ def add_person(*roles):
     return call(ADMIN, "POST", f"/accounts/{account['id']}/token", status=201)["token"]
 
 
-def ring(movement_ids):
-    """Fills the cycle with phases of 56 s, and a last one of 72 s."""
+def ring(movement_ids, cycle=CYCLE):
+    """Fills the cycle with phases of 56 s, and a longer last one."""
     phases = [
         {"movement_id": movement_ids[i % len(movement_ids)], "green": 51, "yellow": 3,
          "all_red": 2, "walk": 7, "barrier_after": True}
         for i in range(PHASES)
     ]
-    phases[-1]["green"] += CYCLE - 56 * PHASES
+    phases[-1]["green"] += cycle - 56 * PHASES
     return phases
 
 
@@ -100,17 +100,51 @@ def main():
         call(engineer, "POST", f"/versions/{copy}/submit")
         call(lead, "POST", f"/versions/{copy}/review", review, 403)
         call(reviewer, "POST", f"/versions/{copy}/review", review, 201)
+        return path, ids
 
     with ThreadPoolExecutor(4) as clients:
-        list(clients.map(add_approved_plan, range(INTERSECTIONS)))
+        layouts = list(clients.map(add_approved_plan, range(INTERSECTIONS)))
 
     started = time.monotonic()
     report = call(reviewer, "GET", f"{corridor_path}/cycle-check?cycle=90")
     print(f"the cycle check took {time.monotonic() - started:.2f} s")
     assert len(report["failing"]) == INTERSECTIONS and report["passing"] == []
+    assert all(plan["shortest_cycle"] == 56 * PHASES and plan["too_short"] for plan in report["failing"])
 
+    def prepare(cycle):
+        """Opens a retiming, and stages a plan at every intersection."""
+        retiming = call(engineer, "POST", f"{corridor_path}/retimings", {"cycle": cycle}, 201)
+        assert len(retiming["missing_intersection_ids"]) == INTERSECTIONS
+        retiming_path = f"/retimings/{retiming['id']}"
+
+        def stage(layout):
+            path, ids = layout
+            timing = {"ring1": ring(ids, cycle), "ring2": ring(ids, cycle)}
+            assert call(engineer, "POST", f"{retiming_path}{path}/check", timing)["is_safe"]
+            version = call(engineer, "POST", f"{retiming_path}{path}/versions", timing, 201)["id"]
+            call(engineer, "POST", f"/versions/{version}/submit")
+            call(reviewer, "POST", f"/versions/{version}/review", {"decision": "approve"}, 201)
+            return version
+
+        with ThreadPoolExecutor(4) as clients:
+            return retiming_path, list(clients.map(stage, layouts))
+
+    retiming_path, approved = prepare(56 * PHASES)
+    started = time.monotonic()
+    assert call(engineer, "POST", f"{retiming_path}/activate")["lapsed_version_ids"] == []
+    print(f"the activation took {time.monotonic() - started:.2f} s")
+    report = call(reviewer, "GET", f"{corridor_path}/cycle-check?cycle={56 * PHASES}")
+    in_force = {f"/intersections/{plan['intersection_id']}": plan["version_id"] for plan in report["passing"]}
+    assert [in_force[path] for path, _ in layouts] == approved
+
+    retiming_path, staged = prepare(CYCLE)
+    assert call(engineer, "POST", f"{retiming_path}/cancel")["lapsed_version_ids"] == sorted(staged)
+
+    _, staged = prepare(CYCLE)
     lapsed = call(engineer, "PUT", f"{corridor_path}/cycle", {"cycle": 90})["lapsed_version_ids"]
-    assert lapsed == sorted(plan["version_id"] for plan in report["failing"])
+    assert lapsed == sorted(approved + staged)
+    retimings = call(reviewer, "GET", f"{corridor_path}/retimings")["items"]
+    assert [each["status"] for each in retimings] == ["activated", "cancelled", "cancelled"]
     assert call(technician, "GET", "/versions")["items"] == []
 
 
