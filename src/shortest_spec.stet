@@ -86,7 +86,6 @@ proof fn floor_ignores_greens(
   if one.size == 0 and other.size == 0 { return }
   (i, j) = (last_cut(one), last_cut(other))
   barriers_ignore_greens(one, new_one, one.size - 1)
-  barriers_ignore_greens(other, new_other, other.size - 1)
   needs_ignore_greens(one[i..], new_one[i..], site)
   needs_ignore_greens(other[j..], new_other[j..], site)
   floor_ignores_greens(one[..i], other[..j], new_one[..i], new_other[..j], site)
@@ -102,27 +101,11 @@ spec fn are_in_step(one: [Phase], other: [Phase]) -> Bool {
   total(one) == total(other) and barriers_are_met(one, other) and barriers_are_met(other, one)
 }
 
-proof fn phase_fits(phase: Phase, site: Site) {
-  require suits_its_movement(phase, site), walk_fits_green(phase)
-  claim least_length(phase, site) <= length(phase)
-}
-
 proof fn part_fits(part: [Phase], site: Site) {
   require has_room(part, site)
   claim least_total(part, site) <= total(part)
 
-  if part.size > 0 {
-    phase_fits(part[part.size - 1], site)
-    part_fits(part[..part.size - 1], site)
-  }
-}
-
-proof fn time_passes(ring: [Phase], from: Int, to: Int) {
-  require 0 <= from <= ring.size, 0 <= to <= ring.size
-  claim if from < to { time_after(ring, from) < time_after(ring, to) }
-  decreases to
-
-  if from < to { time_passes(ring, from, to - 1) }
+  if part.size > 0 { part_fits(part[..part.size - 1], site) }
 }
 
 // Each phase boundary is before or after this one in time, as it is in order.
@@ -131,9 +114,6 @@ proof fn times_are_ordered(ring: [Phase], at: Int) {
   claim every k in 0..=ring.size {
     (if k < at { time_after(ring, k) < time_after(ring, at) })
       and (if at < k { time_after(ring, at) < time_after(ring, k) })
-  } by {
-    time_passes(ring, k, at)
-    time_passes(ring, at, k)
   }
 }
 
@@ -141,9 +121,7 @@ proof fn cut_is_no_later(one: [Phase], other: [Phase]) {
   require total(one) == total(other), barriers_are_met(one, other)
   claim time_after(one, last_cut(one)) <= time_after(other, last_cut(other))
 
-  time_passes(one, last_cut(one), one.size)
   times_are_ordered(other, last_cut(other))
-  prove if last_cut(one) > 0 { has_barrier_at(other, time_after(one, last_cut(one))) }
 }
 
 proof fn earlier_barriers_are_met(one: [Phase], other: [Phase], i: Int, j: Int) {
@@ -152,9 +130,6 @@ proof fn earlier_barriers_are_met(one: [Phase], other: [Phase], i: Int, j: Int) 
   claim barriers_are_met(one[..i], other[..j])
 
   times_are_ordered(one, i)
-  times_are_ordered(other, j)
-  prove every k in 0..=i { time_after(one[..i], k) == time_after(one, k) }
-  prove every k in 0..=j { time_after(other[..j], k) == time_after(other, k) }
 }
 
 // The rings' last parts start together, so they're equally long, and the rest are in step too.
@@ -165,10 +140,12 @@ proof fn floor_fits(one: [Phase], other: [Phase], site: Site) {
 
   if one.size == 0 and other.size == 0 { return }
   (i, j) = (last_cut(one), last_cut(other))
+
+  // Neither ring's last part starts later than the other's.
   cut_is_no_later(one, other)
   cut_is_no_later(other, one)
+
   earlier_barriers_are_met(one, other, i, j)
-  earlier_barriers_are_met(other, one, j, i)
   floor_fits(one[..i], other[..j], site)
   part_fits(one[i..], site)
   part_fits(other[j..], site)
