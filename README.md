@@ -26,7 +26,7 @@ An upgrade changes no version's status, timings or contributors.
    that breaks a rule can be rejected, but not approved.
 3. **Check by hand who worked on any version that's still waiting from the first release.** That
    didn't record who edited a cycle or a layout, so those edits bar nobody from reviewing. Nor does
-   a version from before this release bar everyone who once drafted the same timings.
+   a version from before the rule on copies bar everyone who once drafted the same timings.
 
 ## From a draft to the street
 
@@ -85,6 +85,41 @@ The other rules are `barrier_missed`, `overlap`, `short_clearance`, `walk_missin
 
 To retire a movement, remove its crossing and its conflicts. Plans may then leave it out.
 
+## Retiming a corridor
+
+Setting a corridor's cycle directly leaves technicians with no approved plan on it. A retiming has
+plans for the new cycle reviewed first, and puts them into effect together. Going on from above:
+
+```sh
+api "$ann" POST /corridors/1/retimings '{"cycle": 90}'
+api "$ann" POST /retimings/1/intersections/1/versions '{
+  "ring1": [
+    {"movement_id": 1, "green": 50, "yellow": 3, "all_red": 2, "walk": 7, "barrier_after": true},
+    {"movement_id": 3, "green": 30, "yellow": 3, "all_red": 2}],
+  "ring2": [
+    {"movement_id": 2, "green": 50, "yellow": 3, "all_red": 2, "barrier_after": true},
+    {"movement_id": 3, "green": 30, "yellow": 3, "all_red": 2}]}'
+api "$ann" POST /versions/2/submit
+api "$rae" POST /versions/2/review '{"decision": "approve"}'
+api "$ann" POST /retimings/1/activate
+```
+
+1. **Choose a cycle.** The cycle report gives each plan a `shortest_cycle`, below which no change to
+   its greens alone could make it safe. It's `too_short` if the proposed cycle is below that.
+2. **Open a retiming.** That gets 409 `retiming_open` if the corridor has one open, or else
+   `same_cycle` for its present cycle. A retiming has an `id`, `corridor_id`, `cycle`, `opener_id`
+   and `status`, which is `open`, `activated` or `cancelled`.
+3. **Stage a plan for each of its `missing_intersection_ids`,** which are those that have ever had an
+   approved version and have no staged one. Its versions have a `retiming_id`, and approval makes
+   them `staged`, which technicians can't see. Neither its opener nor anyone who has drafted in it at
+   that intersection may review one. Everyday work goes on at the present cycle.
+4. **Activate it,** which gets 409 `not_ready` while any is missing. The corridor takes the cycle,
+   staged versions supersede the approved ones, and all its drafts and submitted versions lapse.
+
+Cancelling lapses only the retiming's own versions. A † change below lapses them where it lapses any
+others, and a change of cycle also cancels the retiming. Once that's closed, checking, drafting,
+activating or cancelling in it gets 409 `not_open`.
+
 ## Routes
 
 A person may have several roles. The admin has none, and only manages accounts.
@@ -102,10 +137,14 @@ A person may have several roles. The admin has none, and only manages accounts.
 | | `POST /intersections/:id/check` | Lists a plan's faults, and saves nothing |
 | | `POST /intersections/:id/versions` | Saves a plan as the next draft. This is how to edit one |
 | | `POST /versions/:id/submit` | Submits a draft |
+| | `POST /corridors/:id/retimings` | Opens a retiming for `{"cycle": 90}` |
+| | `POST /retimings/:id/intersections/:intersection/check`, `…/versions` | Checks or drafts a plan at its cycle |
+| | `POST /retimings/:id/activate`, `…/cancel` | Closes it, and replies with its fields and `lapsed_version_ids` |
 | Reviewer | `POST /versions/:id/review` | Decides to `approve` or `reject` |
 | Either | `GET /corridors/:id/cycle-check?cycle=` | Sorts approved plans into `failing` and `passing` |
+| | `GET /corridors/:id/retimings`, `/retimings/:id` | Reads those |
 | Any role | `GET /corridors`, `/corridors/:id`, `/intersections/:id`, `/people` | Reads those |
-| | `GET /versions?intersection_id=&status=`, `/versions/:id` | Technicians get only approved ones |
+| | `GET /versions?intersection_id=&status=&retiming_id=`, `/versions/:id` | Technicians get only approved ones |
 | | `GET /intersections/:id/approved` | Reads the version that's approved now |
 
 † This ends the approval of the plans that it touches, and replies with their `lapsed_version_ids`.
@@ -118,10 +157,13 @@ that intersection. **Near copies aren't recognized,** even if they differ only b
 by a barrier or by swapping the rings. A technician isn't shown anyone who is a contributor only for
 this reason, since that would tell them what a hidden version said.
 
-A version goes from `draft` to `submitted`, and then to `approved` or `rejected`. It's `replaced` if
-another is drafted before it's decided, `superseded` when a newer one is approved, and `lapsed`
-after a † change. Lists have 100 to a page, so pass a page's `next` as `?after=`. A write that's
-repeated with the same `Idempotency-Key` header is done once, apart from issuing a token.
+A version goes from `draft` to `submitted`, and then to `approved` or `rejected`. A retiming's is
+`staged` before it's approved. It's `replaced` if another is drafted first, though an everyday
+version and a retiming's never replace each other. It's `superseded` when another is approved, and
+`lapsed` after a † change or as a retiming closes.
+
+Lists have 100 to a page, so pass a page's `next` as `?after=`. A write that's repeated with the
+same `Idempotency-Key` header is done once, apart from issuing a token.
 
 A corridor may have 200 intersections, an intersection 64 movements, and a ring 64 phases. A time
 may be up to an hour, a crossing up to 1,000 m, and a walking speed up to 10 m/s.
@@ -146,14 +188,22 @@ may be up to an hour, a crossing up to 1,000 m, and a walking speed up to 10 m/s
 - Each of the intersection's crosswalks gets a walk signal in every cycle, and only during a green.
 - While both rings serve a movement, they show it the same light and the same walk signal.
 
-**Proved for every route,** about the two functions that save timings and reviews
+**Proved** of a plan's shortest cycle ([src/shortest_spec.stet](src/shortest_spec.stet)): it adds up
+what the needier ring needs between each barrier and the next, and no plan that differs only in its
+greens is safe at a shorter one.
+
+**Proved for every route,** about the three functions that save timings, reviews and activated plans
 ([src/main.stet](src/main.stet)):
 - Timings are saved only if they're safe against the cycle, crossings and conflicts that the same
-  transaction has read.
+  transaction has read. In a retiming, that's the retiming's cycle, and it was read as open.
 - A review is saved only for a version that the same transaction read as submitted, and only by
   someone who isn't among its listed contributors.
 - An approving review is saved only if the version's timings, as that transaction read them back,
-  are safe against its intersection's cycle, crossings and conflicts as it read those.
+  are safe against its intersection's cycle, crossings and conflicts as it read those. For a
+  retiming's version, the cycle is the retiming's.
+- Activation approves a version only after the same transaction has found an open retiming with
+  nothing missing, and only if the timings that it read back are safe against the intersection's
+  cycle, crossings and conflicts as it read those.
 
 It's also proved that a plan which is turned into rows and back is the same plan
 ([src/versions.stet](src/versions.stet)).
@@ -167,28 +217,35 @@ or changing its timings, with a statement of its own. The checks below cover tho
 writing to the tables directly:
 - A new version's stored phases meet all of the safety rules, against the stored crossings and
   conflicts. A test compares that check with the proved checker on 600 plans.
-- No version stays a draft, submitted or approved once its cycle, a crossing or a conflict has
-  changed, or a movement with a crossing has been added.
+- No version stays a draft, submitted, staged or approved once its cycle, a crossing or a conflict
+  has changed, or a movement with a crossing has been added.
 - Whatever sets a cycle, adds a movement or changes a crossing or a conflict records an editor, and
-  that record never changes.
+  that record never changes. An activation records the opener where nothing was staged.
 - A new version lists everyone who has drafted or edited there since the last approved version, and
-  everyone who has ever drafted the same timings there.
-- A version is approved only with a review by someone who isn't on that list.
+  everyone who has ever drafted the same timings there. In a retiming, it also lists the opener and
+  everyone who has drafted in it there.
+- A version is staged or approved only with a review by someone who isn't on that list.
+- Every approved version has its corridor's cycle. A retiming's are in progress only while it's open,
+  and approved only once it's activated.
+- An activation gives the corridor its cycle, and leaves an approved plan wherever there ever was one.
 - A saved version's timings and its review never change.
 
 **Only tested:**
 - That the author, editor or reviewer who is recorded is the caller, and sign-in and roles. Each
   route is tried with a token or a role that's taken away while the request is on its way.
 - That good requests are accepted, and that a version reads back as it was sent. 128 runs of 200 or
-  more steps compare the server with a plain model, as six people draft, review and edit while their
-  roles change. Another search sends about 16,000 generated requests, and fails on any 500.
-- What a technician sees. Scenes are played with and without a draft or a submitted, replaced,
-  rejected or lapsed version, and with different timings in earlier versions, and a technician has
-  to get the same bytes from every GET route. The approved version does show that others came before
-  it, by its `id`, its `number`, its `contributor_ids` and its review's `id`. And since its
-  reviewer was allowed to approve it, a technician can tell that they never drafted its timings.
+  more steps compare the server with a plain model, as six people draft, review, edit and retime
+  while their roles change. Another search sends about 16,000 generated requests, and fails on any
+  500.
+- What a technician sees. Scenes are played with and without a draft or a submitted, staged,
+  replaced, rejected or lapsed version, with different timings in earlier versions, and with
+  different cycles in a retiming. A technician has to get the same bytes from every GET route. The
+  approved version does show that others came before it, by its `id`, its `number`, its
+  `contributor_ids` and its review's `id`. And since its reviewer was allowed to approve it, a
+  technician can tell that they never drafted its timings.
 - Which faults are listed, their order and their wording, and the cycle report.
 - That blank names are refused, and that an upgrade leaves saved versions and names as they were.
-- Races, lost replies and crashes.
+- Which intersections a retiming lists as missing, and which versions it lapses.
+- Races, lost replies and crashes, including during an activation.
 
 The admin is trusted, since they can issue anyone's token or give one person two accounts.

@@ -14,6 +14,11 @@
 //   the request's own transaction, and main.tests tries every route with a request on the way.
 // - An upgrade takes no approved plan away. database.stet applies a new safety rule only to new
 //   versions, and upgrade.tests starts the server on rows that break each one.
+// - A retiming never takes effect in part, or with a plan that's unreviewed or unsafe.
+//   activation.stet is one transaction, a claim below has it check each plan again, and
+//   database.stet refuses an activation that leaves anything out.
+// - A technician learns no retiming's cycle or timings before it's activated. `access.retimings`
+//   and `access.versions` hide those, and reading.tests looks for a reply that depends on them.
 
 import cores
 import keys
