@@ -252,8 +252,7 @@ fn City.draft(edit self, edit rng: Rng, who: Person, at: Int, retiming: Retiming
   @versions[id - 1].contributor_ids = ids.sorted()
 }
 
-fn City.submit(edit self, edit rng: Rng) {
-  version = @some_version(edit rng, :draft) else return
+fn City.submit(edit self, edit rng: Rng, version: Version) {
   who = if is_rare(edit rng) { pick(edit rng, @people) } else { @people[version.author_id - 1] }
   status = who.client.post("/versions/{version.id}/submit", "").status()
   is_allowed = who.roles.has(:engineer) and who.id == version.author_id
@@ -261,9 +260,7 @@ fn City.submit(edit self, edit rng: Rng) {
   if status == 200 { @versions[version.id - 1].status = :submitted }
 }
 
-fn City.review(edit self, edit rng: Rng) {
-  version = @some_version(edit rng, :submitted) else return
-  who = if rng.below(3) == 0 { @outsider() } else { @someone(edit rng, :reviewer) }
+fn City.review(edit self, edit rng: Rng, who: Person, version: Version) {
   decision = if rng.below(4) == 0 { "reject" } else { "approve" }
   body = json.object().put("decision", decision).finish()
   status = who.client.post("/versions/{version.id}/review", body).status()
@@ -387,8 +384,15 @@ fn City.take_step(edit self, edit rng: Rng) {
   (engineer, at) = (@someone(edit rng, :engineer), rng.below(@junctions.size))
   match rng.below(60) {
     0..=12 => @draft(edit rng, engineer, at)
-    13..=27 => @submit(edit rng)
-    28..=47 => @review(edit rng)
+    13..=27 => {
+      version = @some_version(edit rng, :draft) else return
+      @submit(edit rng, version)
+    }
+    28..=47 => {
+      version = @some_version(edit rng, :submitted) else return
+      who = if rng.below(3) == 0 { @outsider() } else { @someone(edit rng, :reviewer) }
+      @review(edit rng, who, version)
+    }
     48 => @set_cycle(edit rng, engineer)
     49 | 50 => @set_crossing(edit rng, engineer, at)
     51 | 52 => @set_conflict(edit rng, engineer, at)
@@ -455,18 +459,23 @@ fn City.take_retiming_step(edit self, edit rng: Rng) {
     2..=7 => @activate(engineer)
     else => {
       retiming = @retiming else return @open_retiming(edit rng, engineer)
-      missing = @missing()
-      at = if missing.is_empty() or is_rare(edit rng) {
-        rng.below(@junctions.size)
-      } else {
-        pick(edit rng, missing) - 1
+      for at in 0..@junctions.size {
+        if @missing().has(at + 1) or rng.below(4) == 0 {
+          @try_to_stage(edit rng, engineer, at, retiming)
+        }
       }
-
-      @draft(edit rng, engineer, at, retiming)
-      @submit(edit rng)
-      @review(edit rng)
     }
   }
+}
+
+// Left to the other steps, a retiming would seldom have a staged version everywhere at once.
+fn City.try_to_stage(edit self, edit rng: Rng, who: Person, at: Int, retiming: Retiming) {
+  next = @versions.size
+  @draft(edit rng, who, at, retiming)
+  if @versions.size == next or is_rare(edit rng) { return }
+  @submit(edit rng, @versions[next])
+  reviewer = if rng.below(3) > 0 { @outsider() } else { @someone(edit rng, :reviewer) }
+  @review(edit rng, reviewer, @versions[next])
 }
 
 // ## What's looked at after each step
