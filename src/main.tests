@@ -152,8 +152,8 @@ const admin_writes: [Str] = [
   "DELETE /accounts/:id/token",
 ]
 
-// Leaves an approved version, a submitted one and a staged one, all by the lead. Every search sends
-// this to some 170 new servers, so keep it short.
+// Leaves an approved version, a submitted one and a retiming's draft, all by the lead. Every search
+// sends this to hundreds of new servers, so keep it short.
 fn set_up_search(name: Str) -> Customer {
   (lead, reviewer) = (teammate(name, "lead"), teammate(name, "reviewer"))
   named = json.object().put("name", name).finish()
@@ -180,19 +180,17 @@ fn set_up_search(name: Str) -> Customer {
   retiming = created(lead.post("/corridors/{corridor}/retimings", `{"cycle":90}`))
   ring[0].green = 55
   longer = json.encode(Timing { ring1: ring, ring2: ring })
-  staged = created(lead.post("/retimings/{retiming}{path}/versions", longer))
-  _ = lead.post("/versions/{staged}/submit", "")
-  _ = created(approve(reviewer, staged))
+  _ = created(lead.post("/retimings/{retiming}{path}/versions", longer))
 
   Customer { people: [lead, reviewer, teammate(name, "engineer"), teammate(name, "technician")] }
 }
 
-// Each seed spends most of a minute starting servers on Postgres, however few requests it sends. So
+// Each seed spends over a minute starting servers on Postgres, however few requests it sends. So
 // this runs 16 long searches, and not all 128.
 type Seed = request_search.Seed where it < 16
 
 test "no sequence of requests breaks a rule or gets a 500" (seed: Seed) {
-  set_time_limit(10m)
+  set_time_limit(20m)
   request_search.run(with_teams, seed, set_up_search, except: admin_writes, requests: 1000)
 }
 
