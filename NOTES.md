@@ -1,9 +1,11 @@
 # Notes
 
 ## Open questions about the spec
-1. **May a retiming's opener review the next plan once the activated one has lapsed?** Someone who
-   set the cycle directly may not, since a lapsed approval doesn't count. But the opener counts as
-   having set it "only at intersections that had no staged version", so for now they may.
+1. **Should a technician be told what changed since an earlier version?** The ticket lets anyone who
+   can read a version compare it with the one before, "whatever its status". But that one is never
+   approved now, so showing it to a technician would break rule 6, and for a retiming's, rule 13.
+   The rules win: a technician gets 200 with nothing to compare with, and 404 for any `from` but the
+   version itself. Showing them the plan that was last in force would need rule 6 changed.
 
 ## What must always hold
 1. Two movements that we marked as conflicting never have the intersection at the same time.
@@ -34,6 +36,8 @@
     new cycle with the layout as it stands.
 13. Until activation, nothing done in a retiming changes which timings technicians get, or tells
     them its cycle or timings.
+14. A comparison lists every difference between the two timings, and nothing that's the same in both.
+15. Asking for a comparison changes nothing, and isn't work on any plan.
 
 ## Other rules
 - A phase holds the intersection from the start of its green to the end of its all-red. A
@@ -67,8 +71,12 @@
   one has a higher number. So whoever drafted there after it was drafted has work on the next.
 - On activation, the opener counts as having set the cycle at each intersection that had no staged
   version, and at any that's added later. Activating or cancelling isn't work.
+- A retiming's opener may review the next plan once the activated one has lapsed, since an
+  independent reviewer approved that cycle there.
 - A technician may know that other versions exist. An approved version's number, ids and
   contributors show that some were drafted before it, though not what they said.
+- Everyday versions and a retiming's are numbered together, so the one that a version is compared
+  with may be of the other kind. An empty `?from=` is the same as none.
 - An approved version stands while a newer one is in progress, and until that's approved.
 - A version that was approved before a safety rule came in stands even if it breaks that rule, and
   the cycle report lists it as failing. One that was still waiting can be submitted and rejected,
