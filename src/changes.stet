@@ -1,0 +1,44 @@
+// What differs between two timings. Phases are matched by their ring and their position in it.
+import json { Json }
+import ./faults { RingNumber }
+import ./timing { Phase, Ring, Timing }
+
+// A change lists these in this order.
+pub type Field = movement_id | green | yellow | all_red | walk | barrier_after
+pub Field is Json
+
+// A side is none where its ring has no phase at that position, and then there are no fields.
+pub data Change is Json {
+  ring: RingNumber,
+  phase: Int,  // The first is 1.
+  before: Phase?,
+  after: Phase?,
+  fields: List<Field>,
+}
+
+pub fn between(before: Timing, after: Timing) -> List<Change> {
+  in_ring(1, before.ring1, after.ring1) + in_ring(2, before.ring2, after.ring2)
+}
+
+fn in_ring(ring: RingNumber, earlier: Ring, later: Ring) -> List<Change> {
+  var changes = List<Change>()
+  for i in 0..max(earlier.size, later.size) {
+    (before, after) = (earlier.get(i), later.get(i))
+    if before == after { continue }
+    changes.push(Change { ring, phase: i + 1, before, after, fields: differing(before, after) })
+  }
+
+  changes
+}
+
+fn differing(before: Phase?, after: Phase?) -> List<Field> {
+  (some(one), some(other)) = (before, after) else return []
+  Field.all.filter(field => match field {
+    :movement_id => one.movement_id != other.movement_id
+    :green => one.green != other.green
+    :yellow => one.yellow != other.yellow
+    :all_red => one.all_red != other.all_red
+    :walk => one.walk != other.walk
+    :barrier_after => one.barrier_after != other.barrier_after
+  })
+}
