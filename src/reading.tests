@@ -1,13 +1,14 @@
 import json
 import keys
-import server/scenarios { Reply, TestClient }
+import server/scenarios { Reply, TestClient, anonymous }
 import server/two_worlds
 import ./scenes {
-  add_junction, add_person, admin, approve, created, draft, junction_plan, statuses, submit,
-  with_junction, with_server,
+  Street, add_junction, add_person, admin, approve, created, draft, junction_plan, oak,
+  open_retiming, retimed, statuses, submit, with_junction, with_server, with_southbound,
+  with_street,
 }
 import ./lifecycle { Status }
-import ./timing { PositiveInterval, Timing }
+import ./timing { Phase, PositiveInterval, Timing }
 
 with scenarios
 with keys.Keys, KeyChecks = scenes.test_keys()
@@ -45,6 +46,165 @@ test "engineers and reviewers see the whole history, and can filter it" {
     expect rae.get("/versions?intersection_id=1").int_at("items.size") == 2
     expect rae.get("/versions?status=submitted").int_at("items.0.id") == waiting
     expect rae.get("/versions?status=lost").status() == 400
+  })
+}
+
+// ## What changed in a version
+// In these scenes, version 1 is the approved plan P at Oak, and version 2 is at Elm.
+
+fn Street.changes(self, id: Int, from: Int? = none) -> Comparison {
+  query = if from is some(from_id) { "?from={from_id}" } else { "" }
+  json.decode_strict<Comparison>(@rae.get("/versions/{id}/changes{query}").body)
+}
+
+// Each change's ring, position and fields, as in "1.2 green yellow".
+fn Comparison.summary(self) -> List<Text> {
+  @changes.map(change => {
+    var line = "{change.ring}.{change.phase}"
+    for field in change.fields { line.add(" {field.name}") }
+    line
+  })
+}
+
+test "a version is compared with the one before it at its intersection" {
+  with_street(street => {
+    id = street.draft(oak, :p2)
+    expect street.changes(id).summary() == ["1.1 green", "1.2 green", "2.1 green", "2.2 green"]
+    expect street.rae.get("/versions/{id}/changes").body.starts_with(
+      `{"version_id":3,"cycle":60.0,"from_version_id":1,"from_cycle":60.0,"changes":[`
+        + `{"ring":1,"phase":1,"before":`
+        + `{"movement_id":1,"green":30.0,"yellow":3.0,"all_red":2.0,"walk":7.0,"barrier_after":true},`
+        + `"after":`
+        + `{"movement_id":1,"green":28.0,"yellow":3.0,"all_red":2.0,"walk":7.0,"barrier_after":true},`
+        + `"fields":["green"]},`
+    )
+    expect street.ann.get("/versions/{id}/changes?from=").body == json.encode(street.changes(id))
+  })
+}
+
+test "a first version has nothing to compare with, and a copy has no changes" {
+  with_street(street => {
+    for reader in [street.rae, street.tom] {
+      for id in [1, 2] {
+        reply = reader.get("/versions/{id}/changes")
+        expect reply.status() == 200
+        expect reply.body == "\{\"version_id\":{id},\"cycle\":60.0,\"changes\":[]}"
+      }
+    }
+
+    copied = street.changes(street.draft(oak, :p))
+    expect copied.from_version_id == 1 and copied.changes.is_empty()
+  })
+}
+
+test "a rejected version is compared with, unless the caller names another" {
+  with_street(street => {
+    rejected = street.submit(street.draft(oak, :p2))
+    _ = created(street.rae.post("/versions/{rejected}/review", `{"decision":"reject"}`))
+    var timing = junction_plan()
+    timing.ring1[0] = Phase { ..retimed(timing.ring1[0], 28.5, 4.5, 2), walk: 8 }
+    id = draft(street.ann, timing)
+
+    expect street.changes(id).from_version_id == rejected
+    expect street.changes(id).summary()
+      == ["1.1 green yellow walk", "1.2 green", "2.1 green", "2.2 green"]
+    expect street.changes(id, from: 1).summary() == ["1.1 green yellow walk"]
+  })
+}
+
+test "splitting a phase changes those after it, and comparing the other way swaps the sides" {
+  with_street(street => {
+    var timing = with_southbound(15, 3, 2)
+    timing.ring2.insert(0, Phase { movement_id: 2, green: 10, yellow: 3, all_red: 2 })
+    id = draft(street.ann, timing)
+
+    forward = street.changes(id)
+    expect forward.summary()
+      == ["2.1 green barrier_after", "2.2 movement_id green barrier_after", "2.3"]
+    expect forward.changes[2].before is none and forward.changes[2].after == timing.ring2[2]
+    expect street.changes(1, from: id).changes
+      == forward.changes.map(each => Change { ..each, before: each.after, after: each.before })
+  })
+}
+
+test "a staged version is compared with a later everyday one, each at its own cycle" {
+  with_street(street => {
+    _ = open_retiming(street.ann)
+    staged = street.stage(oak)
+    everyday = street.approve(draft(street.ann, with_southbound(28.5, 4.5, 2)))
+
+    compared = street.changes(staged, from: everyday)
+    expect compared.cycle == 90 and compared.from_cycle == 60
+    expect compared.summary() == ["1.1 green", "1.2 green", "2.1 green yellow", "2.2 green"]
+    expect compared.changes[2].before?.yellow == 4.5 and compared.changes[2].after?.yellow == 3
+    expect street.changes(everyday).from_version_id == staged
+  })
+}
+
+test "a lapsed version is compared with, and a walk that has gone is a change" {
+  with_street(street => {
+    expect street.ann.delete("/movements/1/crossing").json_at("lapsed_version_ids") == "[1]"
+    var timing = junction_plan()
+    timing.ring1[0].walk = none
+    id = draft(street.ann, timing)
+
+    expect street.changes(id).from_version_id == 1 and street.changes(id).summary() == ["1.1 walk"]
+    expect street.rae.get("/versions/{id}/changes").json_at("changes.0.after")
+      == `{"movement_id":1,"green":30.0,"yellow":3.0,"all_red":2.0,"barrier_after":true}`
+  })
+}
+
+test "a version is compared with itself, but not with an unknown one or another intersection's" {
+  with_street(street => {
+    for reader in [street.rae, street.tom] {
+      expect reader.get("/versions/1/changes?from=1").body
+        == `{"version_id":1,"cycle":60.0,"from_version_id":1,"from_cycle":60.0,"changes":[]}`
+      for path in ["99/changes", "99/changes?from=1", "1/changes?from=99", "1/changes?from=2"] {
+        expect reader.get("/versions/{path}").status() == 404
+      }
+
+      expect reader.get("/versions/1/changes?from=x").status() == 400
+    }
+
+    expect anonymous().get("/versions/1/changes").status() == 401
+    expect admin().get("/versions/1/changes").status() == 403
+  })
+}
+
+test "a technician's version is never compared with one that they can't read" {
+  with_street(street => {
+    (tom, _) = (street.tom, open_retiming(street.ann))
+    staged = street.stage(oak)
+    approved = street.approve(street.draft(oak, :p2))
+    later = street.draft(oak, :p)
+    expect tom.get("/versions/{approved}/changes").body
+      == `{"version_id":4,"cycle":60.0,"changes":[]}`
+
+    unknown = tom.get("/versions/{approved}/changes?from=99")
+    for hidden in [1, staged, later] {
+      for path in [
+        "{approved}/changes?from={hidden}",
+        "{hidden}/changes",
+        "{hidden}/changes?from={approved}",
+      ] {
+        reply = tom.get("/versions/{path}")
+        expect reply.status() == 404 and reply.body == unknown.body
+      }
+    }
+  })
+}
+
+test "asking for changes leaves a version as it was, and isn't work on it or on the next" {
+  with_street(street => {
+    (sam, id) = (street.sam, street.submit(street.draft(oak, :p2)))
+    waiting = sam.get("/versions/{id}").body
+    for query in ["", "?from=1"] {
+      expect sam.get("/versions/{id}/changes{query}").status() == 200
+    }
+
+    expect sam.get("/versions/{id}").body == waiting
+    expect approve(sam, id).json_at("contributor_ids") == "[1]"
+    expect sam.get("/versions/{street.draft(oak, :p)}").json_at("contributor_ids") == "[1]"
   })
 }
 

@@ -101,6 +101,14 @@ pub fn approved_at(member: Member, edit tx: Tx, intersection_id: Int) -> Version
     """)
 }
 
+// The version that's numbered just before this one, if there is one and the caller may see it.
+pub fn just_before(member: Member, edit tx: Tx, version: Version) -> Version? {
+  tx.one<Version>("""
+    select * from {access.versions(member)}
+    where intersection_id = {version.intersection_id} and number = {version.number - 1}
+    """)
+}
+
 pub fn timing_of(member: Member, edit tx: Tx, version: Version) -> Timing {
   rows = tx.all<PhaseRow>(
     "select * from {access.phases(member)} where version_id = {version.id} order by ring, position"
