@@ -10,7 +10,7 @@ import ./access { Role }
 import ./lifecycle { Status }
 import ./safety
 import ./scenes { add_junction, add_person, admin, expect_refused, with_junction }
-import ./timing { Conflict, Crossing, Meters, Phase, PositiveInterval, Site, Timing }
+import ./timing { Conflict, Crossing, Meters, Phase, PositiveInterval, Seconds, Site, Timing }
 
 with scenarios
 with keys.Keys, KeyChecks = scenes.test_keys()
@@ -542,6 +542,70 @@ fn City.check_view(self, edit rng: Rng) {
   }
 }
 
+data Change is Json { ring: Int, phase: Int, before: Phase?, after: Phase?, fields: List<Text> }
+
+// Compares the phases as JSON, a field at a time.
+fn changes_between(from: Timing, to: Timing) -> List<Change> {
+  var changes = List<Change>()
+  for (ring, earlier, later) in [(1, from.ring1, to.ring1), (2, from.ring2, to.ring2)] {
+    for phase in 1..=64 {
+      (before, after) = (earlier.get(phase - 1), later.get(phase - 1))
+      var fields = List<Text>()
+      if before is some(one) and after is some(other) {
+        (was, now) = (json.parse(json.encode(one)), json.parse(json.encode(other)))
+        for name in ["movement_id", "green", "yellow", "all_red", "walk", "barrier_after"] {
+          if was.at(name).json() != now.at(name).json() { fields.push(name) }
+        }
+      }
+
+      if not fields.is_empty() or (before is none) != (after is none) {
+        changes.push(Change { ring, phase, before, after, fields })
+      }
+    }
+  }
+
+  changes
+}
+
+data Comparison is Json {
+  version_id: Int,
+  cycle: Seconds,
+  from_version_id: Int?,
+  from_cycle: Seconds?,
+  changes: List<Change>,
+}
+
+fn Version.cycle(self) -> Seconds { @timing.ring1.sum(phase => phase.duration()) }
+
+// Asking leaves the model as it was, so later steps would show if it had counted as work.
+fn City.check_changes(self, edit rng: Rng) {
+  (who, version) = (pick(edit rng, @people), @some_version(edit rng, :approved) else return)
+  from_id: Int? = if rng.below(2) == 0 { 1 + rng.below(@versions.size + 1) } else { none }
+  query = if from_id is some(id) { "?from={id}" } else { "" }
+  reply = who.client.get("/versions/{version.id}/changes{query}")
+  if who.roles.is_empty() {
+    expect reply.status() == 403
+    return
+  }
+
+  there = @versions.filter(each => each.intersection_id == version.intersection_id)
+  readable = there.filter(each => who.roles != [:technician] or each.status == :approved)
+  sought = from_id else there.last_where(each => each.id < version.id)?.id
+  from = readable.first_where(each => some(each.id) == sought)
+  if not readable.has(version) or (from_id is not none and from is none) {
+    expect reply.status() == 404
+    return
+  }
+
+  expect json.decode_strict<Comparison>(reply.body) == Comparison {
+    version_id: version.id,
+    cycle: version.cycle(),
+    from_version_id: from?.id,
+    from_cycle: from?.cycle(),
+    changes: if from is some(other) { changes_between(other.timing, version.timing) } else { [] },
+  }
+}
+
 const newcomers: [[Role]] = [
   [:engineer, :reviewer],
   [:engineer, :reviewer],
@@ -574,6 +638,7 @@ test "long runs of drafts, reviews, edits and role changes go as the model says"
       expect_listed(tom, approved.map(each => Version { ..each, contributor_ids: each.shown_ids }))
       city.check_street(tom, rng.below(city.junctions.size))
       city.check_view(edit rng)
+      city.check_changes(edit rng)
     }
 
     expect city.approval_count >= 2 and city.activation_count >= 1  // or the run showed little

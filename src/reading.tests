@@ -246,6 +246,11 @@ fn team_at_junction(edit worlds: two_worlds.Worlds) -> Team {
     "/versions/1", "/versions/2", "/versions/3", "/versions?limit=1",
     "/corridors/1/cycle-check?cycle=90",
   ])
+  worlds.also_get(
+    ["1/changes?from=2", "2/changes", "2/changes?from=1", "3/changes", "3/changes?from=1"].map(
+      path => "/versions/{path}"
+    )
+  )
   Team { ann, rae: add_person("rae", [:reviewer]), tom: add_person("tom", [:technician]) }
 }
 
