@@ -121,6 +121,17 @@ test "the opener has set the cycle only where nothing was staged" {
   })
 }
 
+test "the opener may review the next plan once the activated one has lapsed" {
+  with_street(street => {
+    (ann, sam, _) = (street.ann, street.sam, open_retiming(street.sam))
+    (at_oak, _) = (street.stage(oak), street.stage(elm))
+    expect activate(ann).status() == 200
+    expect ann.delete("/intersections/1/conflicts/1/3").json_at("lapsed_version_ids")
+      == "[{at_oak}]"
+    expect approve(sam, street.submit(street.draft(oak, :q2))).json_at("contributor_ids") == "[1]"
+  })
+}
+
 test "activating isn't work" {
   with_street(street => {
     (ash, _) = (add_junction(street.ann, 1, "Ash"), open_retiming(street.ann))
