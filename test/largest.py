@@ -1,15 +1,20 @@
 #!/usr/bin/env python3
-"""Runs the built server with the largest corridor that it allows, drafted by several clients."""
+"""Runs the built server with the largest intersection and plans that it allows, from several clients.
+
+An argument says how many intersections the corridor has. slow/largest_corridor.sh passes the limit.
+"""
 import json
 import os
 import subprocess
+import sys
 import time
 import urllib.error
 import urllib.request
 from concurrent.futures import ThreadPoolExecutor
 
 ADMIN = "the admin's token for this script"
-INTERSECTIONS, MOVEMENTS, PHASES, CYCLE = 200, 64, 64, 3600
+INTERSECTIONS = int(sys.argv[1]) if len(sys.argv) > 1 else 40
+MOVEMENTS, PHASES, CYCLE = 64, 64, 3600
 
 
 def call(token, method, path, body=None, status=200):
