@@ -1,5 +1,6 @@
 // What differs between two timings. Phases are matched by their ring and their position in it.
 import json { Json }
+import ./changes_spec { covers_ring, is_in_order, is_real, misses_nothing, names_what_differs }
 import ./faults { RingNumber }
 import ./timing { Phase, Ring, Timing }
 
@@ -17,12 +18,23 @@ pub data Change is Json {
 }
 
 pub fn between(before: Timing, after: Timing) -> List<Change> {
+  claim misses_nothing(result, before, after)
+  claim is_in_order(result)
+  claim every change in result {
+    is_real(change, before, after)
+      and names_what_differs(change.fields, change.before, change.after)
+  }
+
   in_ring(1, before.ring1, after.ring1) + in_ring(2, before.ring2, after.ring2)
 }
 
 fn in_ring(ring: RingNumber, earlier: Ring, later: Ring) -> List<Change> {
+  claim covers_ring(result, ring, earlier, later, max(earlier.size, later.size))
+
   var changes = List<Change>()
   for i in 0..max(earlier.size, later.size) {
+    invariant covers_ring(changes, ring, earlier, later, i)
+
     (before, after) = (earlier.get(i), later.get(i))
     if before == after { continue }
     changes.push(Change { ring, phase: i + 1, before, after, fields: differing(before, after) })
@@ -32,6 +44,8 @@ fn in_ring(ring: RingNumber, earlier: Ring, later: Ring) -> List<Change> {
 }
 
 fn differing(before: Phase?, after: Phase?) -> List<Field> {
+  claim names_what_differs(result, before, after)
+
   (some(one), some(other)) = (before, after) else return []
   Field.all.filter(field => match field {
     :movement_id => one.movement_id != other.movement_id
