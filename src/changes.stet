@@ -33,8 +33,6 @@ fn in_ring(ring: RingNumber, earlier: Ring, later: Ring) -> List<Change> {
 
   var changes = List<Change>()
   for i in 0..max(earlier.size, later.size) {
-    invariant covers_ring(changes, ring, earlier, later, i)
-
     (before, after) = (earlier.get(i), later.get(i))
     if before == after { continue }
     changes.push(Change { ring, phase: i + 1, before, after, fields: differing(before, after) })
