@@ -120,6 +120,31 @@ Cancelling lapses only the retiming's own versions. A † change below lapses th
 others, and a change of cycle also cancels the retiming. Once that's closed, checking, drafting,
 activating or cancelling in it gets 409 `not_open`.
 
+## What changed in a version
+
+`GET /versions/:id/changes` compares a version with the one numbered just before it at the same
+intersection, whatever its status. `?from=` takes the id of any version there to compare with
+instead, and gets 404 if that's unknown or at another intersection. Going on from above,
+`api "$rae" GET /versions/2/changes` has four changes, of which this is the second:
+
+```json
+{"version_id": 2, "cycle": 90.0, "from_version_id": 1, "from_cycle": 60.0, "changes": [
+  {"ring": 1, "phase": 2, "fields": ["green"],
+   "before": {"movement_id": 3, "green": 20.0, "yellow": 3.0, "all_red": 2.0, "barrier_after": false},
+   "after": {"movement_id": 3, "green": 30.0, "yellow": 3.0, "all_red": 2.0, "barrier_after": false}}]}
+```
+
+Phases are matched by their ring and their position in it, counted from 1. **So a phase that's put
+in early shows those after it as changed too.** There's an entry for each position that differs,
+ring 1 first. Its `fields` are those that differ among `movement_id`, `green`, `yellow`, `all_red`,
+`walk` and `barrier_after`, in that order. Where only one version has a phase, the other side is
+left out and `fields` is empty.
+
+When there's nothing to compare with, the `from_` fields are left out and `changes` is empty. That's
+so for a first version, and **for a technician, who can read no version there but the approved
+one.** It doesn't mean that the plan is unchanged. A technician gets 404 for any `from` but the
+version itself.
+
 ## Routes
 
 A person may have several roles. The admin has none, and only manages accounts.
@@ -145,6 +170,7 @@ A person may have several roles. The admin has none, and only manages accounts.
 | | `GET /corridors/:id/retimings`, `/retimings/:id` | Reads those |
 | Any role | `GET /corridors`, `/corridors/:id`, `/intersections/:id`, `/people` | Reads those |
 | | `GET /versions?intersection_id=&status=&retiming_id=`, `/versions/:id` | Technicians get only approved ones |
+| | `GET /versions/:id/changes?from=` | Compares two versions that the caller can read |
 | | `GET /intersections/:id/approved` | Reads the version that's approved now |
 
 † This ends the approval of the plans that it touches, and replies with their `lapsed_version_ids`.
@@ -191,6 +217,11 @@ may be up to an hour, a crossing up to 1,000 m, and a walking speed up to 10 m/s
 **Proved** of a plan's shortest cycle ([src/shortest_spec.stet](src/shortest_spec.stet)): it adds up
 what the needier ring needs between each barrier and the next, and no plan that differs only in its
 greens is safe at a shorter one.
+
+**Proved** of the changes between any two timings ([src/changes_spec.stet](src/changes_spec.stet)):
+- Each position that differs is listed once, in order, with the phase that each timing has there. No
+  other is listed, so the list is empty just when the timings are the same.
+- Where both have a phase, the fields that are named are exactly those that differ. Elsewhere, none is.
 
 **Proved for every route,** about the three functions that save timings, reviews and activated plans
 ([src/main.stet](src/main.stet)):
@@ -244,8 +275,12 @@ writing to the tables directly:
   `contributor_ids` and its review's `id`. And since its reviewer was allowed to approve it, a
   technician can tell that they never drafted its timings.
 - Which faults are listed, their order and their wording, and the cycle report.
+- Which two versions a comparison reads, their cycles, its JSON and the order of its `fields`, and
+  that asking isn't work. The compiler checks that its route saves nothing.
 - That blank names are refused, and that an upgrade leaves saved versions and names as they were.
 - Which intersections a retiming lists as missing, and which versions it lapses.
 - Races, lost replies and crashes, including during an activation.
+- A corridor of 200 intersections. `slow/largest_corridor.sh` runs that through the built server,
+  and `stet test --scripts` runs the same steps with 40.
 
 The admin is trusted, since they can issue anyone's token or give one person two accounts.

@@ -19,6 +19,9 @@
 //   database.stet refuses an activation that leaves anything out.
 // - A technician learns no retiming's cycle or timings before it's activated. `access.retimings`
 //   and `access.versions` hide those, and reading.tests looks for a reply that depends on them.
+// - A comparison never misses a difference or makes one up. changes.stet is proved to meet
+//   changes_spec.stet. Its route is a query, so it can't save, and it takes both versions from
+//   `access.versions`.
 
 import cores
 import keys
