@@ -626,6 +626,7 @@ test "long runs of drafts, reviews, edits and role changes go as the model says"
     _ = ann.put("/corridors/1/cycle", json.object().put("cycle", cycles[0]).finish())
     var city = City { people, cycle_set_by: 1, junctions: [new_junction(1, cycles[0], 1, [1])] }
     var rng = random.new(seed)
+    var asking_rng = random.new(seed + 1000)  // so that asking doesn't change which steps are taken
     tom = add_person("tom", [:technician])
     for step in 0..1000 {
       // A run that has had few approvals or no activation by chance goes on for longer.
@@ -638,7 +639,7 @@ test "long runs of drafts, reviews, edits and role changes go as the model says"
       expect_listed(tom, approved.map(each => Version { ..each, contributor_ids: each.shown_ids }))
       city.check_street(tom, rng.below(city.junctions.size))
       city.check_view(edit rng)
-      city.check_changes(edit rng)
+      city.check_changes(edit asking_rng)
     }
 
     expect city.approval_count >= 2 and city.activation_count >= 1  // or the run showed little
