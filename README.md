@@ -196,53 +196,56 @@ may be up to an hour, a crossing up to 1,000 m, and a walking speed up to 10 m/s
 
 ## What's proved, and what's tested
 
-**Proved,** for any plan, cycle, crossings and conflicts that the checker is given
-([src/safety_spec.stet](src/safety_spec.stet)):
-- It passes a plan if and only if all of these hold:
-  - Each ring adds up to the cycle, and the rings reach each barrier together.
-  - No conflicting phases overlap, and overlapping phases of one movement start together and have
-    the same times.
-  - Each phase is for a movement of the intersection, has at least 3.0 s of yellow, and has a walk
-    time just when that movement has a crossing.
-  - Each walk time fits in its green, and each clearance fits after its walk signal.
-  - Each of the intersection's movements that has a crossing or a conflict has a phase.
-- However long a plan that passed runs, two conflicting movements never have a green, a yellow or an
-  all-red at the same moment.
-- In such a plan, someone who steps off during the walk signal, at the given speed, is across by the
-  end of the phase.
-- For 3 s after any moment of a green in such a plan, nothing that conflicts with it is let in.
-- Each of the intersection's crosswalks gets a walk signal in every cycle, and only during a green.
+**Proved of the safety checker** ([src/safety_spec.stet](src/safety_spec.stet)). It passes a plan if
+and only if all of these hold:
+- Each ring adds up to the cycle, and the rings reach each barrier together.
+- No conflicting phases overlap, and overlapping phases of one movement start together and have the
+  same times.
+- Each phase is for a movement of the intersection, has at least 3.0 s of yellow, and has a walk
+  time just when that movement has a crossing.
+- Each walk time fits in its green, and leaves time to cross before the phase ends.
+- Each of the intersection's movements that has a crossing or a conflict has a phase.
+
+So however long a plan that passed runs:
+- Two conflicting movements never have a green, a yellow or an all-red at the same moment.
+- Someone who steps off during the walk signal, at the given speed, is across by the end of the phase.
+- For 3 s after any moment of a green, nothing that conflicts with it is let in.
+- Each crosswalk gets a walk signal in every cycle, and only during a green.
 - While both rings serve a movement, they show it the same light and the same walk signal.
 
-**Proved** of a plan's shortest cycle ([src/shortest_spec.stet](src/shortest_spec.stet)): it adds up
-what the needier ring needs between each barrier and the next, and no plan that differs only in its
-greens is safe at a shorter one.
+The checker knows only the conflicts, crossings and walking speeds that engineers have entered. It
+allows a green or a walk signal as short as 0.1 s, and an all-red of 0. A plan that an earlier
+release approved may not pass it (see [Upgrading](#upgrading)).
 
-**Proved** of the changes between any two timings ([src/changes_spec.stet](src/changes_spec.stet)):
-- Each position that differs is listed once, in order, with the phase that each timing has there. No
-  other is listed, so the list is empty just when the timings are the same.
+**Proved of a plan's shortest cycle** ([src/shortest_spec.stet](src/shortest_spec.stet)):
+- It's the sum, over the stretches between barriers, of the least time in which both rings could
+  finish their phases.
+- No change to the greens alone makes the plan safe at a shorter cycle. There may be none that makes
+  it safe at that cycle, either.
+
+**Proved of the changes between two timings** ([src/changes_spec.stet](src/changes_spec.stet)):
+- Each position that differs is listed once, in order, with the phase that each timing has there.
+  No other is listed.
 - Where both have a phase, the fields that are named are exactly those that differ. Elsewhere, none is.
 
-**Proved for every route,** about the three functions that save timings, reviews and activated plans
-([src/main.stet](src/main.stet)):
-- Timings are saved only if they're safe against the cycle, crossings and conflicts that the same
-  transaction has read. In a retiming, that's the retiming's cycle, and it was read as open.
-- A review is saved only for a version that the same transaction read as submitted, and only by
-  someone who isn't among its listed contributors.
-- An approving review is saved only if the version's timings, as that transaction read them back,
-  are safe against its intersection's cycle, crossings and conflicts as it read those. For a
-  retiming's version, the cycle is the retiming's.
-- Activation approves a version only after the same transaction has found an open retiming with
-  nothing missing, and only if the timings that it read back are safe against the intersection's
-  cycle, crossings and conflicts as it read those.
+So an empty `changes` means "the same as `from_version_id`", which may not be the approved version.
+If the reply has no `from_version_id`, nothing was compared.
 
-It's also proved that a plan which is turned into rows and back is the same plan
-([src/versions.stet](src/versions.stet)).
+**Proved of saving, reviewing and activating** ([src/main.stet](src/main.stet)). Each rule goes by
+what the request read from the database, in the same transaction:
+- A plan is saved only if it's safe with its intersection's cycle, crossings and conflicts. In a
+  retiming, the cycle is the retiming's, which has to be open.
+- A review is saved only for a submitted version, and only by someone who isn't among its listed
+  contributors. An approving review is saved only if the plan is still safe.
+- Activation approves a plan only if it's safe, and only once an open retiming has been found with
+  nothing listed as missing. It isn't proved that the plans are that retiming's and were reviewed,
+  or that they all take effect together with the new cycle. The database checks those.
+- Turning a plan into rows and back gives the same plan ([src/versions.stet](src/versions.stet)).
 
-The proofs stop at SQL. They don't show that a statement reads or writes the right rows, that an
-intersection's rows become the right facts for the checker, that the list of contributors is right,
-or that a good request is accepted. Nor do they stop a later route from marking a version approved,
-or changing its timings, with a statement of its own. The checks below cover those.
+The proofs stop at SQL. They don't show that the right rows are read or written, that the checker is
+given the intersection's true layout, that the list of contributors is right, or that a good request
+is accepted. Nor do they stop a route from marking a version approved, or changing its timings, with
+a statement of its own. The checks below cover those.
 
 **Checked by the database at each commit** ([src/database.stet](src/database.stet)), and tested by
 writing to the tables directly:
@@ -263,7 +266,8 @@ writing to the tables directly:
 
 **Only tested:**
 - That the author, editor or reviewer who is recorded is the caller, and sign-in and roles. Each
-  route is tried with a token or a role that's taken away while the request is on its way.
+  route is tried with a token or a role that's taken away while the request is on its way. An
+  activation that the server has already begun still goes through ([REVIEWS.md](REVIEWS.md)).
 - That good requests are accepted, and that a version reads back as it was sent. 128 runs of 200 or
   more steps compare the server with a plain model, as six people draft, review, edit and retime
   while their roles change. Another search sends about 16,000 generated requests, and fails on any
@@ -274,7 +278,8 @@ writing to the tables directly:
   approved version does show that others came before it, by its `id`, its `number`, its
   `contributor_ids` and its review's `id`. And since its reviewer was allowed to approve it, a
   technician can tell that they never drafted its timings.
-- Which faults are listed, their order and their wording, and the cycle report.
+- Which faults are listed, their order and their wording, what the `check` routes reply, and the
+  cycle report.
 - Which two versions a comparison reads, their cycles, its JSON and the order of its `fields`, and
   that asking isn't work. The compiler checks that its route saves nothing.
 - That blank names are refused, and that an upgrade leaves saved versions and names as they were.
