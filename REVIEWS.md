@@ -66,3 +66,72 @@ All of it was through the running server, on Postgres.
   SQL) and 128 phases, the cycle report took 1.3 s and an activation 2.1 s. In 2 of 5 tries while
   someone else kept saving plans, once on another corridor, that activation got 503 after 7 to
   10 s. Sending it again once they'd stopped worked, so I don't count that as a bug.
+
+## 2027-01-07, second review, of 413998a
+
+The code is the same as above, so I looked where that review didn't. P is the same plan.
+
+### Bugs
+1. **An approval or a change of cycle goes through after its caller's role has been taken away.**
+   This breaks the same rule as the bug above, which is still open. But it isn't only activation, as
+   that review and README.md's "Only tested" suggest, and it isn't only reviewed plans that take
+   effect. It's still minor, since the window is under 0.1 s.
+   - **Input, for an approval:** Ann submits P. Rae sends `POST /versions/:id/review` to approve it.
+     1 ms later, the admin sends `PUT /accounts/:id/roles` for Rae, with `{"roles": []}`.
+   - **Input, for a cycle:** A corridor has 20 intersections like Main and Oak, each with an approved
+     plan. Bob, an engineer, sends `PUT /corridors/:id/cycle` with another cycle. 2 ms later, the
+     admin sets his roles to `[]`.
+   - **Right answer:** By rule 7 of NOTES.md, if the admin is answered before the write has taken
+     effect, it has to get 403 and change nothing. It would also do for the admin's answer to wait.
+   - **What it did:** The admin got 200. After that, Rae's `GET /corridors` got 403, and the version
+     still read as `submitted`. Then her review got 201, and a technician got the plan. That happened
+     in 190 tries of 200. Likewise Bob got 403 on a read while a technician still got the approved
+     plan, and then his change got 200 and lapsed all 20 plans. That happened in 10 tries of 10, and
+     in 10 of 10 with 200 intersections and a delay of 10 ms.
+   - Revoking the token, in place of the role, went right on these two routes, in 400 tries with a
+     review and 8 with a cycle. So a test of the fix needs both.
+
+I found no other bug.
+
+### For the owner to decide
+These are beside the eight above. I saw each one happen.
+1. **A reviewer isn't shown that the layout was loosened.** With P approved, a lead who is an
+   engineer and a reviewer unmarks southbound's conflict with Oak, and shortens the crossing from
+   21.6 m to 2.16 m. Ann drafts P again, and Rae gets `"changes": []`. The lead is listed as a
+   contributor, but no route says what they edited, or gives the earlier layout. Once Rae approves,
+   the lead's edits count as reviewed. The lead then approved Ann's plan that has southbound and Oak
+   green together, and leaves 5 s to cross. Should a comparison list the layout's changes too?
+2. **A reviewer can't take back a mistaken approval, even while it's only staged.** Rejecting it gets
+   409, and cancelling the retiming gets 403. Any engineer can still activate it, even after that
+   reviewer's role has been taken away. Only an engineer can stop it.
+3. **Setting the cycle to an open retiming's own cycle throws everything away.** It's an easy slip
+   for someone who means to activate. It got 200, cancelled the retiming, and lapsed both the staged
+   plan and the approved one, which all need drafting and reviewing again. Should it get 409?
+4. **A technician isn't told that the plan on the street has lapsed.** They get the very same 404 as
+   for an intersection that doesn't exist, even if that plan may no longer be safe.
+5. **An `Idempotency-Key` lasts only a day,** which is the server library's rule, though README.md
+   says "done once" with no limit. With its record aged by SQL, a repeated draft was saved again, and
+   replaced a colleague's submitted version.
+6. **A misspelled query name is ignored.** `/changes?form=1` gets 200 with the default comparison,
+   and only `from_version_id` shows that. `/versions?intersection=1` lists every intersection's.
+7. **`/healthz` says `ok` while the database is unreachable,** though reading a plan gets 503.
+
+### What else I tried, and found right
+All of it was through the built server, on Postgres 15.
+- **Upgrades from five earlier builds,** from the first release to the one before comparisons, with
+  rows that each had saved itself, including an open retiming. All versions read back the same, an
+  old idempotency key still worked, and each corridor could then be retimed. The four builds from
+  before retimings refused the upgraded database. The last still starts, and has the same tables.
+- **A failing database:** two copies of the server did 120 retimings while a proxy cut 661 of their
+  connections. Each write was retried with its key, and none was lost or done twice. The server also
+  came back by itself after an outage, and worked on after `pg_dump` and `pg_restore`.
+- **Two copies at once:** starting together on an empty database, repeating each other's writes, and
+  racing for the 200th intersection and the 64th movement.
+- **Safety:** 9,000 random plans, with many ties and near misses, against a separate checker that
+  steps through each tenth of a second. It agreed with `check` and with saving on all of them, and
+  the database accepted all 984 safe ones. A plan with 703 faults got them all in its 422.
+- **Long histories:** 40 retimings of 200 intersections, and then a city of 322,400 versions (copied
+  by SQL). No request that I timed took over 1.3 s. With 1,500 nearly equal plans of 128 phases by
+  someone else, a draft took 0.2 s. Activating 200 ordinary plans worked in 10 tries of 10 while
+  three clients kept drafting.
+- **README.md's examples,** run as they're written, apart from the port.
