@@ -1,9 +1,10 @@
+import json
 import keys
 import tasks
 import server/scenarios { Reply, kill, start }
 import ./scenes {
-  Plan, Street, activate, add_junction, approve, created, draft_retimed, elm, expect_refused, oak,
-  open_retiming, statuses, with_street,
+  Plan, Street, activate, add_junction, approve, created, draft_retimed, elm, expect_refused,
+  long_yellow, oak, open_retiming, statuses, with_street,
 }
 
 with scenarios
@@ -52,6 +53,41 @@ test "everyday work goes on until activation, which lapses what's undecided" {
     expect street.runs(oak, :q) and street.tom.get("/versions/{at_oak}").int_at("number") == 2
     expect street.status_of(everyday) == "superseded"
     expect ann.get("/versions/{everyday}").int_at("number") == 3
+  })
+}
+
+test "an everyday approval lapses the staged version there, so activation can't undo it" {
+  with_street(street => {
+    (ann, rae, _) = (street.ann, street.rae, open_retiming(street.ann))
+    (at_oak, at_elm) = (street.stage(oak), street.stage(elm))
+    fixed = approve(rae, scenes.submit(ann, long_yellow()))
+    expect_refused(activate(ann), 409, "not_ready")
+    expect fixed.status() == 201 and fixed.json_at("lapsed_version_ids") == "[{at_oak}]"
+    expect street.status_of(at_oak) == "lapsed" and street.status_of(at_elm) == "staged"
+    expect rae.get("/retimings/1").text_at("status") == "open" and street.missing() == "[1]"
+    expect street.tom.get("/intersections/1/approved").json_at("timing")
+      == json.encode(long_yellow())
+
+    again = approve(rae, street.submit(created(draft_retimed(ann, oak, :q))))
+    expect again.json_at("contributor_ids") == "[1]" and again.json_at("lapsed_version_ids") == "[]"
+    expect activate(ann).status() == 200 and street.runs(oak, :q)
+  })
+}
+
+test "a rejection lapses nothing, and an approval leaves the retiming's unreviewed version" {
+  with_street(street => {
+    (ann, rae, _) = (street.ann, street.rae, open_retiming(street.ann))
+    (staged, _) = (street.stage(oak), street.stage(elm))
+    id = scenes.submit(ann, long_yellow())
+    expect rae.post("/versions/{id}/review", `{"decision":"reject"}`).json_at("lapsed_version_ids")
+      == "[]"
+    expect street.status_of(staged) == "staged"
+
+    next = street.submit(created(draft_retimed(ann, oak, :q2)))
+    expect approve(rae, scenes.submit(ann, long_yellow())).json_at("lapsed_version_ids") == "[]"
+    expect street.status_of(staged) == "replaced" and street.status_of(next) == "submitted"
+    _ = created(approve(rae, next))
+    expect activate(ann).status() == 200 and street.runs(oak, :q2)
   })
 }
 

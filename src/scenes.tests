@@ -120,6 +120,9 @@ pub fn with_southbound(green: PositiveInterval, yellow: Interval, all_red: Inter
   timing
 }
 
+// The same plan, made safer by a southbound yellow of 4.5 s.
+pub fn long_yellow() -> Timing { with_southbound(28.5, 4.5, 2) }
+
 // The same plan, with a walk signal of 17 s and other times for the traffic beside it.
 pub fn with_long_walk(green: PositiveInterval, yellow: Interval, all_red: Interval) -> Timing {
   var timing = junction_plan()
