@@ -302,6 +302,29 @@ test "an activation that races with another change ends as if one of them had go
   })
 }
 
+test "a version that's staged while an everyday approval is under way doesn't outlast it" {
+  set_time_limit(5m)
+  with_street(street => {
+    (rae, _) = (street.rae, open_retiming(street.ann))
+    retimed = street.submit(created(draft_retimed(street.ann, oak, :q)))
+    everyday = street.submit(street.draft(oak, :p2))
+    (approval, was_waiting) = simulate(
+      only: [],
+      () => tasks.all(
+        () => approve(rae, everyday),
+        () => {
+          _ = created(approve(street.sam, retimed))
+          street.status_of(everyday) == "submitted"
+        },
+      ),
+    )
+
+    has_lapsed = street.status_of(retimed) == "lapsed"
+    expect approval.json_at("lapsed_version_ids") == if has_lapsed { "[{retimed}]" } else { "[]" }
+    expect has_lapsed or not was_waiting
+  })
+}
+
 test "a technician who lists the plans during an activation gets all the old ones or all the new" {
   with_ready_street(street => {
     before = street.tom.get("/versions").body

@@ -715,5 +715,16 @@ pub Migrations is db.Schema {
           for each row when (new.status = 'activated') execute function require_whole_activation()
         """,
     ),
+
+    // A staged version was reviewed beside the plan that was in force then, so it mustn't outlast
+    // another's approval. One that did so before this step stands. An older build would leave it.
+    db_rules.on_update(
+      "approval_lapses_staged",
+      "plan_version",
+      """
+        new.status <> 'approved' or not exists (select 1 from plan_version
+          where intersection_id = new.intersection_id and status = 'staged')
+        """,
+    ).block_rollback(),
   ]
 }

@@ -274,6 +274,21 @@ test "the database refuses a change that leaves a staged version standing" {
   })
 }
 
+test "the database refuses an approval that leaves a version staged there" {
+  with_retiming(street => {
+    id = street.submit(street.draft(scenes.oak, :p2))
+    approval: List<Sql> = [
+      "update plan_version set status = 'superseded' where id = 1",
+      "update plan_version set status = 'approved' where id = {id}",
+      "insert into review (version_id, reviewer_id, decision, comment) values ({id}, 3, 'approve', '')",
+    ]
+
+    lapse: List<Sql> = ["update plan_version set status = 'lapsed' where id = 3"]
+    expect_all_broken("approval_lapses_staged", approval)
+    expect refusal(approval + lapse) is none
+  })
+}
+
 // Saves version 3's timings again, as account 1.
 fn copy_of_retimed(number: Int, retiming_id: Int?, contributor_ids: [Int]) -> List<Sql> {
   [

@@ -263,12 +263,14 @@ fn City.submit(edit self, edit rng: Rng, version: Version) {
 fn City.review(edit self, edit rng: Rng, who: Person, version: Version) {
   decision = if rng.below(4) == 0 { "reject" } else { "approve" }
   body = json.object().put("decision", decision).finish()
-  status = who.client.post("/versions/{version.id}/review", body).status()
+  reply = who.client.post("/versions/{version.id}/review", body)
+  status = reply.status()
   is_allowed = who.roles.has(:reviewer) and not version.contributor_ids.has(who.id)
   expect status
     == if not is_allowed { 403 } else if version.status == :submitted { 201 } else { 409 }
   if status != 201 { return }
 
+  var lapsed = List<Int>()
   if decision == "reject" {
     @versions[version.id - 1].status = :rejected
   } else if version.retiming_id is not none {
@@ -276,7 +278,11 @@ fn City.review(edit self, edit rng: Rng, who: Person, version: Version) {
   } else {
     @put_in_force(version.id)
     @approval_count += 1
+    staged = @staged_at(version.intersection_id)
+    lapsed = @lapse_where(each => some(each.id) == staged)
   }
+
+  expect_lapsed(reply, lapsed)
 }
 
 fn expect_lapsed(reply: Reply, ids: [Int]) {
