@@ -38,6 +38,8 @@
     them its cycle or timings.
 14. A comparison lists every difference between the two timings, and nothing that's the same in both.
 15. Asking for a comparison changes nothing, and isn't work on any plan.
+16. No version stays staged once a later approval has changed the plan in force there, unless that
+    approval came before the upgrade that brought this rule.
 
 ## Other rules
 - A phase holds the intersection from the start of its green to the end of its all-red. A

@@ -27,6 +27,9 @@ An upgrade changes no version's status, timings or contributors.
 3. **Check by hand who worked on any version that's still waiting from the first release.** That
    didn't record who edited a cycle or a layout, so those edits bar nobody from reviewing. Nor does
    a version from before the rule on copies bar everyone who once drafted the same timings.
+4. **Check the versions that are already staged,** which `GET /versions?status=staged` lists. Earlier
+   releases left one staged when an everyday version was approved there later, and activating it
+   would undo that approval. To have it reviewed again, draft it again in its retiming.
 
 ## From a draft to the street
 
@@ -112,7 +115,9 @@ api "$ann" POST /retimings/1/activate
 3. **Stage a plan for each of its `missing_intersection_ids`,** which are those that have ever had an
    approved version and have no staged one. Its versions have a `retiming_id`, and approval makes
    them `staged`, which technicians can't see. Neither its opener nor anyone who has drafted in it at
-   that intersection may review one. Everyday work goes on at the present cycle.
+   that intersection may review one. Everyday work goes on at the present cycle, but **approving an
+   everyday version lapses the staged one there,** whatever their timings, so it's missing again. That
+   makes nobody a contributor, and the retiming's draft or submitted version stays.
 4. **Activate it,** which gets 409 `not_ready` while any is missing. The corridor takes the cycle,
    staged versions supersede the approved ones, and all its drafts and submitted versions lapse.
 
@@ -165,7 +170,7 @@ A person may have several roles. The admin has none, and only manages accounts.
 | | `POST /corridors/:id/retimings` | Opens a retiming for `{"cycle": 90}` |
 | | `POST /retimings/:id/intersections/:intersection/check`, `…/versions` | Checks or drafts a plan at its cycle |
 | | `POST /retimings/:id/activate`, `…/cancel` | Closes it, and replies with its fields and `lapsed_version_ids` |
-| Reviewer | `POST /versions/:id/review` | Decides to `approve` or `reject` |
+| Reviewer | `POST /versions/:id/review` | Decides to `approve` or `reject`, and replies with the version's fields and `lapsed_version_ids` |
 | Either | `GET /corridors/:id/cycle-check?cycle=` | Sorts approved plans into `failing` and `passing` |
 | | `GET /corridors/:id/retimings`, `/retimings/:id` | Reads those |
 | Any role | `GET /corridors`, `/corridors/:id`, `/intersections/:id`, `/people` | Reads those |
@@ -186,7 +191,7 @@ this reason, since that would tell them what a hidden version said.
 A version goes from `draft` to `submitted`, and then to `approved` or `rejected`. A retiming's is
 `staged` before it's approved. It's `replaced` if another is drafted first, though an everyday
 version and a retiming's never replace each other. It's `superseded` when another is approved, and
-`lapsed` after a † change or as a retiming closes.
+`lapsed` after a † change, as a retiming closes, or if it's staged when an everyday one is approved.
 
 Lists have 100 to a page, so pass a page's `next` as `?after=`. A write that's repeated with the
 same `Idempotency-Key` header is done once, apart from issuing a token.
@@ -261,6 +266,7 @@ writing to the tables directly:
 - A version is staged or approved only with a review by someone who isn't on that list.
 - Every approved version has its corridor's cycle. A retiming's are in progress only while it's open,
   and approved only once it's activated.
+- No approval leaves another version staged at its intersection.
 - An activation gives the corridor its cycle, and leaves an approved plan wherever there ever was one.
 - A saved version's timings and its review never change.
 

@@ -44,13 +44,14 @@ test "everyday work goes on until activation, which lapses what's undecided" {
     (ann, _) = (street.ann, open_retiming(street.ann))
     (at_oak, _) = (street.stage(oak), street.stage(elm))
     everyday = street.approve(street.draft(oak, :p2))
-    expect street.runs(oak, :p2) and street.status_of(at_oak) == "staged"
+    expect street.runs(oak, :p2) and street.status_of(at_oak) == "lapsed"
+    again = street.stage(oak)
 
     waiting = street.draft(elm, :p2)
     _ = add_junction(ann, 1, "Ash")
     expect street.missing() == "[]"
     expect activate(ann).json_at("lapsed_version_ids") == "[{waiting}]"
-    expect street.runs(oak, :q) and street.tom.get("/versions/{at_oak}").int_at("number") == 2
+    expect street.runs(oak, :q) and street.tom.get("/versions/{again}").int_at("number") == 4
     expect street.status_of(everyday) == "superseded"
     expect ann.get("/versions/{everyday}").int_at("number") == 3
   })
@@ -194,9 +195,9 @@ test "an activated version is the last approved one, even after one with a highe
   is_superseded = each(false, true)
   with_street(street => {
     (ann, _) = (street.ann, open_retiming(street.ann))
-    _ = (street.stage(oak), street.stage(elm))
+    (retimed, _) = (created(draft_retimed(ann, oak, :q)), street.stage(elm))
     _ = created(street.sam.post("/intersections/1/movements", `{"name":"bus"}`))
-    _ = street.approve(street.draft(oak, :p2))
+    _ = (street.approve(street.draft(oak, :p2)), street.approve(retimed))
     expect activate(ann).status() == 200
 
     // A lapsed approval doesn't count, so that leaves Q as the last.
@@ -276,7 +277,7 @@ fn Rival.going_first(self) -> Outcome {
     :crossing => (409, 200, "open at 60.0: approved lapsed staged lapsed submitted")
     :retimed_draft => (409, 201, "open at 60.0: approved approved staged replaced submitted draft")
     :everyday_draft => (200, 201, "{activated} lapsed")
-    :approval => (200, 201, "activated at 90.0: superseded superseded approved approved superseded")
+    :approval => (409, 201, "open at 60.0: superseded approved lapsed staged approved")
   }
 }
 

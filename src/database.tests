@@ -324,9 +324,12 @@ test "the database refuses a version in another corridor's retiming" {
 }
 
 test "the database counts work from an activated version, and not from a later one that it ended" {
-  with_retiming(street => {
+  scenes.with_street(street => {
+    _ = scenes.open_retiming(street.sam)
+    retimed = scenes.created(scenes.draft_retimed(street.ann, scenes.oak, :q))
     _ = street.sam.post("/intersections/1/movements", `{"name":"bus"}`)
-    _ = (street.approve(street.draft(scenes.oak, :p2)), approve(street.rae, 4))
+    _ = street.approve(street.draft(scenes.oak, :p2))
+    _ = (street.approve(retimed), street.stage(scenes.elm))
     expect scenes.activate(street.ann).status() == 200
     expect_all_broken("contributors_are_complete", copy_of_retimed(4, none, [1]))
     expect refusal(copy_of_retimed(4, none, [1, 2])) is none

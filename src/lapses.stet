@@ -4,7 +4,7 @@
 import json { Json }
 import sql
 import server/db { Tx }
-import ./access { Engineer, Versions }
+import ./access { Engineer, Reviewer, Versions }
 import ./contributors
 
 // The reply to such a change.
@@ -24,6 +24,13 @@ pub fn in_retiming(engineer: Engineer, edit tx: Tx, retiming_id: Int) -> Lapsed 
 pub fn undecided_at(engineer: Engineer, edit tx: Tx, intersection_ids: [Int]) -> Lapsed {
   rows = access.versions_to_edit(engineer).where("intersection_id = any({intersection_ids})")
   end(edit tx, rows.where("status in ('draft', 'submitted')"))
+}
+
+// Nor is approving an everyday version. One that's staged there would undo it on activation, so
+// that has to be reviewed again.
+pub fn staged_at(reviewer: Reviewer, edit tx: Tx, intersection_id: Int) -> Lapsed {
+  rows = access.versions_to_decide(reviewer).where("intersection_id = {intersection_id}")
+  end(edit tx, rows.where("status = 'staged'"))
 }
 
 fn end(edit tx: Tx, rows: sql.Writable<Versions, sql.Everyone>) -> Lapsed {

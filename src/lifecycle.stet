@@ -10,7 +10,7 @@ pub type Status =
   | rejected
   | replaced    // A newer version was drafted before this one was approved or rejected.
   | superseded  // It was approved, and then another was.
-  | lapsed      // What it was checked against has changed, or its retiming has closed.
+  | lapsed      // What it was checked or staged against has changed, or its retiming has closed.
 
 pub Status is Json
 pub Status is Row

@@ -127,7 +127,7 @@ test "splitting a phase changes those after it, and comparing the other way swap
   })
 }
 
-test "a staged version is compared with a later everyday one, each at its own cycle" {
+test "a retiming's version is compared with a later everyday one, each at its own cycle" {
   with_street(street => {
     _ = open_retiming(street.ann)
     staged = street.stage(oak)

@@ -1,10 +1,12 @@
 // Reviewers approve or reject what's submitted.
 import error
+import format
 import json { Json }
 import server/db { Tx }
 import server/http { Created }
 import server/verbs { Verbs }
 import ./access { Bearer, Reviewer }
+import ./lapses { Lapsed }
 import ./layouts
 import ./lifecycle { Decision }
 import ./refusals
@@ -17,8 +19,9 @@ pub fn add_routes(edit router: http.Router<Bearer>) {
 
 type Comment = Text where it.char_count() <= 5000
 data NewReview is Json { decision: Decision, comment: Comment = "" }
+data Reviewed is Json { version: format.Flat<InFull>, lapsed: format.Flat<Lapsed> }
 
-fn add_review(reviewer: Reviewer, edit tx: Tx, id: Int, new: NewReview) -> Created<InFull> {
+fn add_review(reviewer: Reviewer, edit tx: Tx, id: Int, new: NewReview) -> Created<Reviewed> {
   version = versions.find(reviewer.member, edit tx, id)
   if version.contributor_ids.has(reviewer.id) {
     fail error.forbidden("Nobody may review their own work.", code: "own_work")
@@ -31,9 +34,10 @@ fn add_review(reviewer: Reviewer, edit tx: Tx, id: Int, new: NewReview) -> Creat
     )
   }
 
+  var lapsed = Lapsed {}
   match new.decision {
     :approve => match version.retiming_id {
-      none => put_in_force(reviewer, edit tx, version)
+      none => lapsed = put_in_force(reviewer, edit tx, version)
       some(retiming_id) => stage(reviewer, edit tx, version, retiming_id)
     }
     :reject => tx.save(access.versions_to_decide(reviewer), version, Version {
@@ -43,7 +47,10 @@ fn add_review(reviewer: Reviewer, edit tx: Tx, id: Int, new: NewReview) -> Creat
   }
 
   record(reviewer, edit tx, version, new)
-  Created(versions.in_full(reviewer.member, edit tx, id))
+  Created(Reviewed {
+    version: format.Flat(versions.in_full(reviewer.member, edit tx, id)),
+    lapsed: format.Flat(lapsed),
+  })
 }
 
 // The database allows no approval without this, and main.stet claims when it may be called.
@@ -54,7 +61,7 @@ fn record(reviewer: Reviewer, edit tx: Tx, version: Version, new: NewReview) {
     """)
 }
 
-fn put_in_force(reviewer: Reviewer, edit tx: Tx, version: Version) {
+fn put_in_force(reviewer: Reviewer, edit tx: Tx, version: Version) -> Lapsed {
   // It passed when it was drafted, but the rules may have become stricter since.
   timing = versions.timing_of(reviewer.member, edit tx, version)
   _ = refusals.unless_safe(
@@ -68,6 +75,7 @@ fn put_in_force(reviewer: Reviewer, edit tx: Tx, version: Version) {
     where intersection_id = {version.intersection_id} and status = 'approved'
     """)
   tx.save(rows, version, Version { ..copy version, status: :approved })
+  lapses.staged_at(reviewer, edit tx, version.intersection_id)
 }
 
 fn stage(reviewer: Reviewer, edit tx: Tx, version: Version, retiming_id: Int) {

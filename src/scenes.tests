@@ -194,7 +194,7 @@ pub fn refusal(statements: [Sql]) -> Text? {
 // and account 1.
 pub fn unchecked_draft(number: Int, timing: Timing, author_id: Int = 1) -> List<Sql> {
   contributor_ids = Set.of([1, author_id]).keys()
-  var statements: List<Sql> = [
+  statements: List<Sql> = [
     "update plan_version set status = 'replaced' where status = 'draft'",
     """
       insert into plan_version (id, intersection_id, number, status, cycle, author_id, contributor_ids)
@@ -202,11 +202,16 @@ pub fn unchecked_draft(number: Int, timing: Timing, author_id: Int = 1) -> List<
       """,
   ]
 
+  statements + phase_inserts(number, timing)
+}
+
+pub fn phase_inserts(version_id: Int, timing: Timing) -> List<Sql> {
+  var statements = List<Sql>()
   for (ring, phases) in [(1, timing.ring1), (2, timing.ring2)] {
     // The order of a ring mustn't depend on the order in which its rows were added.
     for i, phase in reverse phases {
       statements.push("""
-        insert into phase values ({number}, 1, {ring}, {i + 1}, {phase.movement_id}, {phase.green},
+        insert into phase values ({version_id}, 1, {ring}, {i + 1}, {phase.movement_id}, {phase.green},
           {phase.yellow}, {phase.all_red}, {phase.walk}, {phase.barrier_after})
         """)
     }

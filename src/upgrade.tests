@@ -33,8 +33,32 @@ const layout: Sql = """
 
 data Saved { status: Status, timing: Timing, author_id: Int = 1 }
 
+fn approving_review(number: Int) -> Sql {
+  "insert into review (version_id, reviewer_id, decision, comment) values ({number}, 3, 'approve', '')"
+}
+
+// Ann opens a retiming for 90 s, and stages this plan in it.
+fn save_staged(number: Int, timing: Timing) {
+  drafting: List<Sql> = [
+    "insert into retiming (corridor_id, cycle, opener_id, status) values (1, 90, 1, 'open')",
+    """
+      insert into plan_version
+        (id, intersection_id, number, status, cycle, author_id, contributor_ids, retiming_id)
+      values ({number}, 1, {number}, 'draft', 90, 1, array[1], 1)
+      """,
+  ]
+
+  expect scenes.refusal(drafting + scenes.phase_inserts(number, timing)) is none
+  expect scenes.refusal([
+    "update plan_version set status = 'submitted' where id = {number}",
+    "update plan_version set status = 'staged' where id = {number}",
+    approving_review(number),
+  ]) is none
+}
+
 // Takes a version to its status as those releases did. Rae is its reviewer.
 fn save(number: Int, saved: Saved) {
+  if saved.status == :staged { return save_staged(number, saved.timing) }
   var statements = scenes.unchecked_draft(number, saved.timing, saved.author_id)
   if saved.status != :draft {
     statements.push("update plan_version set status = 'submitted' where id = {number}")
@@ -45,7 +69,7 @@ fn save(number: Int, saved: Saved) {
   expect scenes.refusal([
     "update plan_version set status = 'superseded' where status = 'approved'",
     "update plan_version set status = 'approved' where id = {number}",
-    "insert into review (version_id, reviewer_id, decision, comment) values ({number}, 3, 'approve', '')",
+    approving_review(number),
   ]) is none
   if saved.status == :lapsed {
     expect scenes.refusal(["update plan_version set status = 'lapsed' where id = {number}"]) is none
@@ -55,6 +79,7 @@ fn save(number: Int, saved: Saved) {
 // How many migrations each release had.
 const with_fewer_rules = 35   // up to `new_version_clears_crossings`
 const without_retimings = 42  // up to `contributors_have_earlier_authors`
+const without_layouts = 68    // up to `require_whole_retimings`
 
 fn after_upgrade(history: [Saved], scene: fn()) {
   after_upgrade_from(with_fewer_rules, history, scene)
@@ -154,5 +179,23 @@ test "a corridor from before there were retimings can be retimed" {
     expect statuses() == [status.name, "submitted", "staged"]
     expect scenes.activate(ann).json_at("lapsed_version_ids") == "[2]"
     expect street.runs(scenes.oak, :q)
+  })
+}
+
+// Q was staged as version 2, and stayed so when the longer yellow was approved as version 3.
+fn after_overtaken_staging(scene: fn()) {
+  history = [
+    Saved { status: :approved, timing: junction_plan() },
+    Saved { status: :staged, timing: junction_plan(50, 30) },
+    Saved { status: :approved, timing: scenes.long_yellow() },
+  ]
+
+  after_upgrade_from(without_layouts, history, scene)
+}
+
+test "an upgrade doesn't lapse a version that was staged before the last approval" {
+  after_overtaken_staging(() => {
+    expect statuses() == ["superseded", "staged", "approved"]
+    expect scenes.activate(person("ann")).status() == 200
   })
 }
