@@ -3,9 +3,9 @@ import keys
 import server/scenarios { Reply, TestClient, anonymous }
 import server/two_worlds
 import ./scenes {
-  Street, add_junction, add_person, admin, approve, created, draft, junction_plan, oak,
-  open_retiming, retimed, statuses, submit, with_junction, with_server, with_southbound,
-  with_street,
+  Street, add_junction, add_person, admin, approve, created, draft, draft_retimed, junction_plan,
+  long_yellow, oak, open_retiming, retimed, statuses, submit, with_junction, with_server,
+  with_southbound, with_street,
 }
 import ./lifecycle { Status }
 import ./timing { Phase, PositiveInterval, Timing }
@@ -79,6 +79,66 @@ test "a version is compared with the one before it at its intersection" {
         + `"fields":["green"]},`
     )
     expect street.ann.get("/versions/{id}/changes?from=").body == json.encode(street.changes(id))
+  })
+}
+
+test "drafting twice doesn't hide a change from the plan in force" {
+  with_street(street => {
+    in_force = street.approve(draft(street.ann, long_yellow()))
+    (first, second) = (street.draft(oak, :p), street.submit(street.draft(oak, :p)))
+    compared = street.changes(second)
+    expect compared.summary() == ["2.1 green yellow"] and compared.from_version_id == in_force
+    expect street.changes(second, from: first).changes.is_empty()
+
+    _ = created(approve(street.rae, second))
+    expect street.changes(second) == compared
+    expect street.tom.get("/versions/{second}/changes").body
+      == `{"version_id":5,"cycle":60.0,"changes":[]}`
+  })
+}
+
+test "a second draft has nothing to compare with where nothing was ever in force" {
+  with_street(street => {
+    (ash, _) = (add_junction(street.ann, 1, "Ash"), open_retiming(street.ann))
+    _ = street.stage(ash)
+    for id in [street.draft(ash, :p), street.draft(ash, :p2)] {
+      expect street.rae.get("/versions/{id}/changes").body
+        == "\{\"version_id\":{id},\"cycle\":60.0,\"changes\":[]}"
+    }
+  })
+}
+
+test "a retiming's version is compared with the everyday approval that lapsed the last one" {
+  with_street(street => {
+    _ = (open_retiming(street.ann), street.stage(oak))
+    in_force = street.approve(draft(street.ann, long_yellow()))
+    compared = street.changes(street.submit(created(draft_retimed(street.ann, oak, :q))))
+    expect compared.from_version_id == in_force
+    expect compared.summary() == ["1.1 green", "1.2 green", "2.1 green yellow", "2.2 green"]
+  })
+}
+
+test "versions are compared in the order that they came into force, whatever their numbers" {
+  has_lapsed = each(false, true)
+  with_street(street => {
+    (ann, _) = (street.ann, open_retiming(street.ann))
+    (replaced, _) = (street.stage(oak), street.stage(scenes.elm))
+    rejected = submit(ann, long_yellow())
+    _ = created(street.rae.post("/versions/{rejected}/review", `{"decision":"reject"}`))
+    retimed = created(draft_retimed(ann, oak, :q2))
+    everyday = street.approve(draft(ann, long_yellow()))
+    _ = street.approve(retimed)
+    expect scenes.activate(ann).status() == 200
+    if has_lapsed {
+      expect ann.delete("/intersections/1/conflicts/1/3").status() == 200
+    }
+
+    expect street.changes(retimed).from_version_id == everyday
+    expect street.changes(everyday).from_version_id == 1
+    expect street.changes(1).from_version_id is none
+    for id in [rejected, replaced, street.draft(oak, :q)] {
+      expect street.changes(id).from_version_id == retimed
+    }
   })
 }
 
