@@ -583,9 +583,16 @@ data Comparison is Json {
 
 fn Version.cycle(self) -> Seconds { @timing.ring1.sum(phase => phase.duration()) }
 
+// The plan that this version took over from, or else the one that it would take over from.
+fn City.last_in_force_before(self, version: Version) -> Int? {
+  approvals = @junctions[version.intersection_id - 1].approvals
+  approvals[..approvals.find(version.id) else approvals.size].last()
+}
+
 // Asking leaves the model as it was, so later steps would show if it had counted as work.
 fn City.check_changes(self, edit rng: Rng) {
-  (who, version) = (pick(edit rng, @people), @some_version(edit rng, :approved) else return)
+  (who, status) = (pick(edit rng, @people), pick(edit rng, Status.all))
+  version = @some_version(edit rng, if rng.below(2) == 0 { status } else { :approved }) else return
   from_id: Int? = if rng.below(2) == 0 { 1 + rng.below(@versions.size + 1) } else { none }
   query = if from_id is some(id) { "?from={id}" } else { "" }
   reply = who.client.get("/versions/{version.id}/changes{query}")
@@ -596,7 +603,7 @@ fn City.check_changes(self, edit rng: Rng) {
 
   there = @versions.filter(each => each.intersection_id == version.intersection_id)
   readable = there.filter(each => who.roles != [:technician] or each.status == :approved)
-  sought = from_id else there.last_where(each => each.id < version.id)?.id
+  sought = from_id else @last_in_force_before(version)
   from = readable.first_where(each => some(each.id) == sought)
   if not readable.has(version) or (from_id is not none and from is none) {
     expect reply.status() == 404
