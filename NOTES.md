@@ -1,11 +1,7 @@
 # Notes
 
 ## Open questions about the spec
-1. **Should a technician be told what changed since an earlier version?** The ticket lets anyone who
-   can read a version compare it with the one before, "whatever its status". But that one is never
-   approved now, so showing it to a technician would break rule 6, and for a retiming's, rule 13.
-   The rules win: a technician gets 200 with nothing to compare with, and 404 for any `from` but the
-   version itself. Showing them the plan that was last in force would need rule 6 changed.
+None.
 
 ## What must always hold
 1. Two movements that we marked as conflicting never have the intersection at the same time.
@@ -40,6 +36,7 @@
 15. Asking for a comparison changes nothing, and isn't work on any plan.
 16. No version stays staged once a later approval has changed the plan in force there, unless that
     approval came before the upgrade that brought this rule.
+17. Unless they ask for another, a reviewer is shown every difference from the plan last in force.
 
 ## Other rules
 - A phase holds the intersection from the start of its green to the end of its all-red. A
@@ -77,8 +74,8 @@
   independent reviewer approved that cycle there.
 - A technician may know that other versions exist. An approved version's number, ids and
   contributors show that some were drafted before it, though not what they said.
-- Everyday versions and a retiming's are numbered together, so the one that a version is compared
-  with may be of the other kind. An empty `?from=` is the same as none.
+- Everyday versions and a retiming's are numbered together, as they're drafted. So the one that a
+  version is compared with may have a higher number. An empty `?from=` is the same as none.
 - An approved version stands while a newer one is in progress, and until that's approved.
 - A version that was approved before a safety rule came in stands even if it breaks that rule, and
   the cycle report lists it as failing. One that was still waiting can be submitted and rejected,

@@ -127,9 +127,11 @@ activating or cancelling in it gets 409 `not_open`.
 
 ## What changed in a version
 
-`GET /versions/:id/changes` compares a version with the one numbered just before it at the same
-intersection, whatever its status. `?from=` takes the id of any version there to compare with
-instead, and gets 404 if that's unknown or at another intersection. Going on from above,
+`GET /versions/:id/changes` compares a version with the one most recently put in force at its
+intersection, even if that has lapsed. One that has ever been in force itself is compared with the
+one in force before it. A version comes into force by an everyday approval or an activation, and
+never by staging. `?from=` takes the id of any version there to compare with instead, and gets 404
+if that's unknown or at another intersection. Going on from above,
 `api "$rae" GET /versions/2/changes` has four changes, of which this is the second:
 
 ```json
@@ -146,9 +148,9 @@ ring 1 first. Its `fields` are those that differ among `movement_id`, `green`, `
 left out and `fields` is empty.
 
 When there's nothing to compare with, the `from_` fields are left out and `changes` is empty. That's
-so for a first version, and **for a technician, who can read no version there but the approved
-one.** It doesn't mean that the plan is unchanged. A technician gets 404 for any `from` but the
-version itself.
+so where no other version was in force before, and **for a technician, who can read no version there
+but the approved one.** It doesn't mean that the plan is unchanged. A technician gets 404 for any
+`from` but the version itself.
 
 ## Routes
 

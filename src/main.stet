@@ -23,7 +23,8 @@
 //   and `access.versions` hide those, and reading.tests looks for a reply that depends on them.
 // - A comparison never misses a difference or makes one up. changes.stet is proved to meet
 //   changes_spec.stet. Its route is a query, so it can't save, and it takes both versions from
-//   `access.versions`.
+//   access.stet. Unless the caller names another, it's with the plan that was last in force,
+//   which model.tests checks for versions of every status.
 
 import cores
 import keys

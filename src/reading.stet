@@ -58,7 +58,7 @@ fn show_changes(member: Member, edit tx: Tx, id: Int, baseline: Baseline) -> Com
   version = versions.find(member, edit tx, id)
   from = match baseline.from {
     some(from_id) => versions.find(member, edit tx, from_id)
-    none => versions.just_before(member, edit tx, version)
+    none => versions.last_in_force_before(member, edit tx, version)
       else return Comparison { version_id: id, cycle: version.cycle }
   }
 

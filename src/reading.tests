@@ -66,7 +66,7 @@ fn Comparison.summary(self) -> List<Text> {
   })
 }
 
-test "a version is compared with the one before it at its intersection" {
+test "a draft is compared with the approved version at its intersection" {
   with_street(street => {
     id = street.draft(oak, :p2)
     expect street.changes(id).summary() == ["1.1 green", "1.2 green", "2.1 green", "2.2 green"]
@@ -157,7 +157,7 @@ test "a first version has nothing to compare with, and a copy has no changes" {
   })
 }
 
-test "a rejected version is compared with, unless the caller names another" {
+test "a rejected version is compared with only if the caller names it" {
   with_street(street => {
     rejected = street.submit(street.draft(oak, :p2))
     _ = created(street.rae.post("/versions/{rejected}/review", `{"decision":"reject"}`))
@@ -165,10 +165,10 @@ test "a rejected version is compared with, unless the caller names another" {
     timing.ring1[0] = Phase { ..retimed(timing.ring1[0], 28.5, 4.5, 2), walk: 8 }
     id = draft(street.ann, timing)
 
-    expect street.changes(id).from_version_id == rejected
-    expect street.changes(id).summary()
+    expect street.changes(id).from_version_id == 1
+    expect street.changes(id).summary() == ["1.1 green yellow walk"]
+    expect street.changes(id, from: rejected).summary()
       == ["1.1 green yellow walk", "1.2 green", "2.1 green", "2.2 green"]
-    expect street.changes(id, from: 1).summary() == ["1.1 green yellow walk"]
   })
 }
 
@@ -197,7 +197,7 @@ test "a retiming's version is compared with a later everyday one, each at its ow
     expect compared.cycle == 90 and compared.from_cycle == 60
     expect compared.summary() == ["1.1 green", "1.2 green", "2.1 green yellow", "2.2 green"]
     expect compared.changes[2].before?.yellow == 4.5 and compared.changes[2].after?.yellow == 3
-    expect street.changes(everyday).from_version_id == staged
+    expect street.changes(everyday).from_version_id == 1
   })
 }
 

@@ -14,6 +14,7 @@ import ./corridors { NewCycle }
 import ./lapses { Lapsed }
 import ./layouts
 import ./timing { PositiveInterval, Site }
+import ./versions
 
 pub fn add_routes(edit router: http.Router<Bearer>) {
   router.change("POST /corridors/:id/retimings", add_retiming)
@@ -58,9 +59,7 @@ pub fn missing_from(member: Member, edit tx: Tx, retiming: Retiming) -> List<Int
   tx.all<Int>("""
     select id from {access.intersections(member)} place
     where corridor_id = {retiming.corridor_id}
-      and exists (select 1 from {access.history(member)} earlier
-        where intersection_id = place.id and (retiming_id is null or activated_before is not null)
-          and (select decision from {access.reviews(member)} where version_id = earlier.id) = 'approve')
+      and exists (select 1 from {versions.ever_in_force(member)} where intersection_id = place.id)
       and not exists (select 1 from {access.versions(member)}
         where intersection_id = place.id and status = 'staged')
     order by id

@@ -196,6 +196,8 @@ fn after_overtaken_staging(scene: fn()) {
 test "an upgrade doesn't lapse a version that was staged before the last approval" {
   after_overtaken_staging(() => {
     expect statuses() == ["superseded", "staged", "approved"]
+    expect person("rae").get("/versions/2/changes").int_at("from_version_id") == 3
+    expect person("rae").get("/versions/3/changes").int_at("from_version_id") == 1
     expect scenes.activate(person("ann")).status() == 200
   })
 }

@@ -155,7 +155,7 @@ def main():
     # The largest comparison has a change at every position of both rings.
     call(engineer, "PUT", f"{corridor_path}/cycle", {"cycle": CYCLE})
     path, ids = layouts[0]
-    before = ring(ids)
+    before = ring(ids, 56 * PHASES)
     after = [
         {**phase, "green": phase["green"] - 2, "yellow": 4, "all_red": 3, "walk": 6, "barrier_after": False}
         for phase in ring(ids[::-1])
@@ -165,7 +165,7 @@ def main():
     compared = call(reviewer, "GET", f"/versions/{version}/changes")
     print(f"the comparison took {time.monotonic() - started:.3f} s")
     fields = ["movement_id", "green", "yellow", "all_red", "walk", "barrier_after"]
-    assert compared["from_version_id"] == staged[0]
+    assert compared["from_version_id"] == approved[0]
     assert compared["changes"] == [
         {"ring": number, "phase": i + 1, "before": before[i], "after": after[i], "fields": fields}
         for number in (1, 2)
