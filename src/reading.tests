@@ -4,8 +4,8 @@ import server/scenarios { Reply, TestClient, anonymous }
 import server/two_worlds
 import ./scenes {
   Street, add_junction, add_person, admin, approve, created, draft, draft_retimed, junction_plan,
-  long_yellow, oak, open_retiming, retimed, statuses, submit, with_junction, with_server,
-  with_southbound, with_street,
+  layout_json, long_yellow, oak, open_retiming, retimed, statuses, submit, with_junction,
+  with_server, with_southbound, with_street,
 }
 import ./lifecycle { Status }
 import ./timing { Phase, PositiveInterval, Timing }
@@ -88,6 +88,7 @@ test "drafting twice doesn't hide a change from the plan in force" {
     (first, second) = (street.draft(oak, :p), street.submit(street.draft(oak, :p)))
     compared = street.changes(second)
     expect compared.summary() == ["2.1 green yellow"] and compared.from_version_id == in_force
+    expect street.layout_changes(second) == layout_json()
     expect street.changes(second, from: first).changes.is_empty()
 
     _ = created(approve(street.rae, second))
@@ -211,6 +212,52 @@ test "a lapsed version is compared with, and a walk that has gone is a change" {
     expect street.changes(id).from_version_id == 1 and street.changes(id).summary() == ["1.1 walk"]
     expect street.rae.get("/versions/{id}/changes").json_at("changes.0.after")
       == `{"movement_id":1,"green":30.0,"yellow":3.0,"all_red":2.0,"barrier_after":true}`
+  })
+}
+
+fn Street.layout_changes(self, id: Int, query: Str = "") -> Text {
+  @rae.get("/versions/{id}/changes{query}").json_at("layout_changes")
+}
+
+test "a comparison shows a loosened layout, as each version was drafted under it" {
+  with_street(street => {
+    sam = street.sam
+    _ = sam.delete("/intersections/1/conflicts/2/3")
+    _ = sam.put("/movements/1/crossing", `{"length":2.16,"walking_speed":1.2}`)
+    second = street.draft(oak, :p)
+    expect street.changes(second).from_version_id == 1 and street.changes(second).changes.is_empty()
+
+    (long, short) =
+      (`{"length":21.60,"walking_speed":1.20}`, `{"length":2.16,"walking_speed":1.20}`)
+    pair = `{"first_id":2,"second_id":3}`
+    shortened = `{"movement_id":1,"before":` + long + `,"after":` + short + "}"
+    lengthened = `{"movement_id":1,"before":` + short + `,"after":` + long + "}"
+    expect street.layout_changes(second) == layout_json(shortened, removed: pair)
+    expect street.layout_changes(1, "?from={second}") == layout_json(lengthened, added: pair)
+
+    _ = sam.put("/intersections/1/conflicts/2/3", "")
+    _ = sam.put("/movements/1/crossing", long)
+    expect street.layout_changes(street.draft(oak, :p)) == layout_json()
+    expect street.layout_changes(second) == layout_json(shortened, removed: pair)
+  })
+}
+
+test "a side with no crossing is left out, and so is a new movement that has none" {
+  with_street(street => {
+    ann = street.ann
+    _ = ann.delete("/movements/1/crossing")
+    _ = ann.put("/movements/2/crossing", `{"length":12,"walking_speed":1.2}`)
+    _ = created(ann.post("/intersections/1/movements", `{"name":"bus"}`))
+    var timing = junction_plan()
+    timing.ring1[0].walk = none
+    timing.ring2[0].walk = 7
+    id = draft(ann, timing)
+
+    expect street.changes(id).summary() == ["1.1 walk", "2.1 walk"]
+    expect street.layout_changes(id) == layout_json(
+      `{"movement_id":1,"before":{"length":21.60,"walking_speed":1.20}},`
+        + `{"movement_id":2,"after":{"length":12.00,"walking_speed":1.20}}`
+    )
   })
 }
 

@@ -220,6 +220,11 @@ pub fn phase_inserts(version_id: Int, timing: Timing) -> List<Sql> {
   statements
 }
 
+// A comparison's `layout_changes`, from the JSON of each list's items.
+pub fn layout_json(crossings: Str = "", added: Str = "", removed: Str = "") -> Text {
+  "\{\"crossings\":[{crossings}],\"conflicts_added\":[{added}],\"conflicts_removed\":[{removed}]}"
+}
+
 pub fn expect_refused(reply: Reply, status: Int, code: Str) {
   expect reply.status() == status and reply.text_at("code") == code
 }

@@ -201,3 +201,39 @@ test "an upgrade doesn't lapse a version that was staged before the last approva
     expect scenes.activate(person("ann")).status() == 200
   })
 }
+
+test "a version has the layout of the upgrade if it was live then, and otherwise none" {
+  after_overtaken_staging(() => {
+    (ann, rae) = (person("ann"), person("rae"))
+    expect rae.get("/versions/2/changes").json_at("layout_changes") == scenes.layout_json()
+    for path in ["3/changes", "1/changes?from=3", "1/changes?from=1"] {
+      reply = rae.get("/versions/{path}")
+      expect reply.contains("from_version_id") and not reply.contains("layout_changes")
+    }
+
+    _ = ann.delete("/intersections/1/conflicts/2/3")
+    compared = rae.get("/versions/{scenes.draft(ann, scenes.long_yellow())}/changes")
+    expect compared.int_at("from_version_id") == 3
+    expect compared.json_at("layout_changes")
+      == scenes.layout_json(removed: `{"first_id":2,"second_id":3}`)
+  })
+}
+
+test "a waiting version gets the layout of the upgrade, and a lapsed one doesn't" {
+  (release, status) = (each(with_fewer_rules, without_layouts), each(Status.draft, :submitted))
+  history = [
+    Saved { status: :lapsed, timing: junction_plan() },
+    Saved { status, timing: junction_plan() },
+  ]
+  after_upgrade_from(release, history, () => {
+    (ann, rae) = (person("ann"), person("rae"))
+    expect not rae.get("/versions/2/changes").contains("layout_changes")
+
+    _ = ann.put("/movements/1/crossing", `{"length":21.6,"walking_speed":1.21}`)
+    compared = rae.get("/versions/{scenes.draft(ann)}/changes?from=2")
+    expect compared.json_at("layout_changes") == scenes.layout_json(
+      `{"movement_id":1,"before":{"length":21.60,"walking_speed":1.20},`
+        + `"after":{"length":21.60,"walking_speed":1.21}}`
+    )
+  })
+}
