@@ -38,6 +38,7 @@ data Version {
   contributor_ids: List<Int>,
   shown_ids: List<Int> = [],  // the contributors that a technician sees
   timing: Timing,
+  site: Site,  // as it was when this was drafted
   retiming_id: Int?,
 }
 
@@ -232,6 +233,7 @@ fn City.draft(edit self, edit rng: Rng, who: Person, at: Int, retiming: Retiming
     author_id: who.id,
     contributor_ids: [],
     timing,
+    site,
     retiming_id,
   })
 
@@ -573,12 +575,45 @@ fn changes_between(from: Timing, to: Timing) -> List<Change> {
   changes
 }
 
+data CrossingChange is Json { movement_id: Int, before: Crossing?, after: Crossing? }
+
+data LayoutChanges is Json {
+  crossings: List<CrossingChange>,
+  conflicts_added: List<Conflict>,
+  conflicts_removed: List<Conflict>,
+}
+
+// Tries every movement in the city, and every pair of them.
+fn City.layout_changes(self, from: Site, to: Site) -> LayoutChanges {
+  var found = LayoutChanges { crossings: [], conflicts_added: [], conflicts_removed: [] }
+  for id in 1..=@movement_count {
+    (before, after) = (from.crossings.get(id), to.crossings.get(id))
+    if before != after {
+      found.crossings.push(CrossingChange { movement_id: id, before, after })
+    }
+
+    for second_id in id + 1..=@movement_count {
+      pair = Conflict { first_id: id, second_id }
+      if to.conflicts.has(pair) and not from.conflicts.has(pair) {
+        found.conflicts_added.push(pair)
+      }
+
+      if from.conflicts.has(pair) and not to.conflicts.has(pair) {
+        found.conflicts_removed.push(pair)
+      }
+    }
+  }
+
+  found
+}
+
 data Comparison is Json {
   version_id: Int,
   cycle: Seconds,
   from_version_id: Int?,
   from_cycle: Seconds?,
   changes: List<Change>,
+  layout_changes: LayoutChanges?,
 }
 
 fn Version.cycle(self) -> Seconds { @timing.ring1.sum(phase => phase.duration()) }
@@ -616,6 +651,7 @@ fn City.check_changes(self, edit rng: Rng) {
     from_version_id: from?.id,
     from_cycle: from?.cycle(),
     changes: if from is some(other) { changes_between(other.timing, version.timing) } else { [] },
+    layout_changes: from.map(other => @layout_changes(other.site, version.site)),
   }
 }
 
