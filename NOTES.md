@@ -32,11 +32,13 @@ None.
     new cycle with the layout as it stands.
 13. Until activation, nothing done in a retiming changes which timings technicians get, or tells
     them its cycle or timings.
-14. A comparison lists every difference between the two timings, and nothing that's the same in both.
+14. A comparison lists every difference between the two timings, and between the two layouts if both
+    are known, and nothing that's the same in both.
 15. Asking for a comparison changes nothing, and isn't work on any plan.
 16. No version stays staged once a later approval has changed the plan in force there, unless that
     approval came before the upgrade that brought this rule.
-17. Unless they ask for another, a reviewer is shown every difference from the plan last in force.
+17. Unless they ask for another, a reviewer is shown every difference from the plan last in force,
+    in its timings and, where known, its crossings and conflicts.
 
 ## Other rules
 - A phase holds the intersection from the start of its green to the end of its all-red. A

@@ -138,7 +138,8 @@ if that's unknown or at another intersection. Going on from above,
 {"version_id": 2, "cycle": 90.0, "from_version_id": 1, "from_cycle": 60.0, "changes": [
   {"ring": 1, "phase": 2, "fields": ["green"],
    "before": {"movement_id": 3, "green": 20.0, "yellow": 3.0, "all_red": 2.0, "barrier_after": false},
-   "after": {"movement_id": 3, "green": 30.0, "yellow": 3.0, "all_red": 2.0, "barrier_after": false}}]}
+   "after": {"movement_id": 3, "green": 30.0, "yellow": 3.0, "all_red": 2.0, "barrier_after": false}}],
+ "layout_changes": {"crossings": [], "conflicts_added": [], "conflicts_removed": []}}
 ```
 
 Phases are matched by their ring and their position in it, counted from 1. **So a phase that's put
@@ -147,10 +148,22 @@ ring 1 first. Its `fields` are those that differ among `movement_id`, `green`, `
 `walk` and `barrier_after`, in that order. Where only one version has a phase, the other side is
 left out and `fields` is empty.
 
-When there's nothing to compare with, the `from_` fields are left out and `changes` is empty. That's
-so where no other version was in force before, and **for a technician, who can read no version there
-but the approved one.** It doesn't mean that the plan is unchanged. A technician gets 404 for any
-`from` but the version itself.
+`layout_changes` compares the layouts that the two versions were drafted under:
+- `crossings` has each movement whose crossing differs, by rising id, as in `{"movement_id": 1,
+  "before": {"length": 21.60, "walking_speed": 1.20}, "after": {"length": 2.16, "walking_speed": 1.20}}`.
+  A side with no crossing is left out.
+- `conflicts_added` and `conflicts_removed` have pairs such as `{"first_id": 2, "second_id": 3}`, in
+  the order that an intersection shows them.
+
+**The layout of some old versions is unknown,** since earlier releases didn't save it. A version that
+was approved, a draft, submitted or staged at the upgrade counts as having the layout of that moment.
+For any other from before then, `layout_changes` is left out, which doesn't mean that the layout is
+unchanged.
+
+When there's nothing to compare with, the `from_` fields and `layout_changes` are left out, and
+`changes` is empty. That's so where no other version was in force before, and **for a technician, who
+can read no version there but the approved one.** It doesn't mean that the plan is unchanged. A
+technician gets 404 for any `from` but the version itself.
 
 ## Routes
 
@@ -270,7 +283,7 @@ writing to the tables directly:
   and approved only once it's activated.
 - No approval leaves another version staged at its intersection.
 - An activation gives the corridor its cycle, and leaves an approved plan wherever there ever was one.
-- A saved version's timings and its review never change.
+- A saved version's timings, its saved layout and its review never change.
 
 **Only tested:**
 - That the author, editor or reviewer who is recorded is the caller, and sign-in and roles. Each

@@ -236,6 +236,13 @@ pub fn phases(member: Member) -> sql.Rows<Phases> {
 
 pub fn phases_to_add(_: Engineer) -> sql.Writable<Phases, sql.Everyone> { Phases.rows() }
 
+pub type VersionLayouts {}
+VersionLayouts is tables.Shared { name = "version_layout" }
+
+pub fn version_layouts(member: Member) -> sql.Rows<VersionLayouts> {
+  VersionLayouts.rows().read_only().where("version_id in (select seen.id from {versions(member)} seen)")
+}
+
 pub type Reviews {}
 Reviews is tables.Shared { name = "review" }
 

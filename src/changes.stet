@@ -1,8 +1,9 @@
-// What differs between two timings. Phases are matched by their ring and their position in it.
+// What differs between two versions. Phases are matched by their ring and their position in it, and
+// crossings by their movement.
 import json { Json }
 import ./changes_spec { covers_ring, is_in_order, is_real, misses_nothing, names_what_differs }
 import ./faults { RingNumber }
-import ./timing { Phase, Ring, Timing }
+import ./timing { Conflict, Crossing, MovementId, Phase, Ring, SavedLayout, Timing }
 
 // A change lists these in this order.
 pub type Field = movement_id | green | yellow | all_red | walk | barrier_after
@@ -53,4 +54,35 @@ fn differing(before: Phase?, after: Phase?) -> List<Field> {
     :walk => one.walk != other.walk
     :barrier_after => one.barrier_after != other.barrier_after
   })
+}
+
+// A side is none where the movement has no crossing.
+pub data CrossingChange is Json { movement_id: MovementId, before: Crossing?, after: Crossing? }
+
+pub data LayoutChanges is Json {
+  crossings: List<CrossingChange>,
+  conflicts_added: List<Conflict>,
+  conflicts_removed: List<Conflict>,
+}
+
+pub fn between_layouts(before: SavedLayout, after: SavedLayout) -> LayoutChanges {
+  LayoutChanges {
+    crossings: in_crossings(before.crossings, after.crossings),
+    conflicts_added: only_in(after.conflicts, before.conflicts),
+    conflicts_removed: only_in(before.conflicts, after.conflicts),
+  }
+}
+
+fn in_crossings(
+  earlier: Map<MovementId, Crossing>,
+  later: Map<MovementId, Crossing>,
+) -> List<CrossingChange> {
+  ids = Set.of(earlier.keys() + later.keys()).keys().sorted()
+  ids
+    .map(id => CrossingChange { movement_id: id, before: earlier.get(id), after: later.get(id) })
+    .filter(change => change.before != change.after)
+}
+
+fn only_in(these: Set<Conflict>, others: Set<Conflict>) -> List<Conflict> {
+  these.difference(others).keys().sorted_by(pair => (pair.first_id, pair.second_id))
 }

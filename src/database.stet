@@ -726,5 +726,45 @@ pub Migrations is db.Schema {
           where intersection_id = new.intersection_id and status = 'staged')
         """,
     ).block_rollback(),
+
+    // The crossings and conflicts that each version was drafted under. A trigger saves them, so no
+    // route can forget to. They're arrays, since an intersection may have 2,016 conflicts. A
+    // version from before this step has a row only if it was approved or in progress then.
+    db.step(
+      "create_version_layout",
+      """
+        create table version_layout (
+          version_id bigint primary key references plan_version,
+          crossed_ids bigint[] not null,
+          crossing_lengths numeric(6, 2)[] not null,
+          walking_speeds numeric(4, 2)[] not null,
+          first_ids bigint[] not null,
+          second_ids bigint[] not null);
+
+        create function save_layout(version plan_version) returns void language plpgsql as $$ begin
+          with crossed as (select * from movement
+              where intersection_id = version.intersection_id and crossing_length is not null),
+            pair as (select * from movement_conflict where intersection_id = version.intersection_id)
+          insert into version_layout values (
+            version.id,
+            array(select id from crossed order by id),
+            array(select crossing_length from crossed order by id),
+            array(select walking_speed from crossed order by id),
+            array(select first_id from pair order by first_id, second_id),
+            array(select second_id from pair order by first_id, second_id));
+        end $$;
+        create function save_new_layout() returns trigger language plpgsql as $$ begin
+          perform save_layout(new);
+          return null;
+        end $$;
+        create trigger version_has_layout
+          after insert on plan_version for each row execute function save_new_layout();
+
+        select save_layout(plan_version) from plan_version
+        where status in ('draft', 'submitted', 'staged', 'approved')
+        """,
+    ),
+    db_rules.on_update("layout_is_final", "version_layout", "false"),
+    db_rules.on_delete("layout_is_kept", "version_layout", "false"),
   ]
 }

@@ -117,6 +117,8 @@ test "the database refuses to change a saved version" {
   with_two_versions(() => {
     expect_broken("phase_is_final", "update phase set green = green + yellow, yellow = 0")
     expect_broken("phase_is_kept", "delete from phase where position = 2")
+    expect_broken("layout_is_final", "update version_layout set crossing_lengths = array[2.16]")
+    expect_broken("layout_is_kept", "delete from version_layout")
     expect_broken(
       "rings_fill_cycle",
       "insert into phase values (1, 1, 1, 3, 2, 5, 0, 0, null, false)",

@@ -24,7 +24,8 @@
 // - A comparison never misses a difference or makes one up. changes.stet is proved to meet
 //   changes_spec.stet. Its route is a query, so it can't save, and it takes both versions from
 //   access.stet. Unless the caller names another, it's with the plan that was last in force,
-//   which model.tests checks for versions of every status.
+//   which model.tests checks for versions of every status. database.stet saves the layout that each
+//   version is drafted under, and keeps that from changing.
 
 import cores
 import keys

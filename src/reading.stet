@@ -6,7 +6,7 @@ import server/http
 import server/owned
 import server/verbs { Verbs }
 import ./access { Bearer, Member }
-import ./changes { Change }
+import ./changes { Change, LayoutChanges }
 import ./lifecycle { Status }
 import ./timing { PositiveInterval }
 import ./versions { InFull, Version }
@@ -50,6 +50,7 @@ data Comparison is Json {
   from_version_id: Int? = none,
   from_cycle: PositiveInterval? = none,
   changes: List<Change> = [],
+  layout_changes: LayoutChanges? = none,
 }
 
 // A comparison tells what both versions say, so the caller has to be able to read both. That leaves
@@ -71,5 +72,12 @@ fn show_changes(member: Member, edit tx: Tx, id: Int, baseline: Baseline) -> Com
     from_version_id: from.id.value,
     from_cycle: from.cycle,
     changes: changes.between(before, after),
+    layout_changes: compare_layouts(member, edit tx, from, version),
   }
+}
+
+fn compare_layouts(member: Member, edit tx: Tx, from: Version, to: Version) -> LayoutChanges? {
+  before = try versions.layout_of(member, edit tx, from)
+  after = try versions.layout_of(member, edit tx, to)
+  changes.between_layouts(before, after)
 }

@@ -265,7 +265,8 @@ test "a version is compared with itself, but not with an unknown one or another 
   with_street(street => {
     for reader in [street.rae, street.tom] {
       expect reader.get("/versions/1/changes?from=1").body
-        == `{"version_id":1,"cycle":60.0,"from_version_id":1,"from_cycle":60.0,"changes":[]}`
+        == `{"version_id":1,"cycle":60.0,"from_version_id":1,"from_cycle":60.0,"changes":[],`
+          + `"layout_changes":{"crossings":[],"conflicts_added":[],"conflicts_removed":[]}}`
       for path in ["99/changes", "99/changes?from=1", "1/changes?from=99", "1/changes?from=2"] {
         expect reader.get("/versions/{path}").status() == 404
       }
@@ -428,6 +429,29 @@ test "a technician can't tell what the versions before the approved one said" {
     _ = team.save(:approved, junction_plan(), "Fine.")
     team.try_writes()
     expect statuses()[0] == status.name
+  }, except: writes)
+}
+
+// Approves a version under this crossing, and then puts the usual one back.
+fn Team.approve_under(self, crossing: Str) -> Reply {
+  _ = @ann.put("/movements/1/crossing", crossing)
+  id = @save(:approved, junction_plan(), "Fine.").int_at("id")
+  _ = @ann.put("/movements/1/crossing", `{"length":21.6,"walking_speed":1.2}`)
+  @ann.get("/versions/{draft(@ann)}/changes?from={id}")
+}
+
+test "a technician can't tell what layout the version before the approved one was drafted under" {
+  set_time_limit(2m)
+  two_worlds.run(with_server, worlds => {
+    team = team_at_junction(edit worlds)
+    worlds.also_get(["/versions/3/changes?from=3"])
+    _ = worlds.secretly_either(
+      owner: team.ann,
+      outsiders: [team.tom],
+      () => team.approve_under(`{"length":20,"walking_speed":1.2}`),
+      () => team.approve_under(`{"length":10,"walking_speed":1.2}`),
+    )
+    _ = team.save(:approved, junction_plan(), "Fine.")
   }, except: writes)
 }
 

@@ -52,3 +52,6 @@ pub data Site {
   crossings: Map<MovementId, Crossing>,
   conflicts: Set<Conflict>,
 }
+
+// What a version keeps of the site that it was drafted under.
+pub data SavedLayout { crossings: Map<MovementId, Crossing>, conflicts: Set<Conflict> }

@@ -12,7 +12,7 @@ import ./faults { RingNumber }
 import ./lifecycle { Decision, Status }
 import ./retimings { Retiming }
 import ./safety { SafePlan }
-import ./timing { Phase, PositiveInterval, Ring, Timing }
+import ./timing { Conflict, Crossing, Meters, MetersPerSecond, Phase, PositiveInterval, Ring, SavedLayout, Timing }
 
 pub data Version is Json, Row {
   id: Id<Versions>,
@@ -140,6 +140,34 @@ fn ring_in(rows: [PhaseRow], ring: RingNumber) -> Ring {
 // No phase is lost, changed, reordered or moved to the other ring on its way to rows and back.
 pub proof fn timing_reads_back(version: Version, timing: Timing) {
   claim timing_in(rows_for(version, timing)) == timing
+}
+
+// The first three lists have an item for each crossing, and the others for each conflict.
+data LayoutRow is Row {
+  crossed_ids: List<Int>,
+  crossing_lengths: List<Meters>,
+  walking_speeds: List<MetersPerSecond>,
+  first_ids: List<Int>,
+  second_ids: List<Int>,
+}
+
+// It's none for a version that had already ended when layouts began to be saved.
+pub fn layout_of(member: Member, edit tx: Tx, version: Version) -> SavedLayout? {
+  saved = try tx.one<LayoutRow>(
+    "select * from {access.version_layouts(member)} where version_id = {version.id}"
+  )
+
+  var layout = SavedLayout { crossings: Map(), conflicts: Set() }
+  for i, id in saved.crossed_ids {
+    (length, walking_speed) = (saved.crossing_lengths[i], saved.walking_speeds[i])
+    layout.crossings[id] = Crossing { length, walking_speed }
+  }
+
+  for i, first_id in saved.first_ids {
+    layout.conflicts.add(Conflict { first_id, second_id: saved.second_ids[i] })
+  }
+
+  layout
 }
 
 pub data Review is Json, Row {
