@@ -3,49 +3,14 @@
 
 An argument says how many intersections the corridor has. slow/largest_corridor.sh passes the limit.
 """
-import json
-import os
-import subprocess
 import sys
 import time
-import urllib.error
-import urllib.request
 from concurrent.futures import ThreadPoolExecutor
 
-ADMIN = "the admin's token for this script"
+from client import add_person, call, serve
+
 INTERSECTIONS = int(sys.argv[1]) if len(sys.argv) > 1 else 40
 MOVEMENTS, PHASES, CYCLE = 64, 64, 3600
-
-
-def call(token, method, path, body=None, status=200):
-    request = urllib.request.Request(
-        os.environ["URL"] + path,
-        method=method,
-        data=None if body is None else json.dumps(body).encode(),
-        headers={"Authorization": f"Bearer {token}", "Content-Type": "application/json"},
-    )
-    try:
-        reply = urllib.request.urlopen(request, timeout=60)
-    except urllib.error.HTTPError as refusal:
-        reply = refusal
-    text = reply.read()
-    assert reply.status == status, (method, path, reply.status, text[:500])
-    return json.loads(text)
-
-
-def wait_until_up(server):
-    for _ in range(600):
-        assert server.poll() is None, "the server ended"
-        try:
-            return urllib.request.urlopen(os.environ["URL"] + "/healthz", timeout=5)
-        except OSError:
-            time.sleep(0.1)
-    raise AssertionError("the server never answered")
-
-
-def add_person(*roles):
-    account = call(ADMIN, "POST", "/accounts", {"name": " and ".join(roles), "roles": roles}, 201)
-    return call(ADMIN, "POST", f"/accounts/{account['id']}/token", status=201)["token"]
 
 
 def ring(movement_ids, cycle=CYCLE):
@@ -60,8 +25,10 @@ def ring(movement_ids, cycle=CYCLE):
 
 
 def main():
-    engineer, reviewer, technician = map(add_person, ["engineer", "reviewer", "technician"])
-    lead = add_person("engineer", "reviewer")
+    engineer, reviewer, technician = (
+        add_person(role, role).token for role in ["engineer", "reviewer", "technician"]
+    )
+    lead = add_person("lead", "engineer", "reviewer").token
     corridor = call(engineer, "POST", "/corridors", {"name": "Long Road", "cycle": CYCLE}, 201)
     corridor_path = f"/corridors/{corridor['id']}"
 
@@ -173,13 +140,4 @@ def main():
     ]
 
 
-with open("server.log", "w") as log:
-    server = subprocess.Popen(
-        [os.environ["PROGRAM"]], env={**os.environ, "ADMIN_TOKEN": ADMIN}, stderr=log
-    )
-    try:
-        wait_until_up(server)
-        main()
-    finally:
-        server.terminate()
-        server.wait()
+serve(main)
