@@ -13,7 +13,7 @@ None.
 6. A technician is only ever shown a version that's approved now, and no reply to them tells what
    any other says.
 7. Nobody acts with a token or a role that has been taken away, even by a request that they'd
-   started to send.
+   started to send. Once the admin is told that it's gone, nothing more takes effect by it.
 8. No plan that breaks a safety rule is saved or approved, and no plan that keeps them all is called
    unsafe. The safety rules are 1 to 3, and these:
    - Every phase is for one of the intersection's movements, and has at least 3.0 s of yellow.

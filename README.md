@@ -193,6 +193,10 @@ A person may have several roles. The admin has none, and only manages accounts.
 | | `GET /versions/:id/changes?from=` | Compares two versions that the caller can read |
 | | `GET /intersections/:id/approved` | Reads the version that's approved now |
 
+**Taking access away waits for that person's writes that are under way.** By the time the admin is
+answered, each write that needed the token or the role has taken effect, or else gets 401 or 403 and
+changes nothing.
+
 † This ends the approval of the plans that it touches, and replies with their `lapsed_version_ids`.
 Like drafting a version or adding a movement, it makes the caller one of the next version's
 `contributor_ids`, who may not review it. For a new movement with no crossing, `lapsed_version_ids`
@@ -287,8 +291,9 @@ writing to the tables directly:
 
 **Only tested:**
 - That the author, editor or reviewer who is recorded is the caller, and sign-in and roles. Each
-  route is tried with a token or a role that's taken away while the request is on its way. An
-  activation that the server has already begun still goes through ([REVIEWS.md](REVIEWS.md)).
+  route is tried with a token or a role that's taken away while the request is on its way, and each
+  that saves with one that's taken away in the middle of its transaction. `test/lost_access.py` races
+  the admin with the built server's writes, and revokes a token that eight clients keep using.
 - That good requests are accepted, and that a version reads back as it was sent. 128 runs of 200 or
   more steps compare the server with a plain model, as six people draft, review, edit and retime
   while their roles change. Another search sends about 16,000 generated requests, and fails on any

@@ -60,9 +60,13 @@ data Standing is Row { id: Int, roles: Set<Role> }
 
 // `sign_in` runs before a request's body has arrived. So the token is looked up again with the
 // roles, in the request's own transaction, and either stops working as soon as it's taken away.
+// That transaction may read them from before a change, so one that writes also holds the account.
 fn standing_of(caller: SignedIn<Bearer>, edit tx: Tx) -> Standing {
   :person(id, token_hash) = caller.id else fail error.forbidden("The admin only manages accounts.")
-  tx.find<Standing>(Accounts.rows().where("token_hash = {token_hash}"), id)
+  tx.one<Standing>("""
+    select id, roles, hold_account(id) from {Accounts.rows()}
+    where id = {id} and token_hash = {token_hash}
+    """)
     else fail error.new(401, "That token no longer works.")
 }
 
@@ -126,6 +130,12 @@ pub Accounts is row_ids.Table {
 }
 
 pub fn accounts(_: Staff<Bearer>) -> sql.Writable<Accounts, sql.Everyone> { Accounts.rows() }
+
+// Waits for the account's writes that are under way, and has those that come later wait in turn.
+pub fn account_to_edit(admin: Staff<Bearer>, edit tx: Tx, id: Int) -> sql.Writable<Accounts, sql.Everyone> {
+  tx.execute("select pg_advisory_xact_lock(account_lock({id}))")
+  accounts(admin).where("id = {id}")
+}
 
 pub fn people(_: Member) -> sql.Rows<Accounts> { Accounts.rows().read_only() }
 

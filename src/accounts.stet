@@ -47,19 +47,22 @@ fn list_people(member: Member, edit tx: Tx, paging: owned.Wanted<100>) -> Page<P
 data NewRoles is Json { roles: Set<Role> }
 
 fn set_roles(admin: Staff<Bearer>, edit tx: Tx, id: Int, new: NewRoles) -> Account {
-  error.found(tx.execute_one<Account>("""
-    update {access.accounts(admin)} set roles = {new.roles}::text[] where id = {id}
-    returning id, name, roles
-    """))
+  account = access.account_to_edit(admin, edit tx, id)
+  error.found(
+    tx.execute_one<Account>(
+      "update {account} set roles = {new.roles}::text[] returning id, name, roles"
+    )
+  )
 }
 
 // The account's last token stops working.
 fn replace_token(admin: Staff<Bearer>, edit tx: Tx, id: Int) -> http.Response {
-  token = auth.new_token()
-  tx.must_change("update {access.accounts(admin)} set token_hash = {token.hash} where id = {id}")
+  (account, token) = (access.account_to_edit(admin, edit tx, id), auth.new_token())
+  tx.must_change("update {account} set token_hash = {token.hash}")
   http.json_with_token(201, "token", token)
 }
 
 fn revoke_token(admin: Staff<Bearer>, edit tx: Tx, id: Int) {
-  tx.must_change("update {access.accounts(admin)} set token_hash = null where id = {id}")
+  account = access.account_to_edit(admin, edit tx, id)
+  tx.must_change("update {account} set token_hash = null")
 }

@@ -766,5 +766,24 @@ pub Migrations is db.Schema {
     ),
     db_rules.on_update("layout_is_final", "version_layout", "false"),
     db_rules.on_delete("layout_is_kept", "version_layout", "false"),
+
+    // A transaction that can write holds its caller's account until it ends, so a change to that
+    // waits for it. If the change came first, `for share` fails the transaction, which runs again
+    // and sees it. Postgres lets one such row lock after another pass a change that's waiting, but
+    // an advisory lock has a fair queue. An older build would hold neither.
+    db.step(
+      "create_hold_account",
+      """
+        create function account_lock(account_id bigint) returns bigint language sql stable
+          return hashtextextended(current_schema() || '.account', account_id);
+
+        create function hold_account(account_id bigint) returns void language plpgsql as $$ begin
+          if current_setting('transaction_read_only') = 'off' then
+            perform pg_advisory_xact_lock_shared(account_lock(account_id));
+            perform from account where id = account_id for share;
+          end if;
+        end $$
+        """,
+    ).block_rollback(),
   ]
 }
