@@ -78,6 +78,23 @@ test "changing the cycle directly cancels a retiming, but setting the present on
   })
 }
 
+test "setting the cycle to the open retiming's own is refused, and changes nothing" {
+  with_street(street => {
+    (sam, path, _) = (street.sam, "/corridors/1/cycle", open_retiming(street.ann))
+    _ = street.stage(oak)
+    slip = sam.put(path, `{"cycle":90}`)
+    expect_refused(slip, 409, "retiming_open")
+    expect slip.text_at("error").contains("Activate or cancel it")
+    expect street.runs(oak, :p) and statuses() == ["approved", "approved", "staged"]
+    expect sam.get("/versions/{street.draft(oak, :p2)}").json_at("contributor_ids") == "[1]"
+
+    expect sam.put(path, `{"cycle":60}`).json_at("lapsed_version_ids") == "[]"
+    expect sam.put(path, `{"cycle":100}`).json_at("lapsed_version_ids") == "[1,2,3,4]"
+    expect sam.get("/retimings/1").text_at("status") == "cancelled"
+    expect sam.put(path, `{"cycle":90}`).status() == 200
+  })
+}
+
 test "when two engineers open a retiming at once, only one of them does" {
   with_street(street => {
     engineers = [street.ann, street.sam]
