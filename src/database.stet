@@ -785,5 +785,16 @@ pub Migrations is db.Schema {
         end $$
         """,
     ).block_rollback(),
+
+    // A corridor takes an open retiming's cycle only by its activation. Doing that any other way
+    // would throw away the plans that were staged for it.
+    db_rules.on_update(
+      "retiming_cycle_needs_activation",
+      "retiming",
+      """
+        new.status <> 'cancelled'
+        or not exists (select 1 from corridor where id = new.corridor_id and cycle = new.cycle)
+        """,
+    ),
   ]
 }

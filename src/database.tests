@@ -214,6 +214,23 @@ test "the database refuses to change or reopen a retiming, or to leave one open 
   })
 }
 
+// Sets the cycle as account 1, and cancels the retiming.
+fn direct_change(cycle: Int) -> List<Sql> {
+  [
+    "insert into site_edit (intersection_id, editor_id, next_number) values (1, 1, 1)",
+    "update corridor set cycle = {cycle}",
+    "update retiming set status = 'cancelled'",
+  ]
+}
+
+test "the database refuses to cancel a retiming as its corridor takes its cycle" {
+  with_junction(ann => {
+    _ = scenes.open_retiming(ann)
+    expect_all_broken("retiming_cycle_needs_activation", direct_change(90))
+    expect refusal(direct_change(100)) is none
+  })
+}
+
 // Account 2 has opened a retiming. Version 3 is staged at Oak, and version 4 is submitted at Elm.
 fn with_retiming(scene: fn(scenes.Street)) {
   scenes.with_street(street => {

@@ -169,8 +169,9 @@ fn is_refused(who: Person, role: Role, reply: Reply) -> Bool {
   true
 }
 
-// Each has room for a turn of every movement that a run adds.
-const cycles: [PositiveInterval] = [1200, 1800]
+// Each has room for a turn of every movement that a run adds. With three, a change of cycle may be
+// to neither the present one nor the retiming's.
+const cycles: [PositiveInterval] = [1200, 1500, 1800]
 
 // It's safe more often than not.
 fn some_plan(edit rng: Rng, site: Site) -> Timing {
@@ -295,6 +296,7 @@ fn City.set_cycle(edit self, edit rng: Rng, who: Person) {
   cycle = pick(edit rng, cycles)
   reply = who.client.put("/corridors/1/cycle", json.object().put("cycle", cycle).finish())
   if is_refused(who, :engineer, reply) { return }
+  if @retiming?.cycle == some(cycle) { return expect_refused(reply, 409, "retiming_open") }
 
   var lapsed = List<Int>()
   for at in 0..@junctions.size {

@@ -107,6 +107,26 @@ test "when two engineers open a retiming at once, only one of them does" {
   })
 }
 
+test "when a retiming is opened as its cycle is set, just one of those is done" {
+  with_street(street => {
+    (opened, set) = simulate(
+      only: [],
+      () => tasks.all(
+        () => street.ann.post("/corridors/1/retimings", `{"cycle":90}`),
+        () => street.sam.put("/corridors/1/cycle", `{"cycle":90}`),
+      ),
+    )
+
+    if opened.status() == 201 {
+      expect_refused(set, 409, "retiming_open")
+      expect street.runs(oak, :p)
+    } else {
+      expect_refused(opened, 409, "same_cycle")
+      expect set.status() == 200
+    }
+  })
+}
+
 // ## Preparing
 
 test "a plan is checked and drafted at the retiming's cycle, and an everyday one at the present" {
