@@ -87,7 +87,7 @@ None.
   movement with a crossing. Changing it back revives nothing. Setting what's already there, or
   adding a movement without a crossing, lapses nothing.
 - A corridor has at most one open retiming. It stays open after a change to a layout. Changing the
-  cycle directly cancels it, even if that's to the retiming's own cycle.
+  cycle directly cancels it, but is refused if that's to the retiming's own cycle.
 - A retiming needs a staged version wherever one was ever approved, even if that has lapsed. A
   version that was only ever staged doesn't count as approved.
 - In a closed retiming, another corridor's intersection still gets 404, and not 409.

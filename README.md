@@ -125,6 +125,9 @@ Cancelling lapses only the retiming's own versions. A † change below lapses th
 others, and a change of cycle also cancels the retiming. Once that's closed, checking, drafting,
 activating or cancelling in it gets 409 `not_open`.
 
+Setting the corridor's cycle to its open retiming's own gets 409 `retiming_open`, and changes
+nothing. Activate or cancel the retiming instead.
+
 ## What changed in a version
 
 `GET /versions/:id/changes` compares a version with the one most recently put in force at its
@@ -287,6 +290,7 @@ writing to the tables directly:
   and approved only once it's activated.
 - No approval leaves another version staged at its intersection.
 - An activation gives the corridor its cycle, and leaves an approved plan wherever there ever was one.
+- No retiming is cancelled as its corridor takes its cycle.
 - A saved version's timings, its saved layout and its review never change.
 
 **Only tested:**

@@ -12,6 +12,7 @@ import ./access { Bearer, Corridors, Engineer, Intersections, Member }
 import ./contributors
 import ./lapses { Lapsed }
 import ./names { Name }
+import ./retimings
 import ./timing { PositiveInterval }
 
 pub fn add_routes(edit router: http.Router<Bearer>) {
@@ -67,6 +68,12 @@ pub data NewCycle is Json { cycle: PositiveInterval }
 fn set_cycle(engineer: Engineer, edit tx: Tx, id: Int, new: NewCycle) -> Lapsed {
   corridor = find(engineer.member, edit tx, id)
   if corridor.cycle == new.cycle { return Lapsed {} }
+  if retimings.open_on(engineer.member, edit tx, id)?.cycle == some(new.cycle) {
+    fail error.conflict(
+      "This corridor has an open retiming for that cycle. Activate or cancel it.",
+      code: "retiming_open",
+    )
+  }
 
   tx.must_change("""
     update {access.corridors_to_edit(engineer)}

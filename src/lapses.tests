@@ -19,7 +19,7 @@ type Edit =
 
 fn Edit.send(self, ann: TestClient) -> Reply {
   match self {
-    :cycle => ann.put("/corridors/1/cycle", `{"cycle":90}`)
+    :cycle => ann.put("/corridors/1/cycle", `{"cycle":100}`)
     :lengthen_crossing => ann.put("/movements/1/crossing", `{"length":40,"walking_speed":1.2}`)
     :remove_crossing => ann.delete("/movements/1/crossing")
     :mark_conflict => ann.put("/intersections/1/conflicts/1/2", "")

@@ -20,6 +20,8 @@
 //   database.stet refuses an activation that leaves anything out.
 // - Activation never undoes a later approval. reviews.stet lapses the version that's staged where
 //   it puts another in force, and database.stet refuses an approval that leaves one.
+// - A retiming is never thrown away by setting its own cycle. corridors.stet refuses that, and so
+//   does database.stet.
 // - A technician learns no retiming's cycle or timings before it's activated. `access.retimings`
 //   and `access.versions` hide those, and reading.tests looks for a reply that depends on them.
 // - A comparison never misses a difference or makes one up. changes.stet is proved to meet

@@ -39,6 +39,12 @@ pub fn find(member: Member, edit tx: Tx, id: Int) -> Retiming {
   error.found(tx.find<Retiming>(access.retimings(member), id))
 }
 
+pub fn open_on(member: Member, edit tx: Tx, corridor_id: Int) -> Retiming? {
+  tx.one<Retiming>(
+    "select * from {access.retimings(member)} where corridor_id = {corridor_id} and status = 'open'"
+  )
+}
+
 pub fn Retiming.must_be_open(self) {
   if @status != :open {
     fail error.conflict("That retiming is {@status}.", code: "not_open")
@@ -77,8 +83,7 @@ fn in_full(member: Member, edit tx: Tx, retiming: Retiming) -> InFull {
 
 fn add_retiming(engineer: Engineer, edit tx: Tx, id: Int, new: NewCycle) -> Created<InFull> {
   corridor = corridors.find(engineer.member, edit tx, id)
-  rows = access.retimings_to_edit(engineer)
-  if tx.one<Int>("select id from {rows} where corridor_id = {id} and status = 'open'") is not none {
+  if open_on(engineer.member, edit tx, id) is not none {
     fail error.conflict("This corridor already has an open retiming.", code: "retiming_open")
   }
 
@@ -87,7 +92,7 @@ fn add_retiming(engineer: Engineer, edit tx: Tx, id: Int, new: NewCycle) -> Crea
   }
 
   added = row.required(tx.execute_one<Retiming>("""
-    insert into {rows} (corridor_id, cycle, opener_id, status)
+    insert into {access.retimings_to_edit(engineer)} (corridor_id, cycle, opener_id, status)
     values ({id}, {new.cycle}, {engineer.id}, 'open') returning *
     """))
   Created(in_full(engineer.member, edit tx, added))

@@ -68,11 +68,11 @@ test "changing the cycle directly cancels a retiming, but setting the present on
     _ = open_retiming(ann)
     _ = street.stage(oak)
     other = created(ann.post("/corridors", `{"name":"High Street","cycle":60}`))
-    _ = created(ann.post("/corridors/{other}/retimings", `{"cycle":90}`))
+    _ = created(ann.post("/corridors/{other}/retimings", `{"cycle":100}`))
 
     expect ann.put("/corridors/1/cycle", `{"cycle":60}`).json_at("lapsed_version_ids") == "[]"
     expect ann.get("/retimings/1").text_at("status") == "open"
-    expect ann.put("/corridors/1/cycle", `{"cycle":90}`).json_at("lapsed_version_ids") == "[1,2,3]"
+    expect ann.put("/corridors/1/cycle", `{"cycle":100}`).json_at("lapsed_version_ids") == "[1,2,3]"
     expect ann.get("/retimings/1").text_at("status") == "cancelled"
     expect ann.get("/retimings/2").text_at("status") == "open"
   })
