@@ -255,8 +255,13 @@ release approved may not pass it (see [Upgrading](#upgrading)).
   No other is listed.
 - Where both have a phase, the fields that are named are exactly those that differ. Elsewhere, none is.
 
-So an empty `changes` means "the same as `from_version_id`", which may not be the approved version.
-If the reply has no `from_version_id`, nothing was compared.
+**Proved of the changes between two layouts,** in the same file:
+- Each movement whose crossing differs is listed once, by rising id, with the crossing that each
+  layout has. No other is listed.
+- The conflicts that are added and removed are exactly those that only one layout has, in order.
+
+So an empty `changes` means "the same as `from_version_id`", and so does an empty list in
+`layout_changes`. If the reply has no `from_version_id`, nothing was compared.
 
 **Proved of saving, reviewing and activating** ([src/main.stet](src/main.stet)). Each rule goes by
 what the request read from the database, in the same transaction:
@@ -310,8 +315,9 @@ writing to the tables directly:
   technician can tell that they never drafted its timings.
 - Which faults are listed, their order and their wording, what the `check` routes reply, and the
   cycle report.
-- Which two versions a comparison reads, their cycles, its JSON and the order of its `fields`, and
-  that asking isn't work. The compiler checks that its route saves nothing.
+- Which two versions a comparison reads, their cycles, the saving and reading of their layouts, its
+  JSON and the order of its `fields`, and that asking isn't work. The compiler checks that its route
+  saves nothing.
 - That blank names are refused, and that an upgrade leaves saved versions and names as they were.
 - Which intersections a retiming lists as missing, and which versions it lapses.
 - Races, lost replies and crashes, including during an activation.

@@ -132,7 +132,11 @@ pub Accounts is row_ids.Table {
 pub fn accounts(_: Staff<Bearer>) -> sql.Writable<Accounts, sql.Everyone> { Accounts.rows() }
 
 // Waits for the account's writes that are under way, and has those that come later wait in turn.
-pub fn account_to_edit(admin: Staff<Bearer>, edit tx: Tx, id: Int) -> sql.Writable<Accounts, sql.Everyone> {
+pub fn account_to_edit(
+  admin: Staff<Bearer>,
+  edit tx: Tx,
+  id: Int,
+) -> sql.Writable<Accounts, sql.Everyone> {
   tx.execute("select pg_advisory_xact_lock(account_lock({id}))")
   accounts(admin).where("id = {id}")
 }
@@ -250,7 +254,9 @@ pub type VersionLayouts {}
 VersionLayouts is tables.Shared { name = "version_layout" }
 
 pub fn version_layouts(member: Member) -> sql.Rows<VersionLayouts> {
-  VersionLayouts.rows().read_only().where("version_id in (select seen.id from {versions(member)} seen)")
+  VersionLayouts.rows()
+    .read_only()
+    .where("version_id in (select seen.id from {versions(member)} seen)")
 }
 
 pub type Reviews {}

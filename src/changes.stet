@@ -1,7 +1,10 @@
 // What differs between two versions. Phases are matched by their ring and their position in it, and
 // crossings by their movement.
 import json { Json }
-import ./changes_spec { covers_ring, is_in_order, is_real, misses_nothing, names_what_differs }
+import ./changes_spec {
+  covers_ring, is_in_order, is_real, lists_crossings, lists_pairs_only_in, misses_nothing,
+  names_what_differs,
+}
 import ./faults { RingNumber }
 import ./timing { Conflict, Crossing, MovementId, Phase, Ring, SavedLayout, Timing }
 
@@ -66,6 +69,10 @@ pub data LayoutChanges is Json {
 }
 
 pub fn between_layouts(before: SavedLayout, after: SavedLayout) -> LayoutChanges {
+  claim lists_crossings(result.crossings, before.crossings, after.crossings)
+  claim lists_pairs_only_in(result.conflicts_added, after.conflicts, before.conflicts)
+  claim lists_pairs_only_in(result.conflicts_removed, before.conflicts, after.conflicts)
+
   LayoutChanges {
     crossings: in_crossings(before.crossings, after.crossings),
     conflicts_added: only_in(after.conflicts, before.conflicts),
@@ -77,12 +84,21 @@ fn in_crossings(
   earlier: Map<MovementId, Crossing>,
   later: Map<MovementId, Crossing>,
 ) -> List<CrossingChange> {
-  ids = Set.of(earlier.keys() + later.keys()).keys().sorted()
-  ids
-    .map(id => CrossingChange { movement_id: id, before: earlier.get(id), after: later.get(id) })
-    .filter(change => change.before != change.after)
+  claim lists_crossings(result, earlier, later)
+
+  var changed = Set.of(earlier.keys()).union(Set.of(later.keys()))
+  prove every id: MovementId { changed.has(id) == (earlier.has(id) or later.has(id)) }
+  changed.retain(id => earlier.get(id) != later.get(id))
+  prove every id: MovementId { changed.has(id) == (earlier.get(id) != later.get(id)) }
+
+  ids = changed.keys().sorted()
+  prove every i in 1..ids.size { ids[i - 1] < ids[i] }
+  prove every id: MovementId { ids.has(id) == (earlier.get(id) != later.get(id)) }
+  ids.map(id => CrossingChange { movement_id: id, before: earlier.get(id), after: later.get(id) })
 }
 
 fn only_in(these: Set<Conflict>, others: Set<Conflict>) -> List<Conflict> {
+  claim lists_pairs_only_in(result, these, others)
+
   these.difference(others).keys().sorted_by(pair => (pair.first_id, pair.second_id))
 }

@@ -1,6 +1,6 @@
 // What a list of changes has to say. changes.stet is proved to agree with this.
-import ./changes { Change, Field }
-import ./timing { Phase, Timing }
+import ./changes { Change, CrossingChange, Field }
+import ./timing { Conflict, Crossing, MovementId, Phase, SavedLayout, Timing }
 
 pub spec fn phase_at(timing: Timing, ring: Int, position: Int) -> Phase? {
   if ring == 1 { timing.ring1.get(position - 1) } else { timing.ring2.get(position - 1) }
@@ -77,5 +77,56 @@ pub proof fn no_changes_means_the_same(before: Timing, after: Timing) {
 pub proof fn changed_phases_name_a_field(before: Timing, after: Timing) {
   claim every change in changes.between(before, after) {
     change.before is none or change.after is none or change.fields.size > 0
+  }
+}
+
+// ## Layouts
+
+// Each movement whose crossing differs has an entry that shows both sides, by rising id. No other
+// has.
+pub spec fn lists_crossings(
+  listed: [CrossingChange],
+  before: Map<MovementId, Crossing>,
+  after: Map<MovementId, Crossing>,
+) -> Bool {
+  (every id: MovementId {
+    if before.get(id) != after.get(id) {
+      any change in listed { change.movement_id == id }
+    }
+  })
+    and (every change in listed {
+      change.before == before.get(change.movement_id)
+        and change.after == after.get(change.movement_id)
+        and change.before != change.after
+    })
+    and every i in 1..listed.size { listed[i - 1].movement_id < listed[i].movement_id }
+}
+
+// It has just the pairs that are in `these` and not in `others`, in an intersection's order.
+pub spec fn lists_pairs_only_in(
+  listed: [Conflict],
+  these: Set<Conflict>,
+  others: Set<Conflict>,
+) -> Bool {
+  (every pair: Conflict {
+    listed.has(pair) == (these.has(pair) and not others.has(pair))
+  })
+    and every i in 1..listed.size {
+      (first, next) = (listed[i - 1], listed[i])
+      first.first_id < next.first_id
+        or (first.first_id == next.first_id and first.second_id < next.second_id)
+    }
+}
+
+// A reviewer who is shown three empty lists isn't approving a loosened layout.
+pub proof fn no_changes_means_the_same_layout(before: SavedLayout, after: SavedLayout) {
+  claim {
+    found = changes.between_layouts(before, after)
+    if found.crossings.is_empty()
+        and found.conflicts_added.is_empty()
+        and found.conflicts_removed.is_empty() {
+      (every id: MovementId { before.crossings.get(id) == after.crossings.get(id) })
+        and every pair: Conflict { before.conflicts.has(pair) == after.conflicts.has(pair) }
+    }
   }
 }

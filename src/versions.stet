@@ -12,7 +12,9 @@ import ./faults { RingNumber }
 import ./lifecycle { Decision, Status }
 import ./retimings { Retiming }
 import ./safety { SafePlan }
-import ./timing { Conflict, Crossing, Meters, MetersPerSecond, Phase, PositiveInterval, Ring, SavedLayout, Timing }
+import ./timing {
+  Conflict, Crossing, Meters, MetersPerSecond, Phase, PositiveInterval, Ring, SavedLayout, Timing,
+}
 
 pub data Version is Json, Row {
   id: Id<Versions>,
