@@ -3,6 +3,7 @@
 
 An argument says how many intersections the corridor has. slow/largest_corridor.sh passes the limit.
 """
+import itertools
 import sys
 import time
 from concurrent.futures import ThreadPoolExecutor
@@ -11,6 +12,7 @@ from client import add_person, call, serve
 
 INTERSECTIONS = int(sys.argv[1]) if len(sys.argv) > 1 else 40
 MOVEMENTS, PHASES, CYCLE = 64, 64, 3600
+CROSSING = {"length": 58.8, "walking_speed": 1.2}
 
 
 def ring(movement_ids, cycle=CYCLE):
@@ -37,9 +39,8 @@ def main():
         path = f"/intersections/{added['id']}"
 
         # Only the first has every movement and conflict, since each of those takes a request.
-        crossing = {"length": 58.8, "walking_speed": 1.2}
         ids = [
-            call(engineer, "POST", f"{path}/movements", {"name": str(i), "crossing": crossing}, 201)["id"]
+            call(engineer, "POST", f"{path}/movements", {"name": str(i), "crossing": CROSSING}, 201)["id"]
             for i in range(MOVEMENTS if number == 0 else 2)
         ]
         for i, one in enumerate(ids):
@@ -138,6 +139,24 @@ def main():
         for number in (1, 2)
         for i in range(PHASES)
     ]
+    assert compared["layout_changes"] == {"crossings": [], "conflicts_added": [], "conflicts_removed": []}
+
+    # The largest change of layout has every crossing and every conflict.
+    pairs = [{"first_id": one, "second_id": other} for one, other in itertools.combinations(ids, 2)]
+    for pair in pairs:
+        call(engineer, "DELETE", f"{path}/conflicts/{pair['first_id']}/{pair['second_id']}")
+    shorter = {"length": 5.88, "walking_speed": 1.2}
+    for movement_id in ids:
+        call(engineer, "PUT", f"/movements/{movement_id}/crossing", shorter)
+    version = call(engineer, "POST", f"{path}/versions", {"ring1": after, "ring2": after}, 201)["id"]
+    started = time.monotonic()
+    compared = call(reviewer, "GET", f"/versions/{version}/changes")
+    print(f"the comparison of layouts took {time.monotonic() - started:.3f} s")
+    assert compared["layout_changes"] == {
+        "crossings": [{"movement_id": each, "before": CROSSING, "after": shorter} for each in ids],
+        "conflicts_added": [],
+        "conflicts_removed": pairs,
+    }
 
 
 serve(main)
