@@ -796,5 +796,15 @@ pub Migrations is db.Schema {
         or not exists (select 1 from corridor where id = new.corridor_id and cycle = new.cycle)
         """,
     ),
+
+    // Like `version_by_approval`, but a comparison also looks for one that has lapsed.
+    db.step(
+      "index_versions_once_in_force",
+      """
+        create index version_by_approval_or_lapse
+          on plan_version (intersection_id, coalesce(activated_before, number), number)
+          where status in ('approved', 'superseded', 'lapsed')
+        """,
+    ),
   ]
 }

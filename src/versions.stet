@@ -107,7 +107,8 @@ pub fn approved_at(member: Member, edit tx: Tx, intersection_id: Int) -> Version
 // technician sees none.
 pub fn ever_in_force(member: Member) -> sql.Rows<Versions> {
   access.history(member).where("""
-    (retiming_id is null or activated_before is not null)
+    status in ('approved', 'superseded', 'lapsed')
+    and (retiming_id is null or activated_before is not null)
     and (select decision from {access.reviews(member)} where version_id = plan_version.id) = 'approve'
     """)
 }
