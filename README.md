@@ -2,7 +2,7 @@
 
 An HTTP service on Postgres where traffic engineers draft signal timing plans, have them checked for
 safety, and submit them for independent approval. Technicians read the approved versions.
-[NOTES.md](NOTES.md) has the open questions about the spec, and what was decided.
+[NOTES.md](NOTES.md) has the rules that must always hold, and the finer ones that this page leaves out.
 
 ## Running it
 
