@@ -2,7 +2,7 @@ import keys
 import tasks
 import server/scenarios { anonymous, wait }
 import ./scenes {
-  add_person, admin, approve, statuses, submit, with_junction, with_server, with_token,
+  add_person, admin, approve, draft_and_submit, statuses, with_junction, with_server, with_token,
 }
 
 with scenarios
@@ -35,7 +35,7 @@ test "a token signs someone in until it's replaced or revoked" {
 
 test "a token that's revoked while its approval is on the way approves nothing" {
   with_junction(ann => {
-    (rae, id) = (add_person("rae", [:reviewer]), submit(ann))
+    (rae, id) = (add_person("rae", [:reviewer]), draft_and_submit(ann))
     replies = tasks.map_index(2, i => if i == 0 {
       approve(rae.with_slow_body(2s), id).status()
     } else {

@@ -3,8 +3,8 @@ import keys
 import tasks
 import server/scenarios { Reply, kill, start }
 import ./scenes {
-  Plan, Street, activate, add_junction, approve, created, draft_retimed, elm, expect_refused,
-  long_yellow, oak, open_retiming, statuses, with_street,
+  Plan, Street, activate, add_junction, approve, created, draft_and_submit, draft_retimed, elm,
+  expect_refused, long_yellow, oak, open_retiming, reject, statuses, with_street,
 }
 
 with scenarios
@@ -43,7 +43,7 @@ test "everyday work goes on until activation, which lapses what's undecided" {
   with_street(street => {
     (ann, _) = (street.ann, open_retiming(street.ann))
     (at_oak, _) = (street.stage(oak), street.stage(elm))
-    everyday = street.approve(street.draft(oak, :p2))
+    everyday = street.submit_and_approve(street.draft(oak, :p2))
     expect street.runs(oak, :p2) and street.status_of(at_oak) == "lapsed"
     again = street.stage(oak)
 
@@ -61,7 +61,7 @@ test "an everyday approval lapses the staged version there, so activation can't 
   with_street(street => {
     (ann, rae, _) = (street.ann, street.rae, open_retiming(street.ann))
     (at_oak, at_elm) = (street.stage(oak), street.stage(elm))
-    fixed = approve(rae, scenes.submit(ann, long_yellow()))
+    fixed = approve(rae, draft_and_submit(ann, long_yellow()))
     expect_refused(activate(ann), 409, "not_ready")
     expect fixed.status() == 201 and fixed.json_at("lapsed_version_ids") == "[{at_oak}]"
     expect street.status_of(at_oak) == "lapsed" and street.status_of(at_elm) == "staged"
@@ -79,13 +79,12 @@ test "a rejection lapses nothing, and an approval leaves the retiming's unreview
   with_street(street => {
     (ann, rae, _) = (street.ann, street.rae, open_retiming(street.ann))
     (staged, _) = (street.stage(oak), street.stage(elm))
-    id = scenes.submit(ann, long_yellow())
-    expect rae.post("/versions/{id}/review", `{"decision":"reject"}`).json_at("lapsed_version_ids")
-      == "[]"
+    id = draft_and_submit(ann, long_yellow())
+    expect reject(rae, id).json_at("lapsed_version_ids") == "[]"
     expect street.status_of(staged) == "staged"
 
     next = street.submit(created(draft_retimed(ann, oak, :q2)))
-    expect approve(rae, scenes.submit(ann, long_yellow())).json_at("lapsed_version_ids") == "[]"
+    expect approve(rae, draft_and_submit(ann, long_yellow())).json_at("lapsed_version_ids") == "[]"
     expect street.status_of(staged) == "replaced" and street.status_of(next) == "submitted"
     _ = created(approve(rae, next))
     expect activate(ann).status() == 200 and street.runs(oak, :q2)
@@ -197,12 +196,12 @@ test "an activated version is the last approved one, even after one with a highe
     (ann, _) = (street.ann, open_retiming(street.ann))
     (retimed, _) = (created(draft_retimed(ann, oak, :q)), street.stage(elm))
     _ = created(street.sam.post("/intersections/1/movements", `{"name":"bus"}`))
-    _ = (street.approve(street.draft(oak, :p2)), street.approve(retimed))
+    _ = (street.submit_and_approve(street.draft(oak, :p2)), street.submit_and_approve(retimed))
     expect activate(ann).status() == 200
 
     // A lapsed approval doesn't count, so that leaves Q as the last.
     if is_superseded {
-      _ = street.approve(street.draft(oak, :q2))
+      _ = street.submit_and_approve(street.draft(oak, :q2))
       _ = ann.delete("/intersections/1/conflicts/1/3")
     }
 

@@ -1,8 +1,8 @@
 import keys
 import server/scenarios { TestClient }
 import ./scenes {
-  add_junction, add_person, approve, created, junction_plan, retimed, statuses, submit,
-  with_junction, with_long_walk, with_southbound,
+  add_junction, add_person, approve, created, draft_and_submit, junction_plan, retimed, statuses,
+  submit, with_junction, with_long_walk, with_southbound,
 }
 import ./timing { Seconds }
 
@@ -132,14 +132,15 @@ test "a time that's negative, too fine or misspelled is refused" {
 test "a reviewer learns which of a corridor's approved plans fail under another cycle" {
   with_junction(ann => {
     rae = add_person("rae", [:reviewer])
-    (_, approved) = (approve(rae, submit(ann)), approve(rae, submit(ann)).int_at("id"))
+    (_, approved) =
+      (approve(rae, draft_and_submit(ann)), approve(rae, draft_and_submit(ann)).int_at("id"))
 
     // Elm's plan is only submitted, and Ash is on another corridor.
     other_corridor = created(ann.post("/corridors", `{"name":"High Street","cycle":60}`))
     for (corridor, name, north) in [(1, "Elm", 4), (other_corridor, "Ash", 7), (1, "Fir", 10)] {
       path = "/intersections/{add_junction(ann, corridor, name)}/versions"
       id = created(ann.post(path, json.encode(junction_plan(north: north))))
-      _ = ann.post("/versions/{id}/submit", "")
+      _ = submit(ann, id)
       if name != "Elm" { _ = approve(rae, id) }
     }
 
@@ -161,7 +162,7 @@ test "a reviewer learns which of a corridor's approved plans fail under another 
 
 test "the report says whether a cycle is too short for any greens" {
   with_junction(ann => {
-    _ = approve(add_person("rae", [:reviewer]), submit(ann))
+    _ = approve(add_person("rae", [:reviewer]), draft_and_submit(ann))
     for cycle in ["30", "30.1", "60", "90"] {
       report = ann.get("/corridors/1/cycle-check?cycle={cycle}")
       list = if cycle == "60" { "passing" } else { "failing" }
@@ -177,7 +178,7 @@ test "a long all-red in either ring raises the shortest cycle" {
   with_junction(ann => {
     rae = add_person("rae", [:reviewer])
     for (timing, floor) in [(northbound, "37.1"), (with_southbound(5, 3, 27), "35.2")] {
-      _ = created(approve(rae, submit(ann, timing)))
+      _ = created(approve(rae, draft_and_submit(ann, timing)))
       expect rae.get("/corridors/1/cycle-check?cycle=60").json_at("passing.0.shortest_cycle")
         == floor
     }

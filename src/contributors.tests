@@ -3,8 +3,8 @@ import keys
 import tasks
 import server/scenarios { Reply, TestClient }
 import ./scenes {
-  add_junction, add_person, approve, created, draft, junction_plan, statuses, submit, with_junction,
-  with_long_walk, with_southbound,
+  add_junction, add_person, approve, created, draft, draft_and_submit, junction_plan, reject,
+  statuses, submit, with_junction, with_long_walk, with_southbound,
 }
 import ./lifecycle { Status }
 import ./timing { Timing }
@@ -17,7 +17,7 @@ with keys.Keys, KeyChecks = scenes.test_keys()
 fn with_approved_plan(scene: fn(TestClient, TestClient, TestClient)) {
   with_junction(ann => {
     (sam, rae) = (add_person("sam", [:engineer, :reviewer]), add_person("rae", [:reviewer]))
-    _ = created(approve(rae, submit(ann)))
+    _ = created(approve(rae, draft_and_submit(ann)))
     scene(ann, sam, rae)
   })
 }
@@ -47,7 +47,7 @@ test "whoever cut a crossing and unmarked a conflict can't approve the old timin
   with_approved_plan((ann, sam, rae) => {
     expect Edit.shorten_crossing.send(sam).json_at("lapsed_version_ids") == "[1]"
     expect Edit.unmark_conflict.send(sam).status() == 200
-    id = submit(ann)
+    id = draft_and_submit(ann)
     expect approve(sam, id).text_at("code") == "own_work"
     expect statuses() == ["lapsed", "submitted"]
     expect approve(rae, id).json_at("contributor_ids") == "[1,2]"
@@ -59,18 +59,18 @@ test "each kind of edit is its maker's work, until someone else approves a plan 
   with_approved_plan((ann, sam, rae) => {
     expect change.send(sam).status() is 200 | 201
     restore(ann)
-    expect approve(sam, submit(ann)).text_at("code") == "own_work"
-    expect approve(rae, submit(ann)).json_at("contributor_ids") == "[1,2]"
-    expect approve(sam, submit(ann)).json_at("contributor_ids") == "[1]"
+    expect approve(sam, draft_and_submit(ann)).text_at("code") == "own_work"
+    expect approve(rae, draft_and_submit(ann)).json_at("contributor_ids") == "[1,2]"
+    expect approve(sam, draft_and_submit(ann)).json_at("contributor_ids") == "[1]"
   })
 }
 
 test "a movement that's added during a review is work on the version after that one" {
   with_approved_plan((ann, sam, _) => {
-    waiting = submit(ann)
+    waiting = draft_and_submit(ann)
     _ = created(Edit.add_bus.send(sam))
     expect approve(sam, waiting).text_at("status") == "approved"
-    expect approve(sam, submit(ann)).text_at("code") == "own_work"
+    expect approve(sam, draft_and_submit(ann)).text_at("code") == "own_work"
   })
 }
 
@@ -88,7 +88,7 @@ test "a cycle is its setter's work at an intersection that's added later" {
     if is_changed { _ = sam.put("/corridors/{corridor}/cycle", `{"cycle":60}`) }
     elm = add_junction(ann, corridor, "Elm")
     id = created(ann.post("/intersections/{elm}/versions", json.encode(junction_plan(north: 4))))
-    _ = ann.post("/versions/{id}/submit", "")
+    _ = submit(ann, id)
     expect approve(sam, id).text_at("code") == "own_work"
     expect approve(rae, id).json_at("contributor_ids") == "[1,2]"
   })
@@ -99,7 +99,7 @@ test "a request that changes nothing here isn't work on this plan" {
     restore(sam)
     expect sam.post("/intersections/1/movements", `{"name":"north"}`).status() == 409
     _ = add_junction(sam, 1, "Elm")
-    expect approve(sam, submit(ann)).json_at("contributor_ids") == "[1]"
+    expect approve(sam, draft_and_submit(ann)).json_at("contributor_ids") == "[1]"
   })
 }
 
@@ -115,28 +115,25 @@ test "an edit that races with a draft and its review is never approved by its ma
 
     expect ann.get("/intersections/1").json_at("movements.0.crossing.length") == "2.00"
     expect not statuses().has("approved")
-    expect approve(sam, submit(ann)).text_at("code") == "own_work"
+    expect approve(sam, draft_and_submit(ann)).text_at("code") == "own_work"
   })
 }
 
 test "nobody reviews a colleague's copy of their own timings, even after another plan's approval" {
   with_junction(ann => {
     (sam, rae) = (add_person("sam", [:engineer, :reviewer]), add_person("rae", [:reviewer]))
-    _ = created(reject(rae, submit(sam)))
-    _ = created(approve(rae, submit(ann, with_southbound(32, 3, 0))))
+    _ = created(reject(rae, draft_and_submit(sam)))
+    _ = created(approve(rae, draft_and_submit(ann, with_southbound(32, 3, 0))))
 
-    id = submit(ann)
+    id = draft_and_submit(ann)
     for refused in [approve(sam, id), reject(sam, id)] {
       expect refused.status() == 403 and refused.text_at("code") == "own_work"
     }
 
     expect approve(rae, id).json_at("contributor_ids") == "[1,2]"
-    expect approve(sam, submit(ann, with_long_walk(17, 3, 15))).json_at("contributor_ids") == "[1]"
+    expect approve(sam, draft_and_submit(ann, with_long_walk(17, 3, 15))).json_at("contributor_ids")
+      == "[1]"
   })
-}
-
-fn reject(reviewer: TestClient, id: Int) -> Reply {
-  reviewer.post("/versions/{id}/review", `{"decision":"reject"}`)
 }
 
 fn contributors_to(ann: TestClient, timing: Timing) -> Text {
@@ -147,7 +144,7 @@ test "timings stay their author's, whatever became of that version" {
   status = each(Status.replaced, :rejected, :lapsed, :superseded, :approved)
   with_approved_plan((ann, sam, rae) => {
     own = junction_plan(25, 25)
-    id = submit(sam, own)
+    id = draft_and_submit(sam, own)
     match status {
       :rejected => _ = reject(rae, id)
       :lapsed => _ = Edit.unmark_conflict.send(ann)
@@ -155,7 +152,7 @@ test "timings stay their author's, whatever became of that version" {
       else => {}
     }
 
-    if status != :approved { _ = created(approve(rae, submit(ann))) }
+    if status != :approved { _ = created(approve(rae, draft_and_submit(ann))) }
     expect statuses()[1] == status.name
 
     // Sam may have been a contributor to Ann's usual plan, but he never drafted it.
@@ -166,7 +163,7 @@ test "timings stay their author's, whatever became of that version" {
 test "timings that differ in any field, in their order or in their rings aren't the same" {
   with_approved_plan((ann, sam, rae) => {
     _ = created(Edit.add_bus.send(ann))
-    _ = created(approve(rae, submit(sam, scenes.split_plan())))
+    _ = created(approve(rae, draft_and_submit(sam, scenes.split_plan())))
     for near in scenes.near_copies() { expect contributors_to(ann, near) == "[1]" }
 
     expect contributors_to(ann, scenes.split_plan()) == "[1,2]"
@@ -177,7 +174,7 @@ test "whoever drafts the same timings at the same time as a colleague can't appr
   with_approved_plan((ann, sam, rae) => {
     (engineers, own) = ([ann, sam], junction_plan(25, 25))
     _ = simulate(only: [], () => tasks.map_index(2, i => draft(engineers[i], own)))
-    _ = created(approve(rae, submit(ann)))
-    expect approve(sam, submit(ann, own)).text_at("code") == "own_work"
+    _ = created(approve(rae, draft_and_submit(ann)))
+    expect approve(sam, draft_and_submit(ann, own)).text_at("code") == "own_work"
   })
 }

@@ -1,6 +1,6 @@
 import keys
 import server/scenarios { anonymous }
-import ./scenes { add_person, admin, created, with_server, with_server_holding }
+import ./scenes { add_person, admin, created, with_server }
 
 with scenarios
 with keys.Keys, KeyChecks = scenes.test_keys()

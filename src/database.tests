@@ -6,8 +6,8 @@ import sql
 import server/scenarios
 import server/test_db
 import ./scenes {
-  add_junction, add_person, approve, junction_plan, refusal, statuses, submit, unchecked_draft,
-  with_junction, with_token,
+  add_junction, add_person, approve, draft_and_submit, junction_plan, refusal, reject, statuses,
+  unchecked_draft, with_junction, with_token,
 }
 import ./faults { Fault }
 import ./main
@@ -26,8 +26,8 @@ fn expect_all_broken(rule: Str, statements: [Sql]) {
 // Version 1 is approved, and version 2 is submitted. Both are by account 1, and account 2 reviews.
 fn with_two_versions(scene: fn()) {
   with_junction(ann => {
-    _ = approve(add_person("rae", [:reviewer]), submit(ann))
-    _ = submit(ann)
+    _ = approve(add_person("rae", [:reviewer]), draft_and_submit(ann))
+    _ = draft_and_submit(ann)
     scene()
     expect statuses() == ["approved", "submitted"]
   })
@@ -68,15 +68,14 @@ test "the database refuses a version that leaves out a contributor" {
   work = each(Work.all)
   with_junction(ann => {
     (sam, rae) = (add_person("sam", [:engineer]), add_person("rae", [:reviewer]))
-    _ = approve(rae, submit(ann))
+    _ = approve(rae, draft_and_submit(ann))
 
     // Sam's timings are his own, so that the copy breaks no other rule.
     own = junction_plan(25, 25)
     match work {
-      :rejected_draft =>
-        _ = rae.post("/versions/{submit(sam, own)}/review", `{"decision":"reject"}`)
+      :rejected_draft => _ = reject(rae, draft_and_submit(sam, own))
       :lapsed_approval => {
-        _ = approve(rae, submit(sam, own))
+        _ = approve(rae, draft_and_submit(sam, own))
         _ = ann.delete("/intersections/1/conflicts/1/3")
       }
       :edit_of_layout => _ = sam.delete("/intersections/1/conflicts/1/3")
@@ -91,7 +90,7 @@ test "the database refuses a copy that leaves out an earlier author, but not a n
   with_junction(ann => {
     (sam, rae) = (add_person("sam", [:engineer]), add_person("rae", [:reviewer]))
     _ = ann.post("/intersections/1/movements", `{"name":"bus"}`)
-    _ = approve(rae, submit(sam, scenes.split_plan()))
+    _ = approve(rae, draft_and_submit(sam, scenes.split_plan()))
 
     expect_all_broken("contributors_have_earlier_authors", unchecked_draft(2, scenes.split_plan()))
     for i, near in scenes.near_copies() { expect refusal(unchecked_draft(i + 2, near)) is none }
@@ -327,7 +326,7 @@ fn copy_of_retimed(number: Int, retiming_id: Int?, contributor_ids: [Int]) -> Li
 test "the database refuses a retiming's version that leaves out its opener or an earlier drafter" {
   with_retiming(street => {
     _ = scenes.created(scenes.draft_retimed(add_person("bo", [:engineer]), scenes.oak, :q2))
-    _ = street.approve(street.draft(scenes.oak, :p2))
+    _ = street.submit_and_approve(street.draft(scenes.oak, :p2))
     expect_all_broken("contributors_have_retimers", copy_of_retimed(5, 1, [1, 2]))
     expect_all_broken("contributors_have_retimers", copy_of_retimed(5, 1, [1, 5]))
     expect refusal(copy_of_retimed(5, 1, [1, 2, 5])) is none
@@ -347,8 +346,8 @@ test "the database counts work from an activated version, and not from a later o
     _ = scenes.open_retiming(street.sam)
     retimed = scenes.created(scenes.draft_retimed(street.ann, scenes.oak, :q))
     _ = street.sam.post("/intersections/1/movements", `{"name":"bus"}`)
-    _ = street.approve(street.draft(scenes.oak, :p2))
-    _ = (street.approve(retimed), street.stage(scenes.elm))
+    _ = street.submit_and_approve(street.draft(scenes.oak, :p2))
+    _ = (street.submit_and_approve(retimed), street.stage(scenes.elm))
     expect scenes.activate(street.ann).status() == 200
     expect_all_broken("contributors_are_complete", copy_of_retimed(4, none, [1]))
     expect refusal(copy_of_retimed(4, none, [1, 2])) is none
@@ -377,7 +376,7 @@ test "a database from before edits were recorded keeps its approvals, and can st
     (ann, rae) = (with_token("ann", "ann"), with_token("rae", "rae"))
     expect test_db.rows("select 1 from corridor where cycle_set_by is null").size == 1
     timing = json.decode<Timing>(ann.get("/intersections/1/approved").json_at("timing"))
-    expect approve(rae, submit(ann, timing)).text_at("status") == "approved"
+    expect approve(rae, draft_and_submit(ann, timing)).text_at("status") == "approved"
 
     _ = add_junction(ann, 1, "Elm")
     expect ann.put("/corridors/1/cycle", `{"cycle":90}`).json_at("lapsed_version_ids") == "[2]"

@@ -3,7 +3,8 @@ import keys
 import tasks
 import server/scenarios { Reply, TestClient }
 import ./scenes {
-  add_junction, add_person, approve, created, draft, junction_plan, statuses, submit, with_junction,
+  add_junction, add_person, approve, created, draft, draft_and_submit, junction_plan, statuses,
+  with_junction,
 }
 
 with scenarios
@@ -35,8 +36,8 @@ test "a change to what a plan was checked against ends its approval and its revi
   change = each(Edit.all)
   with_junction(ann => {
     (rae, tom) = (add_person("rae", [:reviewer]), add_person("tom", [:technician]))
-    _ = approve(rae, submit(ann))
-    waiting = submit(ann)
+    _ = approve(rae, draft_and_submit(ann))
+    waiting = draft_and_submit(ann)
 
     expect change.send(ann).json_at("lapsed_version_ids") == "[1,2]"
     expect statuses() == ["lapsed", "lapsed"]
@@ -66,7 +67,7 @@ test "each of those changes also lapses a staged version" {
 
 test "a request that changes none of that leaves an approval alone" {
   with_junction(ann => {
-    _ = approve(add_person("rae", [:reviewer]), submit(ann))
+    _ = approve(add_person("rae", [:reviewer]), draft_and_submit(ann))
     for reply in [
       ann.put("/corridors/1/cycle", `{"cycle":60.0}`),
       ann.put("/movements/1/crossing", `{"length":21.6,"walking_speed":1.2}`),
@@ -85,7 +86,7 @@ test "a request that changes none of that leaves an approval alone" {
 test "a new movement ends an approval only if it has a crossing" {
   with_junction(ann => {
     (tom, plan) = (add_person("tom", [:technician]), json.encode(junction_plan()))
-    _ = approve(add_person("rae", [:reviewer]), submit(ann))
+    _ = approve(add_person("rae", [:reviewer]), draft_and_submit(ann))
 
     bus = ann.post("/intersections/1/movements", `{"name":"bus"}`)
     expect bus.status() == 201 and bus.body == `{"id":4,"name":"bus","lapsed_version_ids":[]}`
@@ -139,9 +140,9 @@ test "a layout's change reaches its own intersection, and a cycle's its own corr
 test "a lapsed plan is still its author's work when a colleague drafts it again" {
   with_junction(ann => {
     (sam, rae) = (add_person("sam", [:engineer, :reviewer]), add_person("rae", [:reviewer]))
-    _ = approve(rae, submit(sam))
+    _ = approve(rae, draft_and_submit(sam))
     _ = Edit.unmark_conflict.send(ann)
-    id = submit(ann)
+    id = draft_and_submit(ann)
     expect approve(sam, id).text_at("code") == "own_work"
     expect approve(rae, id).text_at("status") == "approved"
   })
@@ -150,7 +151,7 @@ test "a lapsed plan is still its author's work when a colleague drafts it again"
 test "an approval or a draft that races with a change never outlives it" {
   change = each(Edit.cycle, Edit.lengthen_crossing, Edit.mark_conflict, Edit.add_crossing)
   with_junction(ann => {
-    (rae, id) = (add_person("rae", [:reviewer]), submit(ann))
+    (rae, id) = (add_person("rae", [:reviewer]), draft_and_submit(ann))
     replies = simulate(only: [], () => tasks.map_index(3, i => match i {
       0 => approve(rae, id).status()
       1 => ann.post("/intersections/1/versions", json.encode(junction_plan())).status()

@@ -10,8 +10,8 @@ import server/scenarios { TestClient, fill_in_path, kill, served_routes, start, 
 import server/test_db
 import ./access { Role }
 import ./scenes {
-  Plan, add_junction, add_person, admin, approve, created, elm, junction_plan, oak, statuses,
-  submit, with_junction, with_token,
+  Plan, add_junction, add_person, admin, approve, created, draft_and_submit, elm, junction_plan,
+  oak, statuses, submit, with_junction, with_token,
 }
 import ./timing { Phase, Ring, Timing }
 
@@ -64,7 +64,7 @@ fn set_up_team(name: Str) -> Customer {
   _ = engineer.post("/intersections/{junction}/check", plan)
   for round in 0..2 {
     id = created(engineer.post("/intersections/{junction}/versions", plan))
-    _ = engineer.post("/versions/{id}/submit", "")
+    _ = submit(engineer, id)
     if round == 0 { _ = approve(reviewer, id) }
   }
 
@@ -129,7 +129,7 @@ fn Loss.refusal(self) -> Int {
 test "no route serves someone who lost access while their request was on the way" {
   loss = each(Loss.all)
   with_junction(ann => {
-    _ = submit(ann)
+    _ = draft_and_submit(ann)
     routes = served_routes()
       .filter(((_, pattern)) => pattern != "/healthz" and not pattern.starts_with("/accounts"))
     expect routes.size >= 19
@@ -286,7 +286,7 @@ fn set_up_search(name: Str) -> Customer {
 
   for round in 0..2 {
     id = created(lead.post("{path}/versions", json.encode(Timing { ring1: ring, ring2: ring })))
-    _ = lead.post("/versions/{id}/submit", "")
+    _ = submit(lead, id)
     if round == 0 { _ = created(approve(reviewer, id)) }
   }
 
@@ -311,8 +311,8 @@ test "whatever fails during an approval, just one version is in force" {
   set_time_limit(5m)
   with_junction(ann => {
     rae = add_person("rae", [:reviewer])
-    _ = approve(rae, submit(ann))
-    id = submit(ann)
+    _ = approve(rae, draft_and_submit(ann))
+    id = draft_and_submit(ann)
     reply = simulate(() => approve(rae, id))
     kill()
     start([])

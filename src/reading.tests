@@ -3,9 +3,9 @@ import keys
 import server/scenarios { Reply, TestClient, anonymous }
 import server/two_worlds
 import ./scenes {
-  Street, add_junction, add_person, admin, approve, created, draft, draft_retimed, junction_plan,
-  layout_json, long_yellow, oak, open_retiming, retimed, statuses, submit, with_junction,
-  with_server, with_southbound, with_street,
+  Street, add_junction, add_person, admin, approve, created, draft, draft_and_submit, draft_retimed,
+  junction_plan, layout_json, long_yellow, oak, open_retiming, reject, retimed, statuses, submit,
+  with_junction, with_server, with_southbound, with_street,
 }
 import ./lifecycle { Status }
 import ./timing { Phase, PositiveInterval, Timing }
@@ -16,12 +16,12 @@ with keys.Keys, KeyChecks = scenes.test_keys()
 test "a technician sees the approved version, and no other" {
   with_junction(ann => {
     (rae, tom) = (add_person("rae", [:reviewer]), add_person("tom", [:technician]))
-    first = submit(ann)
+    first = draft_and_submit(ann)
     expect tom.get("/intersections/1/approved").status() == 404
     expect tom.get("/versions/{first}").status() == 404
 
     _ = approve(rae, first)
-    second = submit(ann, junction_plan(25, 25))
+    second = draft_and_submit(ann, junction_plan(25, 25))
     expect tom.get("/intersections/1/approved").json_at("timing") == json.encode(junction_plan())
     expect tom.get("/versions?status=submitted").int_at("items.size") == 0
 
@@ -36,9 +36,9 @@ test "a technician sees the approved version, and no other" {
 test "engineers and reviewers see the whole history, and can filter it" {
   with_junction(ann => {
     (rae, elm) = (add_person("rae", [:reviewer]), add_junction(ann, 1, "Elm"))
-    rejected = submit(ann)
-    _ = rae.post("/versions/{rejected}/review", `{"decision":"reject","comment":"Too short."}`)
-    waiting = submit(ann)
+    rejected = draft_and_submit(ann)
+    _ = reject(rae, rejected, "Too short.")
+    waiting = draft_and_submit(ann)
     _ = ann.post("/intersections/{elm}/versions", json.encode(junction_plan(north: 4)))
 
     expect ann.get("/versions/{rejected}").text_at("review.comment") == "Too short."
@@ -84,7 +84,7 @@ test "a draft is compared with the approved version at its intersection" {
 
 test "drafting twice doesn't hide a change from the plan in force" {
   with_street(street => {
-    in_force = street.approve(draft(street.ann, long_yellow()))
+    in_force = street.submit_and_approve(draft(street.ann, long_yellow()))
     (first, second) = (street.draft(oak, :p), street.submit(street.draft(oak, :p)))
     compared = street.changes(second)
     expect compared.summary() == ["2.1 green yellow"] and compared.from_version_id == in_force
@@ -112,7 +112,7 @@ test "a second draft has nothing to compare with where nothing was ever in force
 test "a retiming's version is compared with the everyday approval that lapsed the last one" {
   with_street(street => {
     _ = (open_retiming(street.ann), street.stage(oak))
-    in_force = street.approve(draft(street.ann, long_yellow()))
+    in_force = street.submit_and_approve(draft(street.ann, long_yellow()))
     compared = street.changes(street.submit(created(draft_retimed(street.ann, oak, :q))))
     expect compared.from_version_id == in_force
     expect compared.summary() == ["1.1 green", "1.2 green", "2.1 green yellow", "2.2 green"]
@@ -124,11 +124,11 @@ test "versions are compared in the order that they came into force, whatever the
   with_street(street => {
     (ann, _) = (street.ann, open_retiming(street.ann))
     (replaced, _) = (street.stage(oak), street.stage(scenes.elm))
-    rejected = submit(ann, long_yellow())
-    _ = created(street.rae.post("/versions/{rejected}/review", `{"decision":"reject"}`))
+    rejected = draft_and_submit(ann, long_yellow())
+    _ = created(reject(street.rae, rejected))
     retimed = created(draft_retimed(ann, oak, :q2))
-    everyday = street.approve(draft(ann, long_yellow()))
-    _ = street.approve(retimed)
+    everyday = street.submit_and_approve(draft(ann, long_yellow()))
+    _ = street.submit_and_approve(retimed)
     expect scenes.activate(ann).status() == 200
     if has_lapsed {
       expect ann.delete("/intersections/1/conflicts/1/3").status() == 200
@@ -161,7 +161,7 @@ test "a first version has nothing to compare with, and a copy has no changes" {
 test "a rejected version is compared with only if the caller names it" {
   with_street(street => {
     rejected = street.submit(street.draft(oak, :p2))
-    _ = created(street.rae.post("/versions/{rejected}/review", `{"decision":"reject"}`))
+    _ = created(reject(street.rae, rejected))
     var timing = junction_plan()
     timing.ring1[0] = Phase { ..retimed(timing.ring1[0], 28.5, 4.5, 2), walk: 8 }
     id = draft(street.ann, timing)
@@ -192,7 +192,7 @@ test "a retiming's version is compared with a later everyday one, each at its ow
   with_street(street => {
     _ = open_retiming(street.ann)
     staged = street.stage(oak)
-    everyday = street.approve(draft(street.ann, with_southbound(28.5, 4.5, 2)))
+    everyday = street.submit_and_approve(draft(street.ann, with_southbound(28.5, 4.5, 2)))
 
     compared = street.changes(staged, from: everyday)
     expect compared.cycle == 90 and compared.from_cycle == 60
@@ -283,7 +283,7 @@ test "a technician's version is never compared with one that they can't read" {
   with_street(street => {
     (tom, _) = (street.tom, open_retiming(street.ann))
     staged = street.stage(oak)
-    approved = street.approve(street.draft(oak, :p2))
+    approved = street.submit_and_approve(street.draft(oak, :p2))
     later = street.draft(oak, :p)
     expect tom.get("/versions/{approved}/changes").body
       == `{"version_id":4,"cycle":60.0,"changes":[]}`
@@ -365,26 +365,26 @@ fn team_at_junction(edit worlds: two_worlds.Worlds) -> Team {
 // Saves a version and takes it to this status, and leaves the layout as it was. One that's to be
 // superseded is only approved so far.
 fn Team.save(self, status: Status, timing: Timing, comment: Str) -> Reply {
-  id = if status is :draft | :replaced { draft(@ann, timing) } else { submit(@ann, timing) }
+  id = if status is :draft | :replaced {
+    draft(@ann, timing)
+  } else {
+    draft_and_submit(@ann, timing)
+  }
+
   match status {
     :draft | :submitted => {}
     :staged => panic("an everyday version is never staged")
     :replaced => _ = draft(@ann, timing)
-    :rejected => @review(id, "reject", comment)
-    :approved | :superseded => @review(id, "approve", comment)
+    :rejected => _ = created(reject(@rae, id, comment))
+    :approved | :superseded => _ = created(approve(@rae, id, comment))
     :lapsed => {
-      @review(id, "approve", comment)
+      _ = created(approve(@rae, id, comment))
       _ = @ann.delete("/intersections/1/conflicts/1/3")
       _ = @ann.put("/intersections/1/conflicts/1/3", "")
     }
   }
 
   @ann.get("/versions/{id}")
-}
-
-fn Team.review(self, id: Int, decision: Str, comment: Str) {
-  body = json.object().put("decision", decision).put("comment", comment).finish()
-  _ = created(@rae.post("/versions/{id}/review", body))
 }
 
 fn Team.try_writes(self) {
@@ -479,8 +479,7 @@ fn Team.stage(self, main_green: PositiveInterval, is_cancelled: Bool) -> Reply {
   )
   plan = json.encode(junction_plan(main_green, 30))
   id = created(@ann.post("/retimings/1/intersections/1/versions", plan))
-  _ = @ann.post("/versions/{id}/submit", "")
-  @review(id, "approve", "Fine.")
+  _ = created(approve(@rae, submit(@ann, id), "Fine."))
   if is_cancelled { _ = @ann.post("/retimings/1/cancel", "") }
   @ann.get("/versions/{id}")
 }

@@ -3,7 +3,7 @@ import tasks
 import server/scenarios
 import ./scenes {
   Plan, add_junction, approve, created, draft_retimed, elm, expect_refused, oak, open_retiming,
-  statuses, with_street,
+  reject, statuses, with_street,
 }
 
 with scenarios
@@ -57,7 +57,7 @@ test "an intersection is missing if a plan was ever approved there, even one tha
     ann = street.ann
     _ = ann.delete("/intersections/1/conflicts/1/3")
     rejected = street.submit(street.draft(add_junction(ann, 1, "Ash"), :p))
-    _ = created(street.rae.post("/versions/{rejected}/review", `{"decision":"reject"}`))
+    _ = created(reject(street.rae, rejected))
     expect street.missing(open_retiming(ann)) == "[1,2]"
   })
 }
@@ -210,7 +210,7 @@ test "a change of layout lapses a staged version, and another draft replaces one
     _ = street.stage(elm)
     again = created(draft_retimed(ann, oak, :q2))
     expect street.status_of(at_oak) == "replaced" and street.missing() == "[1]"
-    _ = created(street.rae.post("/versions/{street.submit(again)}/review", `{"decision":"reject"}`))
+    _ = created(reject(street.rae, street.submit(again)))
     expect street.missing() == "[1]" and street.runs(oak, :p)
   })
 }
@@ -244,7 +244,7 @@ test "cancelling lapses only the retiming's own versions" {
     (ann, _) = (street.ann, open_retiming(street.ann))
     id = created(draft_retimed(ann, oak, :q))
     if status == "submitted" { _ = street.submit(id) }
-    if status == "staged" { _ = street.approve(id) }
+    if status == "staged" { _ = street.submit_and_approve(id) }
     _ = street.draft(oak, :p2)
 
     expect ann.post("/retimings/1/cancel", "").json_at("lapsed_version_ids") == "[{id}]"
@@ -270,7 +270,7 @@ test "a draft in a retiming stays its author's work there, even after an everyda
   with_street(street => {
     _ = open_retiming(street.ann)
     own = created(draft_retimed(street.sam, oak, :q))
-    _ = street.approve(street.draft(oak, :p2))
+    _ = street.submit_and_approve(street.draft(oak, :p2))
     expect street.status_of(own) == "draft"
 
     next = draft_retimed(street.ann, oak, :q2)

@@ -162,14 +162,29 @@ pub fn draft(engineer: TestClient, timing: Timing = junction_plan()) -> Int {
   created(engineer.post("/intersections/1/versions", json.encode(timing)))
 }
 
-pub fn submit(engineer: TestClient, timing: Timing = junction_plan()) -> Int {
-  id = draft(engineer, timing)
-  expect engineer.post("/versions/{id}/submit", "").text_at("status") == "submitted"
+// Returns the version's id.
+pub fn submit(engineer: TestClient, id: Int) -> Int {
+  reply = engineer.post("/versions/{id}/submit", "")
+  expect reply.status() == 200 and reply.text_at("status") == "submitted"
   id
 }
 
-pub fn approve(reviewer: TestClient, id: Int) -> Reply {
-  reviewer.post("/versions/{id}/review", `{"decision":"approve"}`)
+pub fn draft_and_submit(engineer: TestClient, timing: Timing = junction_plan()) -> Int {
+  submit(engineer, draft(engineer, timing))
+}
+
+pub fn approve(reviewer: TestClient, id: Int, comment: Str? = none) -> Reply {
+  review(reviewer, id, "approve", comment)
+}
+
+pub fn reject(reviewer: TestClient, id: Int, comment: Str? = none) -> Reply {
+  review(reviewer, id, "reject", comment)
+}
+
+fn review(reviewer: TestClient, id: Int, decision: Str, comment: Str?) -> Reply {
+  var body = json.object().put("decision", decision)
+  if comment is some(text) { body = body.put("comment", text) }
+  reviewer.post("/versions/{id}/review", body.finish())
 }
 
 // The status of each version, oldest first.
@@ -263,7 +278,7 @@ pub fn with_street(scene: fn(Street)) {
       tom: add_person("tom", [:technician]),
     }
 
-    for junction in [oak, elm] { _ = street.approve(street.draft(junction, :p)) }
+    for junction in [oak, elm] { _ = street.submit_and_approve(street.draft(junction, :p)) }
 
     scene(street)
   })
@@ -276,22 +291,18 @@ pub fn open_retiming(engineer: TestClient) -> Int {
 
 pub fn activate(engineer: TestClient) -> Reply { engineer.post("/retimings/1/activate", "") }
 
-// Ann drafts an everyday version. This and the next few return the version's id.
+// In these, Ann drafts and submits, and Rae reviews. Each returns the version's id.
 pub fn Street.draft(self, junction: Int, plan: Plan) -> Int {
   created(@ann.post("/intersections/{junction}/versions", plan.at(junction)))
 }
 
-pub fn Street.submit(self, id: Int) -> Int {
-  expect @ann.post("/versions/{id}/submit", "").status() == 200
-  id
-}
+pub fn Street.submit(self, id: Int) -> Int { submit(@ann, id) }
 
-// Ann submits her draft, and Rae approves it.
-pub fn Street.approve(self, id: Int) -> Int { created(approve(@rae, @submit(id))) }
+pub fn Street.submit_and_approve(self, id: Int) -> Int { created(approve(@rae, @submit(id))) }
 
-// Ann drafts and submits a version in retiming 1, and Rae approves it.
+// Takes a new version in retiming 1 through its review.
 pub fn Street.stage(self, junction: Int, plan: Plan = :q) -> Int {
-  @approve(created(draft_retimed(@ann, junction, plan)))
+  @submit_and_approve(created(draft_retimed(@ann, junction, plan)))
 }
 
 pub fn draft_retimed(engineer: TestClient, junction: Int, plan: Plan, retiming: Int = 1) -> Reply {

@@ -8,8 +8,8 @@ import server/test_db
 import ./database { Migrations }
 import ./main
 import ./scenes {
-  approve, created, junction_plan, retimed, statuses, submit, with_long_walk, with_southbound,
-  with_token,
+  approve, created, draft_and_submit, junction_plan, reject, retimed, statuses, with_long_walk,
+  with_southbound, with_token,
 }
 import ./lifecycle { Status }
 import ./timing { Timing }
@@ -120,8 +120,8 @@ test "an unsafe plan that was approved stands, and one that was waiting can only
     expect refused.text_at("faults.0.rule") == "walk_outlasts_green"
     expect statuses() == ["approved", "submitted"] and rae.get("/versions/2").body == waiting.body
 
-    _ = created(rae.post("/versions/2/review", `{"decision":"reject"}`))
-    _ = created(approve(rae, submit(ann)))
+    _ = created(reject(rae, 2))
+    _ = created(approve(rae, draft_and_submit(ann)))
     expect statuses() == ["superseded", "rejected", "approved"]
   })
 }
@@ -152,7 +152,7 @@ test "a saved copy keeps its contributors, and a new one has the authors from be
 
   after_upgrade(history, () => {
     expect person("rae").get("/versions/2").json_at("contributor_ids") == "[1]"
-    expect approve(person("sam"), submit(person("ann"))).text_at("code") == "own_work"
+    expect approve(person("sam"), draft_and_submit(person("ann"))).text_at("code") == "own_work"
   })
 }
 
