@@ -3,24 +3,14 @@ import keys
 import tasks
 import server/scenarios { Reply, TestClient }
 import ./scenes {
-  add_junction, add_person, approve, created, draft, draft_and_submit, junction_plan, reject,
-  statuses, submit, with_junction, with_long_walk, with_southbound,
+  Street, add_junction, add_person, approve, created, draft, draft_and_submit, junction_plan,
+  reject, statuses, submit, with_junction, with_long_walk, with_oak, with_southbound,
 }
 import ./lifecycle { Status }
 import ./timing { Timing }
 
 with scenarios
 with keys.Keys, KeyChecks = scenes.test_keys()
-
-// The scene is given Ann, Sam and Rae, who are accounts 1 to 3. Ann laid out the junction, and Rae
-// has approved her plan for it. Sam is both an engineer and a reviewer.
-fn with_approved_plan(scene: fn(TestClient, TestClient, TestClient)) {
-  with_junction(ann => {
-    (sam, rae) = (add_person("sam", [:engineer, :reviewer]), add_person("rae", [:reviewer]))
-    _ = created(approve(rae, draft_and_submit(ann)))
-    scene(ann, sam, rae)
-  })
-}
 
 type Edit = cycle | shorten_crossing | remove_crossing | mark_conflict | unmark_conflict | add_bus
 
@@ -44,7 +34,8 @@ fn restore(ann: TestClient) {
 }
 
 test "whoever cut a crossing and unmarked a conflict can't approve the old timings again" {
-  with_approved_plan((ann, sam, rae) => {
+  with_oak(street => {
+    Street { ann, sam, rae, .. } = street
     expect Edit.shorten_crossing.send(sam).json_at("lapsed_version_ids") == "[1]"
     expect Edit.unmark_conflict.send(sam).status() == 200
     id = draft_and_submit(ann)
@@ -56,7 +47,8 @@ test "whoever cut a crossing and unmarked a conflict can't approve the old timin
 
 test "each kind of edit is its maker's work, until someone else approves a plan after it" {
   change = each(Edit.all)
-  with_approved_plan((ann, sam, rae) => {
+  with_oak(street => {
+    Street { ann, sam, rae, .. } = street
     expect change.send(sam).status() is 200 | 201
     restore(ann)
     expect approve(sam, draft_and_submit(ann)).text_at("code") == "own_work"
@@ -66,7 +58,8 @@ test "each kind of edit is its maker's work, until someone else approves a plan 
 }
 
 test "a movement that's added during a review is work on the version after that one" {
-  with_approved_plan((ann, sam, _) => {
+  with_oak(street => {
+    Street { ann, sam, .. } = street
     waiting = draft_and_submit(ann)
     _ = created(Edit.add_bus.send(sam))
     expect approve(sam, waiting).text_at("status") == "approved"
@@ -76,7 +69,8 @@ test "a movement that's added during a review is work on the version after that 
 
 test "a cycle is its setter's work at an intersection that's added later" {
   is_changed = each(false, true)
-  with_approved_plan((ann, sam, rae) => {
+  with_oak(street => {
+    Street { ann, sam, rae, .. } = street
     corridor = created(
       if is_changed {
         ann.post("/corridors", `{"name":"High Street","cycle":90}`)
@@ -95,7 +89,8 @@ test "a cycle is its setter's work at an intersection that's added later" {
 }
 
 test "a request that changes nothing here isn't work on this plan" {
-  with_approved_plan((ann, sam, _) => {
+  with_oak(street => {
+    Street { ann, sam, .. } = street
     restore(sam)
     expect sam.post("/intersections/1/movements", `{"name":"north"}`).status() == 409
     _ = add_junction(sam, 1, "Elm")
@@ -104,7 +99,8 @@ test "a request that changes nothing here isn't work on this plan" {
 }
 
 test "an edit that races with a draft and its review is never approved by its maker" {
-  with_approved_plan((ann, sam, _) => {
+  with_oak(street => {
+    Street { ann, sam, .. } = street
     _ = simulate(only: [], () => tasks.map_index(2, i => if i == 0 {
       Edit.shorten_crossing.send(sam).status()
     } else {
@@ -142,7 +138,8 @@ fn contributors_to(ann: TestClient, timing: Timing) -> Text {
 
 test "timings stay their author's, whatever became of that version" {
   status = each(Status.replaced, :rejected, :lapsed, :superseded, :approved)
-  with_approved_plan((ann, sam, rae) => {
+  with_oak(street => {
+    Street { ann, sam, rae, .. } = street
     own = junction_plan(25, 25)
     id = draft_and_submit(sam, own)
     match status {
@@ -161,7 +158,8 @@ test "timings stay their author's, whatever became of that version" {
 }
 
 test "timings that differ in any field, in their order or in their rings aren't the same" {
-  with_approved_plan((ann, sam, rae) => {
+  with_oak(street => {
+    Street { ann, sam, rae, .. } = street
     _ = created(Edit.add_bus.send(ann))
     _ = created(approve(rae, draft_and_submit(sam, scenes.split_plan())))
     for near in scenes.near_copies() { expect contributors_to(ann, near) == "[1]" }
@@ -171,7 +169,8 @@ test "timings that differ in any field, in their order or in their rings aren't 
 }
 
 test "whoever drafts the same timings at the same time as a colleague can't approve them later" {
-  with_approved_plan((ann, sam, rae) => {
+  with_oak(street => {
+    Street { ann, sam, rae, .. } = street
     (engineers, own) = ([ann, sam], junction_plan(25, 25))
     _ = simulate(only: [], () => tasks.map_index(2, i => draft(engineers[i], own)))
     _ = created(approve(rae, draft_and_submit(ann)))

@@ -344,11 +344,9 @@ const writes: [Str] = [
   "POST /retimings/:id/cancel",
 ]
 
-data Team { ann: TestClient, rae: TestClient, tom: TestClient }
-
-fn team_at_junction(edit worlds: two_worlds.Worlds) -> Team {
-  ann = add_person("ann", [:engineer])
-  _ = add_junction(ann, created(ann.post("/corridors", `{"name":"Main Street","cycle":60}`)), "Oak")
+// Has each world also read the paths that could give a version away.
+fn watched_street(edit worlds: two_worlds.Worlds) -> Street {
+  street = Street.new()
   worlds.also_get(Status.all.map(status => "/versions?intersection_id=1&status={status}"))
   worlds.also_get([
     "/versions/1", "/versions/2", "/versions/3", "/versions?limit=1",
@@ -359,12 +357,12 @@ fn team_at_junction(edit worlds: two_worlds.Worlds) -> Team {
       path => "/versions/{path}"
     )
   )
-  Team { ann, rae: add_person("rae", [:reviewer]), tom: add_person("tom", [:technician]) }
+  street
 }
 
 // Saves a version and takes it to this status, and leaves the layout as it was. One that's to be
 // superseded is only approved so far.
-fn Team.save(self, status: Status, timing: Timing, comment: Str) -> Reply {
+fn Street.save(self, status: Status, timing: Timing, comment: Str) -> Reply {
   id = if status is :draft | :replaced {
     draft(@ann, timing)
   } else {
@@ -387,7 +385,7 @@ fn Team.save(self, status: Status, timing: Timing, comment: Str) -> Reply {
   @ann.get("/versions/{id}")
 }
 
-fn Team.try_writes(self) {
+fn Street.try_writes(self) {
   for id in 1..=3 {
     _ = @tom.post("/versions/{id}/submit", "")
     _ = approve(@tom, id)
@@ -404,14 +402,14 @@ test "a technician can't tell that there's a version in progress, a rejected one
   // A technician does see an approval end.
   follows_approved = status != :lapsed and each(false, true)
   two_worlds.run(with_server, worlds => {
-    team = team_at_junction(edit worlds)
-    if follows_approved { _ = team.save(:approved, junction_plan(), "Fine.") }
+    street = watched_street(edit worlds)
+    if follows_approved { _ = street.save(:approved, junction_plan(), "Fine.") }
     _ = worlds.secretly(
-      owner: team.ann,
-      outsiders: [team.tom],
-      () => team.save(status, junction_plan(21, 29), "Too short."),
+      owner: street.ann,
+      outsiders: [street.tom],
+      () => street.save(status, junction_plan(21, 29), "Too short."),
     )
-    team.try_writes()
+    street.try_writes()
   }, except: writes)
 }
 
@@ -419,21 +417,21 @@ test "a technician can't tell what the versions before the approved one said" {
   set_time_limit(2m)
   status = each(Status.replaced, :rejected, :superseded, :lapsed)
   two_worlds.run(with_server, worlds => {
-    team = team_at_junction(edit worlds)
+    street = watched_street(edit worlds)
     _ = worlds.secretly_either(
-      owner: team.ann,
-      outsiders: [team.tom],
-      () => team.save(status, junction_plan(21, 29), "Short."),
-      () => team.save(status, junction_plan(39, 11), "Long."),
+      owner: street.ann,
+      outsiders: [street.tom],
+      () => street.save(status, junction_plan(21, 29), "Short."),
+      () => street.save(status, junction_plan(39, 11), "Long."),
     )
-    _ = team.save(:approved, junction_plan(), "Fine.")
-    team.try_writes()
+    _ = street.save(:approved, junction_plan(), "Fine.")
+    street.try_writes()
     expect statuses()[0] == status.name
   }, except: writes)
 }
 
 // Approves a version under this crossing, and then puts the usual one back.
-fn Team.approve_under(self, crossing: Str) -> Reply {
+fn Street.approve_under(self, crossing: Str) -> Reply {
   _ = @ann.put("/movements/1/crossing", crossing)
   id = @save(:approved, junction_plan(), "Fine.").int_at("id")
   _ = @ann.put("/movements/1/crossing", `{"length":21.6,"walking_speed":1.2}`)
@@ -443,37 +441,37 @@ fn Team.approve_under(self, crossing: Str) -> Reply {
 test "a technician can't tell what layout the version before the approved one was drafted under" {
   set_time_limit(2m)
   two_worlds.run(with_server, worlds => {
-    team = team_at_junction(edit worlds)
+    street = watched_street(edit worlds)
     worlds.also_get(["/versions/3/changes?from=3"])
     _ = worlds.secretly_either(
-      owner: team.ann,
-      outsiders: [team.tom],
-      () => team.approve_under(`{"length":20,"walking_speed":1.2}`),
-      () => team.approve_under(`{"length":10,"walking_speed":1.2}`),
+      owner: street.ann,
+      outsiders: [street.tom],
+      () => street.approve_under(`{"length":20,"walking_speed":1.2}`),
+      () => street.approve_under(`{"length":10,"walking_speed":1.2}`),
     )
-    _ = team.save(:approved, junction_plan(), "Fine.")
+    _ = street.save(:approved, junction_plan(), "Fine.")
   }, except: writes)
 }
 
 test "a technician can't tell that someone's hidden version had the approved timings" {
   set_time_limit(2m)
   two_worlds.run(with_server, worlds => {
-    team = team_at_junction(edit worlds)
-    sam = add_person("sam", [:engineer])
+    street = watched_street(edit worlds)
+    sam = street.sam
     _ = worlds.secretly_either(
       owner: sam,
-      outsiders: [team.tom],
+      outsiders: [street.tom],
       () => sam.post("/intersections/1/versions", json.encode(junction_plan())),
       () => sam.post("/intersections/1/versions", json.encode(junction_plan(39, 11))),
     )
-    _ = team.save(:superseded, junction_plan(21, 29), "Fine.")
-    _ = team.save(:approved, junction_plan(), "Fine.")
-    expect team.tom.get("/intersections/1/approved").json_at("contributor_ids") == "[1]"
+    _ = street.save(:superseded, junction_plan(21, 29), "Fine.")
+    _ = street.save(:approved, junction_plan(), "Fine.")
+    expect street.tom.get("/intersections/1/approved").json_at("contributor_ids") == "[1]"
   }, except: writes)
 }
 
 // Opens a retiming for a plan with this much green on the main street, and stages that.
-fn Team.stage(self, main_green: PositiveInterval, is_cancelled: Bool) -> Reply {
+fn Street.stage_with(self, main_green: PositiveInterval, is_cancelled: Bool) -> Reply {
   _ = created(
     @ann.post("/corridors/1/retimings", json.object().put("cycle", main_green + 40).finish())
   )
@@ -488,27 +486,31 @@ test "a technician can't tell that a plan is staged, or that a retiming was canc
   set_time_limit(2m)
   is_cancelled = each(false, true)
   two_worlds.run(with_server, worlds => {
-    team = team_at_junction(edit worlds)
+    street = watched_street(edit worlds)
     worlds.also_get(["/versions?retiming_id=1", "/retimings/1"])
-    _ = team.save(:approved, junction_plan(), "Fine.")
-    _ = worlds.secretly(owner: team.ann, outsiders: [team.tom], () => team.stage(50, is_cancelled))
-    _ = (scenes.activate(team.tom), team.tom.post("/retimings/1/cancel", ""))
-    _ = scenes.draft_retimed(team.tom, scenes.oak, :p)
+    _ = street.save(:approved, junction_plan(), "Fine.")
+    _ = worlds.secretly(
+      owner: street.ann,
+      outsiders: [street.tom],
+      () => street.stage_with(50, is_cancelled),
+    )
+    _ = (scenes.activate(street.tom), street.tom.post("/retimings/1/cancel", ""))
+    _ = scenes.draft_retimed(street.tom, scenes.oak, :p)
   }, except: writes)
 }
 
 test "an everyday approval doesn't tell a technician a retiming's cycle or timings" {
   set_time_limit(2m)
   two_worlds.run(with_server, worlds => {
-    team = team_at_junction(edit worlds)
+    street = watched_street(edit worlds)
     worlds.also_get(["/versions?retiming_id=1", "/retimings/1"])
     _ = worlds.secretly_either(
-      owner: team.ann,
-      outsiders: [team.tom],
-      () => team.stage(50, false),
-      () => team.stage(70, false),
+      owner: street.ann,
+      outsiders: [street.tom],
+      () => street.stage_with(50, false),
+      () => street.stage_with(70, false),
     )
-    _ = team.save(:approved, junction_plan(), "Fine.")
+    _ = street.save(:approved, junction_plan(), "Fine.")
   }, except: writes)
 }
 

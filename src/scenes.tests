@@ -68,19 +68,15 @@ pub fn add_junction(engineer: TestClient, corridor_id: Int, name: Str) -> Int {
   id
 }
 
-// Runs a scene in which corridor 1 has a 60 s cycle, and intersection 1 is a junction on it. The
-// scene is given the engineer who added those.
-pub fn with_junction(scene: fn(TestClient)) {
-  with_server(() => {
-    ann = add_person("ann", [:engineer])
-    _ = add_junction(
-      ann,
-      created(ann.post("/corridors", `{"name":"Main Street","cycle":60}`)),
-      "Oak",
-    )
-    scene(ann)
-  })
+// On an empty database, Ann adds corridor 1 with a 60 s cycle, and junction 1 on it. Returns her.
+fn lay_out_oak() -> TestClient {
+  ann = add_person("ann", [:engineer])
+  _ = add_junction(ann, created(ann.post("/corridors", `{"name":"Main Street","cycle":60}`)), "Oak")
+  ann
 }
+
+// Runs a scene that has just that junction, and Ann.
+pub fn with_junction(scene: fn(TestClient)) { with_server(() => scene(lay_out_oak())) }
 
 // A plan for the junction whose first movement is `north`. The main street needs 20 s of green for
 // its crossing.
@@ -244,7 +240,7 @@ pub fn expect_refused(reply: Reply, status: Int, code: Str) {
   expect reply.status() == status and reply.text_at("code") == code
 }
 
-// ## A street to retime
+// ## A street and its people
 
 // P and P2 are for a cycle of 60 s, and Q and Q2 for one of 90 s.
 pub table Plan | main_green: PositiveInterval | side_green: PositiveInterval {
@@ -266,20 +262,29 @@ pub data Street { ann: TestClient, sam: TestClient, rae: TestClient, tom: TestCl
 pub const oak = 1
 pub const elm = 2
 
-// Runs a scene in which Ann has made a 60 s corridor with two junctions, and Rae has approved her
-// plan P at each. Those are versions 1 and 2.
+// Adds those people to an empty database, and has Ann lay out Oak.
+pub fn Street.new() -> Street {
+  Street {
+    ann: lay_out_oak(),
+    sam: add_person("sam", [:engineer, :reviewer]),
+    rae: add_person("rae", [:reviewer]),
+    tom: add_person("tom", [:technician]),
+  }
+}
+
+// Runs a scene in which Rae has approved Ann's plan P at Oak, as version 1.
+pub fn with_oak(scene: fn(Street)) {
+  with_server(() => {
+    street = Street.new()
+    _ = street.submit_and_approve(street.draft(oak, :p))
+    scene(street)
+  })
+}
+
+// The same, with a second junction, Elm, where P is approved as version 2.
 pub fn with_street(scene: fn(Street)) {
-  with_junction(ann => {
-    _ = add_junction(ann, 1, "Elm")
-    street = Street {
-      ann,
-      sam: add_person("sam", [:engineer, :reviewer]),
-      rae: add_person("rae", [:reviewer]),
-      tom: add_person("tom", [:technician]),
-    }
-
-    for junction in [oak, elm] { _ = street.submit_and_approve(street.draft(junction, :p)) }
-
+  with_oak(street => {
+    _ = street.submit_and_approve(street.draft(add_junction(street.ann, 1, "Elm"), :p))
     scene(street)
   })
 }
