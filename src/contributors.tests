@@ -1,9 +1,9 @@
 import json
 import keys
 import tasks
-import server/scenarios { Reply, TestClient }
+import server/scenarios { TestClient }
 import ./scenes {
-  Street, add_junction, add_person, approve, created, draft, draft_and_submit, junction_plan,
+  Edit, Street, add_junction, add_person, approve, created, draft, draft_and_submit, junction_plan,
   reject, statuses, submit, with_junction, with_long_walk, with_oak, with_southbound,
 }
 import ./lifecycle { Status }
@@ -12,23 +12,11 @@ import ./timing { Timing }
 with scenarios
 with keys.Keys, KeyChecks = scenes.test_keys()
 
-type Edit = cycle | shorten_crossing | remove_crossing | mark_conflict | unmark_conflict | add_bus
-
-fn Edit.send(self, sam: TestClient) -> Reply {
-  match self {
-    :cycle => sam.put("/corridors/1/cycle", `{"cycle":90}`)
-    :shorten_crossing => sam.put("/movements/1/crossing", `{"length":2,"walking_speed":1.2}`)
-    :remove_crossing => sam.delete("/movements/1/crossing")
-    :mark_conflict => sam.put("/intersections/1/conflicts/1/2", "")
-    :unmark_conflict => sam.delete("/intersections/1/conflicts/1/3")
-    :add_bus => sam.post("/intersections/1/movements", `{"name":"bus"}`)
-  }
-}
-
-// Puts back the junction's cycle, crossing and conflicts, whichever of them has changed.
+// Puts back the junction's cycle, crossings and conflicts, whichever of them has changed.
 fn restore(ann: TestClient) {
   _ = ann.put("/corridors/1/cycle", `{"cycle":60}`)
   _ = ann.put("/movements/1/crossing", `{"length":21.6,"walking_speed":1.2}`)
+  _ = ann.delete("/movements/4/crossing")
   _ = ann.delete("/intersections/1/conflicts/1/2")
   _ = ann.put("/intersections/1/conflicts/1/3", "")
 }

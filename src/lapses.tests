@@ -1,39 +1,19 @@
 import json
 import keys
 import tasks
-import server/scenarios { Reply, TestClient }
+import server/scenarios
 import ./scenes {
-  add_junction, add_person, approve, created, draft, draft_and_submit, junction_plan, statuses,
-  with_junction,
+  Edit, add_junction, add_person, approve, created, draft, draft_and_submit, junction_plan,
+  statuses, with_junction,
 }
 
 with scenarios
 with keys.Keys, KeyChecks = scenes.test_keys()
 
-type Edit =
-  | cycle
-  | lengthen_crossing
-  | remove_crossing
-  | mark_conflict
-  | unmark_conflict
-  | add_crossing
-
-fn Edit.send(self, ann: TestClient) -> Reply {
-  match self {
-    :cycle => ann.put("/corridors/1/cycle", `{"cycle":100}`)
-    :lengthen_crossing => ann.put("/movements/1/crossing", `{"length":40,"walking_speed":1.2}`)
-    :remove_crossing => ann.delete("/movements/1/crossing")
-    :mark_conflict => ann.put("/intersections/1/conflicts/1/2", "")
-    :unmark_conflict => ann.delete("/intersections/1/conflicts/1/3")
-    :add_crossing => ann.post(
-      "/intersections/1/movements",
-      `{"name":"trail","crossing":{"length":9,"walking_speed":1.2}}`,
-    )
-  }
-}
+const lapsing_edits: List<Edit> = Edit.all.filter(change => change != :add_bus)
 
 test "a change to what a plan was checked against ends its approval and its review" {
-  change = each(Edit.all)
+  change = each(lapsing_edits)
   with_junction(ann => {
     (rae, tom) = (add_person("rae", [:reviewer]), add_person("tom", [:technician]))
     _ = approve(rae, draft_and_submit(ann))
@@ -46,12 +26,12 @@ test "a change to what a plan was checked against ends its approval and its revi
 
     // The same timings are now judged by the new facts.
     again = ann.post("/intersections/1/versions", json.encode(junction_plan()))
-    expect again.status() == if change == :unmark_conflict { 201 } else { 422 }
+    expect again.status() == if change is :shorten_crossing | :unmark_conflict { 201 } else { 422 }
   })
 }
 
 test "each of those changes also lapses a staged version" {
-  change = each(Edit.all)
+  change = each(lapsing_edits)
   scenes.with_street(street => {
     _ = scenes.open_retiming(street.ann)
     _ = (street.stage(scenes.oak), street.stage(scenes.elm))

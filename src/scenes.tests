@@ -183,6 +183,33 @@ fn review(reviewer: TestClient, id: Int, decision: Str, comment: Str?) -> Reply 
   reviewer.post("/versions/{id}/review", body.finish())
 }
 
+// A change to the first junction's layout, or to its corridor's cycle.
+pub type Edit =
+  | cycle
+  | lengthen_crossing
+  | shorten_crossing
+  | remove_crossing
+  | mark_conflict
+  | unmark_conflict
+  | add_crossing
+  | add_bus
+
+pub fn Edit.send(self, engineer: TestClient) -> Reply {
+  match self {
+    :cycle => engineer.put("/corridors/1/cycle", `{"cycle":100}`)
+    :lengthen_crossing => engineer.put("/movements/1/crossing", `{"length":40,"walking_speed":1.2}`)
+    :shorten_crossing => engineer.put("/movements/1/crossing", `{"length":2,"walking_speed":1.2}`)
+    :remove_crossing => engineer.delete("/movements/1/crossing")
+    :mark_conflict => engineer.put("/intersections/1/conflicts/1/2", "")
+    :unmark_conflict => engineer.delete("/intersections/1/conflicts/1/3")
+    :add_crossing => engineer.post(
+      "/intersections/1/movements",
+      `{"name":"trail","crossing":{"length":9,"walking_speed":1.2}}`,
+    )
+    :add_bus => engineer.post("/intersections/1/movements", `{"name":"bus"}`)
+  }
+}
+
 // The status of each version, oldest first.
 pub fn statuses() -> List<Text> {
   test_db.rows("select status from plan_version order by id").map(row => row[0] else "null")
