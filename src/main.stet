@@ -41,6 +41,7 @@ import ./access { Bearer }
 import ./accounts
 import ./activation
 import ./checks
+import ./comparisons
 import ./corridors
 import ./database
 import ./drafts
@@ -115,6 +116,7 @@ fn add_routes(edit router: http.Router<Bearer>) {
   retimings.add_routes(edit router)
   activation.add_routes(edit router)
   reading.add_routes(edit router)
+  comparisons.add_routes(edit router)
   router.health("/healthz", () => true)
 }
 
