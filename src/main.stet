@@ -9,7 +9,7 @@
 // - A saved plan never changes, and an approval never outlives the cycle, the crossings or the
 //   conflicts that it was checked against. lapses.stet ends it, and database.stet insists.
 // - A technician sees only approved versions. A statement can only reach them through
-//   `access.versions`, and reading.tests looks for a reply that depends on any other.
+//   `access.versions`, and secrecy.tests looks for a reply that depends on any other.
 // - Nobody acts with a token or a role that has been taken away. `access.standing_of` reads both in
 //   the request's own transaction, and a write holds them until it commits. main.tests tries every
 //   route with a request on the way, and every write with one that's under way.
@@ -23,7 +23,7 @@
 // - A retiming is never thrown away by setting its own cycle. corridors.stet refuses that, and so
 //   does database.stet.
 // - A technician learns no retiming's cycle or timings before it's activated. `access.retimings`
-//   and `access.versions` hide those, and reading.tests looks for a reply that depends on them.
+//   and `access.versions` hide those, and secrecy.tests looks for a reply that depends on them.
 // - A comparison never misses a difference or makes one up. changes.stet is proved to meet
 //   changes_spec.stet. Its route is a query, so it can't save, and it takes both versions from
 //   access.stet. Unless the caller names another, it's with the plan that was last in force,
