@@ -11,8 +11,8 @@
 // - A technician sees only approved versions. A statement can only reach them through
 //   `access.versions`, and secrecy.tests looks for a reply that depends on any other.
 // - Nobody acts with a token or a role that has been taken away. `access.standing_of` reads both in
-//   the request's own transaction, and a write holds them until it commits. main.tests tries every
-//   route with a request on the way, and every write with one that's under way.
+//   the request's own transaction, and a write holds them until it commits. lost_access.tests tries
+//   every route with a request on the way, and every write with one that's under way.
 // - An upgrade takes no approved plan away. database.stet applies a new safety rule only to new
 //   versions, and upgrade.tests starts the server on rows that break each one.
 // - A retiming never takes effect in part, or with a plan that's unreviewed or unsafe.

@@ -1,6 +1,7 @@
 import keys
 import tasks
-import server/scenarios { TestClient }
+import server/scenarios { kill, start }
+import server/test_db
 import ./scenes {
   add_person, admin, approve, draft, draft_and_submit, junction_plan, reject, statuses, submit,
   with_junction,
@@ -78,5 +79,22 @@ test "when two reviewers decide at once, only one decision counts" {
 
     expect (replies == [201, 409] and statuses() == ["approved"])
       or (replies == [409, 201] and statuses() == ["rejected"])
+  })
+}
+
+test "whatever fails during an approval, just one version is in force" {
+  set_time_limit(5m)
+  with_junction(ann => {
+    rae = add_person("rae", [:reviewer])
+    _ = approve(rae, draft_and_submit(ann))
+    id = draft_and_submit(ann)
+    reply = simulate(() => approve(rae, id))
+    kill()
+    start([])
+
+    reviews = test_db.rows("select 1 from review").size
+    is_done = statuses() == ["superseded", "approved"] and reviews == 2
+    is_undone = statuses() == ["approved", "submitted"] and reviews == 1
+    expect is_done or (is_undone and reply.end is not :status(201))
   })
 }
