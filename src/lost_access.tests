@@ -5,9 +5,8 @@ import tasks
 import server/db
 import server/scenarios { TestClient, fill_in_path, served_routes, wait }
 import server/test_db
-import ./scenes {
-  Plan, add_person, admin, created, draft_and_submit, elm, oak, with_junction, with_server,
-}
+import ./scenes { Plan, add_person, admin, created, draft_and_submit, elm, oak, with_junction }
+import ./writes { Write }
 
 with scenarios
 with keys.Keys, KeyChecks = scenes.test_keys()
@@ -53,29 +52,10 @@ test "no route serves someone who lost access while their request was on the way
   })
 }
 
-// A request for each route that saves, all of which succeed for Sam in `with_work_for_sam`.
-fn sams_writes() -> List<(Text, Text, Text)> {
-  [
-    ("POST", "/corridors", `{"name":"High Street","cycle":60}`),
-    ("PUT", "/corridors/1/cycle", `{"cycle":100}`),
-    ("POST", "/corridors/1/intersections", `{"name":"Ash"}`),
-    ("POST", "/intersections/1/movements", `{"name":"bus"}`),
-    ("PUT", "/movements/1/crossing", `{"length":2,"walking_speed":1.2}`),
-    ("DELETE", "/movements/1/crossing", ""),
-    ("PUT", "/intersections/1/conflicts/1/2", ""),
-    ("DELETE", "/intersections/1/conflicts/1/3", ""),
-    ("POST", "/intersections/1/versions", Plan.p2.at(oak)),
-    ("POST", "/retimings/1/intersections/1/versions", Plan.q2.at(oak)),
-    ("POST", "/versions/6/submit", ""),
-    ("POST", "/versions/5/review", `{"decision":"approve"}`),
-    ("POST", "/corridors/2/retimings", `{"cycle":90}`),
-    ("POST", "/retimings/1/activate", ""),
-    ("POST", "/retimings/1/cancel", ""),
-  ]
-}
-
 const sams_id = 2
 
+// Each of `writes.by_members` succeeds for Sam here. Version 5 is submitted, version 6 is his
+// draft, retiming 1 is ready, and corridor 2 has none.
 fn with_work_for_sam(scene: fn(TestClient)) {
   scenes.with_street(street => {
     _ = (scenes.open_retiming(street.ann), street.stage(oak), street.stage(elm))
@@ -96,7 +76,7 @@ fn hold(locks: Sql) {
   }
 }
 
-// Every row that one of those writes may change, at one moment.
+// Every row that one of his writes may change, at one moment.
 fn saved_work() -> List<List<Text?>> {
   test_db.rows("""
     select corridor::text from corridor
@@ -110,13 +90,7 @@ fn saved_work() -> List<List<Text?>> {
 }
 
 // Sam sends the write and loses his access, each after its delay, while the locks are held.
-fn race(
-  write: (Text, Text, Text),
-  sent_after: Duration,
-  loss: Loss,
-  lost_after: Duration,
-  locks: Sql,
-) {
+fn race(write: Write, sent_after: Duration, loss: Loss, lost_after: Duration, locks: Sql) {
   with_work_for_sam(sam => {
     before = saved_work()
     (_, (status, when_answered)) = tasks.all(
@@ -124,7 +98,7 @@ fn race(
       () => tasks.all(
         () => {
           wait(sent_after)
-          sam.call(write.0, write.1, write.2).status()
+          write.send(sam).status()
         },
         () => {
           wait(lost_after)
@@ -141,7 +115,7 @@ fn race(
 
 test "no write that's under way takes effect after the admin is told that its access is gone" {
   set_time_limit(5m)
-  (write, loss) = (sams_writes()[each(0..sams_writes().size)], each(Loss.all))
+  (write, loss) = (each(writes.by_members), each(Loss.all))
   race(write, 200ms, loss, 500ms, """
     lock table corridor, intersection, movement, movement_conflict, plan_version, retiming
     in exclusive mode
@@ -149,15 +123,5 @@ test "no write that's under way takes effect after the admin is told that its ac
 }
 
 test "a write that begins while the admin's change is under way doesn't take effect after it" {
-  race(sams_writes()[0], 500ms, each(Loss.all), 200ms, "lock table account in share mode")
-}
-
-test "every route that saves is among the writes that are tried while under way" {
-  with_server(() => {
-    writes = served_routes().filter(((method, pattern)) => {
-      method != "GET" and not pattern.starts_with("/accounts") and not pattern.ends_with("/check")
-    })
-
-    expect writes.size == sams_writes().size
-  })
+  race(writes.by_members[0], 500ms, each(Loss.all), 200ms, "lock table account in share mode")
 }

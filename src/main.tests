@@ -8,6 +8,7 @@ import server/scenarios { TestClient }
 import ./access { Role }
 import ./scenes { add_junction, admin, approve, created, junction_plan, submit, with_token }
 import ./timing { Phase, Ring, Timing }
+import ./writes
 
 with scenarios
 with keys.Keys, KeyChecks = scenes.test_keys()
@@ -102,13 +103,6 @@ test "each route keeps to its roles" {
   access_test.run(with_teams, set_up_team, [:shared("/*")])
 }
 
-const admin_writes: [Str] = [
-  "POST /accounts",
-  "PUT /accounts/:id/roles",
-  "POST /accounts/:id/token",
-  "DELETE /accounts/:id/token",
-]
-
 // Leaves an approved version, a submitted one and a retiming's draft, all by the lead. Every search
 // sends this to hundreds of new servers, so keep it short.
 fn set_up_search(name: Str) -> Customer {
@@ -148,5 +142,5 @@ type Seed = request_search.Seed where it < 16
 
 test "no sequence of requests breaks a rule or gets a 500" (seed: Seed) {
   set_time_limit(20m)
-  request_search.run(with_teams, seed, set_up_search, except: admin_writes, requests: 1000)
+  request_search.run(with_teams, seed, set_up_search, except: writes.admin_routes, requests: 1000)
 }

@@ -11,33 +11,17 @@ import ./scenes {
 }
 import ./lifecycle { Status }
 import ./timing { PositiveInterval, Timing }
+import ./writes
 
 with scenarios
 with keys.Keys, KeyChecks = scenes.test_keys()
 
-// Trying each of these would take two more servers, and minutes in all. A technician is refused
-// them before any row is read, which main.tests checks, and `try_writes` sends those on versions.
-const writes: [Str] = [
-  "POST /accounts",
-  "PUT /accounts/:id/roles",
-  "POST /accounts/:id/token",
-  "DELETE /accounts/:id/token",
-  "POST /corridors",
-  "PUT /corridors/:id/cycle",
-  "POST /corridors/:id/intersections",
-  "POST /intersections/:id/movements",
-  "PUT /movements/:id/crossing",
-  "DELETE /movements/:id/crossing",
-  "PUT /intersections/:id/conflicts/:one/:other",
-  "DELETE /intersections/:id/conflicts/:one/:other",
-  "POST /intersections/:id/versions",
-  "POST /versions/:id/submit",
-  "POST /versions/:id/review",
-  "POST /corridors/:id/retimings",
-  "POST /retimings/:id/intersections/:intersection/versions",
-  "POST /retimings/:id/activate",
-  "POST /retimings/:id/cancel",
-]
+// Trying each route that saves would take two more servers, and minutes in all. A technician is
+// refused them before any row is read, which main.tests checks, and `try_writes` sends those on
+// versions.
+fn in_two_worlds(scene: concurrent fn(edit two_worlds.Worlds)) {
+  two_worlds.run(with_server, scene, except: writes.routes)
+}
 
 // Has each world also read the paths that could give a version away.
 fn watched_street(edit worlds: two_worlds.Worlds) -> Street {
@@ -96,7 +80,7 @@ test "a technician can't tell that there's a version in progress, a rejected one
 
   // A technician does see an approval end.
   follows_approved = status != :lapsed and each(false, true)
-  two_worlds.run(with_server, worlds => {
+  in_two_worlds(worlds => {
     street = watched_street(edit worlds)
     if follows_approved { _ = street.save(:approved, junction_plan(), "Fine.") }
     _ = worlds.secretly(
@@ -105,13 +89,13 @@ test "a technician can't tell that there's a version in progress, a rejected one
       () => street.save(status, junction_plan(21, 29), "Too short."),
     )
     street.try_writes()
-  }, except: writes)
+  })
 }
 
 test "a technician can't tell what the versions before the approved one said" {
   set_time_limit(2m)
   status = each(Status.replaced, :rejected, :superseded, :lapsed)
-  two_worlds.run(with_server, worlds => {
+  in_two_worlds(worlds => {
     street = watched_street(edit worlds)
     _ = worlds.secretly_either(
       owner: street.ann,
@@ -122,7 +106,7 @@ test "a technician can't tell what the versions before the approved one said" {
     _ = street.save(:approved, junction_plan(), "Fine.")
     street.try_writes()
     expect statuses()[0] == status.name
-  }, except: writes)
+  })
 }
 
 // Approves a version under this crossing, and then puts the usual one back.
@@ -135,7 +119,7 @@ fn Street.approve_under(self, crossing: Str) -> Reply {
 
 test "a technician can't tell what layout the version before the approved one was drafted under" {
   set_time_limit(2m)
-  two_worlds.run(with_server, worlds => {
+  in_two_worlds(worlds => {
     street = watched_street(edit worlds)
     worlds.also_get(["/versions/3/changes?from=3"])
     _ = worlds.secretly_either(
@@ -145,12 +129,12 @@ test "a technician can't tell what layout the version before the approved one wa
       () => street.approve_under(`{"length":10,"walking_speed":1.2}`),
     )
     _ = street.save(:approved, junction_plan(), "Fine.")
-  }, except: writes)
+  })
 }
 
 test "a technician can't tell that someone's hidden version had the approved timings" {
   set_time_limit(2m)
-  two_worlds.run(with_server, worlds => {
+  in_two_worlds(worlds => {
     street = watched_street(edit worlds)
     sam = street.sam
     _ = worlds.secretly_either(
@@ -162,7 +146,7 @@ test "a technician can't tell that someone's hidden version had the approved tim
     _ = street.save(:superseded, junction_plan(21, 29), "Fine.")
     _ = street.save(:approved, junction_plan(), "Fine.")
     expect street.tom.get("/intersections/1/approved").json_at("contributor_ids") == "[1]"
-  }, except: writes)
+  })
 }
 
 // Opens a retiming for a plan with this much green on the main street, and stages that.
@@ -180,7 +164,7 @@ fn Street.stage_with(self, main_green: PositiveInterval, is_cancelled: Bool) -> 
 test "a technician can't tell that a plan is staged, or that a retiming was cancelled" {
   set_time_limit(2m)
   is_cancelled = each(false, true)
-  two_worlds.run(with_server, worlds => {
+  in_two_worlds(worlds => {
     street = watched_street(edit worlds)
     worlds.also_get(["/versions?retiming_id=1", "/retimings/1"])
     _ = street.save(:approved, junction_plan(), "Fine.")
@@ -191,12 +175,12 @@ test "a technician can't tell that a plan is staged, or that a retiming was canc
     )
     _ = (scenes.activate(street.tom), street.tom.post("/retimings/1/cancel", ""))
     _ = scenes.draft_retimed(street.tom, scenes.oak, :p)
-  }, except: writes)
+  })
 }
 
 test "an everyday approval doesn't tell a technician a retiming's cycle or timings" {
   set_time_limit(2m)
-  two_worlds.run(with_server, worlds => {
+  in_two_worlds(worlds => {
     street = watched_street(edit worlds)
     worlds.also_get(["/versions?retiming_id=1", "/retimings/1"])
     _ = worlds.secretly_either(
@@ -206,7 +190,7 @@ test "an everyday approval doesn't tell a technician a retiming's cycle or timin
       () => street.stage_with(70, false),
     )
     _ = street.save(:approved, junction_plan(), "Fine.")
-  }, except: writes)
+  })
 }
 
 test "an engineer who becomes a technician can't get a draft back by repeating a request" {
