@@ -3,8 +3,8 @@ import keys
 import tasks
 import server/scenarios { Reply, kill, start }
 import ./scenes {
-  Plan, Street, activate, add_junction, approve, created, draft_and_submit, draft_retimed, elm,
-  expect_refused, long_yellow, oak, open_retiming, reject, statuses, with_street,
+  Plan, Street, activate, add_junction, admin, approve, created, draft_and_submit, draft_retimed,
+  elm, expect_refused, long_yellow, oak, open_retiming, reject, statuses, with_oak, with_street,
 }
 
 with scenarios
@@ -72,6 +72,31 @@ test "an everyday approval lapses the staged version there, so activation can't 
     again = approve(rae, street.submit(created(draft_retimed(ann, oak, :q))))
     expect again.json_at("contributor_ids") == "[1]" and again.json_at("lapsed_version_ids") == "[]"
     expect activate(ann).status() == 200 and street.runs(oak, :q)
+  })
+}
+
+test "repeating an everyday approval doesn't lapse a version that has been staged since" {
+  with_oak(street => {
+    (retrying, _) = (street.rae.with_header("idempotency-key", "k"), open_retiming(street.ann))
+    (first, everyday) = (street.stage(oak), draft_and_submit(street.ann, long_yellow()))
+    approval = approve(retrying, everyday)
+    expect approval.status() == 201 and approval.json_at("lapsed_version_ids") == "[{first}]"
+
+    second = street.stage(oak)
+    repeat = approve(retrying, everyday)
+    expect repeat.status() == 201 and repeat.body == approval.body
+    expect street.status_of(second) == "staged"
+  })
+}
+
+test "a reviewer can't take back a staged version, which stands even once they have no role" {
+  with_oak(street => {
+    (rae, _) = (street.rae, open_retiming(street.ann))
+    expect_refused(reject(rae, street.stage(oak)), 409, "not_submitted")
+    expect rae.post("/retimings/1/cancel", "").status() == 403
+
+    expect admin().put("/accounts/3/roles", `{"roles":[]}`).status() == 200
+    expect activate(street.ann).status() == 200 and street.runs(oak, :q)
   })
 }
 

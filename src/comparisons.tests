@@ -3,9 +3,9 @@ import json
 import keys
 import server/scenarios { anonymous }
 import ./scenes {
-  Street, add_junction, admin, approve, created, draft, draft_and_submit, draft_retimed,
-  junction_plan, layout_json, long_yellow, oak, open_retiming, reject, retimed, with_southbound,
-  with_street,
+  Street, activate, add_junction, admin, approve, created, draft, draft_and_submit, draft_retimed,
+  elm, junction_plan, layout_json, long_yellow, oak, open_retiming, reject, retimed, with_oak,
+  with_southbound, with_street,
 }
 import ./timing { Phase }
 
@@ -83,13 +83,13 @@ test "versions are compared in the order that they came into force, whatever the
   has_lapsed = each(false, true)
   with_street(street => {
     (ann, _) = (street.ann, open_retiming(street.ann))
-    (replaced, _) = (street.stage(oak), street.stage(scenes.elm))
+    (replaced, _) = (street.stage(oak), street.stage(elm))
     rejected = draft_and_submit(ann, long_yellow())
     _ = created(reject(street.rae, rejected))
     retimed = created(draft_retimed(ann, oak, :q2))
     everyday = street.submit_and_approve(draft(ann, long_yellow()))
     _ = street.submit_and_approve(retimed)
-    expect scenes.activate(ann).status() == 200
+    expect activate(ann).status() == 200
     if has_lapsed {
       expect ann.delete("/intersections/1/conflicts/1/3").status() == 200
     }
@@ -100,6 +100,23 @@ test "versions are compared in the order that they came into force, whatever the
     for id in [rejected, replaced, street.draft(oak, :q)] {
       expect street.changes(id).from_version_id == retimed
     }
+  })
+}
+
+test "two activations with no everyday draft between them are compared in that order" {
+  with_oak(street => {
+    (ann, _) = (street.ann, open_retiming(street.ann))
+    first = street.stage(oak)
+    expect activate(ann).status() == 200
+
+    back = created(ann.post("/corridors/1/retimings", `{"cycle":60}`))
+    second = street.submit_and_approve(created(draft_retimed(ann, oak, :p2, back)))
+    expect ann.post("/retimings/{back}/activate", "").status() == 200
+    expect street.runs(oak, :p2) and street.status_of(first) == "superseded"
+
+    (later, earlier) = (street.changes(second), street.changes(first))
+    expect later.from_version_id == first and later.cycle == 60 and later.from_cycle == 90
+    expect earlier.from_version_id == 1 and earlier.cycle == 90 and earlier.from_cycle == 60
   })
 }
 
@@ -199,6 +216,22 @@ test "a comparison shows a loosened layout, as each version was drafted under it
     _ = sam.put("/movements/1/crossing", long)
     expect street.layout_changes(street.draft(oak, :p)) == layout_json()
     expect street.layout_changes(second) == layout_json(shortened, removed: pair)
+  })
+}
+
+test "a retiming's version shows a slower walking speed, and lost conflicts in their own order" {
+  with_oak(street => {
+    (ann, _) = (street.ann, open_retiming(street.ann))
+    for pair in ["2/3", "1/3"] { _ = ann.delete("/intersections/1/conflicts/{pair}") }
+    _ = ann.put("/movements/1/crossing", `{"length":21.6,"walking_speed":1}`)
+    id = created(draft_retimed(ann, oak, :q))
+
+    expect street.changes(id).from_version_id == 1 and street.status_of(1) == "lapsed"
+    expect street.layout_changes(id) == layout_json(
+      `{"movement_id":1,"before":{"length":21.60,"walking_speed":1.20},`
+        + `"after":{"length":21.60,"walking_speed":1.00}}`,
+      removed: `{"first_id":1,"second_id":3},{"first_id":2,"second_id":3}`,
+    )
   })
 }
 

@@ -3,8 +3,9 @@ import keys
 import tasks
 import server/scenarios { TestClient }
 import ./scenes {
-  Edit, Street, add_junction, add_person, approve, created, draft, draft_and_submit, junction_plan,
-  reject, statuses, submit, with_junction, with_long_walk, with_oak, with_southbound,
+  Edit, Street, add_junction, add_person, approve, created, draft, draft_and_submit, expect_refused,
+  junction_plan, long_yellow, oak, reject, statuses, submit, with_junction, with_long_walk,
+  with_oak, with_southbound,
 }
 import ./lifecycle { Status }
 import ./timing { Timing }
@@ -42,6 +43,20 @@ test "each kind of edit is its maker's work, until someone else approves a plan 
     expect approve(sam, draft_and_submit(ann)).text_at("code") == "own_work"
     expect approve(rae, draft_and_submit(ann)).json_at("contributor_ids") == "[1,2]"
     expect approve(sam, draft_and_submit(ann)).json_at("contributor_ids") == "[1]"
+  })
+}
+
+test "a lapsed plan is the one to compare with, but isn't the last approval that work counts from" {
+  with_oak(street => {
+    Street { ann, sam, rae, .. } = street
+    lapsed = created(approve(rae, draft_and_submit(sam, long_yellow())))
+    expect ann.delete("/intersections/1/conflicts/2/3").json_at("lapsed_version_ids")
+      == "[{lapsed}]"
+
+    id = street.submit(street.draft(oak, :p2))
+    expect rae.get("/versions/{id}/changes").int_at("from_version_id") == lapsed
+    expect rae.get("/versions/{id}").json_at("contributor_ids") == "[1,2]"
+    expect_refused(approve(sam, id), 403, "own_work")
   })
 }
 

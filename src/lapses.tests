@@ -3,8 +3,8 @@ import keys
 import tasks
 import server/scenarios
 import ./scenes {
-  Edit, add_junction, add_person, approve, created, draft, draft_and_submit, junction_plan,
-  statuses, with_junction,
+  Edit, add_junction, add_person, approve, created, draft, draft_and_submit, elm, junction_plan,
+  oak, statuses, with_junction, with_street,
 }
 
 with scenarios
@@ -30,11 +30,26 @@ test "a change to what a plan was checked against ends its approval and its revi
   })
 }
 
+test "where a plan has lapsed, a technician gets a plain 404, and the cycle report lists nothing" {
+  with_street(street => {
+    _ = street.ann.delete("/intersections/1/conflicts/2/3")
+    for (cycle, listed, empty) in [(60, "passing", "failing"), (90, "failing", "passing")] {
+      report = street.rae.get("/corridors/1/cycle-check?cycle={cycle}")
+      expect report.int_at("{listed}.size") == 1 and report.json_at(empty) == "[]"
+      expect report.int_at("{listed}.0.intersection_id") == elm
+    }
+
+    lapsed = street.tom.get("/intersections/1/approved")
+    unknown = street.tom.get("/intersections/99/approved")
+    expect lapsed.status() == 404 and unknown.status() == 404 and lapsed.body == unknown.body
+  })
+}
+
 test "each of those changes also lapses a staged version" {
   change = each(lapsing_edits)
-  scenes.with_street(street => {
+  with_street(street => {
     _ = scenes.open_retiming(street.ann)
-    _ = (street.stage(scenes.oak), street.stage(scenes.elm))
+    _ = (street.stage(oak), street.stage(elm))
     lapsed = change.send(street.ann).json_at("lapsed_version_ids")
     status = street.ann.get("/retimings/1").text_at("status")
     if change == :cycle {
@@ -105,10 +120,10 @@ test "a crossing that there's no room for lapses nothing" {
 test "a layout's change reaches its own intersection, and a cycle's its own corridor" {
   with_junction(ann => {
     other_corridor = created(ann.post("/corridors", `{"name":"High Street","cycle":60}`))
-    (elm, ash) = (add_junction(ann, 1, "Elm"), add_junction(ann, other_corridor, "Ash"))
+    (near, far) = (add_junction(ann, 1, "Elm"), add_junction(ann, other_corridor, "Ash"))
     _ = draft(ann)
-    _ = ann.post("/intersections/{elm}/versions", json.encode(junction_plan(north: 4)))
-    _ = ann.post("/intersections/{ash}/versions", json.encode(junction_plan(north: 7)))
+    _ = ann.post("/intersections/{near}/versions", json.encode(junction_plan(north: 4)))
+    _ = ann.post("/intersections/{far}/versions", json.encode(junction_plan(north: 7)))
 
     _ = Edit.mark_conflict.send(ann)
     expect statuses() == ["lapsed", "draft", "draft"]
