@@ -272,7 +272,7 @@ what the request read from the database, in the same transaction:
 - Activation approves a plan only if it's safe, and only once an open retiming has been found with
   nothing listed as missing. It isn't proved that the plans are that retiming's and were reviewed,
   or that they all take effect together with the new cycle. The database checks those.
-- Turning a plan into rows and back gives the same plan ([src/versions.stet](src/versions.stet)).
+- Turning a plan into rows and back gives the same plan ([src/phases.stet](src/phases.stet)).
 
 The proofs stop at SQL. They don't show that the right rows are read or written, that the checker is
 given the intersection's true layout, that the list of contributors is right, or that a good request

@@ -7,6 +7,7 @@ import ./contributors
 import ./corridors
 import ./lapses
 import ./layouts
+import ./phases
 import ./refusals
 import ./retimings { Closed }
 import ./versions { Version }
@@ -36,7 +37,7 @@ fn activate_retiming(engineer: Engineer, edit tx: Tx, id: Int) -> Closed {
   for version in staged {
     // It passed when it was reviewed, but the rules may have become stricter since.
     site = layouts.site_of(member, edit tx, version.intersection_id)
-    _ = refusals.unless_safe(versions.timing_of(member, edit tx, version), site)
+    _ = refusals.unless_safe(phases.timing_of(member, edit tx, version), site)
     put_in_force(engineer, edit tx, version)
   }
 

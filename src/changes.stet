@@ -5,8 +5,7 @@ import ./changes_spec {
   covers_ring, is_in_order, is_real, lists_crossings, lists_pairs_only_in, misses_nothing,
   names_what_differs,
 }
-import ./faults { RingNumber }
-import ./timing { Conflict, Crossing, MovementId, Phase, Ring, SavedLayout, Timing }
+import ./timing { Conflict, Crossing, MovementId, Phase, Ring, RingNumber, SavedLayout, Timing }
 
 // A change lists these in this order.
 pub type Field = movement_id | green | yellow | all_red | walk | barrier_after

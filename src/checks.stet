@@ -7,6 +7,7 @@ import ./access { Bearer, Engineer, Planner }
 import ./corridors
 import ./faults { Explained }
 import ./layouts
+import ./phases
 import ./retimings
 import ./safety
 import ./shortest
@@ -73,7 +74,7 @@ fn check_cycle(planner: Planner, edit tx: Tx, id: Int, proposal: Proposal) -> Cy
     intersection_id = intersection.id.value
     version = versions.approved_at(member, edit tx, intersection_id) else continue
     site = Site { ..layouts.site_of(member, edit tx, intersection_id), cycle: proposal.cycle }
-    timing = versions.timing_of(member, edit tx, version)
+    timing = phases.timing_of(member, edit tx, version)
     (found, shortest_cycle) = (safety.faults_of(timing, site), shortest.cycle(timing, site))
 
     edit list = if found.is_empty() { passing } else { failing }

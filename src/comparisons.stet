@@ -6,6 +6,7 @@ import server/http
 import server/verbs { Verbs }
 import ./access { Bearer, Member }
 import ./changes { Change, LayoutChanges }
+import ./phases
 import ./timing { PositiveInterval }
 import ./versions { Version }
 
@@ -35,8 +36,8 @@ fn show_changes(member: Member, edit tx: Tx, id: Int, baseline: Baseline) -> Com
   }
 
   if from.intersection_id != version.intersection_id { fail error.not_found() }
-  before = versions.timing_of(member, edit tx, from)
-  after = versions.timing_of(member, edit tx, version)
+  before = phases.timing_of(member, edit tx, from)
+  after = phases.timing_of(member, edit tx, version)
   Comparison {
     version_id: id,
     cycle: version.cycle,

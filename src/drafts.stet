@@ -5,10 +5,11 @@ import server/http { Created }
 import server/verbs { Verbs }
 import ./access { Bearer, Engineer }
 import ./layouts
+import ./reading { InFull }
 import ./refusals
 import ./retimings
 import ./timing { Timing }
-import ./versions { InFull, Version }
+import ./versions { Version }
 
 pub fn add_routes(edit router: http.Router<Bearer>) {
   router.change("POST /intersections/:id/versions", add_version)
@@ -23,7 +24,7 @@ fn add_version(engineer: Engineer, edit tx: Tx, id: Int, timing: Timing) -> Crea
 
   plan = refusals.unless_safe(timing, layouts.site_of(engineer.member, edit tx, id))
   version = versions.add(engineer, edit tx, plan, none)
-  Created(versions.in_full(engineer.member, edit tx, version.id.value))
+  Created(reading.in_full(engineer.member, edit tx, version.id.value))
 }
 
 fn add_retimed_version(
@@ -40,7 +41,7 @@ fn add_retimed_version(
   retiming = retimings.find(engineer.member, edit tx, id)
   site = retimings.site_of(engineer.member, edit tx, retiming, intersection)
   version = versions.add(engineer, edit tx, refusals.unless_safe(timing, site), retiming)
-  Created(versions.in_full(engineer.member, edit tx, version.id.value))
+  Created(reading.in_full(engineer.member, edit tx, version.id.value))
 }
 
 fn submit(engineer: Engineer, edit tx: Tx, id: Int) -> InFull {
@@ -61,5 +62,5 @@ fn submit(engineer: Engineer, edit tx: Tx, id: Int) -> InFull {
     status: :submitted,
   })
 
-  versions.in_full(engineer.member, edit tx, id)
+  reading.in_full(engineer.member, edit tx, id)
 }

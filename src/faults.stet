@@ -1,7 +1,7 @@
 // The ways that a plan can be unsafe, each with the figures that an engineer needs to mend it.
 import format
 import json { Json }
-import ./timing { MovementId, Phase, Seconds }
+import ./timing { MovementId, Phase, RingNumber, Seconds }
 
 pub type Fault =
   | wrong_total(WrongTotal)
@@ -25,8 +25,6 @@ pub data ShortClearance { in_phase: Place, walk: Seconds, clearance: Seconds, du
 pub data ShortYellow { in_phase: Place, yellow: Seconds, minimum: Seconds }
 pub data WalkOutlastsGreen { in_phase: Place, walk: Seconds, green: Seconds }
 pub data UnservedMovement { movement_id: MovementId }
-
-pub type RingNumber = Int where 1 <= it <= 2
 
 // Where a phase is in its plan. Phases are counted from 1 in each ring.
 pub data Place { ring: RingNumber, phase: Int, movement_id: MovementId }

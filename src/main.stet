@@ -46,6 +46,7 @@ import ./corridors
 import ./database
 import ./drafts
 import ./layouts
+import ./phases
 import ./reading
 import ./refusals
 import ./retimings
@@ -78,7 +79,7 @@ claim before reviews.record(reviewer, _, version, new) inside db.change {
     and version.status == :submitted
     and not version.contributor_ids.has(reviewer.id)
     and if new.decision == :approve {
-      any versions.timing_of(_, _, asked) returned timing {
+      any phases.timing_of(_, _, asked) returned timing {
         asked == version and any layouts.site_of(_, _, _) returned site {
           site.intersection_id == version.intersection_id and match version.retiming_id {
             none => is_safe(timing, site)
@@ -99,7 +100,7 @@ claim before activation.put_in_force(_, _, version) inside db.change {
   (any retimings.missing_from(_, _, retiming) returned missing {
     retiming.status == :open and missing.is_empty()
   })
-    and any versions.timing_of(_, _, asked) returned timing {
+    and any phases.timing_of(_, _, asked) returned timing {
       asked == version and any layouts.site_of(_, _, _) returned site {
         site.intersection_id == version.intersection_id and is_safe(timing, site)
       }

@@ -1,16 +1,21 @@
 // Reading plans. access.stet decides which versions a caller sees.
 import error
+import format
+import json { Json }
 import server/db { Page, Tx }
 import server/http
 import server/owned
 import server/verbs { Verbs }
 import ./access { Bearer, Member }
 import ./lifecycle { Status }
-import ./versions { InFull, Version }
+import ./phases
+import ./reviews { Review }
+import ./timing { Timing }
+import ./versions { Version }
 
 pub fn add_routes(edit router: http.Router<Bearer>) {
   router.query("GET /versions", list_versions)
-  router.query("GET /versions/:id", versions.in_full)
+  router.query("GET /versions/:id", in_full)
   router.query("GET /intersections/:id/approved", show_approved)
 }
 
@@ -33,7 +38,20 @@ fn list_versions(
   tx.page<Version>(rows, "id", paging.page())
 }
 
+// A version as it's sent by itself, which is also the reply to drafting, submitting or reviewing
+// it.
+pub data InFull is Json { version: format.Flat<Version>, timing: Timing, review: Review? }
+
+pub fn in_full(member: Member, edit tx: Tx, id: Int) -> InFull {
+  version = versions.find(member, edit tx, id)
+  InFull {
+    version: format.Flat(version),
+    timing: phases.timing_of(member, edit tx, version),
+    review: reviews.of_version(member, edit tx, id),
+  }
+}
+
 fn show_approved(member: Member, edit tx: Tx, id: Int) -> InFull {
   version = error.found(versions.approved_at(member, edit tx, id))
-  versions.in_full(member, edit tx, version.id.value)
+  in_full(member, edit tx, version.id.value)
 }

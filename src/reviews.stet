@@ -2,19 +2,35 @@
 import error
 import format
 import json { Json }
+import sql { Row }
 import server/db { Tx }
 import server/http { Created }
+import server/row_ids { Id }
 import server/verbs { Verbs }
-import ./access { Bearer, Reviewer }
+import ./access { Bearer, Member, Reviewer, Reviews }
 import ./lapses { Lapsed }
 import ./layouts
 import ./lifecycle { Decision }
+import ./phases
+import ./reading { InFull }
 import ./refusals
 import ./retimings
-import ./versions { InFull, Version }
+import ./versions { Version }
 
 pub fn add_routes(edit router: http.Router<Bearer>) {
   router.change("POST /versions/:id/review", add_review)
+}
+
+pub data Review is Json, Row {
+  id: Id<Reviews>,
+  reviewer_id: Int,
+  decision: Decision,
+  comment: Text,
+  created_at: Moment,
+}
+
+pub fn of_version(member: Member, edit tx: Tx, version_id: Int) -> Review? {
+  tx.one<Review>("select * from {access.reviews(member)} where version_id = {version_id}")
 }
 
 type Comment = Text where it.char_count() <= 5000
@@ -48,7 +64,7 @@ fn add_review(reviewer: Reviewer, edit tx: Tx, id: Int, new: NewReview) -> Creat
 
   record(reviewer, edit tx, version, new)
   Created(Reviewed {
-    version: format.Flat(versions.in_full(reviewer.member, edit tx, id)),
+    version: format.Flat(reading.in_full(reviewer.member, edit tx, id)),
     lapsed: format.Flat(lapsed),
   })
 }
@@ -63,7 +79,7 @@ fn record(reviewer: Reviewer, edit tx: Tx, version: Version, new: NewReview) {
 
 fn put_in_force(reviewer: Reviewer, edit tx: Tx, version: Version) -> Lapsed {
   // It passed when it was drafted, but the rules may have become stricter since.
-  timing = versions.timing_of(reviewer.member, edit tx, version)
+  timing = phases.timing_of(reviewer.member, edit tx, version)
   _ = refusals.unless_safe(
     timing,
     layouts.site_of(reviewer.member, edit tx, version.intersection_id),
@@ -81,6 +97,6 @@ fn put_in_force(reviewer: Reviewer, edit tx: Tx, version: Version) -> Lapsed {
 fn stage(reviewer: Reviewer, edit tx: Tx, version: Version, retiming_id: Int) {
   retiming = retimings.find(reviewer.member, edit tx, retiming_id)
   site = retimings.site_of(reviewer.member, edit tx, retiming, version.intersection_id)
-  _ = refusals.unless_safe(versions.timing_of(reviewer.member, edit tx, version), site)
+  _ = refusals.unless_safe(phases.timing_of(reviewer.member, edit tx, version), site)
   tx.save(access.versions_to_decide(reviewer), version, Version { ..copy version, status: :staged })
 }

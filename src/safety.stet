@@ -1,6 +1,6 @@
 // Finds all that makes a plan unsafe.
 import ./faults {
-  BarrierMissed, Fault, Overlap, Place, RingNumber, ShortClearance, ShortYellow, UnservedMovement,
+  BarrierMissed, Fault, Overlap, Place, ShortClearance, ShortYellow, UnservedMovement,
   WalkOutlastsGreen, WrongTotal,
 }
 import ./safety_spec {
@@ -8,7 +8,7 @@ import ./safety_spec {
   is_safe, leaves_nobody_out, phases_agree, rings_agree, suits_its_movement, time_after, total,
   walk_fits_green,
 }
-import ./timing { Conflict, MovementId, Phase, Seconds, Site, Timing }
+import ./timing { Conflict, MovementId, Phase, RingNumber, Seconds, Site, Timing }
 
 // Only this module can make one, and nothing else is ever saved or approved.
 pub type SafePlan { pub readonly timing: Timing, pub readonly site: Site }

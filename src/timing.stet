@@ -25,6 +25,8 @@ pub fn Phase.duration(self) -> Seconds { @green + @yellow + @all_red }
 // The first phase starts with the cycle, and each of the others as the one before it ends.
 pub type Ring = List<Phase> where it.size <= 64
 
+pub type RingNumber = Int where 1 <= it <= 2
+
 pub data Timing is Json { ring1: Ring, ring2: Ring }
 
 // Two movements that can't go together. Their order means nothing.

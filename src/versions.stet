@@ -1,20 +1,17 @@
 // How plan versions are stored.
 import error
-import format
 import json { Json }
 import sql { Row }
 import server/db { Tx }
 import server/row
 import server/row_ids { Id }
-import ./access { Engineer, Member, Reviews, Versions }
+import ./access { Engineer, Member, Versions }
 import ./contributors
-import ./faults { RingNumber }
-import ./lifecycle { Decision, Status }
+import ./lifecycle { Status }
+import ./phases { PhaseRow }
 import ./retimings { Retiming }
 import ./safety { SafePlan }
-import ./timing {
-  Conflict, Crossing, Meters, MetersPerSecond, Phase, PositiveInterval, Ring, SavedLayout, Timing,
-}
+import ./timing { Conflict, Crossing, Meters, MetersPerSecond, PositiveInterval, SavedLayout }
 
 pub data Version is Json, Row {
   id: Id<Versions>,
@@ -28,19 +25,11 @@ pub data Version is Json, Row {
   retiming_id: Int? = none,  // It's none for an everyday version.
 }
 
-data PhaseRow is Row {
-  version_id: Int,
-  intersection_id: Int,
-  ring: RingNumber,
-  position: Int,
-  phase: Phase,
-}
-
 // Saves the plan as its intersection's newest version, in place of any that's still in progress.
 // An everyday version and a retiming's never replace each other.
 pub fn add(engineer: Engineer, edit tx: Tx, plan: SafePlan, retiming: Retiming?) -> Version {
   claim before db.Tx.insert_all<access.Phases, sql.Everyone, PhaseRow>(_, _, inserted) {
-    any rows_for(_, given) returned made { given == plan.timing and inserted == made }
+    any phases.rows_for(_, given) returned made { given == plan.timing and inserted == made }
   }
 
   (rows, intersection_id) = (access.versions_to_edit(engineer), plan.site.intersection_id)
@@ -65,31 +54,8 @@ pub fn add(engineer: Engineer, edit tx: Tx, plan: SafePlan, retiming: Retiming?)
     returning *
     """))
 
-  _ = tx.insert_all(access.phases_to_add(engineer), rows_for(version, plan.timing))
+  _ = tx.insert_all(access.phases_to_add(engineer), phases.rows_for(version, plan.timing))
   version
-}
-
-fn rows_for(version: Version, timing: Timing) -> List<PhaseRow> {
-  claim every each in result { each.version_id == version.id.value }
-
-  // They're in the order in which `timing_of` asks for them, so they come back as they are here.
-  claim every i in 1..result.size {
-    result[i - 1].ring < result[i].ring
-      or (result[i - 1].ring == result[i].ring and result[i - 1].position < result[i].position)
-  }
-
-  phase_rows(version, 1, timing.ring1) + phase_rows(version, 2, timing.ring2)
-}
-
-fn phase_rows(version: Version, ring: RingNumber, phases: Ring) -> List<PhaseRow> {
-  (version_id, intersection_id) = (version.id.value, version.intersection_id)
-  List.filled_by(phases.size, i => PhaseRow {
-    version_id,
-    intersection_id,
-    ring,
-    position: i + 1,
-    phase: phases[i],
-  })
 }
 
 pub fn find(member: Member, edit tx: Tx, id: Int) -> Version {
@@ -125,26 +91,6 @@ pub fn last_in_force_before(member: Member, edit tx: Tx, version: Version) -> Ve
     """)
 }
 
-pub fn timing_of(member: Member, edit tx: Tx, version: Version) -> Timing {
-  rows = tx.all<PhaseRow>(
-    "select * from {access.phases(member)} where version_id = {version.id} order by ring, position"
-  )
-  timing_in(rows)
-}
-
-fn timing_in(rows: [PhaseRow]) -> Timing {
-  Timing { ring1: ring_in(rows, 1), ring2: ring_in(rows, 2) }
-}
-
-fn ring_in(rows: [PhaseRow], ring: RingNumber) -> Ring {
-  rows.filter(each => each.ring == ring).map(each => each.phase)
-}
-
-// No phase is lost, changed, reordered or moved to the other ring on its way to rows and back.
-pub proof fn timing_reads_back(version: Version, timing: Timing) {
-  claim timing_in(rows_for(version, timing)) == timing
-}
-
 // The first three lists have an item for each crossing, and the others for each conflict.
 data LayoutRow is Row {
   crossed_ids: List<Int>,
@@ -171,23 +117,4 @@ pub fn layout_of(member: Member, edit tx: Tx, version: Version) -> SavedLayout? 
   }
 
   layout
-}
-
-pub data Review is Json, Row {
-  id: Id<Reviews>,
-  reviewer_id: Int,
-  decision: Decision,
-  comment: Text,
-  created_at: Moment,
-}
-
-pub data InFull is Json { version: format.Flat<Version>, timing: Timing, review: Review? }
-
-pub fn in_full(member: Member, edit tx: Tx, id: Int) -> InFull {
-  version = find(member, edit tx, id)
-  InFull {
-    version: format.Flat(version),
-    timing: timing_of(member, edit tx, version),
-    review: tx.one<Review>("select * from {access.reviews(member)} where version_id = {id}"),
-  }
 }
