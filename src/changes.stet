@@ -5,7 +5,7 @@ import ./changes_spec {
   covers_ring, is_in_order, is_real, lists_crossings, lists_pairs_only_in, misses_nothing,
   names_what_differs,
 }
-import ./timing { Conflict, Crossing, MovementId, Phase, Ring, RingNumber, SavedLayout, Timing }
+import ./timing { Conflict, Crossing, Layout, MovementId, Phase, Ring, RingNumber, Timing }
 
 // A change lists these in this order.
 pub type Field = movement_id | green | yellow | all_red | walk | barrier_after
@@ -67,7 +67,7 @@ pub data LayoutChanges is Json {
   conflicts_removed: List<Conflict>,
 }
 
-pub fn between_layouts(before: SavedLayout, after: SavedLayout) -> LayoutChanges {
+pub fn between_layouts(before: Layout, after: Layout) -> LayoutChanges {
   claim lists_crossings(result.crossings, before.crossings, after.crossings)
   claim lists_pairs_only_in(result.conflicts_added, after.conflicts, before.conflicts)
   claim lists_pairs_only_in(result.conflicts_removed, before.conflicts, after.conflicts)

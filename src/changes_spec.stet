@@ -1,6 +1,6 @@
 // What a list of changes has to say. changes.stet is proved to agree with this.
 import ./changes { Change, CrossingChange, Field }
-import ./timing { Conflict, Crossing, MovementId, Phase, SavedLayout, Timing }
+import ./timing { Conflict, Crossing, Layout, MovementId, Phase, Timing }
 
 pub spec fn phase_at(timing: Timing, ring: Int, position: Int) -> Phase? {
   if ring == 1 { timing.ring1.get(position - 1) } else { timing.ring2.get(position - 1) }
@@ -119,7 +119,7 @@ pub spec fn lists_pairs_only_in(
 }
 
 // A reviewer who is shown three empty lists isn't approving a loosened layout.
-pub proof fn no_changes_means_the_same_layout(before: SavedLayout, after: SavedLayout) {
+pub proof fn no_changes_means_the_same_layout(before: Layout, after: Layout) {
   claim {
     found = changes.between_layouts(before, after)
     if found.crossings.is_empty()

@@ -6,6 +6,7 @@ import server/http
 import server/verbs { Verbs }
 import ./access { Bearer, Member }
 import ./changes { Change, LayoutChanges }
+import ./layouts
 import ./phases
 import ./timing { PositiveInterval }
 import ./versions { Version }
@@ -49,7 +50,7 @@ fn show_changes(member: Member, edit tx: Tx, id: Int, baseline: Baseline) -> Com
 }
 
 fn compare_layouts(member: Member, edit tx: Tx, from: Version, to: Version) -> LayoutChanges? {
-  before = try versions.layout_of(member, edit tx, from)
-  after = try versions.layout_of(member, edit tx, to)
+  before = try layouts.of_version(member, edit tx, from)
+  after = try layouts.of_version(member, edit tx, to)
   changes.between_layouts(before, after)
 }

@@ -12,7 +12,7 @@ import ./scenes {
 import ./faults { Fault }
 import ./main
 import ./safety
-import ./timing { Conflict, Crossing, Phase, Ring, Seconds, Site, Timing }
+import ./timing { Conflict, Crossing, Layout, Phase, Ring, Seconds, Site, Timing }
 
 with scenarios
 with keys.Keys, KeyChecks = scenes.test_keys()
@@ -390,11 +390,13 @@ const junction = Site {
   intersection_id: 1,
   cycle: 60,
   movements: Set.of([1, 2, 3]),
-  crossings: Map.of_pairs([(1, Crossing { length: 21.6, walking_speed: 1.2 })]),
-  conflicts: Set.of([
-    Conflict { first_id: 1, second_id: 3 },
-    Conflict { first_id: 2, second_id: 3 },
-  ]),
+  layout: Layout {
+    crossings: Map.of_pairs([(1, Crossing { length: 21.6, walking_speed: 1.2 })]),
+    conflicts: Set.of([
+      Conflict { first_id: 1, second_id: 3 },
+      Conflict { first_id: 2, second_id: 3 },
+    ]),
+  },
 }
 
 // Movement 1 needs just 25 s, so these often meet a rule exactly, or miss it by a tenth.

@@ -1,4 +1,4 @@
-// An intersection's layout, which is its movements and which of them conflict.
+// An intersection's movements, with their crossings and which of them conflict.
 import error
 import format
 import json { Json }
@@ -12,10 +12,11 @@ import ./contributors
 import ./corridors { Intersection }
 import ./lapses { Lapsed }
 import ./names { Name }
-import ./timing { Conflict, Crossing, Meters, MetersPerSecond, Site }
+import ./timing { Conflict, Crossing, Layout, Meters, MetersPerSecond, Site }
+import ./versions { Version }
 
 pub fn add_routes(edit router: http.Router<Bearer>) {
-  router.query("GET /intersections/:id", show_layout)
+  router.query("GET /intersections/:id", show_intersection)
   router.change("POST /intersections/:id/movements", add_movement)
   router.change("PUT /movements/:id/crossing", put_crossing)
   router.change("DELETE /movements/:id/crossing", remove_crossing)
@@ -42,39 +43,76 @@ fn MovementRow.movement(self) -> Movement {
   Movement { id: @id, name: @name, crossing: @crossing() }
 }
 
-data Layout is Json {
+fn movements_at(member: Member, edit tx: Tx, id: Int) -> List<MovementRow> {
+  tx.all<MovementRow>(
+    "select * from {access.movements(member)} where intersection_id = {id} order by id"
+  )
+}
+
+fn conflicts_at(member: Member, edit tx: Tx, id: Int) -> List<Conflict> {
+  tx.all<Conflict>("""
+    select first_id, second_id from {access.conflicts(member)} where intersection_id = {id}
+    order by first_id, second_id
+    """)
+}
+
+// What the intersection's plans are checked against, as it is now.
+pub fn site_of(member: Member, edit tx: Tx, id: Int) -> Site {
+  intersection = corridors.find_intersection(member, edit tx, id)
+  movements = movements_at(member, edit tx, id)
+  layout = Layout {
+    crossings: Map.of_pairs(movements.filter_map(row => (row.id.value, try row.crossing()))),
+    conflicts: Set.of(conflicts_at(member, edit tx, id)),
+  }
+
+  Site {
+    intersection_id: id,
+    cycle: corridors.find(member, edit tx, intersection.corridor_id).cycle,
+    movements: Set.of(movements.map(row => row.id.value)),
+    layout,
+  }
+}
+
+// The first three lists have an item for each crossing, and the others for each conflict.
+data LayoutRow is Row {
+  crossed_ids: List<Int>,
+  crossing_lengths: List<Meters>,
+  walking_speeds: List<MetersPerSecond>,
+  first_ids: List<Int>,
+  second_ids: List<Int>,
+}
+
+// The layout that the version was drafted under, which a trigger has saved. It's none for a version
+// that had already ended when layouts began to be saved.
+pub fn of_version(member: Member, edit tx: Tx, version: Version) -> Layout? {
+  saved = try tx.one<LayoutRow>(
+    "select * from {access.version_layouts(member)} where version_id = {version.id}"
+  )
+
+  var layout = Layout { crossings: Map(), conflicts: Set() }
+  for i, id in saved.crossed_ids {
+    (length, walking_speed) = (saved.crossing_lengths[i], saved.walking_speeds[i])
+    layout.crossings[id] = Crossing { length, walking_speed }
+  }
+
+  for i, first_id in saved.first_ids {
+    layout.conflicts.add(Conflict { first_id, second_id: saved.second_ids[i] })
+  }
+
+  layout
+}
+
+data IntersectionInFull is Json {
   intersection: format.Flat<Intersection>,
   movements: List<Movement>,
   conflicts: List<Conflict>,
 }
 
-fn show_layout(member: Member, edit tx: Tx, id: Int) -> Layout {
-  intersection = corridors.find_intersection(member, edit tx, id)
-  movements = tx.all<MovementRow>(
-    "select * from {access.movements(member)} where intersection_id = {id} order by id"
-  )
-  conflicts = tx.all<Conflict>("""
-    select first_id, second_id from {access.conflicts(member)} where intersection_id = {id}
-    order by first_id, second_id
-    """)
-  Layout {
-    intersection: format.Flat(intersection),
-    movements: movements.map(row => row.movement()),
-    conflicts,
-  }
-}
-
-// What the intersection's plans are checked against, as it is now.
-pub fn site_of(member: Member, edit tx: Tx, id: Int) -> Site {
-  layout = show_layout(member, edit tx, id)
-  Site {
-    intersection_id: id,
-    cycle: corridors.find(member, edit tx, layout.intersection.value.corridor_id).cycle,
-    movements: Set.of(layout.movements.map(movement => movement.id.value)),
-    crossings: Map.of_pairs(
-      layout.movements.filter_map(movement => (movement.id.value, try movement.crossing))
-    ),
-    conflicts: Set.of(layout.conflicts),
+fn show_intersection(member: Member, edit tx: Tx, id: Int) -> IntersectionInFull {
+  IntersectionInFull {
+    intersection: format.Flat(corridors.find_intersection(member, edit tx, id)),
+    movements: movements_at(member, edit tx, id).map(row => row.movement()),
+    conflicts: conflicts_at(member, edit tx, id),
   }
 }
 

@@ -10,7 +10,9 @@ import ./access { Role }
 import ./lifecycle { Status }
 import ./safety
 import ./scenes { add_junction, add_person, admin, expect_refused, with_junction }
-import ./timing { Conflict, Crossing, Meters, Phase, PositiveInterval, Seconds, Site, Timing }
+import ./timing {
+  Conflict, Crossing, Layout, Meters, Phase, PositiveInterval, Seconds, Site, Timing,
+}
 
 with scenarios
 with keys.Keys, KeyChecks = scenes.test_keys()
@@ -69,11 +71,13 @@ fn new_junction(id: Int, cycle: PositiveInterval, north: Int, makers: [Int]) -> 
       intersection_id: id,
       cycle,
       movements: Set.of([north, north + 1, north + 2]),
-      crossings: Map.of_pairs([(north, Crossing { length: 21.6, walking_speed: 1.2 })]),
-      conflicts: Set.of([north, north + 1].map(first_id => Conflict {
-        first_id,
-        second_id: north + 2,
-      })),
+      layout: Layout {
+        crossings: Map.of_pairs([(north, Crossing { length: 21.6, walking_speed: 1.2 })]),
+        conflicts: Set.of([north, north + 1].map(first_id => Conflict {
+          first_id,
+          second_id: north + 2,
+        })),
+      },
     },
     history: makers.map(by => Work { by, version_id: none }),
   }
@@ -192,7 +196,7 @@ fn some_plan(edit rng: Rng, site: Site) -> Timing {
 }
 
 fn turn(site: Site, movement_id: Int, green: PositiveInterval, barrier_after: Bool) -> Phase {
-  walk: PositiveInterval? = if site.crossings.has(movement_id) { 7 } else { none }
+  walk: PositiveInterval? = if site.layout.crossings.has(movement_id) { 7 } else { none }
   Phase { movement_id, green, yellow: 3, all_red: 2, walk, barrier_after }
 }
 
@@ -323,7 +327,7 @@ fn City.set_crossing(edit self, edit rng: Rng, who: Person, at: Int) {
   }
 
   if is_refused(who, :engineer, reply) { return }
-  edit crossings = @junctions[at].site.crossings
+  edit crossings = @junctions[at].site.layout.crossings
   if crossings.get(id) == crossing { return expect_lapsed(reply, []) }
   if crossing is some(new) { crossings[id] = new } else { _ = crossings.swap_remove(id) }
   expect_lapsed(reply, @lapse(at, who.id))
@@ -337,7 +341,7 @@ fn City.set_conflict(edit self, edit rng: Rng, who: Person, at: Int) {
   reply = who.client.call(method, "/intersections/{at + 1}/conflicts/{ids[0]}/{ids[1]}", "")
   if is_refused(who, :engineer, reply) { return }
 
-  edit conflicts = @junctions[at].site.conflicts
+  edit conflicts = @junctions[at].site.layout.conflicts
   if method == "PUT" {
     if conflicts.has(pair) { return expect_lapsed(reply, []) }
     conflicts.add(pair)
@@ -361,7 +365,7 @@ fn City.add_movement(edit self, edit rng: Rng, who: Person, at: Int) {
   edit junction = @junctions[at]
   junction.site.movements.add(id)
   if crossing is some(new) {
-    junction.site.crossings[id] = new
+    junction.site.layout.crossings[id] = new
     expect_lapsed(reply, @lapse(at, who.id))
   } else {
     junction.history.push(Work { by: who.id, version_id: none })
@@ -586,7 +590,7 @@ data LayoutChanges is Json {
 }
 
 // Tries every movement in the city, and every pair of them.
-fn City.layout_changes(self, from: Site, to: Site) -> LayoutChanges {
+fn City.layout_changes(self, from: Layout, to: Layout) -> LayoutChanges {
   var found = LayoutChanges { crossings: [], conflicts_added: [], conflicts_removed: [] }
   for id in 1..=@movement_count {
     (before, after) = (from.crossings.get(id), to.crossings.get(id))
@@ -653,7 +657,7 @@ fn City.check_changes(self, edit rng: Rng) {
     from_version_id: from?.id,
     from_cycle: from?.cycle(),
     changes: if from is some(other) { changes_between(other.timing, version.timing) } else { [] },
-    layout_changes: from.map(other => @layout_changes(other.site, version.site)),
+    layout_changes: from.map(other => @layout_changes(other.site.layout, version.site.layout)),
   }
 }
 

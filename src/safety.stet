@@ -89,8 +89,8 @@ fn barrier_faults(number: RingNumber, ring: [Phase], other: [Phase]) -> List<Fau
 fn is_marked(site: Site, a: MovementId, b: MovementId) -> Bool {
   claim result == in_conflict(site, a, b)
 
-  site.conflicts.has(Conflict { first_id: a, second_id: b })
-    or site.conflicts.has(Conflict { first_id: b, second_id: a })
+  site.layout.conflicts.has(Conflict { first_id: a, second_id: b })
+    or site.layout.conflicts.has(Conflict { first_id: b, second_id: a })
 }
 
 // A ring runs one phase at a time, so only phases of different rings can overlap.
@@ -132,7 +132,7 @@ fn phase_fault(place: Place, phase: Phase, site: Site) -> Fault? {
   claim (result is none) == suits_its_movement(phase, site)
 
   if not site.movements.has(phase.movement_id) { return :unknown_movement(place) }
-  crossing = site.crossings.get(phase.movement_id) else {
+  crossing = site.layout.crossings.get(phase.movement_id) else {
     return if phase.walk is none { none } else { :walk_without_crossing(place) }
   }
 
@@ -200,6 +200,6 @@ fn unserved_faults(timing: Timing, site: Site) -> List<Fault> {
 fn is_left_out(timing: Timing, site: Site, id: MovementId) -> Bool {
   timing.ring1.all(phase => phase.movement_id != id)
     and timing.ring2.all(phase => phase.movement_id != id)
-    and (site.crossings.has(id)
-      or site.conflicts.any(pair => pair.first_id == id or pair.second_id == id))
+    and (site.layout.crossings.has(id)
+      or site.layout.conflicts.any(pair => pair.first_id == id or pair.second_id == id))
 }

@@ -1,4 +1,4 @@
-import ./timing { Crossing, PositiveInterval }
+import ./timing { Crossing, Layout, PositiveInterval }
 
 // A phase with 3 s of yellow and 2 s of all-red.
 fn phase(movement_id: Int, green: PositiveInterval) -> Phase {
@@ -17,19 +17,25 @@ const crossroads = Site {
   intersection_id: 1,
   cycle: 60,
   movements: Set.of([1, 2, 4, 5, 6, 8]),
-  crossings: Map(),
-  conflicts: conflicts([
-    (1, 2),
-    (5, 6),
-    (1, 4),
-    (2, 4),
-    (4, 5),
-    (4, 6),
-    (1, 8),
-    (2, 8),
-    (5, 8),
-    (6, 8),
-  ]),
+  layout: Layout {
+    crossings: Map(),
+    conflicts: conflicts([
+      (1, 2),
+      (5, 6),
+      (1, 4),
+      (2, 4),
+      (4, 5),
+      (4, 6),
+      (1, 8),
+      (2, 8),
+      (5, 8),
+      (6, 8),
+    ]),
+  },
+}
+
+fn with_conflicts(pairs: [(Int, Int)]) -> Site {
+  Site { ..crossroads, layout: Layout { ..crossroads.layout, conflicts: conflicts(pairs) } }
 }
 
 // The barrier is at 40 s.
@@ -65,7 +71,7 @@ test "rings of the right length still have to reach a barrier together" {
   var timing = usual
   timing.ring2[1].green = 20.1
   timing.ring2[2].green = 14.9
-  expect messages(timing, Site { ..crossroads, conflicts: Set() }) == [
+  expect messages(timing, with_conflicts([])) == [
     "The barrier after phase 2 of ring 1 is at 40.0 s, when the other ring isn't at one.",
     "The barrier after phase 2 of ring 2 is at 40.1 s, when the other ring isn't at one.",
   ]
@@ -79,7 +85,7 @@ test "a barrier has to be in both rings" {
 }
 
 test "conflicting phases may touch, but not share even a tenth of all-red" {
-  site = Site { ..crossroads, conflicts: conflicts([each((1, 6), (6, 1))]) }
+  site = with_conflicts([each((1, 6), (6, 1))])
   expect messages(usual, site).is_empty()
 
   var timing = usual
@@ -104,7 +110,10 @@ test "every turn of a movement is checked, and so are plans with no barrier" {
 }
 
 fn with_crossing(crossing: Crossing) -> Site {
-  Site { ..crossroads, crossings: Map.of_pairs([(6, crossing)]) }
+  Site {
+    ..crossroads,
+    layout: Layout { ..crossroads.layout, crossings: Map.of_pairs([(6, crossing)]) },
+  }
 }
 
 test "clearance may use up the rest of its phase, but not a centimeter more" {
@@ -141,7 +150,7 @@ test "one fault of a phase doesn't hide another" {
 }
 
 test "one ring may take a movement over just as the other leaves it, but not a tenth sooner" {
-  site = Site { ..crossroads, conflicts: Set() }
+  site = with_conflicts([])
   var timing = Timing { ring1: [phase(2, 25), phase(1, 25)], ring2: [phase(5, 25), phase(2, 25)] }
   expect messages(timing, site).is_empty()
 
@@ -156,8 +165,10 @@ test "unserved movements are listed once each by rising id, apart from those tha
   site = Site {
     ..crossroads,
     movements: Set.of([8, 6, 5, 4, 2, 1]),
-    crossings: Map.of_pairs([(8, crossing), (4, crossing)]),
-    conflicts: conflicts([(4, 6), (2, 4)]),
+    layout: Layout {
+      crossings: Map.of_pairs([(8, crossing), (4, crossing)]),
+      conflicts: conflicts([(4, 6), (2, 4)]),
+    },
   }
 
   expect messages(Timing { ring1: [phase(1, 55)], ring2: [phase(1, 55)] }, site)

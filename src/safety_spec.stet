@@ -28,8 +28,8 @@ pub spec fn barriers_are_met(ring: [Phase], other: [Phase]) -> Bool {
 }
 
 pub spec fn in_conflict(site: Site, a: MovementId, b: MovementId) -> Bool {
-  site.conflicts.has(Conflict { first_id: a, second_id: b })
-    or site.conflicts.has(Conflict { first_id: b, second_id: a })
+  site.layout.conflicts.has(Conflict { first_id: a, second_id: b })
+    or site.layout.conflicts.has(Conflict { first_id: b, second_id: a })
 }
 
 // If phase i of ring 1 conflicts with phase j of ring 2, one is over before the other starts.
@@ -50,7 +50,7 @@ pub spec fn has_no_overlap(timing: Timing, site: Site) -> Bool {
 // The phase is for one of the intersection's movements, and has a walk signal just if that has a
 // crossing. Then length / speed <= the time that's left, which is multiplied out to be exact.
 pub spec fn suits_its_movement(phase: Phase, site: Site) -> Bool {
-  site.movements.has(phase.movement_id) and match site.crossings.get(phase.movement_id) {
+  site.movements.has(phase.movement_id) and match site.layout.crossings.get(phase.movement_id) {
     none => phase.walk is none
     some(crossing) => phase.walk is some(walk)
       and 10 * crossing.length.units <= (length(phase) - walk.units) * crossing.walking_speed.units
@@ -89,8 +89,8 @@ pub spec fn rings_agree(timing: Timing) -> Bool {
 }
 
 pub spec fn needs_a_phase(site: Site, movement: MovementId) -> Bool {
-  site.crossings.has(movement)
-    or any pair in site.conflicts { pair.first_id == movement or pair.second_id == movement }
+  site.layout.crossings.has(movement)
+    or any pair in site.layout.conflicts { pair.first_id == movement or pair.second_id == movement }
 }
 
 pub spec fn has_a_phase(timing: Timing, movement: MovementId) -> Bool {
@@ -145,7 +145,7 @@ pub proof fn nobody_collides(timing: Timing, site: Site, a: MovementId, b: Movem
 pub proof fn nobody_is_stranded(timing: Timing, site: Site, phase: Phase, steps_off: Size) {
   require is_safe(timing, site), timing.ring1.has(phase) or timing.ring2.has(phase)
   claim if phase.walk is some(walk) and steps_off <= walk.units {
-    site.crossings.get(phase.movement_id) is some(crossing)
+    site.layout.crossings.get(phase.movement_id) is some(crossing)
       and (length(phase) - steps_off) * crossing.walking_speed.units >= 10 * crossing.length.units
   }
 }
@@ -214,6 +214,6 @@ spec fn gives_walk(ring: [Phase], movement: MovementId) -> Bool {
 
 // Each of the intersection's crosswalks gets a walk signal in every cycle.
 pub proof fn nobody_waits_forever(timing: Timing, site: Site, movement: MovementId) {
-  require is_safe(timing, site), site.movements.has(movement), site.crossings.has(movement)
+  require is_safe(timing, site), site.movements.has(movement), site.layout.crossings.has(movement)
   claim gives_walk(timing.ring1, movement) or gives_walk(timing.ring2, movement)
 }

@@ -50,6 +50,6 @@ fn phase_need(phase: Phase, site: Site) -> Seconds {
 
   change: Seconds = phase.yellow + phase.all_red
   walk = phase.walk else return min_green + change
-  crossing = site.crossings.get(phase.movement_id) else return walk + change
+  crossing = site.layout.crossings.get(phase.movement_id) else return walk + change
   walk + max(crossing.clearance(), change)
 }

@@ -1,12 +1,14 @@
-import ./timing { Crossing, Interval }
+import ./timing { Crossing, Interval, Layout }
 
 // Movement 1's crossing takes 18.1 s, once that's rounded up.
 const site = Site {
   intersection_id: 1,
   cycle: 60,
   movements: Set.of([1, 2]),
-  crossings: Map.of_pairs([(1, Crossing { length: 21.61, walking_speed: 1.2 })]),
-  conflicts: Set(),
+  layout: Layout {
+    crossings: Map.of_pairs([(1, Crossing { length: 21.61, walking_speed: 1.2 })]),
+    conflicts: Set(),
+  },
 }
 
 // It needs 3.1 s more than its all-red.

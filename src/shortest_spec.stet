@@ -9,7 +9,7 @@ import ./timing { Phase, Site, Timing }
 pub spec fn least_length(phase: Phase, site: Site) -> Int {
   change = phase.yellow.units + phase.all_red.units
   walk = phase.walk else return 1 + change
-  crossing = site.crossings.get(phase.movement_id) else return walk.units + change
+  crossing = site.layout.crossings.get(phase.movement_id) else return walk.units + change
   speed = crossing.walking_speed.units
   walk.units + max(change, (10 * crossing.length.units + speed - 1) / speed)
 }

@@ -47,13 +47,13 @@ pub fn Crossing.clearance(self) -> Seconds {
   Seconds.units((10 * @length.units).ceil_div(@walking_speed.units))
 }
 
+// An intersection's crossings and conflicts. Each version keeps the one that it was drafted under.
+pub data Layout { crossings: Map<MovementId, Crossing>, conflicts: Set<Conflict> }
+
+// All that a plan is checked against.
 pub data Site {
   intersection_id: Int,
   cycle: PositiveInterval,
   movements: Set<MovementId>,
-  crossings: Map<MovementId, Crossing>,
-  conflicts: Set<Conflict>,
+  layout: Layout,
 }
-
-// What a version keeps of the site that it was drafted under.
-pub data SavedLayout { crossings: Map<MovementId, Crossing>, conflicts: Set<Conflict> }

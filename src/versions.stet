@@ -11,7 +11,7 @@ import ./lifecycle { Status }
 import ./phases { PhaseRow }
 import ./retimings { Retiming }
 import ./safety { SafePlan }
-import ./timing { Conflict, Crossing, Meters, MetersPerSecond, PositiveInterval, SavedLayout }
+import ./timing { PositiveInterval }
 
 pub data Version is Json, Row {
   id: Id<Versions>,
@@ -89,32 +89,4 @@ pub fn last_in_force_before(member: Member, edit tx: Tx, version: Version) -> Ve
       < all (select coalesce(activated_before, number), number from {rows} where id = {version.id})
     order by coalesce(activated_before, number) desc, number desc limit 1
     """)
-}
-
-// The first three lists have an item for each crossing, and the others for each conflict.
-data LayoutRow is Row {
-  crossed_ids: List<Int>,
-  crossing_lengths: List<Meters>,
-  walking_speeds: List<MetersPerSecond>,
-  first_ids: List<Int>,
-  second_ids: List<Int>,
-}
-
-// It's none for a version that had already ended when layouts began to be saved.
-pub fn layout_of(member: Member, edit tx: Tx, version: Version) -> SavedLayout? {
-  saved = try tx.one<LayoutRow>(
-    "select * from {access.version_layouts(member)} where version_id = {version.id}"
-  )
-
-  var layout = SavedLayout { crossings: Map(), conflicts: Set() }
-  for i, id in saved.crossed_ids {
-    (length, walking_speed) = (saved.crossing_lengths[i], saved.walking_speeds[i])
-    layout.crossings[id] = Crossing { length, walking_speed }
-  }
-
-  for i, first_id in saved.first_ids {
-    layout.conflicts.add(Conflict { first_id, second_id: saved.second_ids[i] })
-  }
-
-  layout
 }
