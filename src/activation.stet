@@ -3,11 +3,12 @@ import server/db { Tx }
 import server/http
 import server/verbs { Verbs }
 import ./access { Bearer, Engineer }
+import ./checks
 import ./contributors
 import ./corridors
+import ./in_force
 import ./lapses
 import ./layouts
-import ./phases
 import ./refusals
 import ./retimings { Closed }
 import ./versions { Version }
@@ -35,10 +36,9 @@ fn activate_retiming(engineer: Engineer, edit tx: Tx, id: Int) -> Closed {
     "select * from {access.versions(member)} where retiming_id = {id} and status = 'staged' order by id"
   )
   for version in staged {
-    // It passed when it was reviewed, but the rules may have become stricter since.
     site = layouts.site_of(member, edit tx, version.intersection_id)
-    _ = refusals.unless_safe(phases.timing_of(member, edit tx, version), site)
-    put_in_force(engineer, edit tx, version)
+    checks.must_still_be_safe(member, edit tx, version, site)
+    in_force.by_activation(engineer, edit tx, version)
   }
 
   all = corridors.intersections_of(member, edit tx, retiming.corridor_id).map(each => each.id.value)
@@ -46,15 +46,4 @@ fn activate_retiming(engineer: Engineer, edit tx: Tx, id: Int) -> Closed {
   contributors.inherit_cycle(engineer, edit tx, retiming.corridor_id, unplanned)
   lapsed = lapses.undecided_at(engineer, edit tx, all)
   retimings.close(engineer, edit tx, retiming, :activated, lapsed)
-}
-
-// main.stet claims when this may be called.
-fn put_in_force(engineer: Engineer, edit tx: Tx, version: Version) {
-  rows = access.versions_to_edit(engineer).where("intersection_id = {version.intersection_id}")
-  tx.execute("update {rows} set status = 'superseded' where status = 'approved'")
-  tx.must_change("""
-    update {rows}
-    set status = 'approved', activated_before = (select max(number) + 1 from {rows.read_only()})
-    where id = {version.id}
-    """)
 }

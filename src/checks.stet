@@ -3,16 +3,18 @@ import json { Json }
 import server/db { Tx }
 import server/http
 import server/verbs { Verbs }
-import ./access { Bearer, Engineer, Planner }
+import ./access { Bearer, Engineer, Member, Planner }
 import ./corridors
 import ./faults { Explained }
+import ./in_force
 import ./layouts
 import ./phases
+import ./refusals
 import ./retimings
 import ./safety
 import ./shortest
 import ./timing { PositiveInterval, Seconds, Site, Timing }
-import ./versions
+import ./versions { Version }
 
 pub fn add_routes(edit router: http.Router<Bearer>) {
   router.query("POST /intersections/:id/check", check_plan)
@@ -23,6 +25,11 @@ pub fn add_routes(edit router: http.Router<Bearer>) {
   router.with(http.Options { time_limit: 30s }, group => {
     group.query("GET /corridors/:id/cycle-check", check_cycle)
   })
+}
+
+// A saved version passed when it was drafted, but the rules may have become stricter since.
+pub fn must_still_be_safe(member: Member, edit tx: Tx, version: Version, site: Site) {
+  _ = refusals.unless_safe(phases.timing_of(member, edit tx, version), site)
 }
 
 data Report is Json { is_safe: Bool, faults: List<Explained> }
@@ -72,7 +79,7 @@ fn check_cycle(planner: Planner, edit tx: Tx, id: Int, proposal: Proposal) -> Cy
   var failing = List<Plan>(), passing = List<Plan>()
   for intersection in corridors.intersections_of(member, edit tx, id) {
     intersection_id = intersection.id.value
-    version = versions.approved_at(member, edit tx, intersection_id) else continue
+    version = in_force.now_at(member, edit tx, intersection_id) else continue
     site = Site { ..layouts.site_of(member, edit tx, intersection_id), cycle: proposal.cycle }
     timing = phases.timing_of(member, edit tx, version)
     (found, shortest_cycle) = (safety.faults_of(timing, site), shortest.cycle(timing, site))

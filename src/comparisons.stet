@@ -6,6 +6,7 @@ import server/http
 import server/verbs { Verbs }
 import ./access { Bearer, Member }
 import ./changes { Change, LayoutChanges }
+import ./in_force
 import ./layouts
 import ./phases
 import ./timing { PositiveInterval }
@@ -32,7 +33,7 @@ fn show_changes(member: Member, edit tx: Tx, id: Int, baseline: Baseline) -> Com
   version = versions.find(member, edit tx, id)
   from = match baseline.from {
     some(from_id) => versions.find(member, edit tx, from_id)
-    none => versions.last_in_force_before(member, edit tx, version)
+    none => in_force.last_before(member, edit tx, version)
       else return Comparison { version_id: id, cycle: version.cycle }
   }
 

@@ -2,6 +2,7 @@
 // that it's checked against, so editing those is work on it, just as drafting its timings is.
 import server/db { Tx }
 import ./access { Engineer }
+import ./in_force
 import ./retimings { Retiming }
 import ./safety { SafePlan }
 import ./timing { Phase, Seconds }
@@ -53,13 +54,7 @@ pub fn of_next_version(
 // again doesn't make it theirs alone. An approval that lapsed doesn't count.
 fn since_last_approval(author: Engineer, edit tx: Tx, intersection_id: Int) -> List<Int> {
   rows = access.history(author.member).where("intersection_id = {intersection_id}")
-
-  // A retiming's version was approved after all that were drafted before its activation.
-  last_approved = tx.one<Int>("""
-    select number from {rows} where status in ('approved', 'superseded')
-    order by coalesce(activated_before, number) desc, number desc limit 1
-    """)
-    else 0
+  last_approved = in_force.last_unlapsed_number(author.member, edit tx, intersection_id) else 0
   var ids = tx.all<Int>("""
     select author_id from {rows} where number > {last_approved}
     union select editor_id from {access.site_edits(author)}

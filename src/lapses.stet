@@ -26,8 +26,7 @@ pub fn undecided_at(engineer: Engineer, edit tx: Tx, intersection_ids: [Int]) ->
   end(edit tx, rows.where("status in ('draft', 'submitted')"))
 }
 
-// Nor is approving an everyday version. One that's staged there would undo it on activation, so
-// that has to be reviewed again.
+// Nor is approving an everyday version.
 pub fn staged_at(reviewer: Reviewer, edit tx: Tx, intersection_id: Int) -> Lapsed {
   rows = access.versions_to_decide(reviewer).where("intersection_id = {intersection_id}")
   end(edit tx, rows.where("status = 'staged'"))

@@ -18,7 +18,7 @@
 // - A retiming never takes effect in part, or with a plan that's unreviewed or unsafe.
 //   activation.stet is one transaction, a claim below has it check each plan again, and
 //   database.stet refuses an activation that leaves anything out.
-// - Activation never undoes a later approval. reviews.stet lapses the version that's staged where
+// - Activation never undoes a later approval. in_force.stet lapses the version that's staged where
 //   it puts another in force, and database.stet refuses an approval that leaves one.
 // - A retiming is never thrown away by setting its own cycle. corridors.stet refuses that, and so
 //   does database.stet.
@@ -45,6 +45,7 @@ import ./comparisons
 import ./corridors
 import ./database
 import ./drafts
+import ./in_force
 import ./layouts
 import ./phases
 import ./reading
@@ -96,7 +97,7 @@ claim never uses access.reviews_to_add except [reviews.record]
 
 // A staged version is approved only if no intersection is missing from an open retiming, and if its
 // timings, as that transaction read them back, are safe at their intersection's site.
-claim before activation.put_in_force(_, _, version) inside db.change {
+claim before in_force.by_activation(_, _, version) inside db.change {
   (any retimings.missing_from(_, _, retiming) returned missing {
     retiming.status == :open and missing.is_empty()
   })

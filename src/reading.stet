@@ -7,6 +7,7 @@ import server/http
 import server/owned
 import server/verbs { Verbs }
 import ./access { Bearer, Member }
+import ./in_force
 import ./lifecycle { Status }
 import ./phases
 import ./reviews { Review }
@@ -52,6 +53,6 @@ pub fn in_full(member: Member, edit tx: Tx, id: Int) -> InFull {
 }
 
 fn show_approved(member: Member, edit tx: Tx, id: Int) -> InFull {
-  version = error.found(versions.approved_at(member, edit tx, id))
+  version = error.found(in_force.now_at(member, edit tx, id))
   in_full(member, edit tx, version.id.value)
 }

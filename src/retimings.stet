@@ -11,10 +11,10 @@ import server/row_ids { Id }
 import server/verbs { Verbs }
 import ./access { Bearer, Engineer, Member, Planner, Retimings }
 import ./corridors { NewCycle }
+import ./in_force
 import ./lapses { Lapsed }
 import ./layouts
 import ./timing { PositiveInterval, Site }
-import ./versions
 
 pub fn add_routes(edit router: http.Router<Bearer>) {
   router.change("POST /corridors/:id/retimings", add_retiming)
@@ -65,7 +65,7 @@ pub fn missing_from(member: Member, edit tx: Tx, retiming: Retiming) -> List<Int
   tx.all<Int>("""
     select id from {access.intersections(member)} place
     where corridor_id = {retiming.corridor_id}
-      and exists (select 1 from {versions.ever_in_force(member)} where intersection_id = place.id)
+      and exists (select 1 from {in_force.ever(member)} where intersection_id = place.id)
       and not exists (select 1 from {access.versions(member)}
         where intersection_id = place.id and status = 'staged')
     order by id

@@ -8,13 +8,14 @@ import server/http { Created }
 import server/row_ids { Id }
 import server/verbs { Verbs }
 import ./access { Bearer, Member, Reviewer, Reviews }
+import ./checks
+import ./in_force
 import ./lapses { Lapsed }
 import ./layouts
-import ./lifecycle { Decision }
-import ./phases
+import ./lifecycle { Decision, Status }
 import ./reading { InFull }
-import ./refusals
 import ./retimings
+import ./timing { Site }
 import ./versions { Version }
 
 pub fn add_routes(edit router: http.Router<Bearer>) {
@@ -52,14 +53,16 @@ fn add_review(reviewer: Reviewer, edit tx: Tx, id: Int, new: NewReview) -> Creat
 
   var lapsed = Lapsed {}
   match new.decision {
-    :approve => match version.retiming_id {
-      none => lapsed = put_in_force(reviewer, edit tx, version)
-      some(retiming_id) => stage(reviewer, edit tx, version, retiming_id)
+    :approve => {
+      site = site_for(reviewer.member, edit tx, version)
+      checks.must_still_be_safe(reviewer.member, edit tx, version, site)
+      if version.retiming_id is none {
+        lapsed = in_force.by_approval(reviewer, edit tx, version)
+      } else {
+        set_status(reviewer, edit tx, version, :staged)
+      }
     }
-    :reject => tx.save(access.versions_to_decide(reviewer), version, Version {
-      ..copy version,
-      status: :rejected,
-    })
+    :reject => set_status(reviewer, edit tx, version, :rejected)
   }
 
   record(reviewer, edit tx, version, new)
@@ -77,26 +80,12 @@ fn record(reviewer: Reviewer, edit tx: Tx, version: Version, new: NewReview) {
     """)
 }
 
-fn put_in_force(reviewer: Reviewer, edit tx: Tx, version: Version) -> Lapsed {
-  // It passed when it was drafted, but the rules may have become stricter since.
-  timing = phases.timing_of(reviewer.member, edit tx, version)
-  _ = refusals.unless_safe(
-    timing,
-    layouts.site_of(reviewer.member, edit tx, version.intersection_id),
-  )
-
-  rows = access.versions_to_decide(reviewer)
-  tx.execute("""
-    update {rows} set status = 'superseded'
-    where intersection_id = {version.intersection_id} and status = 'approved'
-    """)
-  tx.save(rows, version, Version { ..copy version, status: :approved })
-  lapses.staged_at(reviewer, edit tx, version.intersection_id)
+fn site_for(member: Member, edit tx: Tx, version: Version) -> Site {
+  id = version.retiming_id else return layouts.site_of(member, edit tx, version.intersection_id)
+  retiming = retimings.find(member, edit tx, id)
+  retimings.site_of(member, edit tx, retiming, version.intersection_id)
 }
 
-fn stage(reviewer: Reviewer, edit tx: Tx, version: Version, retiming_id: Int) {
-  retiming = retimings.find(reviewer.member, edit tx, retiming_id)
-  site = retimings.site_of(reviewer.member, edit tx, retiming, version.intersection_id)
-  _ = refusals.unless_safe(phases.timing_of(reviewer.member, edit tx, version), site)
-  tx.save(access.versions_to_decide(reviewer), version, Version { ..copy version, status: :staged })
+fn set_status(reviewer: Reviewer, edit tx: Tx, version: Version, status: Status) {
+  tx.save(access.versions_to_decide(reviewer), version, Version { ..copy version, status })
 }

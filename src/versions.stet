@@ -61,32 +61,3 @@ pub fn add(engineer: Engineer, edit tx: Tx, plan: SafePlan, retiming: Retiming?)
 pub fn find(member: Member, edit tx: Tx, id: Int) -> Version {
   error.found(tx.find<Version>(access.versions(member), id))
 }
-
-pub fn approved_at(member: Member, edit tx: Tx, intersection_id: Int) -> Version? {
-  tx.one<Version>("""
-    select * from {access.versions(member)}
-    where intersection_id = {intersection_id} and status = 'approved'
-    """)
-}
-
-// Those that an everyday approval or an activation has put in force, whatever became of them. A
-// technician sees none.
-pub fn ever_in_force(member: Member) -> sql.Rows<Versions> {
-  access.history(member).where("""
-    status in ('approved', 'superseded', 'lapsed')
-    and (retiming_id is null or activated_before is not null)
-    and (select decision from {access.reviews(member)} where version_id = plan_version.id) = 'approve'
-    """)
-}
-
-// The version that was in force before this one. If this never was, that's the latest to have been.
-// A retiming's version came into force after all that were drafted before its activation.
-pub fn last_in_force_before(member: Member, edit tx: Tx, version: Version) -> Version? {
-  rows = ever_in_force(member).where("intersection_id = {version.intersection_id}")
-  tx.one<Version>("""
-    select * from {rows} earlier
-    where (coalesce(activated_before, number), number)
-      < all (select coalesce(activated_before, number), number from {rows} where id = {version.id})
-    order by coalesce(activated_before, number) desc, number desc limit 1
-    """)
-}
