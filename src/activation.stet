@@ -4,8 +4,8 @@ import server/http
 import server/verbs { Verbs }
 import ./access { Bearer, Engineer }
 import ./checks
-import ./contributors
 import ./corridors
+import ./edits
 import ./in_force
 import ./lapses
 import ./layouts
@@ -41,9 +41,10 @@ fn activate_retiming(engineer: Engineer, edit tx: Tx, id: Int) -> Closed {
     in_force.by_activation(engineer, edit tx, version)
   }
 
+  // Where nothing was staged, nobody has reviewed the opener's cycle.
   all = corridors.intersections_of(member, edit tx, retiming.corridor_id).map(each => each.id.value)
   unplanned = all.filter(each => staged.all(version => version.intersection_id != each))
-  contributors.inherit_cycle(engineer, edit tx, retiming.corridor_id, unplanned)
+  edits.record(engineer, edit tx, retiming.opener_id, unplanned)
   lapsed = lapses.undecided_at(engineer, edit tx, all)
   retimings.close(engineer, edit tx, retiming, :activated, lapsed)
 }

@@ -7,29 +7,6 @@ import ./retimings { Retiming }
 import ./safety { SafePlan }
 import ./timing { Phase, Seconds }
 
-// Makes the engineer a contributor to the versions that are drafted next at these intersections.
-pub fn record_edit(engineer: Engineer, edit tx: Tx, intersection_ids: [Int]) {
-  tx.execute("""
-    insert into {access.site_edits(engineer)} (intersection_id, editor_id, next_number)
-    select edited.id, {engineer.id}, (
-      select coalesce(max(number), 0) + 1 from {access.versions(engineer.member)}
-      where intersection_id = edited.id)
-    from unnest({intersection_ids}::int8[]) edited (id)
-    """)
-}
-
-// The first plan at each of these intersections rests on a cycle that somebody has already set.
-pub fn inherit_cycle(engineer: Engineer, edit tx: Tx, corridor_id: Int, intersection_ids: [Int]) {
-  tx.execute("""
-    insert into {access.site_edits(engineer)} (intersection_id, editor_id, next_number)
-    select heir.id, cycle_set_by, (
-      select coalesce(max(number), 0) + 1 from {access.versions(engineer.member)}
-      where intersection_id = heir.id)
-    from {access.corridors(engineer.member)}, unnest({intersection_ids}::int8[]) heir (id)
-    where corridor.id = {corridor_id} and cycle_set_by is not null
-    """)
-}
-
 // Each list is in order of id.
 pub data Contributors { recent: List<Int>, all: List<Int> }
 

@@ -9,7 +9,7 @@ import server/owned
 import server/row_ids { Id }
 import server/verbs { Verbs }
 import ./access { Bearer, Corridors, Engineer, Intersections, Member }
-import ./contributors
+import ./edits
 import ./lapses { Lapsed }
 import ./names { Name }
 import ./retimings
@@ -84,10 +84,13 @@ fn set_cycle(engineer: Engineer, edit tx: Tx, id: Int, new: NewCycle) -> Lapsed 
     where corridor_id = {id} and status = 'open'
     """)
   intersections = intersections_of(engineer.member, edit tx, id)
-  lapses.at(engineer, edit tx, intersections.map(each => each.id.value))
+  edits.record_and_lapse(engineer, edit tx, intersections.map(each => each.id.value))
 }
 
 data NewIntersection is Json { name: Name }
+
+// The first release didn't record who set a cycle.
+data CorridorRow is Row { id: Id<Corridors>, cycle_set_by: Int? }
 
 fn add_intersection(
   engineer: Engineer,
@@ -95,12 +98,17 @@ fn add_intersection(
   id: Int,
   new: NewIntersection,
 ) -> Created<Intersection> {
-  corridor = find(engineer.member, edit tx, id)
+  corridor = error.found(tx.find<CorridorRow>(access.corridors(engineer.member), id))
   added = tx.execute_one<Intersection>("""
     insert into {access.intersections_to_edit(engineer)} (corridor_id, name)
     values ({corridor.id}, {new.name}) on conflict (corridor_id, name) do nothing returning *
     """)
     else fail names.taken()
-  contributors.inherit_cycle(engineer, edit tx, id, [added.id.value])
+
+  // Its first plan will rest on a cycle that somebody has already set.
+  if corridor.cycle_set_by is some(editor_id) {
+    edits.record(engineer, edit tx, editor_id, [added.id.value])
+  }
+
   Created(added)
 }

@@ -8,8 +8,8 @@ import server/http { Created }
 import server/row_ids { Id }
 import server/verbs { Verbs }
 import ./access { Bearer, Engineer, Member, Movements }
-import ./contributors
 import ./corridors { Intersection }
+import ./edits
 import ./lapses { Lapsed }
 import ./names { Name }
 import ./timing { Conflict, Crossing, Layout, Meters, MetersPerSecond, Site }
@@ -136,10 +136,10 @@ fn add_movement(
 
   // No saved plan has a phase for it, which only matters if it has a crossing.
   lapsed = if new.crossing is none {
-    contributors.record_edit(engineer, edit tx, [id])
+    edits.record(engineer, edit tx, engineer.id, [id])
     Lapsed {}
   } else {
-    lapses.at(engineer, edit tx, [id])
+    edits.record_and_lapse(engineer, edit tx, [id])
   }
 
   Created(AddedMovement { movement: format.Flat(added.movement()), lapsed: format.Flat(lapsed) })
@@ -164,7 +164,7 @@ fn set_crossing(engineer: Engineer, edit tx: Tx, id: Int, crossing: Crossing?) -
     walking_speed: crossing?.walking_speed,
   })
 
-  lapses.at(engineer, edit tx, [movement.intersection_id])
+  edits.record_and_lapse(engineer, edit tx, [movement.intersection_id])
 }
 
 // Returns the pair as it's stored, with the lower id first.
@@ -187,7 +187,7 @@ fn mark_conflict(engineer: Engineer, edit tx: Tx, id: Int, one: Int, other: Int)
     insert into {access.conflicts_to_edit(engineer)} (intersection_id, first_id, second_id)
     values ({id}, {pair.first_id}, {pair.second_id}) on conflict do nothing
     """)
-  if added == 0 { Lapsed {} } else { lapses.at(engineer, edit tx, [id]) }
+  if added == 0 { Lapsed {} } else { edits.record_and_lapse(engineer, edit tx, [id]) }
 }
 
 fn unmark_conflict(engineer: Engineer, edit tx: Tx, id: Int, one: Int, other: Int) -> Lapsed {
@@ -196,5 +196,5 @@ fn unmark_conflict(engineer: Engineer, edit tx: Tx, id: Int, one: Int, other: In
     delete from {access.conflicts_to_edit(engineer)}
     where intersection_id = {id} and first_id = {pair.first_id} and second_id = {pair.second_id}
     """)
-  lapses.at(engineer, edit tx, [id])
+  edits.record_and_lapse(engineer, edit tx, [id])
 }

@@ -5,7 +5,7 @@
 //   read. database.stet checks the stored rows again.
 // - Nobody approves their own work, or a copy of their timings. contributors.stet says whose work a
 //   version is, and a claim below keeps them from reviewing it. database.stet checks both, and that
-//   each edit is recorded.
+//   edits.stet has recorded each edit.
 // - A saved plan never changes, and an approval never outlives the cycle, the crossings or the
 //   conflicts that it was checked against. lapses.stet ends it, and database.stet insists.
 // - A technician sees only approved versions. A statement can only reach them through
