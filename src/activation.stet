@@ -46,5 +46,5 @@ fn activate_retiming(engineer: Engineer, edit tx: Tx, id: Int) -> Closed {
   unplanned = all.filter(each => staged.all(version => version.intersection_id != each))
   edits.record(engineer, edit tx, retiming.opener_id, unplanned)
   lapsed = lapses.undecided_at(engineer, edit tx, all)
-  retimings.close(engineer, edit tx, retiming, :activated, lapsed)
+  Closed.of(retimings.close(engineer, edit tx, retiming, :activated), lapsed)
 }

@@ -68,7 +68,8 @@ pub data NewCycle is Json { cycle: PositiveInterval }
 fn set_cycle(engineer: Engineer, edit tx: Tx, id: Int, new: NewCycle) -> Lapsed {
   corridor = find(engineer.member, edit tx, id)
   if corridor.cycle == new.cycle { return Lapsed {} }
-  if retimings.open_on(engineer.member, edit tx, id)?.cycle == some(new.cycle) {
+  open = retimings.open_on(engineer.member, edit tx, id)
+  if open?.cycle == some(new.cycle) {
     fail error.conflict(
       "This corridor has an open retiming for that cycle. Activate or cancel it.",
       code: "retiming_open",
@@ -79,10 +80,7 @@ fn set_cycle(engineer: Engineer, edit tx: Tx, id: Int, new: NewCycle) -> Lapsed 
     update {access.corridors_to_edit(engineer)}
     set cycle = {new.cycle}, cycle_set_by = {engineer.id} where id = {id}
     """)
-  tx.execute("""
-    update {access.retimings_to_edit(engineer)} set status = 'cancelled'
-    where corridor_id = {id} and status = 'open'
-    """)
+  if open is some(retiming) { _ = retimings.close(engineer, edit tx, retiming, :cancelled) }
   intersections = intersections_of(engineer.member, edit tx, id)
   edits.record_and_lapse(engineer, edit tx, intersections.map(each => each.id.value))
 }

@@ -5,6 +5,7 @@ import json { Json }
 import sql
 import server/db { Tx }
 import ./access { Engineer, Reviewer, Versions }
+import ./lifecycle { is_live, is_undecided }
 
 // The versions that a request has lapsed, which is all or part of its reply.
 pub data Lapsed is Json { lapsed_version_ids: List<Int> = [] }
@@ -22,7 +23,7 @@ pub fn in_retiming(engineer: Engineer, edit tx: Tx, retiming_id: Int) -> Lapsed 
 // A retiming has been activated there before they were reviewed.
 pub fn undecided_at(engineer: Engineer, edit tx: Tx, intersection_ids: [Int]) -> Lapsed {
   rows = access.versions_to_edit(engineer).where("intersection_id = any({intersection_ids})")
-  end(edit tx, rows.where("status in ('draft', 'submitted')"))
+  end(edit tx, rows.where("{is_undecided}"))
 }
 
 // An everyday version has been approved there since it was staged.
@@ -31,10 +32,8 @@ pub fn staged_at(reviewer: Reviewer, edit tx: Tx, intersection_id: Int) -> Lapse
   end(edit tx, rows.where("status = 'staged'"))
 }
 
+// Lapses those of the rows that are live.
 fn end(edit tx: Tx, rows: sql.Writable<Versions, sql.Everyone>) -> Lapsed {
-  ids = tx.execute_all<Int>("""
-    update {rows} set status = 'lapsed'
-    where status in ('draft', 'submitted', 'staged', 'approved') returning id
-    """)
+  ids = tx.execute_all<Int>("update {rows} set status = 'lapsed' where {is_live} returning id")
   Lapsed { lapsed_version_ids: ids.sorted() }
 }

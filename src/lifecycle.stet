@@ -15,6 +15,18 @@ pub type Status =
 pub Status is Json
 pub Status is Row
 
+// Groups of statuses, each within the next. They're SQL, and not lists to send as values, because
+// Postgres has to see the statuses in a statement to reuse a plan that has a partial index.
+
+// It has had no review, and may yet get one.
+pub const is_undecided: Sql = "status in ('draft', 'submitted')"
+
+// It hasn't come into force, and may yet.
+pub const is_in_progress: Sql = "status in ('draft', 'submitted', 'staged')"
+
+// It's in force, or may yet be.
+pub const is_live: Sql = "status in ('draft', 'submitted', 'staged', 'approved')"
+
 pub type Decision = approve | reject
 pub Decision is Json
 pub Decision is Row

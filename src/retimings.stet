@@ -117,25 +117,24 @@ fn show_retiming(planner: Planner, edit tx: Tx, id: Int) -> InFull {
 
 pub data Closed is Json { retiming: format.Flat<InFull>, lapsed: format.Flat<Lapsed> }
 
-// Gives an open retiming its final status, and returns the reply.
-pub fn close(
-  engineer: Engineer,
-  edit tx: Tx,
-  retiming: Retiming,
-  status: Status,
-  lapsed: Lapsed,
-) -> Closed {
-  closed = Retiming { ..copy retiming, status }
-  tx.save(access.retimings_to_edit(engineer), retiming, closed)
+pub fn Closed.of(closed: Retiming, lapsed: Lapsed) -> Closed {
   Closed {
-    retiming: format.Flat(in_full(engineer.member, edit tx, closed)),
+    retiming: format.Flat(InFull { retiming: format.Flat(closed), missing_intersection_ids: [] }),
     lapsed: format.Flat(lapsed),
   }
+}
+
+// Gives an open retiming its final status. The caller has to lapse its versions that are in
+// progress.
+pub fn close(engineer: Engineer, edit tx: Tx, retiming: Retiming, status: Status) -> Retiming {
+  closed = Retiming { ..copy retiming, status }
+  tx.save(access.retimings_to_edit(engineer), retiming, closed)
+  closed
 }
 
 fn cancel(engineer: Engineer, edit tx: Tx, id: Int) -> Closed {
   retiming = find(engineer.member, edit tx, id)
   retiming.must_be_open()
   lapsed = lapses.in_retiming(engineer, edit tx, id)
-  close(engineer, edit tx, retiming, :cancelled, lapsed)
+  Closed.of(close(engineer, edit tx, retiming, :cancelled), lapsed)
 }

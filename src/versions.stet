@@ -7,7 +7,7 @@ import server/row
 import server/row_ids { Id }
 import ./access { Engineer, Member, Versions }
 import ./contributors
-import ./lifecycle { Status }
+import ./lifecycle { Status, is_in_progress }
 import ./phases { PhaseRow }
 import ./retimings { Retiming }
 import ./safety { SafePlan }
@@ -36,7 +36,7 @@ pub fn add(engineer: Engineer, edit tx: Tx, plan: SafePlan, retiming: Retiming?)
   retiming_id = retiming.map(its => its.id.value)
   tx.execute("""
     update {rows} set status = 'replaced'
-    where intersection_id = {intersection_id} and status in ('draft', 'submitted', 'staged')
+    where intersection_id = {intersection_id} and {is_in_progress}
       and retiming_id is not distinct from {retiming_id}
     """)
 
