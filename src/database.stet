@@ -1,12 +1,99 @@
-// The tables, and the rules that the database keeps about their rows.
+// The tables, and the rules that the database keeps about their rows. This comment and `Rule` say
+// what holds today. The migrations after them are its history, so they have parts that no longer
+// do.
+//
+// Each table has an `id`, apart from those whose keys are in brackets:
+// - account: name, roles, token_hash
+// - corridor: name, cycle, cycle_set_by
+// - intersection: corridor_id, name
+// - movement: intersection_id, name, crossing_length, walking_speed
+// - movement_conflict [intersection_id, first_id, second_id], with the lower id first
+// - site_edit: intersection_id, editor_id, next_number, transaction_id
+// - retiming: corridor_id, cycle, opener_id, status
+// - plan_version: intersection_id, number, status, cycle, author_id, created_at, contributor_ids,
+//   recent_contributor_ids, retiming_id, activated_before
+// - phase [version_id, ring, position]: intersection_id, and the fields of a `timing.Phase`
+// - version_layout [version_id]: the fields of a `layouts.LayoutRow`, which a trigger saves
+// - review: version_id, reviewer_id, decision, comment, created_at
+//
+// Unique indexes allow a corridor one open retiming, and a version one review. An intersection may
+// have one approved version, and in progress, one everyday version and one of a retiming's.
 import server/db
 import server/db_rules
 import server/idempotency_sql
 
+// Every rule and checking trigger that's in force, by the name that it has in the migrations.
+// database.tests compares this with the database. lifecycle.stet says which versions are live.
+pub type Rule =
+  // Sizes
+  | corridor_quota      // A corridor has at most 200 intersections.
+  | intersection_quota  // An intersection has at most 64 movements.
+
+  // A version keeps the safety rules that there were when it was saved.
+  | rings_fill_cycle
+  | new_version_meets_barriers
+  | new_version_has_no_overlap
+  | new_version_clears_crossings
+  | new_version_has_yellows
+  | new_version_walks_on_green
+  | new_version_has_rings_that_agree
+  | new_version_serves_movements
+
+  // A version starts as a draft, and only its status moves on.
+  | version_starts_as_newest_draft
+  | version_only_moves_on_2
+  | activation_names_next_version  // Activation alone sets `activated_before`.
+
+  // What's final is never updated, and what's kept is never deleted.
+  | phase_is_final
+  | phase_is_kept
+  | layout_is_final
+  | layout_is_kept
+  | review_is_final
+  | review_is_kept
+  | edit_is_final
+  | edit_is_kept
+  | conflict_is_final
+  | intersection_stays_put  // It never moves to another corridor.
+
+  // No version stays live once what it was checked against has changed.
+  | live_version_has_cycle_2
+  | new_crossing_lapses_2    // A movement's crossing is set or removed.
+  | added_crossing_lapses_2  // A movement is added with a crossing.
+  | new_conflict_lapses_2
+  | lost_conflict_lapses_2
+
+  // Each edit is recorded in site_edit, by the transaction that makes it.
+  | movement_has_editor
+  | conflict_has_editor
+  | cycle_has_editor            // That's at each intersection, unless an activation gave it a plan.
+  | inherited_cycle_has_editor  // A new intersection has whoever set the cycle.
+  | edit_names_next_version
+
+  // A new version lists everyone whose work it is.
+  | contributors_are_complete_2  // They drafted or edited there since the last approved version.
+  | contributors_have_earlier_authors  // They drafted the same timings there.
+  | contributors_have_retimers  // They opened its retiming, or drafted in that there.
+
+  // A version is staged, approved or superseded only if someone who isn't listed has approved it.
+  | review_is_independent
+  | approval_has_review_2
+  | superseded_had_review
+
+  // Retimings
+  | retiming_only_closes
+  | new_cycle_closes_retiming
+  | retiming_cycle_needs_activation  // None is cancelled as its corridor takes its cycle.
+  | version_is_on_corridor
+  | version_follows_retiming  // It's in progress only while that's open, and approved only by it.
+  | approval_lapses_staged
+  | activation_is_whole  // The corridor takes the cycle, and no intersection loses its plan.
+
 pub type Migrations {}
 
 // At startup the server runs any of these that it hasn't run before. To change a table, add a step
-// at the end, and never edit one that has run.
+// at the end, and never edit one that has run. Keep the summary above true, and leave a comment on
+// whatever the step replaces.
 pub Migrations is db.Schema {
   steps = [
     // Another app has another id, so neither starts on the other's database.
@@ -70,6 +157,8 @@ pub Migrations is db.Schema {
       "(select count(*) from movement where intersection_id = intersection.id) <= 64",
       message: "An intersection can have at most 64 movements.",
     ),
+
+    // `add_retiming_versions` has replaced the check on `status`, and `one_version_in_progress`.
     db.step(
       "create_plan_version",
       """
@@ -130,6 +219,8 @@ pub Migrations is db.Schema {
           where id = new.version_id and new.reviewer_id <> all(contributor_ids))
         """,
     ),
+
+    // `approval_has_review_2` has replaced this.
     db_rules.always(
       "approval_has_review",
       "plan_version",
@@ -140,6 +231,8 @@ pub Migrations is db.Schema {
     ),
     db_rules.on_update("review_is_final", "review", "false"),
     db_rules.on_delete("review_is_kept", "review", "false"),
+
+    // `version_only_moves_on_2` has replaced this.
     db_rules.on_update(
       "version_only_moves_on",
       "plan_version",
@@ -167,6 +260,8 @@ pub Migrations is db.Schema {
           where version_id = plan_version.id and ring = 2)
         """,
     ),
+
+    // `live_version_has_cycle_2` has replaced this.
     db_rules.always(
       "live_version_has_cycle",
       "plan_version",
@@ -177,6 +272,8 @@ pub Migrations is db.Schema {
             and corridor.cycle = plan_version.cycle)
         """,
     ),
+
+    // `new_crossing_lapses_2` has replaced this.
     db_rules.on_update(
       "new_crossing_lapses",
       "movement",
@@ -185,6 +282,8 @@ pub Migrations is db.Schema {
           and status in ('draft', 'submitted', 'approved'))
         """,
     ),
+
+    // `new_conflict_lapses_2` has replaced this.
     db_rules.on_insert(
       "new_conflict_lapses",
       "movement_conflict",
@@ -193,6 +292,8 @@ pub Migrations is db.Schema {
           and status in ('draft', 'submitted', 'approved'))
         """,
     ),
+
+    // `lost_conflict_lapses_2` has replaced this.
     db_rules.on_delete(
       "lost_conflict_lapses",
       "movement_conflict",
@@ -222,7 +323,7 @@ pub Migrations is db.Schema {
 
     // Every edit is recorded by the transaction that makes it, and that record stands. These are
     // plain triggers, since a rule can't ask which transaction it's in, and would have all of an
-    // engineer's edits take turns.
+    // engineer's edits take turns. `accept_reviewed_cycle` has replaced `require_cycle_editor`.
     db.step(
       "require_editors",
       """
@@ -286,7 +387,7 @@ pub Migrations is db.Schema {
 
     // `review_is_independent` goes by a version's list of contributors, so that has to name
     // everyone with work since the last approval. The two rules after it keep that from being
-    // faked.
+    // faked. `contributors_are_complete_2` has replaced this one.
     db_rules.on_insert(
       "contributors_are_complete",
       "plan_version",
@@ -412,6 +513,8 @@ pub Migrations is db.Schema {
           where paired.starts < paired.last_ends and paired.times <> paired.last_times)
         """,
     ),
+
+    // `added_crossing_lapses_2` has replaced this.
     db_rules.on_insert(
       "added_crossing_lapses",
       "movement",

@@ -6,21 +6,39 @@ import sql
 import server/scenarios
 import server/test_db
 import ./scenes {
-  add_junction, add_person, approve, draft_and_submit, junction_plan, refusal, reject, statuses,
-  unchecked_draft, with_junction, with_token,
+  Street, add_junction, add_person, approve, draft_and_submit, junction_plan, refusal, reject,
+  statuses, unchecked_draft, with_junction, with_server,
 }
 import ./faults { Fault }
-import ./main
 import ./safety
 import ./timing { Conflict, Crossing, Layout, Phase, Ring, Seconds, Site, Timing }
 
 with scenarios
 with keys.Keys, KeyChecks = scenes.test_keys()
 
-fn expect_broken(rule: Str, statement: Sql) { expect_all_broken(rule, [statement]) }
+// One name may be the start of another, so this looks for the whole of it.
+fn names_rule(reason: Str, name: Str) -> Bool {
+  reason.split_in(ascii_set_where(c => c is not 'a'..='z' | '0'..='9' | '_')).has(name)
+}
 
-fn expect_all_broken(rule: Str, statements: [Sql]) {
-  expect (refusal(statements) else "the database allowed it").contains(rule)
+fn reason_against(statements: [Sql]) -> Text { refusal(statements) else "the database allowed it" }
+
+fn expect_broken(rule: Rule, statement: Sql) { expect_all_broken(rule, [statement]) }
+
+fn expect_all_broken(rule: Rule, statements: [Sql]) {
+  expect names_rule(reason_against(statements), rule.name)
+}
+
+test "`Rule` lists just the rules that are in force" {
+  with_server(() => {
+    // The library gives each of its rules several triggers. `version_has_layout` checks nothing.
+    in_force = test_db.rows("""
+      select distinct regexp_replace(tgname, '^st_rule_(.*)_[0-9]+$', '\\1') from pg_trigger
+      where not tgisinternal and tgname <> 'version_has_layout'
+      """)
+    expect in_force.map(row => row[0] else "null").sorted().join(" ")
+      == Rule.all.map(rule => rule.name).sorted().join(" ")
+  })
 }
 
 // Version 1 is approved, and version 2 is submitted. Both are by account 1, and account 2 reviews.
@@ -36,17 +54,14 @@ fn with_two_versions(scene: fn()) {
 test "the database refuses an approval that isn't independent" {
   with_two_versions(() => {
     expect_broken(
-      "review_is_independent",
+      :review_is_independent,
       "insert into review (version_id, reviewer_id, decision, comment) values (2, 1, 'approve', '')",
     )
-    expect_broken(
-      "approval_has_review",
-      """
-        with ended as (update plan_version set status = 'superseded' where id = 1 returning id)
-        update plan_version set status = 'approved' where id = (select id + 1 from ended)
-        """,
-    )
-    expect_broken("review_is_final", "update review set reviewer_id = 1")
+    expect_broken(:approval_has_review_2, """
+      with ended as (update plan_version set status = 'superseded' where id = 1 returning id)
+      update plan_version set status = 'approved' where id = (select id + 1 from ended)
+      """)
+    expect_broken(:review_is_final, "update review set reviewer_id = 1")
   })
 }
 
@@ -81,7 +96,7 @@ test "the database refuses a version that leaves out a contributor" {
       :edit_of_layout => _ = sam.delete("/intersections/1/conflicts/1/3")
     }
 
-    expect_broken("contributors_are_complete", copy_of_first(3, "draft", [1]))
+    expect_broken(:contributors_are_complete_2, copy_of_first(3, "draft", [1]))
     expect refusal([copy_of_first(3, "draft", [1, 2])]) is none
   })
 }
@@ -92,19 +107,19 @@ test "the database refuses a copy that leaves out an earlier author, but not a n
     _ = ann.post("/intersections/1/movements", `{"name":"bus"}`)
     _ = approve(rae, draft_and_submit(sam, scenes.split_plan()))
 
-    expect_all_broken("contributors_have_earlier_authors", unchecked_draft(2, scenes.split_plan()))
+    expect_all_broken(:contributors_have_earlier_authors, unchecked_draft(2, scenes.split_plan()))
     for i, near in scenes.near_copies() { expect refusal(unchecked_draft(i + 2, near)) is none }
   })
 }
 
 test "the database refuses a history that would pass work off as approved" {
   with_two_versions(() => {
-    expect_broken("version_starts_as_newest_draft", copy_of_first(3, "rejected", [1]))
-    expect_all_broken("version_starts_as_newest_draft", [
+    expect_broken(:version_starts_as_newest_draft, copy_of_first(3, "rejected", [1]))
+    expect_all_broken(:version_starts_as_newest_draft, [
       "update plan_version set status = 'replaced' where id = 2",
       copy_of_first(0, "draft", [1]),
     ])
-    expect_all_broken("superseded_had_review", [
+    expect_all_broken(:superseded_had_review, [
       "update plan_version set status = 'superseded' where id = 1",
       "update plan_version set status = 'approved' where id = 2",
       "update plan_version set status = 'superseded' where id = 2",
@@ -114,17 +129,17 @@ test "the database refuses a history that would pass work off as approved" {
 
 test "the database refuses to change a saved version" {
   with_two_versions(() => {
-    expect_broken("phase_is_final", "update phase set green = green + yellow, yellow = 0")
-    expect_broken("phase_is_kept", "delete from phase where position = 2")
-    expect_broken("layout_is_final", "update version_layout set crossing_lengths = array[2.16]")
-    expect_broken("layout_is_kept", "delete from version_layout")
+    expect_broken(:phase_is_final, "update phase set green = green + yellow, yellow = 0")
+    expect_broken(:phase_is_kept, "delete from phase where position = 2")
+    expect_broken(:layout_is_final, "update version_layout set crossing_lengths = array[2.16]")
+    expect_broken(:layout_is_kept, "delete from version_layout")
     expect_broken(
-      "rings_fill_cycle",
+      :rings_fill_cycle,
       "insert into phase values (1, 1, 1, 3, 2, 5, 0, 0, null, false)",
     )
-    expect_broken("version_only_moves_on", "update plan_version set status = 'draft' where id = 2")
+    expect_broken(:version_only_moves_on_2, "update plan_version set status = 'draft' where id = 2")
     expect_broken(
-      "version_only_moves_on",
+      :version_only_moves_on_2,
       "update plan_version set status = 'lapsed', author_id = 2, contributor_ids = array[2]",
     )
   })
@@ -133,20 +148,20 @@ test "the database refuses to change a saved version" {
 test "the database refuses an edit that doesn't say who made it" {
   with_junction(_ => {
     expect_broken(
-      "movement_has_editor",
+      :movement_has_editor,
       "insert into movement (intersection_id, name) values (1, 'bus')",
     )
-    expect_broken("movement_has_editor", "update movement set crossing_length = 2 where id = 1")
-    expect_broken("conflict_has_editor", "insert into movement_conflict values (1, 1, 2)")
-    expect_broken("conflict_has_editor", "delete from movement_conflict")
+    expect_broken(:movement_has_editor, "update movement set crossing_length = 2 where id = 1")
+    expect_broken(:conflict_has_editor, "insert into movement_conflict values (1, 1, 2)")
+    expect_broken(:conflict_has_editor, "delete from movement_conflict")
     expect_broken(
-      "cycle_has_editor",
+      :cycle_has_editor,
       "insert into corridor (name, cycle) values ('High Street', 60)",
     )
-    expect_broken("cycle_has_editor", "update corridor set cycle = 90")
-    expect_broken("cycle_has_editor", "update corridor set cycle_set_by = null")
+    expect_broken(:cycle_has_editor, "update corridor set cycle = 90")
+    expect_broken(:cycle_has_editor, "update corridor set cycle_set_by = null")
     expect_broken(
-      "inherited_cycle_has_editor",
+      :inherited_cycle_has_editor,
       "insert into intersection (corridor_id, name) values (1, 'Elm')",
     )
   })
@@ -154,10 +169,10 @@ test "the database refuses an edit that doesn't say who made it" {
 
 test "the database refuses to hide who made an edit" {
   with_two_versions(() => {
-    expect_broken("edit_is_final", "update site_edit set editor_id = 2")
-    expect_broken("edit_is_kept", "delete from site_edit")
+    expect_broken(:edit_is_final, "update site_edit set editor_id = 2")
+    expect_broken(:edit_is_kept, "delete from site_edit")
     expect_broken(
-      "edit_names_next_version",
+      :edit_names_next_version,
       "insert into site_edit (intersection_id, editor_id, next_number) values (1, 2, 1)",
     )
   })
@@ -166,7 +181,7 @@ test "the database refuses to hide who made an edit" {
 test "the database refuses to move an intersection under a cycle that someone else set" {
   with_junction(_ => {
     _ = add_person("sam", [:engineer]).post("/corridors", `{"name":"High Street","cycle":60}`)
-    expect_broken("intersection_stays_put", "update intersection set corridor_id = 2")
+    expect_broken(:intersection_stays_put, "update intersection set corridor_id = 2")
   })
 }
 
@@ -177,23 +192,23 @@ const recorded: Sql = """
 
 fn expect_layout_is_held() {
   expect_broken(
-    "new_crossing_lapses",
+    :new_crossing_lapses_2,
     "{recorded} update movement set crossing_length = 40 where id = 1",
   )
   expect_broken(
-    "added_crossing_lapses",
+    :added_crossing_lapses_2,
     "{recorded} insert into movement values (99, 1, 'trail', 9, 1.2)",
   )
-  expect_broken("new_conflict_lapses", "{recorded} insert into movement_conflict values (1, 1, 2)")
-  expect_broken("lost_conflict_lapses", "{recorded} delete from movement_conflict")
+  expect_broken(:new_conflict_lapses_2, "{recorded} insert into movement_conflict values (1, 1, 2)")
+  expect_broken(:lost_conflict_lapses_2, "{recorded} delete from movement_conflict")
 }
 
 test "the database refuses a change that leaves an approval standing" {
   with_two_versions(() => {
-    expect_broken("live_version_has_cycle", "{recorded} update corridor set cycle = 90")
+    expect_broken(:live_version_has_cycle_2, "{recorded} update corridor set cycle = 90")
     expect_layout_is_held()
     expect_broken(
-      "conflict_is_final",
+      :conflict_is_final,
       "update movement_conflict set second_id = 2 where first_id = 1",
     )
   })
@@ -202,14 +217,14 @@ test "the database refuses a change that leaves an approval standing" {
 test "the database refuses to change or reopen a retiming, or to leave one open past its cycle" {
   with_junction(ann => {
     _ = scenes.open_retiming(ann)
-    expect_broken("retiming_only_closes", "update retiming set cycle = 100")
-    expect_all_broken("new_cycle_closes_retiming", [
+    expect_broken(:retiming_only_closes, "update retiming set cycle = 100")
+    expect_all_broken(:new_cycle_closes_retiming, [
       "insert into site_edit (intersection_id, editor_id, next_number) values (1, 1, 1)",
       "update corridor set cycle = 90",
     ])
 
     _ = ann.post("/retimings/1/cancel", "")
-    expect_broken("retiming_only_closes", "update retiming set status = 'open'")
+    expect_broken(:retiming_only_closes, "update retiming set status = 'open'")
   })
 }
 
@@ -225,13 +240,13 @@ fn direct_change(cycle: Int) -> List<Sql> {
 test "the database refuses to cancel a retiming as its corridor takes its cycle" {
   with_junction(ann => {
     _ = scenes.open_retiming(ann)
-    expect_all_broken("retiming_cycle_needs_activation", direct_change(90))
+    expect_all_broken(:retiming_cycle_needs_activation, direct_change(90))
     expect refusal(direct_change(100)) is none
   })
 }
 
 // Account 2 has opened a retiming. Version 3 is staged at Oak, and version 4 is submitted at Elm.
-fn with_retiming(scene: fn(scenes.Street)) {
+fn with_retiming(scene: fn(Street)) {
   scenes.with_street(street => {
     _ = (scenes.open_retiming(street.sam), street.stage(scenes.oak))
     _ = street.submit(scenes.created(scenes.draft_retimed(street.ann, scenes.elm, :q)))
@@ -271,17 +286,17 @@ test "the database refuses an activation that takes a plan away, or approves an 
       "update plan_version set status = 'lapsed' where id = 4",
       "insert into site_edit (intersection_id, editor_id, next_number) values (2, 2, 3)",
     ]
-    expect_all_broken("activation_is_whole", abandon + activation)
-    expect_broken("approval_has_review", "update plan_version set status = 'staged' where id = 4")
+    expect_all_broken(:activation_is_whole, abandon + activation)
+    expect_broken(:approval_has_review_2, "update plan_version set status = 'staged' where id = 4")
   })
 }
 
 test "the database refuses to take a version out of its retiming, or to leave it in a closed one" {
   with_retiming(_ => {
     lapse: Sql = "update plan_version set status = 'lapsed'"
-    expect_broken("version_only_moves_on", "{lapse}, retiming_id = null where id = 3")
-    expect_broken("activation_names_next_version", "{lapse}, activated_before = 3 where id = 3")
-    expect_broken("version_follows_retiming", "update retiming set status = 'cancelled'")
+    expect_broken(:version_only_moves_on_2, "{lapse}, retiming_id = null where id = 3")
+    expect_broken(:activation_names_next_version, "{lapse}, activated_before = 3 where id = 3")
+    expect_broken(:version_follows_retiming, "update retiming set status = 'cancelled'")
   })
 }
 
@@ -302,7 +317,7 @@ test "the database refuses an approval that leaves a version staged there" {
     ]
 
     lapse: List<Sql> = ["update plan_version set status = 'lapsed' where id = 3"]
-    expect_all_broken("approval_lapses_staged", approval)
+    expect_all_broken(:approval_lapses_staged, approval)
     expect refusal(approval + lapse) is none
   })
 }
@@ -327,8 +342,8 @@ test "the database refuses a retiming's version that leaves out its opener or an
   with_retiming(street => {
     _ = scenes.created(scenes.draft_retimed(add_person("bo", [:engineer]), scenes.oak, :q2))
     _ = street.submit_and_approve(street.draft(scenes.oak, :p2))
-    expect_all_broken("contributors_have_retimers", copy_of_retimed(5, 1, [1, 2]))
-    expect_all_broken("contributors_have_retimers", copy_of_retimed(5, 1, [1, 5]))
+    expect_all_broken(:contributors_have_retimers, copy_of_retimed(5, 1, [1, 2]))
+    expect_all_broken(:contributors_have_retimers, copy_of_retimed(5, 1, [1, 5]))
     expect refusal(copy_of_retimed(5, 1, [1, 2, 5])) is none
   })
 }
@@ -337,7 +352,7 @@ test "the database refuses a version in another corridor's retiming" {
   with_retiming(street => {
     _ = street.ann.post("/corridors", `{"name":"High Street","cycle":60}`)
     other = scenes.created(street.ann.post("/corridors/2/retimings", `{"cycle":90}`))
-    expect_all_broken("version_is_on_corridor", copy_of_retimed(3, other, [1]))
+    expect_all_broken(:version_is_on_corridor, copy_of_retimed(3, other, [1]))
   })
 }
 
@@ -349,37 +364,8 @@ test "the database counts work from an activated version, and not from a later o
     _ = street.submit_and_approve(street.draft(scenes.oak, :p2))
     _ = (street.submit_and_approve(retimed), street.stage(scenes.elm))
     expect scenes.activate(street.ann).status() == 200
-    expect_all_broken("contributors_are_complete", copy_of_retimed(4, none, [1]))
+    expect_all_broken(:contributors_are_complete_2, copy_of_retimed(4, none, [1]))
     expect refusal(copy_of_retimed(4, none, [1, 2])) is none
-  })
-}
-
-// What the first release could leave, which recorded no editors. Ann's plan is approved by Rae.
-const first_release_rows: Sql = """
-  insert into account (name, roles, token_hash) values
-    ('ann', array['engineer'], sha256('ann')), ('rae', array['reviewer'], sha256('rae'));
-  insert into corridor (name, cycle) values ('Main Street', 60);
-  insert into intersection (corridor_id, name) values (1, 'Oak');
-  insert into movement (intersection_id, name) values (1, 'north');
-  with version as (
-    insert into plan_version (intersection_id, number, status, cycle, author_id, contributor_ids)
-    values (1, 1, 'approved', 60, 1, array[1])
-  ), phases as (
-    insert into phase select 1, 1, ring, 1, 1, 55, 3, 2, null, false from generate_series(1, 2) ring)
-  insert into review (version_id, reviewer_id, decision, comment) values (1, 2, 'approve', '')
-  """
-
-test "a database from before edits were recorded keeps its approvals, and can still be edited" {
-  first_release = Migrations.steps[..22]  // up to `conflict_is_final`
-  test_db.run(main.main, first_release, autostart: false, inserts: [first_release_rows], () => {
-    scenes.start_and_migrate()
-    (ann, rae) = (with_token("ann", "ann"), with_token("rae", "rae"))
-    expect test_db.rows("select 1 from corridor where cycle_set_by is null").size == 1
-    timing = json.decode<Timing>(ann.get("/intersections/1/approved").json_at("timing"))
-    expect approve(rae, draft_and_submit(ann, timing)).text_at("status") == "approved"
-
-    _ = add_junction(ann, 1, "Elm")
-    expect ann.put("/corridors/1/cycle", `{"cycle":90}`).json_at("lapsed_version_ids") == "[2]"
   })
 }
 
@@ -489,7 +475,7 @@ test "the database saves just the plans that the checker passes" {
       if rules.size == 1 { broken_alone.add_all(rules) }
 
       if refusal(unchecked_draft(number, timing)) is some(reason) {
-        expect rules.any(rule => reason.contains(rule))
+        expect rules.any(rule => names_rule(reason, rule))
       } else {
         expect rules.is_empty()
         expect ann.get("/versions/{number}").json_at("timing") == json.encode(timing)
@@ -527,7 +513,7 @@ test "the database and the checker both refuse rings that differ by a tenth in a
     _ = ann.post("/intersections/1/movements", `{"name":"bus"}`)
     report = ann.post("/intersections/1/check", json.encode(timing))
     expect report.int_at("faults.size") == 1 and report.text_at("faults.0.rule") == "rings_disagree"
-    expect_all_broken("new_version_has_rings_that_agree", unchecked_draft(1, timing))
+    expect_all_broken(:new_version_has_rings_that_agree, unchecked_draft(1, timing))
   })
 }
 
@@ -535,9 +521,7 @@ test "the database refuses a phase for another intersection's movement" {
   with_junction(ann => {
     _ = add_junction(ann, 1, "Elm")
     timing = junction_plan(north: 4)
-    expect_all_broken(
-      rule_against(safety.faults_of(timing, junction)[0]),
-      unchecked_draft(1, timing),
-    )
+    rule = rule_against(safety.faults_of(timing, junction)[0])
+    expect names_rule(reason_against(unchecked_draft(1, timing)), rule)
   })
 }

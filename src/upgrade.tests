@@ -8,8 +8,8 @@ import server/test_db
 import ./database { Migrations }
 import ./main
 import ./scenes {
-  approve, created, draft_and_submit, junction_plan, reject, retimed, statuses, with_long_walk,
-  with_southbound, with_token,
+  add_junction, approve, created, draft_and_submit, junction_plan, reject, retimed, statuses,
+  with_long_walk, with_southbound, with_token,
 }
 import ./lifecycle { Status }
 import ./timing { Timing }
@@ -77,6 +77,7 @@ fn save(number: Int, saved: Saved) {
 }
 
 // How many migrations each release had.
+const without_editors = 22    // up to `conflict_is_final`
 const with_fewer_rules = 35   // up to `new_version_clears_crossings`
 const without_retimings = 42  // up to `contributors_have_earlier_authors`
 const without_layouts = 68    // up to `require_whole_retimings`
@@ -96,6 +97,35 @@ fn after_upgrade_from(release: Size, history: [Saved], scene: fn()) {
 }
 
 fn person(name: Str) -> TestClient { with_token(name, name) }
+
+// What the first release could leave, which recorded no editors. Ann's plan is approved by Rae.
+const first_release_rows: Sql = """
+  insert into account (name, roles, token_hash) values
+    ('ann', array['engineer'], sha256('ann')), ('rae', array['reviewer'], sha256('rae'));
+  insert into corridor (name, cycle) values ('Main Street', 60);
+  insert into intersection (corridor_id, name) values (1, 'Oak');
+  insert into movement (intersection_id, name) values (1, 'north');
+  with version as (
+    insert into plan_version (intersection_id, number, status, cycle, author_id, contributor_ids)
+    values (1, 1, 'approved', 60, 1, array[1])
+  ), phases as (
+    insert into phase select 1, 1, ring, 1, 1, 55, 3, 2, null, false from generate_series(1, 2) ring)
+  insert into review (version_id, reviewer_id, decision, comment) values (1, 2, 'approve', '')
+  """
+
+test "a database from before edits were recorded keeps its approvals, and can still be edited" {
+  steps = Migrations.steps[..without_editors]
+  test_db.run(main.main, steps, autostart: false, inserts: [first_release_rows], () => {
+    scenes.start_and_migrate()
+    (ann, rae) = (person("ann"), person("rae"))
+    expect test_db.rows("select 1 from corridor where cycle_set_by is null").size == 1
+    timing = json.decode<Timing>(ann.get("/intersections/1/approved").json_at("timing"))
+    expect approve(rae, draft_and_submit(ann, timing)).text_at("status") == "approved"
+
+    _ = add_junction(ann, 1, "Elm")
+    expect ann.put("/corridors/1/cycle", `{"cycle":90}`).json_at("lapsed_version_ids") == "[2]"
+  })
+}
 
 test "an unsafe plan that was approved stands, and one that was waiting can only be rejected" {
   (no_yellow, long_walk) = (with_southbound(35, 0, 0), with_long_walk(16.9, 3, 15.1))
