@@ -49,7 +49,7 @@
 
 ### Versions
 - Any engineer may draft an intersection's next version, even if that replaces a colleague's. Only
-  its author submits it.
+  its author submits it. It gets one review, which is final.
 - Everyday versions and a retiming's are numbered together, as they're drafted. So the one that a
   version is compared with may have a higher number. An empty `?from=` is the same as none.
 - A change to the cycle or the layout lapses a version even if its plan would still pass, and

@@ -1,42 +1,64 @@
 # Corridor Timing Plan Registry
 
-An HTTP service on Postgres where traffic engineers draft signal timing plans, have them checked for
-safety, and submit them for independent approval. Technicians read the approved versions.
-[NOTES.md](NOTES.md) has the rules that must always hold, and the finer ones that this page leaves out.
+This HTTP service keeps a city's traffic signal timings, and stops an unsafe or unreviewed one from
+reaching the street. An engineer drafts a timing plan for an intersection, and the service checks
+that it's safe. A reviewer who had no part in it then approves it, and a technician reads the
+approved plan to set up the signals. The data is kept in Postgres.
 
-## Running it
+[SPEC.md](SPEC.md) is the brief, and [NOTES.md](NOTES.md) has the rules that must always hold. This
+page ends with [what's proved and what's only tested](#whats-proved-and-whats-tested).
 
-Build it with `stet build`, which writes tmp/main. It needs Postgres 14 or later, and makes its own
-tables. It listens on `HOST` and `PORT`, which default to 127.0.0.1:8080.
+## What a timing plan is
 
-    export ADMIN_TOKEN=$(openssl rand -hex 16)
-    DATABASE_URL=postgres://… tmp/main
+- A **corridor** is a street whose signals all repeat after the same number of seconds, which is its
+  **cycle**.
+- A **movement** is one stream of traffic through an intersection, such as the northbound lanes. It
+  may have a **crossing**, which is a crosswalk that people use while that traffic goes.
+- Two movements **conflict** if they mustn't go at once. An intersection's crossings and conflicts
+  are its **layout**.
+- A **phase** is one movement's turn. It has a green, then a yellow, and then an **all-red** in which
+  the intersection clears. If the movement has a crossing, the phase also has a **walk** time.
+- A **ring** is a list of phases that run one after another and fill the cycle. A plan has two rings
+  that run side by side, so that two movements can go at once.
+- A **barrier** is a point that both rings have to reach at the same moment, as when the main street
+  gives way to the side street.
+- A **version** is a plan as it was saved. Its timings never change, so an edit is a new version. The
+  one that's approved now is **in force**. If the cycle or the layout changes, a version **lapses**,
+  and has to be drafted and approved again.
 
-To try it on a development database, run `kit/bin/with-database tmp/main` instead.
+The example below uses this plan. Its second ring has nothing of its own to serve after the barrier,
+so it repeats the first ring's phase.
 
-## Upgrading
-
-An upgrade changes no version's status, timings or contributors.
-
-1. **Stop the old release first,** since it would go on approving plans by its own rules. It won't
-   start again on the upgraded database.
-2. **Run each corridor's cycle report at its present cycle,** as in
-   `GET /corridors/1/cycle-check?cycle=60`. A plan that's `failing` breaks a newer safety rule.
-   Technicians still get it until another is approved, so draft its replacement. A waiting version
-   that breaks a rule can be rejected, but not approved.
-3. **Check by hand who worked on any version that's still waiting from the first release.** That
-   didn't record who edited a cycle or a layout, so those edits bar nobody from reviewing. Nor does
-   a version from before the rule on copies bar everyone who once drafted the same timings.
-4. **Check the versions that are already staged,** which `GET /versions?status=staged` lists. Earlier
-   releases left one staged when an everyday version was approved there later, and activating it
-   would undo that approval. To have it reviewed again, draft it again in its retiming.
+```text
+        0 s                                 35 s                     60 s
+ring 1  | northbound, with its walk signal  || Oak                   |
+ring 2  | southbound                        || Oak                   |
+                                          barrier
+```
 
 ## From a draft to the street
 
-On an empty database, with the same `ADMIN_TOKEN`:
+You need Stet, Postgres 14 or later, curl and openssl. Run all of the commands on this page in one
+terminal, from the top of this repository. These build the server, start it in the background on a
+new, empty development database, and wait until it answers:
 
 ```sh
-api() { curl -s "127.0.0.1:8080$3" -X "$2" -H "Authorization: Bearer $1" ${4:+--json "$4"}; echo; }
+stet build
+export ADMIN_TOKEN=$(openssl rand -hex 16)
+DATABASE_URL= DATA=$(mktemp -d) kit/bin/with-database tmp/main > tmp/server.log 2>&1 &
+server=$!
+curl -s --retry 60 --retry-delay 1 --retry-connrefused 127.0.0.1:8080/healthz; echo
+```
+
+The admin adds three people. Ann lays out an intersection and drafts the plan, Rae approves it, and
+Tom reads it. Last, Rae asks which of the corridor's plans would fail at a cycle of 90 s.
+
+```sh
+api() {
+  curl -s -X "$2" "127.0.0.1:8080$3" -d "${4:-}" \
+    -H "Authorization: Bearer $1" -H 'Content-Type: application/json'
+  echo
+}
 token() { api "$ADMIN_TOKEN" POST "/accounts/$1/token" | cut -d '"' -f 4; }
 
 api "$ADMIN_TOKEN" POST /accounts '{"name": "Ann", "roles": ["engineer"]}'
@@ -67,6 +89,8 @@ api "$tom" GET /intersections/1/approved
 api "$rae" GET '/corridors/1/cycle-check?cycle=90'
 ```
 
+The next two sections go on from here. When you've finished, stop the server with `kill $server`.
+
 Times are in seconds, to a tenth. A crossing's length is in meters and its walking speed in meters a
 second, to a hundredth. An unsafe plan gets 422, with each of its faults:
 
@@ -90,8 +114,9 @@ To retire a movement, remove its crossing and its conflicts. Plans may then leav
 
 ## Retiming a corridor
 
-Setting a corridor's cycle directly leaves technicians with no approved plan on it. A retiming has
-plans for the new cycle reviewed first, and puts them into effect together. Going on from above:
+Setting a corridor's cycle directly leaves technicians with no approved plan on it. A **retiming**
+has plans for the new cycle reviewed first, and puts them into effect together. A version that isn't
+part of one is an **everyday** version. Going on from above, this takes the corridor to 90 s:
 
 ```sh
 api "$ann" POST /corridors/1/retimings '{"cycle": 90}'
@@ -121,9 +146,9 @@ api "$ann" POST /retimings/1/activate
 4. **Activate it,** which gets 409 `not_ready` while any is missing. The corridor takes the cycle,
    staged versions supersede the approved ones, and all its drafts and submitted versions lapse.
 
-Cancelling lapses only the retiming's own versions. A † change below lapses them where it lapses any
-others, and a change of cycle also cancels the retiming. Once that's closed, checking, drafting,
-activating or cancelling in it gets 409 `not_open`.
+Cancelling lapses only the retiming's own versions. A change to a cycle or a layout lapses them where
+it lapses any others, and a change of cycle also cancels the retiming. Once that's closed, checking,
+drafting, activating or cancelling in it gets 409 `not_open`.
 
 Setting the corridor's cycle to its open retiming's own gets 409 `retiming_open`, and changes
 nothing. Activate or cancel the retiming instead.
@@ -211,20 +236,59 @@ by a barrier or by swapping the rings. A technician isn't shown anyone who is a 
 this reason, since that would tell them what a hidden version said.
 
 A version goes from `draft` to `submitted`, and then to `approved` or `rejected`. A retiming's is
-`staged` before it's approved. It's `replaced` if another is drafted first, though an everyday
-version and a retiming's never replace each other. It's `superseded` when another is approved, and
-`lapsed` after a † change, as a retiming closes, or if it's staged when an everyday one is approved.
+`staged` before it's approved. Until it's approved or rejected, it's `replaced` if another is drafted,
+though an everyday version and a retiming's never replace each other. An approved version stands
+until another is approved, and is then `superseded`. A version is `lapsed` after a † change, as a
+retiming closes, or if it's staged when an everyday one is approved.
 
-Lists have 100 to a page, so pass a page's `next` as `?after=`. A write that's repeated with the
-same `Idempotency-Key` header is done once, apart from issuing a token.
+Lists have 100 to a page, so pass a page's `next` as `?after=`. To retry a write safely, send it with
+the same `Idempotency-Key` header each time.
 
-A corridor may have 200 intersections, an intersection 64 movements, and a ring 64 phases. A time
-may be up to an hour, a crossing up to 1,000 m, and a walking speed up to 10 m/s.
+## Limits
+
+- A corridor may have 200 intersections, an intersection 64 movements, and a ring 64 phases. A time
+  may be up to an hour, a crossing up to 1,000 m, and a walking speed up to 10 m/s.
+- An `Idempotency-Key` lasts a day. Within that day, a write that's repeated with it isn't done
+  again, apart from issuing a token. After that it is, so a repeated draft could replace a
+  colleague's newer one.
+- `/healthz` says `ok` even while the database is unreachable.
+- A misspelled query name, such as `?form=` for `?from=`, is ignored.
+- A reviewer can't take back an approval, even a staged one. To keep a staged version from taking
+  effect, an engineer can draft another or cancel the retiming.
+- Where a plan has lapsed, a technician gets a plain 404, as for an intersection that doesn't exist.
+  The cycle report leaves that intersection out.
+- The admin is trusted, since they can issue anyone's token or give one person two accounts.
+
+## Running it on your own database
+
+`stet build` writes the server to tmp/main. Start it with `DATABASE_URL` set to the address of a
+Postgres database, where it makes its own tables, and `ADMIN_TOKEN` set to a secret of at least 16
+bytes. It listens on `HOST` and `PORT`, which default to 127.0.0.1 and 8080.
+
+### Upgrading
+
+An upgrade changes no version's status, timings or contributors.
+
+1. **Stop the old release first,** since it would go on approving plans by its own rules. It won't
+   start again once the database has newer rules.
+2. **Run each corridor's cycle report at its present cycle,** as in
+   `GET /corridors/1/cycle-check?cycle=60`. A plan that's `failing` breaks a newer safety rule.
+   Technicians still get it until another is approved, so draft its replacement. A waiting version
+   that breaks a rule can be submitted and rejected, but approving it gets 422.
+3. **Check by hand who worked on any version that's still waiting from the first release.** That
+   didn't record who edited a cycle or a layout, so those edits bar nobody from reviewing. Nor does
+   a version from before the rule on copies bar everyone who once drafted the same timings.
+4. **Check the versions that are already staged,** which `GET /versions?status=staged` lists. Earlier
+   releases left one staged when an everyday version was approved there later, and activating it
+   would undo that approval. To have it reviewed again, draft it again in its retiming.
 
 ## What's proved, and what's tested
 
-**Proved of the safety checker** ([src/safety_spec.stet](src/safety_spec.stet)). It passes a plan if
-and only if all of these hold:
+What's proved holds for every input, and `stet prove` checks it. What's tested has held for the inputs
+that `stet test --scripts` tries.
+
+**The safety checker is proved** to pass a plan if and only if all of these hold
+([src/safety_spec.stet](src/safety_spec.stet)):
 - Each ring adds up to the cycle, and the rings reach each barrier together.
 - No conflicting phases overlap, and overlapping phases of one movement start together and have the
   same times.
@@ -244,18 +308,18 @@ The checker knows only the conflicts, crossings and walking speeds that engineer
 allows a green or a walk signal as short as 0.1 s, and an all-red of 0. A plan that an earlier
 release approved may not pass it (see [Upgrading](#upgrading)).
 
-**Proved of a plan's shortest cycle** ([src/shortest_spec.stet](src/shortest_spec.stet)):
+**Two things are proved of a plan's shortest cycle** ([src/shortest_spec.stet](src/shortest_spec.stet)):
 - It's the sum, over the stretches between barriers, of the least time in which both rings could
   finish their phases.
 - No change to the greens alone makes the plan safe at a shorter cycle. There may be none that makes
   it safe at that cycle, either.
 
-**Proved of the changes between two timings** ([src/changes_spec.stet](src/changes_spec.stet)):
+**The changes between two timings are proved exact** ([src/changes_spec.stet](src/changes_spec.stet)):
 - Each position that differs is listed once, in order, with the phase that each timing has there.
   No other is listed.
 - Where both have a phase, the fields that are named are exactly those that differ. Elsewhere, none is.
 
-**Proved of the changes between two layouts,** in the same file:
+**So are the changes between two layouts,** in the same file:
 - Each movement whose crossing differs is listed once, by rising id, with the crossing that each
   layout has. No other is listed.
 - The conflicts that are added and removed are exactly those that only one layout has, in order.
@@ -263,8 +327,8 @@ release approved may not pass it (see [Upgrading](#upgrading)).
 So an empty `changes` means "the same as `from_version_id`", and so does an empty list in
 `layout_changes`. If the reply has no `from_version_id`, nothing was compared.
 
-**Proved of saving, reviewing and activating** ([src/main.stet](src/main.stet)). Each rule goes by
-what the request read from the database, in the same transaction:
+**These rules of saving, reviewing and activating are proved** ([src/main.stet](src/main.stet)). Each
+goes by what the request read from the database, in the same transaction:
 - A plan is saved only if it's safe with its intersection's cycle, crossings and conflicts. In a
   retiming, the cycle is the retiming's, which has to be open.
 - A review is saved only for a submitted version, and only by someone who isn't among its listed
@@ -279,8 +343,8 @@ given the intersection's true layout, that the list of contributors is right, or
 is accepted. Nor do they stop a route from marking a version approved, or changing its timings, with
 a statement of its own. The checks below cover those.
 
-**Checked by the database at each commit** ([src/database.stet](src/database.stet)), and tested by
-writing to the tables directly:
+**The database checks these at each commit** ([src/database.stet](src/database.stet)), and tests try
+that by writing to the tables directly:
 - A new version's stored phases meet all of the safety rules, against the stored crossings and
   conflicts. A test compares that check with the proved checker on 600 plans.
 - No version stays a draft, submitted, staged or approved once its cycle, a crossing or a conflict
@@ -298,30 +362,30 @@ writing to the tables directly:
 - No retiming is cancelled as its corridor takes its cycle.
 - A saved version's timings, its saved layout and its review never change.
 
-**Only tested:**
-- That the author, editor or reviewer who is recorded is the caller, and sign-in and roles. Each
-  route is tried with a token or a role that's taken away while the request is on its way, and each
-  that saves with one that's taken away in the middle of its transaction. `test/lost_access.py` races
-  the admin with the built server's writes, and revokes a token that eight clients keep using.
-- That good requests are accepted, and that a version reads back as it was sent. 128 runs of 200 or
-  more steps compare the server with a plain model, as six people draft, review, edit and retime
-  while their roles change. Another search sends about 16,000 generated requests, and fails on any
-  500.
-- What a technician sees. Scenes are played with and without a draft or a submitted, staged,
-  replaced, rejected or lapsed version, with different timings in earlier versions, and with
+**The rest is only tested:**
+- Tests check sign-in and roles, and that the author, editor or reviewer who is recorded is the
+  caller. Each route is tried with a token or a role that's taken away while the request is on its
+  way, and each that saves with one that's taken away in the middle of its transaction.
+  `test/lost_access.py` races the admin with the built server's writes, and revokes a token that
+  eight clients keep using.
+- They check that good requests are accepted, and that a version reads back as it was sent. 128 runs
+  of 200 or more steps compare the server with a plain model, as six people draft, review, edit and
+  retime while their roles change. Another search sends about 16,000 generated requests, and fails
+  on any 500.
+- They check what a technician sees. Scenes are played with and without a draft or a submitted,
+  staged, replaced, rejected or lapsed version, with different timings in earlier versions, and with
   different cycles in a retiming. A technician has to get the same bytes from every GET route. The
   approved version does show that others came before it, by its `id`, its `number`, its
   `contributor_ids` and its review's `id`. And since its reviewer was allowed to approve it, a
   technician can tell that they never drafted its timings.
-- Which faults are listed, their order and their wording, what the `check` routes reply, and the
-  cycle report.
-- Which two versions a comparison reads, their cycles, the saving and reading of their layouts, its
-  JSON and the order of its `fields`, and that asking isn't work. The compiler checks that its route
-  saves nothing.
-- That blank names are refused, and that an upgrade leaves saved versions and names as they were.
-- Which intersections a retiming lists as missing, and which versions it lapses.
-- Races, lost replies and crashes, including during an activation.
-- A corridor of 200 intersections. `slow/largest_corridor.sh` runs that through the built server,
-  and `stet test --scripts` runs the same steps with 40.
-
-The admin is trusted, since they can issue anyone's token or give one person two accounts.
+- They check which faults are listed, their order and their wording, what the `check` routes reply,
+  and the cycle report.
+- They check which two versions a comparison reads, their cycles, the saving and reading of their
+  layouts, its JSON and the order of its `fields`, and that asking isn't work. The compiler checks
+  that its route saves nothing.
+- They check that blank names are refused, and that an upgrade leaves saved versions and names as
+  they were.
+- They check which intersections a retiming lists as missing, and which versions it lapses.
+- They try races, lost replies and crashes, including during an activation.
+- `slow/largest_corridor.sh` runs a corridor of 200 intersections through the built server, and
+  `stet test --scripts` runs the same steps with 40.
